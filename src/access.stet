@@ -1,0 +1,65 @@
+// Who may do what. Handlers look inside a game's rows only through these functions, and don't test
+// the caller themselves.
+import error
+import server/http { SignedIn }
+import server/private_rows { Private, Reader }
+import server/saved_state { Tx }
+import ./state { admin_role, Game, Role, State }
+
+pub type Task = fetch_editions | manage_team
+
+table may(role: Role, task: Task) -> Bool {
+  :producer | _               => true
+  _         | :fetch_editions => true
+  _         | _               => false
+}
+
+// Someone's access to one game.
+pub check Viewer { reader: Reader, role: Role }
+
+// Admits the caller of a read.
+pub fn viewer_for(state: State, caller: SignedIn<Text>, game: Str, task: Task) -> Viewer {
+  claim if succeeds {
+    state.role(result.reader.owner, caller.id, caller.role) == result.role
+  }
+
+  role = permitted_role(state, game, state.role(game, caller.id, caller.role), task)
+  Viewer { reader: private_rows.read_as(game), role }
+}
+
+// Admits whoever a change is for, which a handler can't set.
+pub fn writer_for(state: State, tx: Tx, game: Str, task: Task) -> Viewer {
+  claim if succeeds {
+    state.role(result.reader.owner, tx.user_id, tx.role) == result.role
+  }
+
+  role = permitted_role(state, game, state.role(game, tx.user_id, tx.role), task)
+  Viewer { reader: private_rows.read_as(game), role }
+}
+
+// An outsider gets 404, as if the game didn't exist.
+fn permitted_role(state: State, game: Str, held: Role?, task: Task) -> Role {
+  if not state.games.has(game) { fail error.not_found() }
+  role = error.found(held)
+  if not may(role, task) {
+    fail error.forbidden("your role may not do this", code: "not_allowed")
+  }
+
+  role
+}
+
+// The ids of the games that the caller has a role in.
+pub fn games_of(state: State, caller: SignedIn<Text>) -> List<Text> {
+  if caller.role >= admin_role { return state.games.all().keys() }
+  state.seats.all_with_key(it => it.member, caller.id).keys().map(((game, _)) => game)
+}
+
+pub fn Viewer.game_id(self) -> Str { @reader.owner }
+
+pub fn Viewer.game(self, state: State) -> Game {
+  @open(state.games.get(@game_id()) else panic("games are never removed"))
+}
+
+fn Viewer.open<T: Copy + Owned>(self, stored: Private<T>) -> T {
+  stored.read(@reader) else panic("a row is owned by the game in its key")
+}

@@ -1,0 +1,33 @@
+// These tests break each rule in `State.rules` on purpose. The routes never do, so nothing else
+// would notice if a rule were weakened.
+
+// The game "g", in which each person's id is the name of their role.
+fn staffed_game() -> State {
+  var state = State {}
+  state.games.put("g", Private("g", Game { title: "Kurier" }))
+  for role in Role.all { state.seats.put(("g", role.name), role) }
+  state
+}
+
+// Returns the name of the rule that `member` would break by this edit, or "" if it's allowed.
+fn refusal(member: Str, make_edit: fn(edit State)) -> Text {
+  before = staffed_game()
+  var after = copy before, tx = saved_state.fake_tx(member, Moment.epoch())
+  make_edit(edit after)
+  saved_state.run_rules(before, after, edit tx)
+  tx.broken_rule?.text() else ""
+}
+
+test "only an admin adds a game" {
+  game = Private("h", Game { title: "Other" })
+  expect refusal("producer", state => state.games.put("h", game)) == "only an admin adds a game"
+}
+
+test "only a producer changes the team, but anyone may leave it" {
+  rule = "only a producer changes the team"
+  expect refusal("producer", state => state.seats.put(("g", "writer"), :producer)) == ""
+  expect refusal("producer", state => state.seats.put(("h", "producer"), :producer)) == rule
+  expect refusal("writer", state => state.seats.put(("g", "writer"), :producer)) == rule
+  expect refusal("writer", state => state.seats.remove(("g", "designer"))) == rule
+  expect refusal("writer", state => state.seats.remove(("g", "writer"))) == ""
+}
