@@ -4,6 +4,17 @@ import unicode
 // A game's title.
 pub type Title = Text where is_line(it, 200), "must be one line of 1 to 200 bytes"
 
+// What a game's code calls an action, a prompt, a platform or a group. Each has just one spelling.
+pub type Name = Text where is_name(it), "must be 1 to 48 of a-z, 0-9, _ and -"
+
+pub fn is_name(text: Str) -> Bool {
+  1 <= text.size <= 48 and text.bytes.all(byte => byte is 'a'..='z' | '0'..='9' | '_' | '-')
+}
+
+expect is_name("switch-2") and not is_name(each("", "Fire", "a b", "a/b"))
+
+pub fn are_distinct(names: [Text]) -> Bool { Set.of(names).size == names.size }
+
 // Whether this is text to show on one line, with no space at either end.
 pub fn is_line(text: Str, max_bytes: Int) -> Bool {
   1 <= text.size <= max_bytes
