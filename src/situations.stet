@@ -80,11 +80,29 @@ pub spec fn is_possible(situations: [Situation], now: [Text]) -> Bool {
   }
 }
 
+// Whether two situations lie in different members of one group.
+pub spec fn are_kept_apart(situations: [Situation], first: Str, second: Str) -> Bool {
+  any a in situations {
+    any b in situations {
+      a.group is not none
+        and a.group == b.group
+        and a.name != b.name
+        and lies_in(first.bytes, a.name.bytes)
+        and lies_in(second.bytes, b.name.bytes)
+    }
+  }
+}
+
+pub proof fn choices_decide(situations: [Situation], a: Text, b: Text) {
+  claim are_compatible(choices_for(situations, a), choices_for(situations, b))
+    == not are_kept_apart(situations, a, b)
+}
+
 // Two situations that the game can have active at once are never taken for exclusive.
 pub proof fn no_overlap_is_missed(situations: [Situation], now: [Text], a: Text, b: Text) {
   require is_possible(situations, now), is_active(now, a), is_active(now, b)
 
-  claim are_compatible(choices_for(situations, a), choices_for(situations, b))
+  claim not are_kept_apart(situations, a, b)
 }
 
 // No situation that's accepted is impossible, so the claims about play say something of each.

@@ -1,11 +1,4 @@
-const city: List<Situation> = [
-  Situation { name: "on_foot", group: "mode" },
-  Situation { name: "driving", group: "mode" },
-  Situation { name: "driving/aiming", group: "hands" },
-  Situation { name: "driving/cruising", group: "hands" },
-  Situation { name: "driving/boosting" },
-  Situation { name: "phone" },
-]
+import ./samples { city }
 
 fn can_overlap(a: Str, b: Str) -> Bool {
   are_compatible(choices_for(city, a), choices_for(city, b))

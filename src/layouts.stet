@@ -1,0 +1,108 @@
+// One platform's controller and bindings, and the search for clashes among them.
+import json { Json }
+import unicode
+import ./controls { Button, collide, Control, sets_off }
+import ./names { are_distinct, Name }
+import ./situations {
+  are_compatible, are_kept_apart, no_overlap_is_missed, choices_for, is_active, is_possible,
+  Situation, SituationName,
+}
+
+// A binding holds in its situation, and so in every situation that's nested in it.
+pub data Binding is Json { situation: SituationName, action: Name, control: Control }
+
+// "A" and "a" would be one button to a player, and two to the search for clashes.
+pub type Buttons = List<Button>
+  where it.size <= 64, "must have at most 64 buttons",
+    are_distinct(it.map(button => unicode.name_key(button))), "must not repeat a button"
+
+pub type Bindings = List<Binding> where it.size <= 500, "must have at most 500 bindings"
+
+pub data Layout is Json { buttons: Buttons, bindings: Bindings }
+
+// Whether the controller has every button of this control.
+pub fn Layout.can_perform(self, control: Control) -> Bool {
+  @buttons.has(control.button) and control.modifiers.all(modifier => @buttons.has(modifier))
+}
+
+pub data Clash is Json { first: Binding, second: Binding }
+
+// Pairs each binding with the first earlier one that it clashes with. Listing every pair could make
+// a report hundreds of times as long as the layout.
+pub fn find_clashes(all: [Situation], bindings: [Binding]) -> List<Clash> {
+  claim if result.is_empty() { is_unambiguous(all, bindings) }
+  claim every clash in result {
+    bindings.has(clash.first)
+      and bindings.has(clash.second)
+      and are_rivals(all, clash.first, clash.second)
+  }
+
+  choices = bindings.map(binding => choices_for(all, binding.situation))
+  var clashes = List<Clash>()
+  for at, second in bindings {
+    invariant if clashes.is_empty() {
+      every j in 0..at {
+        every i in 0..j { not are_rivals(all, bindings[i], bindings[j]) }
+      }
+    }
+
+    for earlier, first in bindings[..at] {
+      invariant every i in 0..earlier { not are_rivals(all, bindings[i], second) }
+
+      if first.action == second.action or not collide(first.control, second.control) { continue }
+      proof situations.choices_decide(all, first.situation, second.situation)
+      if are_compatible(choices[earlier], choices[at]) {
+        clashes.push(Clash { first, second })
+        break
+      }
+    }
+  }
+
+  proof if clashes.is_empty() { rivals_are_the_only_risk(all, bindings) }
+  clashes
+}
+
+// Two bindings of different actions, whose controls collide, and which no group keeps apart.
+pub spec fn are_rivals(all: [Situation], a: Binding, b: Binding) -> Bool {
+  a.action != b.action
+    and (sets_off(a.control, b.control) or sets_off(b.control, a.control))
+    and not are_kept_apart(all, a.situation, b.situation)
+}
+
+// At no moment of play can performing one binding's control trigger another's action.
+pub spec fn is_unambiguous(all: [Situation], bindings: [Binding]) -> Bool {
+  every now: List<Text> {
+    every a in bindings {
+      every b in bindings {
+        are_live = is_active(now, a.situation) and is_active(now, b.situation)
+        if is_possible(all, now) and are_live and sets_off(a.control, b.control) {
+          a.action == b.action
+        }
+      }
+    }
+  }
+}
+
+proof fn rivals_are_the_only_risk(all: [Situation], bindings: [Binding]) {
+  require every j in 0..bindings.size {
+    every i in 0..j { not are_rivals(all, bindings[i], bindings[j]) }
+  }
+
+  claim is_unambiguous(all, bindings)
+
+  prove every a in bindings {
+    every b in bindings { not are_rivals(all, a, b) }
+  }
+
+  prove every now: List<Text> {
+    every a in bindings {
+      every b in bindings {
+        if is_possible(all, now) and is_active(now, a.situation) and is_active(now, b.situation) {
+          not are_kept_apart(all, a.situation, b.situation)
+        }
+      }
+    }
+  } by {
+    no_overlap_is_missed(all, now, a.situation, b.situation)
+  }
+}

@@ -1,0 +1,67 @@
+// A small game, for the tests of several modules.
+import ./controls { Button, Control, Press }
+import ./layouts { Binding }
+import ./names { Name }
+import ./situations { Situation, SituationName }
+
+pub const city: List<Situation> = [
+  Situation { name: "on_foot", group: "mode" },
+  Situation { name: "driving", group: "mode" },
+  Situation { name: "driving/aiming", group: "hands" },
+  Situation { name: "driving/cruising", group: "hands" },
+  Situation { name: "driving/boosting" },
+  Situation { name: "phone" },
+]
+
+pub fn bind(
+  situation: SituationName,
+  action: Name,
+  button: Button,
+  press: Press = :tap,
+  modifiers: List<Button> = [],
+) -> Binding {
+  Binding { situation, action, control: Control { button, press, modifiers } }
+}
+
+// Every moment of play in `city`, written out by hand.
+pub fn moments() -> List<List<Text>> {
+  without_phone: List<List<Text>> = [
+    [],
+    ["on_foot"],
+    ["driving"],
+    ["driving", "driving/aiming"],
+    ["driving", "driving/cruising"],
+    ["driving", "driving/boosting"],
+    ["driving", "driving/boosting", "driving/aiming"],
+    ["driving", "driving/boosting", "driving/cruising"],
+  ]
+
+  without_phone + without_phone.map(active => active + ["phone"])
+}
+
+// Generated bindings come from few choices, so that they often meet.
+pub type Place = Int where 0 <= it < 6
+pub type Verb = jump | fire | honk
+pub type Key = a | b | c
+pub data SmallBinding { place: Place, verb: Verb, key: Key, press: Press, modifier: Key? }
+
+pub fn SmallBinding.binding(self) -> Binding {
+  var modifiers = List<Button>()
+  if @modifier is some(key) and key != @key { modifiers.push(key.name) }
+  bind(city[@place].name, @verb.name, @key.name, @press, modifiers)
+}
+
+// The actions that a game would run, for a player who performs `input` while `active` are active.
+pub fn play(bindings: [Binding], active: [Text], input: Control) -> Set<Text> {
+  var actions = Set<Text>()
+  for binding in bindings {
+    if not active.has(binding.situation) { continue }
+    for held in input.modifiers {
+      if binding.control.button == held { actions.add(binding.action) }
+    }
+
+    if binding.control == input { actions.add(binding.action) }
+  }
+
+  actions
+}
