@@ -1,0 +1,109 @@
+// The writers' prompts, and how a platform's controls are filled in.
+import json { Json }
+import unicode
+import ./controls { Control, Press }
+import ./layouts { Binding }
+import ./names { are_distinct, is_line, Name }
+import ./situations { is_within, lies_in, SituationName }
+import ./templates { actions_in, Template }
+
+pub type Platforms = List<Name> where it.size <= 8, "must have at most 8 platforms"
+
+// A prompt that lists no platforms is for all of them.
+pub data Prompt is Json {
+  id: Name,
+  situation: SituationName,
+  text: Template,
+  platforms: Platforms = [],
+}
+
+pub fn Prompt.is_for(self, platform: Str) -> Bool {
+  @platforms.is_empty() or @platforms.any(listed => listed == platform)
+}
+
+pub type Verb = Text where is_line(it, 24), "must be one line of 1 to 24 bytes"
+
+// The words for a tap and a hold, in the script's language.
+pub data Wording is Json { tap: Verb, hold: Verb }
+  where unicode.name_key(tap) != unicode.name_key(hold), "must tell a tap from a hold"
+
+pub const english = Wording { tap: "Press", hold: "Hold" }
+
+// A control in words, such as "Hold LB + Press A".
+pub fn Wording.describe(self, control: Control) -> Text {
+  verb = match control.press {
+    :tap => @tap
+    :hold => @hold
+  }
+
+  control.modifiers.map(modifier => "{@hold} {modifier} + ").join("") + "{verb} {control.button}"
+}
+
+pub type Prompts = List<Prompt>
+  where it.size <= 1_000, "must have at most 1,000 prompts",
+    are_distinct(it.map(prompt => prompt.id)), "must not repeat an id"
+
+pub data Script is Json { wording: Wording = english, prompts: Prompts = [] }
+
+pub data Mention is Json { action: Text, control: Control }
+
+// A prompt as a player sees it. `controls` has those in its text, in order, for a game that draws
+// buttons as pictures.
+pub data Instruction is Json {
+  id: Name,
+  situation: SituationName,
+  text: Text,
+  controls: List<Mention>,
+}
+
+// The prompt names an action that has no control in its situation.
+pub data Unbound { action: Text }
+
+pub fn Prompt.instruction(self, bindings: [Binding], wording: Wording) -> Instruction {
+  claim if succeeds { result.is_from(self) and result.is_backed_by(bindings) }
+  claim fails == any action in actions_in(@text) { not is_bound(bindings, @situation, action) }
+
+  actions = actions_in(@text)
+  var controls = List<Mention>()
+  for action in actions {
+    binding = binding_for(bindings, @situation, action) else fail Unbound { action }
+    controls.push(Mention { action, control: binding.control })
+  }
+
+  text = templates.fill(@text, controls.map(mention => wording.describe(mention.control)))
+  Instruction { id: @id, situation: @situation, text, controls }
+}
+
+// If an action has several controls here, this picks the innermost, and then the first listed.
+fn binding_for(bindings: [Binding], situation: Str, action: Str) -> Binding? {
+  claim (result is not none) == is_bound(bindings, situation, action)
+  claim if result is some(found) { bindings.has(found) and binds(found, situation, action) }
+
+  bindings
+    .filter(binding => binding.action == action and is_within(situation, binding.situation))
+    .min_by(binding => -binding.situation.size)
+}
+
+pub spec fn binds(binding: Binding, situation: Str, action: Str) -> Bool {
+  binding.action == action and lies_in(situation.bytes, binding.situation.bytes)
+}
+
+pub spec fn is_bound(bindings: [Binding], situation: Str, action: Str) -> Bool {
+  any binding in bindings { binds(binding, situation, action) }
+}
+
+// It's the same prompt, with a control for each action that the writer named.
+pub spec fn Instruction.is_from(self, prompt: Prompt) -> Bool {
+  @id == prompt.id
+    and @situation == prompt.situation
+    and @controls.map(mention => mention.action) == actions_in(prompt.text)
+}
+
+// Each control that it names is bound to that action, in its situation or one around it.
+pub spec fn Instruction.is_backed_by(self, bindings: [Binding]) -> Bool {
+  every mention in @controls {
+    any binding in bindings {
+      binds(binding, @situation, mention.action) and binding.control == mention.control
+    }
+  }
+}
