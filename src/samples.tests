@@ -1,7 +1,9 @@
 // A small game, for the tests of several modules.
 import ./controls { Button, Control, Press }
-import ./layouts { Binding }
+import ./drafts { Draft, Platform }
+import ./layouts { Binding, Layout }
 import ./names { Name }
+import ./prompts { Prompt, Script }
 import ./situations { Situation, SituationName }
 
 pub const city: List<Situation> = [
@@ -21,6 +23,30 @@ pub fn bind(
   modifiers: List<Button> = [],
 ) -> Binding {
   Binding { situation, action, control: Control { button, press, modifiers } }
+}
+
+// A draft with no problems. Only the PS5 has a touchpad, and so a prompt about it.
+pub fn ready_draft() -> Draft {
+  ps5 = Layout {
+    buttons: ["Cross", "L1", "R2", "Touchpad"],
+    bindings: [bind("driving/aiming", "fire", "R2"), bind("phone", "map", "Touchpad")],
+  }
+
+  xbox = Layout {
+    buttons: ["A", "LB", "RT"],
+    bindings: [bind("driving", "fire", "A", :hold, ["LB"])],
+  }
+
+  prompts: List<Prompt> = [
+    Prompt { id: "shoot", situation: "driving/aiming", text: `{fire} to shoot` },
+    Prompt { id: "map", situation: "phone", text: `{map} for the map`, platforms: ["ps5"] },
+  ]
+
+  Draft {
+    situations: city,
+    platforms: [Platform { name: "ps5", layout: ps5 }, Platform { name: "xbox", layout: xbox }],
+    script: Script { prompts },
+  }
 }
 
 // Every moment of play in `city`, written out by hand.

@@ -1,0 +1,120 @@
+// A game's work in progress, and the problems that keep it from being released.
+import json { Json }
+import ./layouts { Binding, find_clashes, is_unambiguous, Layout }
+import ./names { Name }
+import ./prompts { Instruction, Script }
+import ./situations { is_declared, Situations }
+
+pub data Platform { name: Name, layout: Layout }
+
+// Different people edit these parts at different times, so they needn't agree until a release.
+pub data Draft { situations: Situations, platforms: List<Platform>, script: Script }
+
+pub type Problem =
+  | clash(Clashing)
+  | unknown_button(BadBinding)
+  | binding_in_unknown_situation(BadBinding)
+  | unbound_action(BadMention)
+  | prompt_in_unknown_situation(BadPlace)
+  | prompt_for_unknown_platform(BadTarget)
+
+pub Problem is Json { tag = :member("kind") }
+
+pub data Clashing { platform: Text, first: Binding, second: Binding }
+pub data BadBinding { platform: Text, binding: Binding }
+pub data BadMention { platform: Text, prompt: Text, action: Text }
+pub data BadPlace { prompt: Text, situation: Text }
+pub data BadTarget { prompt: Text, platform: Text }
+
+// One platform's prompts, as far as they can be filled in, and that platform's problems.
+pub data Preview { prompts: List<Instruction>, problems: List<Problem> }
+
+pub fn Draft.preview(self, platform: Platform) -> Preview {
+  claim every prompt in result.prompts { prompt.is_backed_by(platform.layout.bindings) }
+  claim if result.problems.is_empty() {
+    is_playable(@situations, platform.layout) and covers(result.prompts, @script, platform.name)
+  }
+
+  var prompts = List<Instruction>(), problems = layout_problems(@situations, platform)
+  for prompt in @script.prompts.filter(prompt => prompt.is_for(platform.name)) {
+    instruction = prompt.instruction(platform.layout.bindings, @script.wording) catch unbound {
+      problems.push(:unbound_action(BadMention {
+        platform: platform.name,
+        prompt: prompt.id,
+        action: unbound.action,
+      }))
+
+      continue
+    }
+
+    prompts.push(instruction)
+  }
+
+  Preview { prompts, problems }
+}
+
+fn layout_problems(all: Situations, platform: Platform) -> List<Problem> {
+  claim if result.is_empty() { is_playable(all, platform.layout) }
+
+  var problems = List<Problem>()
+  for binding in platform.layout.bindings {
+    if not is_declared(all, binding.situation) {
+      problems.push(:binding_in_unknown_situation(BadBinding { platform: platform.name, binding }))
+    }
+
+    if not platform.layout.can_perform(binding.control) {
+      problems.push(:unknown_button(BadBinding { platform: platform.name, binding }))
+    }
+  }
+
+  for clash in find_clashes(all, platform.layout.bindings) {
+    problems.push(:clash(Clashing {
+      platform: platform.name,
+      first: clash.first,
+      second: clash.second,
+    }))
+  }
+
+  problems
+}
+
+// The problems that belong to no one platform.
+pub fn Draft.script_problems(self) -> List<Problem> {
+  var problems = List<Problem>()
+  for prompt in @script.prompts {
+    if not is_declared(@situations, prompt.situation) {
+      problems.push(:prompt_in_unknown_situation(BadPlace {
+        prompt: prompt.id,
+        situation: prompt.situation,
+      }))
+    }
+
+    // A misspelled platform would otherwise drop the prompt without a word.
+    for platform in prompt.platforms {
+      if not @platforms.any(known => known.name == platform) {
+        problems.push(:prompt_for_unknown_platform(BadTarget { prompt: prompt.id, platform }))
+      }
+    }
+  }
+
+  problems
+}
+
+pub fn Draft.problems(self) -> List<Problem> {
+  @script_problems() + @platforms.flat_map(platform => @preview(platform).problems)
+}
+
+// No input triggers two actions, and the controller has every button that a binding needs.
+pub spec fn is_playable(all: Situations, layout: Layout) -> Bool {
+  is_unambiguous(all, layout.bindings) and every binding in layout.bindings {
+    layout.buttons.has(binding.control.button)
+      and every modifier in binding.control.modifiers { layout.buttons.has(modifier) }
+  }
+}
+
+// These are the script's prompts for this platform, in order, with none left out or added.
+pub spec fn covers(instructions: [Instruction], script: Script, platform: Str) -> Bool {
+  wanted = script.prompts.filter(prompt => prompt.is_for(platform))
+  instructions.size == wanted.size
+    and every i in 0..wanted.size { instructions[i].is_from(wanted[i]) }
+}
