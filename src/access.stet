@@ -4,14 +4,18 @@ import error
 import server/http { SignedIn }
 import server/private_rows { Private, Reader }
 import server/saved_state { Tx }
+import ./drafts { Draft, Platform }
+import ./prompts { Script }
 import ./state { admin_role, Game, Role, State }
 
-pub type Task = fetch_editions | manage_team
+pub type Task = fetch_editions | see_draft | design | write_prompts | manage_team
 
 table may(role: Role, task: Task) -> Bool {
-  :producer | _               => true
-  _         | :fetch_editions => true
-  _         | _               => false
+  :producer | _                            => true
+  :designer | :see_draft or :design        => true
+  :writer   | :see_draft or :write_prompts => true
+  _         | :fetch_editions              => true
+  _         | _                            => false
 }
 
 // Someone's access to one game.
@@ -58,6 +62,21 @@ pub fn Viewer.game_id(self) -> Str { @reader.owner }
 
 pub fn Viewer.game(self, state: State) -> Game {
   @open(state.games.get(@game_id()) else panic("games are never removed"))
+}
+
+pub fn Viewer.draft(self, state: State) -> Draft {
+  claim @role is not :support
+
+  if not may(@role, :see_draft) { panic("the route admits its caller for a task on the draft") }
+  game = @game_id()
+  Draft {
+    situations: state.situations.get(game).map(stored => @open(stored)) else [],
+    platforms: state.layouts.all()
+      .under(game)
+      .to_list()
+      .map((((_, name), stored)) => Platform { name, layout: @open(stored) }),
+    script: state.scripts.get(game).map(stored => @open(stored)) else Script {},
+  }
 }
 
 fn Viewer.open<T: Copy + Owned>(self, stored: Private<T>) -> T {

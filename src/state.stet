@@ -3,7 +3,10 @@ import json { Json }
 import server/private_rows { Private }
 import server/saved_state { Tx }
 import server/store
+import ./layouts { Layout }
 import ./names { Title }
+import ./prompts { Script }
+import ./situations { Situations }
 
 // The account role of the studio's admin, who counts as a producer of every game.
 pub const admin_role = 1
@@ -24,6 +27,15 @@ pub type State {
   pub games: store.Table<Text, Private<Game>> = store.Table(),
   // By game and member.
   pub seats: store.Table<(Text, Text), Role, store.InMemory, SeatIndexes> = store.Table(),
+
+  // The parts of the draft. Layouts are by game and platform.
+  pub situations: store.Table<Text, Private<Situations>> = store.Table(),
+  pub layouts: store.Table<(Text, Text), Private<Layout>> = store.Table(),
+  pub scripts: store.Table<Text, Private<Script>> = store.Table(),
+
+  // The draft's revision, and the revision in which each of its parts was last saved or removed.
+  pub revisions: store.Table<Text, Int> = store.Table(),
+  pub last_edits: store.Table<(Text, Text), Int> = store.Table(),
 }
 
 pub State is store.Tables
@@ -34,6 +46,9 @@ pub const database = saved_state.Database<State>.new()
 pub fn State.role(self, game: Str, member: Str, account_role: Int) -> Role? {
   if account_role >= admin_role { :producer } else { @seats.get((game, member)) }
 }
+
+// How many times a game's draft has been edited.
+pub fn State.revision(self, game: Str) -> Int { @revisions.get(game) else 0 }
 
 // Takes someone who has deleted their account off every team. Their work stays with the game.
 pub fn State.remove_member(edit self, edit tx: Tx, _member_id: Str) {
@@ -46,16 +61,60 @@ pub State is saved_state.Stored {
   keeps_members = true
 
   fn rules(before: State, after: State, edit tx: Tx) {
-    State { games, seats } = after  // A new table won't compile until it's listed here.
+    // A new table won't compile until it's listed here.
+    State { games, seats, situations: _, layouts: _, scripts: _, revisions: _, last_edits: _ } =
+      after
+    draft_rules(before, after, edit tx)
 
     by_admin = games.all_changes(before.games, (_, _, _) => tx.role >= admin_role)
     tx.guard_rule("only an admin adds a game", by_admin)
 
     team_by_producer = seats.all_changes(before.seats, ((game, member), _, seat) => {
       is_leaving = member == tx.user_id and seat is none
-      is_leaving or before.role(game, tx.user_id, tx.role) is some(:producer)
+      is_leaving or is_by(:producer, before, tx, game)
     })
 
     tx.guard_rule("only a producer changes the team", team_by_producer)
   }
+}
+
+fn draft_rules(before: State, after: State, edit tx: Tx) {
+  by_designer = after.situations.all_changes(
+    before.situations,
+    (game, _, _) => is_by(:designer, before, tx, game),
+  )
+    and after.layouts.all_changes(
+      before.layouts,
+      ((game, _), _, _) => is_by(:designer, before, tx, game),
+    )
+  tx.guard_rule("only a designer changes situations and layouts", by_designer)
+
+  by_writer =
+    after.scripts.all_changes(before.scripts, (game, _, _) => is_by(:writer, before, tx, game))
+  tx.guard_rule("only a writer changes prompts", by_writer)
+
+  // So a revision stands for one draft, and a producer can name the one that they looked at.
+  is_counted = after.situations.all_changes(
+    before.situations,
+    (game, _, _) => is_revised(before, after, game),
+  )
+    and after.layouts.all_changes(
+      before.layouts,
+      ((game, _), _, _) => is_revised(before, after, game),
+    )
+    and after.scripts.all_changes(before.scripts, (game, _, _) => is_revised(before, after, game))
+    and after.revisions.all_changes(
+      before.revisions,
+      (game, _, _) => is_revised(before, after, game),
+    )
+  tx.guard_rule("each edit makes a new revision", is_counted)
+}
+
+// Whether the change is made by someone who had this role in the game, or by its producer.
+fn is_by(role: Role, before: State, tx: Tx, game: Str) -> Bool {
+  before.role(game, tx.user_id, tx.role) is some(held) and (held == role or held is :producer)
+}
+
+fn is_revised(before: State, after: State, game: Str) -> Bool {
+  after.revision(game) > before.revision(game)
 }

@@ -1,6 +1,8 @@
 // These tests break each rule in `State.rules` on purpose. The routes never do, so nothing else
 // would notice if a rule were weakened.
 
+import ./samples { ready_draft }
+
 // The game "g", in which each person's id is the name of their role.
 fn staffed_game() -> State {
   var state = State {}
@@ -30,4 +32,36 @@ test "only a producer changes the team, but anyone may leave it" {
   expect refusal("writer", state => state.seats.put(("g", "writer"), :producer)) == rule
   expect refusal("writer", state => state.seats.remove(("g", "designer"))) == rule
   expect refusal("writer", state => state.seats.remove(("g", "writer"))) == ""
+}
+
+type Part = situations | layout | script
+
+fn save(edit state: State, part: Part) {
+  draft = ready_draft()
+  match part {
+    :situations => state.situations.put("g", Private("g", draft.situations))
+    :layout => state.layouts.put(("g", "ps5"), Private("g", draft.platforms[0].layout))
+    :script => state.scripts.put("g", Private("g", draft.script))
+  }
+}
+
+test "each part of a draft is changed by its own role, or by a producer" {
+  (part, member) = (each(Part.all), each("producer", "designer", "writer", "support", "stranger"))
+  broken = refusal(member, state => {
+    save(edit state, part)
+    state.revisions.put("g", 1)
+  })
+
+  owner = if part is :script { "writer" } else { "designer" }
+  if member == owner or member == "producer" {
+    expect broken == ""
+  } else {
+    expect broken.starts_with("only a {owner}")
+  }
+}
+
+test "each edit makes a new revision" {
+  rule = "each edit makes a new revision"
+  expect refusal("producer", state => save(edit state, each(Part.all))) == rule
+  expect refusal("producer", state => state.revisions.put("g", -1)) == rule
 }

@@ -1,7 +1,11 @@
 // Helpers for the tests that run the real server on a simulated network, disk and clock.
 import json
 import server/scenarios { Reply, TestClient, anonymous, as_user }
+import ./layouts { Layout }
 import ./main
+import ./prompts { Script }
+import ./samples { ready_draft }
+import ./situations { Situation }
 
 pub fn with_server(scene: fn()) {
   scenarios.run(main.main, settings: ["ADMIN_NAME=admin", "ADMIN_PASSWORD=admin password"], scene)
@@ -46,4 +50,37 @@ fn hire(by: TestClient, path: Str, name: Str, role: Str) -> TestClient {
   person = sign_up(name)
   expect give_role(by, path, name, role).status() == 200
   person
+}
+
+pub fn Team.save_situations(self, based_on: Int, situations: List<Situation>) -> Reply {
+  body = json.object().put("based_on", based_on).put("situations", situations)
+  @designer.put("{@path}/draft/situations", body.finish())
+}
+
+pub fn Team.save_layout(self, based_on: Int, platform: Str, layout: Layout) -> Reply {
+  body = json.object()
+    .put("based_on", based_on)
+    .put("buttons", layout.buttons)
+    .put("bindings", layout.bindings)
+  @designer.put("{@path}/draft/layouts/{platform}", body.finish())
+}
+
+pub fn Team.save_script(self, based_on: Int, script: Script) -> Reply {
+  body = json.object()
+    .put("based_on", based_on)
+    .put("wording", script.wording)
+    .put("prompts", script.prompts)
+  @writer.put("{@path}/draft/script", body.finish())
+}
+
+// A team whose game has the sample draft, at revision 4.
+pub fn ready_team(title: Str) -> Team {
+  (team, draft) = (new_team(title), ready_draft())
+  expect team.save_situations(0, draft.situations).status() == 200
+  for platform in draft.platforms {
+    expect team.save_layout(0, platform.name, platform.layout).status() == 200
+  }
+
+  expect team.save_script(0, draft.script).int_at("revision") == 4
+  team
 }
