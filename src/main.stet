@@ -14,6 +14,7 @@ import ./access
 import ./accounts
 import ./drafting
 import ./games
+import ./reviewing
 import ./state { admin_role, database }
 
 // A game's rows can only be read for someone whom src/access.stet has admitted to that game.
@@ -23,6 +24,7 @@ fn add_routes(edit router: http.Router<Text>) {
   accounts.add_routes(edit router)
   games.add_routes(edit router)
   drafting.add_routes(edit router)
+  reviewing.add_routes(edit router)
   router.health("/healthz", () => true)
 }
 
