@@ -1,0 +1,59 @@
+import ./layouts { Bindings, Layout }
+import ./prompts { Prompt, Script }
+import ./samples { bind, city, moments, Place, play, ready_draft, SmallBinding, Verb }
+
+test "a draft with no problems has an edition for each platform" {
+  expect editions_of(ready_draft()) is some([ps5, xbox])
+    and (ps5.platform, ps5.prompts.size, xbox.platform, xbox.prompts.size) == ("ps5", 2, "xbox", 1)
+}
+
+test "a problem on one platform holds back them all" {
+  var draft = ready_draft()
+  draft.platforms[1].layout.bindings.push(bind("phone", "answer", "LB"))
+  expect editions_of(draft) is none
+}
+
+test "so does a prompt for a platform that doesn't exist" {
+  var draft = ready_draft()
+  draft.script.prompts[1].platforms = ["ps6"]
+  expect editions_of(draft) is none
+}
+
+// Reads an instruction's words as a player would.
+fn input_for(text: Str) -> controls.Control {
+  var steps = text.split_text(" + ").map(step => step.cut(' '))
+  (verb, button) = steps.pop() else panic("there's a step")
+  controls.Control {
+    button: button else panic("a step has a button"),
+    press: if verb == "Hold" { :hold } else { :tap },
+    modifiers: steps.map(((_, modifier)) => copy (modifier else panic("a step has a button"))),
+  }
+}
+
+test "a draft is released just when it plays well, and then its words do what they promise" (
+  drawn: List<SmallBinding>,
+  place: Place,
+  verb: Verb,
+) {
+  bindings = Bindings.of(drawn.map(small => small.binding())) else return
+  prompt = Prompt { id: "p", situation: city[place].name, text: "\{{verb.name}}" }
+  draft = Draft {
+    situations: city,
+    platforms: [Platform { name: "pad", layout: Layout { buttons: ["a", "b", "c"], bindings } }],
+    script: Script { prompts: [prompt] },
+  }
+
+  on_screen = moments().filter(active => active.has(prompt.situation))
+  can_obey = on_screen.all(active => {
+    bindings.any(binding => active.has(binding.situation) and binding.action == verb.name)
+  })
+
+  editions = editions_of(draft)
+  expect (editions is not none) == (can_obey and layouts.find_clashes(city, bindings).is_empty())
+  if editions is not some([edition]) { return }
+
+  input = input_for(edition.prompts[0].text)
+  for active in on_screen {
+    expect play(edition.bindings, active, input).keys() == [verb.name]
+  }
+}
