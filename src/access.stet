@@ -4,11 +4,13 @@ import error
 import server/http { SignedIn }
 import server/private_rows { Private, Reader }
 import server/saved_state { Tx }
+import server/store
 import ./drafts { Draft, Platform }
+import ./editions { Edition }
 import ./prompts { Script }
-import ./state { admin_role, Game, Role, State }
+import ./state { admin_role, Game, Release, Role, State }
 
-pub type Task = fetch_editions | see_draft | design | write_prompts | manage_team
+pub type Task = fetch_editions | see_draft | design | write_prompts | release | manage_team
 
 table may(role: Role, task: Task) -> Bool {
   :producer | _                            => true
@@ -77,6 +79,23 @@ pub fn Viewer.draft(self, state: State) -> Draft {
       .map((((_, name), stored)) => Platform { name, layout: @open(stored) }),
     script: state.scripts.get(game).map(stored => @open(stored)) else Script {},
   }
+}
+
+pub type PageSize = Int where 1 <= it <= 200
+
+// A page of the game's releases with their revisions, newest first.
+pub fn Viewer.releases(
+  self,
+  state: State,
+  cursor: Str,
+  limit: PageSize,
+) -> store.Page<(Int, Release)> {
+  rows = state.releases.all().under(@game_id()).reversed()
+  rows.page(cursor, limit, ((_, revision), stored) => (revision, @open(stored)))
+}
+
+pub fn Viewer.edition(self, state: State, platform: Str, revision: Int) -> Edition {
+  @open(error.found(state.editions.get((@game_id(), platform, revision))))
 }
 
 fn Viewer.open<T: Copy + Owned>(self, stored: Private<T>) -> T {

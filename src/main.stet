@@ -14,6 +14,7 @@ import ./access
 import ./accounts
 import ./drafting
 import ./games
+import ./releasing
 import ./reviewing
 import ./state { admin_role, database }
 
@@ -25,6 +26,7 @@ fn add_routes(edit router: http.Router<Text>) {
   games.add_routes(edit router)
   drafting.add_routes(edit router)
   reviewing.add_routes(edit router)
+  releasing.add_routes(edit router)
   router.health("/healthz", () => true)
 }
 

@@ -1,7 +1,7 @@
 // The kinds of short text that people give to things.
 import unicode
 
-// A game's title.
+// A game's title, or a release's label.
 pub type Title = Text where is_line(it, 200), "must be one line of 1 to 200 bytes"
 
 // What a game's code calls an action, a prompt, a platform or a group. Each has just one spelling.

@@ -3,6 +3,7 @@ import json { Json }
 import server/private_rows { Private }
 import server/saved_state { Tx }
 import server/store
+import ./editions { Edition }
 import ./layouts { Layout }
 import ./names { Title }
 import ./prompts { Script }
@@ -12,6 +13,8 @@ import ./situations { Situations }
 pub const admin_role = 1
 
 pub data Game { title: Title }
+
+pub data Release { label: Text, released_at: Moment, platforms: List<Text> }
 
 pub type Role = producer | designer | writer | support
 pub Role is Json
@@ -36,6 +39,10 @@ pub type State {
   // The draft's revision, and the revision in which each of its parts was last saved or removed.
   pub revisions: store.Table<Text, Int> = store.Table(),
   pub last_edits: store.Table<(Text, Text), Int> = store.Table(),
+
+  // A release goes by the revision that was released. Editions are by game, platform and revision.
+  pub releases: store.Table<(Text, Int), Private<Release>> = store.Table(),
+  pub editions: store.Table<(Text, Text, Int), Private<Edition>> = store.Table(),
 }
 
 pub State is store.Tables
@@ -62,9 +69,20 @@ pub State is saved_state.Stored {
 
   fn rules(before: State, after: State, edit tx: Tx) {
     // A new table won't compile until it's listed here.
-    State { games, seats, situations: _, layouts: _, scripts: _, revisions: _, last_edits: _ } =
-      after
+    State {
+      games,
+      seats,
+      situations: _,
+      layouts: _,
+      scripts: _,
+      revisions: _,
+      last_edits: _,
+      releases: _,
+      editions: _,
+    } = after
+
     draft_rules(before, after, edit tx)
+    release_rules(before, after, edit tx)
 
     by_admin = games.all_changes(before.games, (_, _, _) => tx.role >= admin_role)
     tx.guard_rule("only an admin adds a game", by_admin)
@@ -108,6 +126,37 @@ fn draft_rules(before: State, after: State, edit tx: Tx) {
       (game, _, _) => is_revised(before, after, game),
     )
   tx.guard_rule("each edit makes a new revision", is_counted)
+}
+
+fn release_rules(before: State, after: State, edit tx: Tx) {
+  are_final = after.releases.all_old_rows(before.releases, _ => false)
+    and after.editions.all_old_rows(before.editions, _ => false)
+  tx.guard_rule("a release never changes", are_final)
+
+  by_producer = after.releases.all_changes(
+    before.releases,
+    ((game, _), _, _) => is_by(:producer, before, tx, game),
+  )
+  tx.guard_rule("only a producer releases", by_producer)
+
+  is_current = after.releases.all_changes(before.releases, ((game, revision), _, _) => {
+    revision == before.revision(game) and revision == after.revision(game)
+  })
+
+  tx.guard_rule("only the current draft is released", is_current)
+
+  none_missing = after.releases.all_changes(before.releases, ((game, revision), _, _) => {
+    after.layouts.all()
+      .under(game)
+      .keys()
+      .all(((_, platform)) => after.editions.has((game, platform, revision)))
+  })
+
+  none_apart = after.editions.all_changes(before.editions, ((game, _, revision), _, _) => {
+    after.releases.has((game, revision)) and not before.releases.has((game, revision))
+  })
+
+  tx.guard_rule("every platform goes live together", none_missing and none_apart)
 }
 
 // Whether the change is made by someone who had this role in the game, or by its producer.

@@ -3,11 +3,18 @@
 
 import ./samples { ready_draft }
 
-// The game "g", in which each person's id is the name of their role.
+// The game "g", in which each person's id is the name of their role. Its draft is at revision 2,
+// and revision 1 was released.
 fn staffed_game() -> State {
   var state = State {}
   state.games.put("g", Private("g", Game { title: "Kurier" }))
   for role in Role.all { state.seats.put(("g", role.name), role) }
+  for platform in ready_draft().platforms {
+    state.layouts.put(("g", platform.name), Private("g", platform.layout))
+  }
+
+  publish(edit state, 1, ["ps5"])
+  state.revisions.put("g", 2)
   state
 }
 
@@ -40,7 +47,7 @@ fn save(edit state: State, part: Part) {
   draft = ready_draft()
   match part {
     :situations => state.situations.put("g", Private("g", draft.situations))
-    :layout => state.layouts.put(("g", "ps5"), Private("g", draft.platforms[0].layout))
+    :layout => state.layouts.put(("g", "ps5"), Private("g", draft.platforms[1].layout))
     :script => state.scripts.put("g", Private("g", draft.script))
   }
 }
@@ -49,7 +56,7 @@ test "each part of a draft is changed by its own role, or by a producer" {
   (part, member) = (each(Part.all), each("producer", "designer", "writer", "support", "stranger"))
   broken = refusal(member, state => {
     save(edit state, part)
-    state.revisions.put("g", 1)
+    state.revisions.put("g", 3)
   })
 
   owner = if part is :script { "writer" } else { "designer" }
@@ -63,5 +70,34 @@ test "each part of a draft is changed by its own role, or by a producer" {
 test "each edit makes a new revision" {
   rule = "each edit makes a new revision"
   expect refusal("producer", state => save(edit state, each(Part.all))) == rule
-  expect refusal("producer", state => state.revisions.put("g", -1)) == rule
+  expect refusal("producer", state => state.revisions.put("g", 1)) == rule
+}
+
+fn publish(edit state: State, revision: Int, platforms: [Text]) {
+  release = Release { label: "1.0", released_at: Moment.epoch(), platforms }
+  state.releases.put(("g", revision), Private("g", release))
+  for platform in platforms { add_edition(edit state, platform, revision) }
+}
+
+fn add_edition(edit state: State, platform: Str, revision: Int) {
+  built = editions.editions_of(ready_draft()) else panic("the sample has no problems")
+  state.editions.put(("g", platform, revision), Private("g", built[0]))
+}
+
+test "a producer releases the current draft, for every platform at once" {
+  expect refusal("producer", state => publish(edit state, 2, ["ps5", "xbox"])) == ""
+  expect refusal("designer", state => publish(edit state, 2, ["ps5", "xbox"]))
+    == "only a producer releases"
+  expect refusal("producer", state => publish(edit state, 3, ["ps5", "xbox"]))
+    == "only the current draft is released"
+
+  rule = "every platform goes live together"
+  expect refusal("producer", state => publish(edit state, 2, ["ps5"])) == rule
+  expect refusal("producer", state => add_edition(edit state, "xbox", each(1, 2))) == rule
+}
+
+test "a release never changes" {
+  rule = "a release never changes"
+  expect refusal("producer", state => state.releases.remove(("g", 1))) == rule
+  expect refusal("producer", state => state.editions.remove(("g", "ps5", 1))) == rule
 }

@@ -84,3 +84,8 @@ pub fn ready_team(title: Str) -> Team {
   expect team.save_script(0, draft.script).int_at("revision") == 4
   team
 }
+
+pub fn Team.release(self, revision: Int) -> Reply {
+  body = json.object().put("revision", revision).put("label", "Patch {revision}")
+  @producer.post("{@path}/releases", body.finish())
+}

@@ -1,0 +1,143 @@
+// The routes with which a producer releases a draft, and others fetch its editions.
+import error
+import json { Json }
+import server/http { Created, Reply, Request, Response, SignedIn }
+import server/private_rows { Private }
+import server/verbs { Verbs }
+import ./access { PageSize }
+import ./controls { Button }
+import ./editions { Edition, editions_of }
+import ./layouts { Binding }
+import ./names { Name, Title }
+import ./prompts { Instruction }
+import ./situations { Situation }
+import ./state { database, Release }
+
+pub fn add_routes(edit router: http.Router<Text>) {
+  router.write("POST /games/:game/releases", release)
+  router.read("GET /games/:game/releases", list)
+  router.read("GET /games/:game/releases/:revision/editions/:platform", show_edition)
+  router.read("GET /games/:game/editions/:platform", show_live_edition)
+}
+
+data NewRelease is Json { revision: Int, label: Title }
+
+data ReleaseResponse is Json {
+  revision: Int,
+  label: Text,
+  released_at: Moment,
+  platforms: List<Text>,
+}
+
+fn summary(revision: Int, made: Release) -> ReleaseResponse {
+  ReleaseResponse {
+    revision,
+    label: made.label,
+    released_at: made.released_at,
+    platforms: made.platforms,
+  }
+}
+
+fn release(caller: SignedIn<Text>, request: Request, game: Str, new: NewRelease) -> Response {
+  // Checking a large draft would hold up every other write, so that's done before the change. The
+  // refusals wait for the change, so that a repeated request gets its first response.
+  (checked_revision, built) = database.read(request, state => {
+    draft = access.viewer_for(state, caller, game, :release).draft(state)
+    (state.revision(game), editions_of(draft))
+  })
+
+  database.write(request, caller, (state, tx) => {
+    _ = access.writer_for(state, tx, game, :release)
+    revision = new.revision
+    if state.releases.has((game, revision)) {
+      fail error.conflict("that revision is already released", code: "already_released")
+    }
+
+    if revision != checked_revision or revision != state.revision(game) {
+      fail error.conflict("that isn't the draft's current revision", code: "not_current")
+    }
+
+    editions = built else fail error.conflict("the draft has problems", code: "has_problems")
+    if editions.is_empty() {
+      fail error.conflict("the draft has no layout", code: "no_layouts")
+    }
+
+    for edition in editions {
+      state.editions.insert((game, edition.platform, revision), Private(game, edition))
+    }
+
+    made = Release {
+      label: new.label,
+      released_at: tx.now,
+      platforms: editions.map(edition => edition.platform),
+    }
+
+    state.releases.insert((game, revision), Private(game, made))
+    Created(summary(revision, made)).respond()
+  })
+}
+
+data Wanted is http.Query { from: Text = "", limit: PageSize = 50 }
+data Releases { releases: List<ReleaseResponse>, next: Text? }
+Releases is Json { writes_null = true }
+
+fn list(caller: SignedIn<Text>, request: Request, game: Str, wanted: Wanted) -> Releases {
+  database.read(request, state => {
+    viewer = access.viewer_for(state, caller, game, :fetch_editions)
+    page = viewer.releases(state, wanted.from, wanted.limit)
+    Releases {
+      releases: page.items.map(((revision, made)) => summary(revision, made)),
+      next: page.next,
+    }
+  })
+}
+
+// Bindings and prompts are only ever sent together, so a client can't get them from two releases.
+data EditionResponse is Json {
+  revision: Int,
+  platform: Text,
+  situations: List<Situation>,
+  buttons: List<Button>,
+  bindings: List<Binding>,
+  prompts: List<Instruction>,
+}
+
+fn response_for(revision: Int, edition: Edition) -> EditionResponse {
+  EditionResponse {
+    revision,
+    platform: edition.platform,
+    situations: edition.situations,
+    buttons: edition.buttons,
+    bindings: edition.bindings,
+    prompts: edition.prompts,
+  }
+}
+
+fn show_edition(
+  caller: SignedIn<Text>,
+  request: Request,
+  game: Str,
+  revision: Int,
+  platform: Name,
+) -> EditionResponse {
+  database.read(request, state => {
+    viewer = access.viewer_for(state, caller, game, :fetch_editions)
+    response_for(revision, viewer.edition(state, platform, revision))
+  })
+}
+
+// A platform that's dropped from the draft keeps its last edition, since its builds are still
+// played.
+fn show_live_edition(
+  caller: SignedIn<Text>,
+  request: Request,
+  game: Str,
+  platform: Name,
+) -> EditionResponse {
+  database.read(request, state => {
+    viewer = access.viewer_for(state, caller, game, :fetch_editions)
+    newest = state.editions.all().under((game, platform)).reversed().limit(1).keys()
+    (_, _, revision) = error.found(newest.first())
+    response_for(revision, viewer.edition(state, platform, revision))
+  })
+}

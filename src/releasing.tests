@@ -1,0 +1,75 @@
+import server/scenarios
+import ./layouts { Layout }
+import ./samples { bind, ready_draft }
+import ./studio { new_team, ready_team, Team, with_server }
+
+// The sample's PS5 layout, with `fire` moved from R2 to a hold of another button.
+fn fire_on(button: Button) -> Layout {
+  var layout = ready_draft().platforms[0].layout
+  layout.bindings[0] = bind("driving/aiming", "fire", button, :hold)
+  layout
+}
+
+// An edition's revision, its binding for `fire`, and the prompt that mentions that.
+fn fetch(team: Team, route: Str) -> (Int, Text, Text) {
+  edition = team.support.get("{team.path}/{route}")
+  (
+    edition.int_at("revision"),
+    edition.text_at("bindings.0.control.button"),
+    edition.text_at("prompts.0.text"),
+  )
+}
+
+test "a changed binding and its prompt go live together, and the old edition stays" with scenarios {
+  with_server(() => {
+    team = ready_team("kurier")
+    expect team.support.get("{team.path}/editions/ps5").status() == 404
+    expect team.release(4).json_at("platforms") == `["ps5","xbox"]`
+
+    expect team.save_layout(4, "ps5", fire_on("Cross")).status() == 200
+    expect fetch(team, "editions/ps5") == (4, "R2", "Press R2 to shoot")
+
+    expect team.release(5).status() == 201
+    expect fetch(team, "editions/ps5") == (5, "Cross", "Hold Cross to shoot")
+    expect fetch(team, "editions/xbox") == (5, "A", "Hold LB + Hold A to shoot")
+    expect fetch(team, "releases/4/editions/ps5") == (4, "R2", "Press R2 to shoot")
+    expect team.support.get("{team.path}/releases/3/editions/ps5").status() == 404
+  })
+}
+
+test "a release is refused unless a producer names the current draft, and it's sound"
+    with scenarios {
+  with_server(() => {
+    expect new_team("empty").release(0).text_at("error") == "no_layouts"
+
+    team = ready_team("kurier")
+    expect Team { ..team, producer: team.designer }.release(4).status() == 403
+    for revision in [3, 5] {
+      expect team.release(revision).text_at("error") == "not_current"
+    }
+
+    expect team.release(4).status() == 201
+    expect team.release(4).text_at("error") == "already_released"
+
+    expect team.save_layout(4, "ps5", fire_on("RT")).status() == 200
+    expect team.release(5).text_at("error") == "has_problems"
+    expect fetch(team, "editions/xbox").0 == 4
+  })
+}
+
+test "a dropped platform keeps its last edition, and releases are listed newest first"
+    with scenarios {
+  with_server(() => {
+    team = ready_team("kurier")
+    expect team.release(4).status() == 201
+    expect team.designer.delete("{team.path}/draft/layouts/xbox?based_on=4").status() == 200
+    expect team.release(5).json_at("platforms") == `["ps5"]`
+    expect fetch(team, "editions/xbox").0 == 4
+    expect team.support.get("{team.path}/releases/5/editions/xbox").status() == 404
+
+    first = team.support.get("{team.path}/releases?limit=1")
+    second = team.support.get("{team.path}/releases?limit=1&from={first.text_at("next")}")
+    expect first.text_at("releases.0.label") == "Patch 5"
+      and second.int_at("releases.0.revision") == 4
+  })
+}
