@@ -1,7 +1,9 @@
 // Who may do what. Handlers look inside a game's rows only through these functions, and don't test
 // the caller themselves.
 import error
+import server/api_keys
 import server/http { SignedIn }
+import server/members { Members }
 import server/private_rows { Private, Reader }
 import server/saved_state { Tx }
 import server/store
@@ -41,6 +43,14 @@ pub fn writer_for(state: State, tx: Tx, game: Str, task: Task) -> Viewer {
 
   role = permitted_role(state, game, state.role(game, tx.user_id, tx.role), task)
   Viewer { reader: private_rows.read_as(game), role }
+}
+
+// Admits anyone on the team to what's released, and also a build that has one of the game's keys.
+pub fn fetcher_for(state: State, accounts: Members, caller: SignedIn<Text>, game: Str) -> Viewer {
+  key_game =
+    api_keys.team_of(accounts, caller) else return viewer_for(state, caller, game, :fetch_editions)
+  if key_game != game { fail error.not_found() }
+  Viewer { reader: private_rows.read_as(key_game), role: :support }
 }
 
 // An outsider gets 404, as if the game didn't exist.

@@ -12,6 +12,7 @@ import server/private_rows
 import server/saved_state
 import ./access
 import ./accounts
+import ./build_keys
 import ./drafting
 import ./games
 import ./releasing
@@ -19,7 +20,11 @@ import ./reviewing
 import ./state { admin_role, database }
 
 // A game's rows can only be read for someone whom src/access.stet has admitted to that game.
-claim never uses private_rows.read_as except [access.viewer_for, access.writer_for]
+claim never uses private_rows.read_as except [
+  access.viewer_for,
+  access.writer_for,
+  access.fetcher_for,
+]
 
 fn add_routes(edit router: http.Router<Text>) {
   accounts.add_routes(edit router)
@@ -27,6 +32,7 @@ fn add_routes(edit router: http.Router<Text>) {
   drafting.add_routes(edit router)
   reviewing.add_routes(edit router)
   releasing.add_routes(edit router)
+  build_keys.add_routes(edit router)
   router.health("/healthz", () => true)
 }
 
@@ -43,7 +49,7 @@ fn main() {
   http_config = http.Config {
     max_body: 65_536,
     staff_role: admin_role,
-    logged_params: ["game", "member", "platform"],
+    logged_params: ["game", "member", "platform", "key"],
   }
 
   // Check the settings first, since opening the data may upgrade it, and that can't be undone.

@@ -15,9 +15,13 @@ import ./state { database, Release }
 
 pub fn add_routes(edit router: http.Router<Text>) {
   router.write("POST /games/:game/releases", release)
-  router.read("GET /games/:game/releases", list)
-  router.read("GET /games/:game/releases/:revision/editions/:platform", show_edition)
-  router.read("GET /games/:game/editions/:platform", show_live_edition)
+
+  // These are the only routes that take a build's key.
+  router.with(http.Options { caller_kinds: ["_", "team_key"] }, group => {
+    group.read("GET /games/:game/releases", list)
+    group.read("GET /games/:game/releases/:revision/editions/:platform", show_edition)
+    group.read("GET /games/:game/editions/:platform", show_live_edition)
+  })
 }
 
 data NewRelease is Json { revision: Int, label: Title }
@@ -82,8 +86,9 @@ data Releases { releases: List<ReleaseResponse>, next: Text? }
 Releases is Json { writes_null = true }
 
 fn list(caller: SignedIn<Text>, request: Request, game: Str, wanted: Wanted) -> Releases {
+  accounts = database.members()
   database.read(request, state => {
-    viewer = access.viewer_for(state, caller, game, :fetch_editions)
+    viewer = access.fetcher_for(state, accounts, caller, game)
     page = viewer.releases(state, wanted.from, wanted.limit)
     Releases {
       releases: page.items.map(((revision, made)) => summary(revision, made)),
@@ -120,8 +125,9 @@ fn show_edition(
   revision: Int,
   platform: Name,
 ) -> EditionResponse {
+  accounts = database.members()
   database.read(request, state => {
-    viewer = access.viewer_for(state, caller, game, :fetch_editions)
+    viewer = access.fetcher_for(state, accounts, caller, game)
     response_for(revision, viewer.edition(state, platform, revision))
   })
 }
@@ -134,8 +140,9 @@ fn show_live_edition(
   game: Str,
   platform: Name,
 ) -> EditionResponse {
+  accounts = database.members()
   database.read(request, state => {
-    viewer = access.viewer_for(state, caller, game, :fetch_editions)
+    viewer = access.fetcher_for(state, accounts, caller, game)
     newest = state.editions.all().under((game, platform)).reversed().limit(1).keys()
     (_, _, revision) = error.found(newest.first())
     response_for(revision, viewer.edition(state, platform, revision))

@@ -89,3 +89,9 @@ pub fn Team.release(self, revision: Int) -> Reply {
   body = json.object().put("revision", revision).put("label", "Patch {revision}")
   @producer.post("{@path}/releases", body.finish())
 }
+
+// A game build with a new key, and that key's id.
+pub fn Team.new_build(self, name: Str) -> (TestClient, Text) {
+  reply = @producer.post("{@path}/keys", json.object().put("label", name).finish())
+  (as_user(name).with_login(reply, token_at: "key"), reply.text_at("id"))
+}

@@ -1,0 +1,54 @@
+// The routes for the keys with which a game's builds fetch its editions. A key belongs to the game,
+// so a shipped build keeps working after the producer who made its key has left.
+import json { Json }
+import server/account
+import server/api_keys { Key }
+import server/http { Request, Response, SignedIn }
+import server/members
+import server/verbs { Verbs }
+import ./access
+import ./names { Title }
+import ./state { database }
+
+pub fn add_routes(edit router: http.Router<Text>) {
+  router.with(members.slow, group => group.write("POST /games/:game/keys", create))
+  router.read("GET /games/:game/keys", list)
+  router.write("DELETE /games/:game/keys/:key", revoke)
+}
+
+data NewKey is Json { label: Title, password: account.Password? = none }
+
+// Ten minutes after logging in, a producer has to send their password to do this.
+fn create(caller: SignedIn<Text>, request: Request, game: Str, new: NewKey) -> Response {
+  // This is checked first too, or the library's refusals would tell an outsider about the game.
+  _ = access.viewer_for(database.state(), caller, game, :manage_team)
+
+  api_keys.create(
+    request,
+    caller,
+    new.password,
+    new.label,
+    database,
+    password_grace: 600s,
+    (state, tx, key) => {
+      _ = access.writer_for(state, tx, game, :manage_team)
+      http.json_of(201, key)
+    },
+    rights: :team(game),
+  )
+}
+
+data KeyList is Json { keys: List<Key> }
+
+fn list(caller: SignedIn<Text>, game: Str) -> KeyList {
+  _ = access.viewer_for(database.state(), caller, game, :manage_team)
+  KeyList { keys: api_keys.list(database.members(), :team(game)) }
+}
+
+fn revoke(caller: SignedIn<Text>, request: Request, game: Str, key: Str) -> Response {
+  database.write(request, caller, (state, tx) => {
+    _ = access.writer_for(state, tx, game, :manage_team)
+    api_keys.revoke(edit tx, :team(game), key)
+    http.empty(204)
+  })
+}

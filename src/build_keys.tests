@@ -1,0 +1,44 @@
+import server/scenarios { wait }
+import ./studio { ready_team, with_server }
+
+test "a build's key fetches its own game's editions and nothing else, until it's revoked"
+    with scenarios {
+  with_server(() => {
+    (team, other) = (ready_team("kurier"), ready_team("rycerz"))
+    expect team.release(4).status() == 201 and other.release(4).status() == 201
+    (build, id) = team.new_build("retail")
+
+    expect build.get("{team.path}/editions/ps5").text_at("prompts.0.text") == "Press R2 to shoot"
+    expect build.get("{team.path}/releases/4/editions/xbox").status() == 200
+    expect build.get("{other.path}/editions/ps5").status() == 404
+    expect build.get("{team.path}/draft").status() == 401
+
+    expect team.producer.get("{team.path}/keys").text_at("keys.0.label") == "retail"
+    expect other.producer.delete("{other.path}/keys/{id}").status() == 404
+    expect team.producer.delete("{team.path}/keys/{id}").status() == 204
+    expect build.get("{team.path}/editions/ps5").status() == 401
+  })
+}
+
+test "only a producer makes a key, and an old session needs the password" with scenarios {
+  with_server(() => {
+    team = ready_team("kurier")
+    keys = "{team.path}/keys"
+    expect team.designer.post(keys, `{"label":"qa"}`).status() == 403
+
+    wait(11m)
+    expect team.producer.post(keys, `{"label":"qa"}`).status() == 403
+    expect team.producer.post(keys, `{"label":"qa","password":"kurier-producer password"}`).status()
+      == 201
+  })
+}
+
+test "a key outlasts the producer who made it" with scenarios {
+  with_server(() => {
+    team = ready_team("kurier")
+    expect team.release(4).status() == 201
+    (build, _) = team.new_build("retail")
+    expect team.producer.delete("/me").status() == 204
+    expect build.get("{team.path}/editions/ps5").status() == 200
+  })
+}
