@@ -1,3 +1,4 @@
+import tasks
 import server/scenarios
 import ./layouts { Layout }
 import ./samples { bind, ready_draft }
@@ -71,5 +72,77 @@ test "a dropped platform keeps its last edition, and releases are listed newest 
     second = team.support.get("{team.path}/releases?limit=1&from={first.text_at("next")}")
     expect first.text_at("releases.0.label") == "Patch 5"
       and second.int_at("releases.0.revision") == 4
+  })
+}
+
+test "an edit that races a release is never in it, and a fetch sees one whole edition"
+    with scenarios {
+  with_server(() => {
+    team = ready_team("kurier")
+    expect team.release(4).status() == 201
+    expect team.save_layout(4, "ps5", fire_on("Cross")).status() == 200
+
+    (released, edited, seen) = simulate(
+      only: [],
+      () => tasks.all(
+        () => team.release(5).status(),
+        () => team.save_layout(5, "ps5", fire_on("L1")).status(),
+        () => fetch(team, "editions/ps5"),
+      ),
+    )
+
+    earlier = (4, "R2", "Press R2 to shoot")
+    later = (5, "Cross", "Hold Cross to shoot")
+    expect edited == 200 and released is 201 | 409
+    expect seen == earlier or (released == 201 and seen == later)
+    expect fetch(team, "editions/ps5") == if released == 201 { later } else { earlier }
+  })
+}
+
+test "a release that names a revision as it's being saved never holds the one before"
+    with scenarios {
+  with_server(() => {
+    team = ready_team("kurier")
+    (released, _) = simulate(
+      only: [],
+      () => tasks.all(
+        () => team.release(5).status(),
+        () => team.save_layout(4, "ps5", fire_on("Cross")),
+      ),
+    )
+
+    expect team.release(5).status() == if released == 201 { 409 } else { 201 }
+    expect fetch(team, "editions/ps5") == (5, "Cross", "Hold Cross to shoot")
+  })
+}
+
+test "of two releases at once, one is made" with scenarios {
+  with_server(() => {
+    team = ready_team("kurier")
+    statuses = simulate(only: [], () => tasks.map_index(2, _ => team.release(4).status()))
+    expect statuses.sorted() == [201, 409]
+  })
+}
+
+test "whatever fails, a release is live on every platform or none, and a retry makes it once"
+    with scenarios {
+  set_time_limit(5m)
+  with_server(() => {
+    team = ready_team("kurier")
+    expect team.release(4).status() == 201
+    expect team.save_layout(4, "ps5", fire_on("Cross")).status() == 200
+
+    retrying = Team { ..team, producer: team.producer.with_header("idempotency-key", "k") }
+    reply = simulate(() => retrying.release(5))
+    live = fetch(team, "editions/ps5")
+    expect live == (4, "R2", "Press R2 to shoot") or live == (5, "Cross", "Hold Cross to shoot")
+    expect fetch(team, "editions/xbox").0 == live.0
+    if reply.end is :status(201) { expect live.0 == 5 }
+
+    // A repeat gets the same answer, even once the draft has moved on.
+    expect retrying.release(5).status() == 201
+    expect team.save_layout(5, "ps5", fire_on("L1")).status() == 200
+    expect retrying.release(5).status() == 201
+    expect team.support.get("{team.path}/releases").int_at("releases.size") == 2
   })
 }

@@ -73,15 +73,20 @@ pub fn Team.save_script(self, based_on: Int, script: Script) -> Reply {
   @writer.put("{@path}/draft/script", body.finish())
 }
 
-// A team whose game has the sample draft, at revision 4.
-pub fn ready_team(title: Str) -> Team {
-  (team, draft) = (new_team(title), ready_draft())
-  expect team.save_situations(0, draft.situations).status() == 200
+// Saves the sample draft, which takes a new game to revision 4.
+pub fn Team.save_sample(self) {
+  draft = ready_draft()
+  expect @save_situations(0, draft.situations).status() == 200
   for platform in draft.platforms {
-    expect team.save_layout(0, platform.name, platform.layout).status() == 200
+    expect @save_layout(0, platform.name, platform.layout).status() == 200
   }
 
-  expect team.save_script(0, draft.script).int_at("revision") == 4
+  expect @save_script(0, draft.script).int_at("revision") == 4
+}
+
+pub fn ready_team(title: Str) -> Team {
+  team = new_team(title)
+  team.save_sample()
   team
 }
 

@@ -1,0 +1,73 @@
+// These tests find every route by themselves, including any that's added later.
+import server/access_test { Customer }
+import server/request_search
+import server/scenarios { anonymous }
+import server/two_worlds
+import ./layouts { Layout }
+import ./samples { ready_draft }
+import ./studio { give_role, log_in, new_team, ready_team, sign_up, with_server }
+
+// One game, with a release, a build's key and a person in each role.
+fn set_up_game(name: Str) -> Customer {
+  team = new_team(name)
+  (build, _) = team.new_build("{name}-build")
+  (old_build, old_key) = team.new_build("{name}-old-build")
+  spare = sign_up("{name}-spare")
+  spare_id = give_role(team.producer, team.path, "{name}-spare", "producer").text_at("id")
+
+  // These only work once, so they come last, where the others can try them first.
+  team.save_sample()
+  expect team.save_layout(4, "spare", Layout { buttons: ["A"], bindings: [] }).status() == 200
+  expect team.designer.delete("{team.path}/draft/layouts/spare?based_on=5").status() == 200
+  expect team.release(6).status() == 201
+
+  released = "/games/:game/editions/* /games/:game/releases/*"
+  Customer {
+    people: [team.producer, team.designer, team.writer, team.support, build],
+    staff: [log_in("admin")],
+    staff_only: ["POST /games"],
+    refused: [
+      (team.designer, "/games/:game/* except /games/:game/draft/* {released}"),
+      (team.designer, "PUT /games/:game/draft/script"),
+      (team.designer, "POST /games/:game/releases"),
+      (team.writer, "/games/:game/* except /games/:game/draft/* {released}"),
+      (team.writer, "POST PUT DELETE /games/:game/* except /games/:game/draft/script"),
+      (team.support, "/games/:game/* except {released}"),
+      (team.support, "POST /games/:game/releases"),
+      (build, "/games/* except {released}"),
+      (build, "POST /games/:game/releases"),
+    ],
+    leavers: [
+      (spare, team.producer.new_request("DELETE", "{team.path}/team/{spare_id}", "")),
+      (old_build, team.producer.new_request("DELETE", "{team.path}/keys/{old_key}", "")),
+    ],
+  }
+}
+
+test "each route keeps games apart, and each role to its own work" with scenarios {
+  set_time_limit(10m)
+
+  // Accounts belong to the studio, so a producer may add someone who also works on another game.
+  access_test.run(with_server, set_up_game, [:shared_input("POST /games/:game/team", "name")])
+}
+
+test "no sequence of requests breaks a rule" (seed: request_search.Seed) with scenarios {
+  set_time_limit(5m)
+  request_search.run(with_server, seed, set_up_game)
+}
+
+test "only those who work on a draft can tell that it has changed" with scenarios {
+  set_time_limit(5m)
+  two_worlds.run(with_server, worlds => {
+    team = ready_team("kurier")
+    expect team.release(4).status() == 201
+
+    var script = ready_draft().script
+    script.prompts[0].text = `{fire} at the secret boss`
+    _ = worlds.secretly(
+      owner: team.writer,
+      outsiders: [team.support, team.new_build("retail").0, sign_up("ola"), anonymous()],
+      () => team.save_script(4, script),
+    )
+  })
+}
