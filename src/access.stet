@@ -27,9 +27,8 @@ pub check Viewer { reader: Reader, role: Role }
 
 // Admits the caller of a read.
 pub fn viewer_for(state: State, caller: SignedIn<Text>, game: Str, task: Task) -> Viewer {
-  claim if succeeds {
-    state.role(result.reader.owner, caller.id, caller.role) == result.role
-  }
+  claim if succeeds { result.reader.owner == game and may(result.role, task) }
+  claim if succeeds { state.role(game, caller.id, caller.role) == result.role }
 
   role = permitted_role(state, game, state.role(game, caller.id, caller.role), task)
   Viewer { reader: private_rows.read_as(game), role }
@@ -37,9 +36,8 @@ pub fn viewer_for(state: State, caller: SignedIn<Text>, game: Str, task: Task) -
 
 // Admits whoever a change is for, which a handler can't set.
 pub fn writer_for(state: State, tx: Tx, game: Str, task: Task) -> Viewer {
-  claim if succeeds {
-    state.role(result.reader.owner, tx.user_id, tx.role) == result.role
-  }
+  claim if succeeds { result.reader.owner == game and may(result.role, task) }
+  claim if succeeds { state.role(game, tx.user_id, tx.role) == result.role }
 
   role = permitted_role(state, game, state.role(game, tx.user_id, tx.role), task)
   Viewer { reader: private_rows.read_as(game), role }
@@ -47,6 +45,12 @@ pub fn writer_for(state: State, tx: Tx, game: Str, task: Task) -> Viewer {
 
 // Admits anyone on the team to what's released, and also a build that has one of the game's keys.
 pub fn fetcher_for(state: State, accounts: Members, caller: SignedIn<Text>, game: Str) -> Viewer {
+  claim if succeeds { result.reader.owner == game }
+  claim if succeeds {
+    api_keys.team_of(accounts, caller) == game
+      or state.role(game, caller.id, caller.role) is not none
+  }
+
   key_game =
     api_keys.team_of(accounts, caller) else return viewer_for(state, caller, game, :fetch_editions)
   if key_game != game { fail error.not_found() }

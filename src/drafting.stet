@@ -104,7 +104,7 @@ fn remove_layout(
   })
 }
 
-data NewScript is Json { based_on: Int, wording: Wording = english, prompts: Prompts }
+data NewScript is Json { based_on: Int, wording: Wording = english(), prompts: Prompts }
 
 fn save_script(caller: SignedIn<Text>, request: Request, game: Str, new: NewScript) -> Response {
   database.write(request, caller, (state, tx) => {

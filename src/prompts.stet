@@ -27,7 +27,7 @@ pub type Verb = Text where is_line(it, 24), "must be one line of 1 to 24 bytes"
 pub data Wording is Json { tap: Verb, hold: Verb }
   where unicode.name_key(tap) != unicode.name_key(hold), "must tell a tap from a hold"
 
-pub const english = Wording { tap: "Press", hold: "Hold" }
+pub fn english() -> Wording { Wording { tap: "Press", hold: "Hold" } }
 
 // A control in words, such as "Hold LB + Press A".
 pub fn Wording.describe(self, control: Control) -> Text {
@@ -43,7 +43,7 @@ pub type Prompts = List<Prompt>
   where it.size <= 1_000, "must have at most 1,000 prompts",
     are_distinct(it.map(prompt => prompt.id)), "must not repeat an id"
 
-pub data Script is Json { wording: Wording = english, prompts: Prompts = [] }
+pub data Script is Json { wording: Wording = english(), prompts: Prompts = [] }
 
 pub data Mention is Json { action: Text, control: Control }
 

@@ -11,7 +11,7 @@ fn sample_bindings() -> List<Binding> {
   ]
 }
 
-fn shown(situation: SituationName, text: Template, wording: Wording = english) -> Text {
+fn shown(situation: SituationName, text: Template, wording: Wording = english()) -> Text {
   Prompt { id: "p", situation, text }.instruction(sample_bindings(), wording).text
 }
 

@@ -77,15 +77,13 @@ pub State is saved_state.Stored {
       scripts: _,
       revisions: _,
       last_edits: _,
-      releases: _,
-      editions: _,
+      releases,
+      editions,
     } = after
 
-    draft_rules(before, after, edit tx)
-    release_rules(before, after, edit tx)
-
     by_admin = games.all_changes(before.games, (_, _, _) => tx.role >= admin_role)
-    tx.guard_rule("only an admin adds a game", by_admin)
+    kept_games = tx.keeps_rule("only an admin adds a game", by_admin)
+    proved require kept_games
 
     team_by_producer = seats.all_changes(before.seats, ((game, member), _, seat) => {
       is_leaving = member == tx.user_id and seat is none
@@ -93,70 +91,69 @@ pub State is saved_state.Stored {
     })
 
     tx.guard_rule("only a producer changes the team", team_by_producer)
+
+    by_designer = all_design_edits(before, after, game => is_by(:designer, before, tx, game))
+    tx.guard_rule("only a designer changes situations and layouts", by_designer)
+
+    by_writer = all_script_edits(before, after, game => is_by(:writer, before, tx, game))
+    tx.guard_rule("only a writer changes prompts", by_writer)
+
+    tx.guard_rule("each edit makes a new revision", edits_are_counted(before, after))
+
+    are_final = releases.all_old_rows(before.releases, _ => false)
+      and editions.all_old_rows(before.editions, _ => false)
+    kept_final = tx.keeps_rule("a release never changes", are_final)
+    proved require kept_final
+
+    by_producer = releases.all_changes(before.releases, ((game, _), _, _) => {
+      is_by(:producer, before, tx, game)
+    })
+
+    tx.guard_rule("only a producer releases", by_producer)
+
+    is_current = releases.all_changes(before.releases, ((game, revision), _, _) => {
+      revision == before.revision(game) and revision == after.revision(game)
+    })
+
+    tx.guard_rule("only the current draft is released", is_current)
+
+    tx.guard_rule("every platform goes live together", releases_are_whole(before, after))
   }
 }
 
-fn draft_rules(before: State, after: State, edit tx: Tx) {
-  by_designer = after.situations.all_changes(
-    before.situations,
-    (game, _, _) => is_by(:designer, before, tx, game),
-  )
-    and after.layouts.all_changes(
-      before.layouts,
-      ((game, _), _, _) => is_by(:designer, before, tx, game),
-    )
-  tx.guard_rule("only a designer changes situations and layouts", by_designer)
-
-  by_writer =
-    after.scripts.all_changes(before.scripts, (game, _, _) => is_by(:writer, before, tx, game))
-  tx.guard_rule("only a writer changes prompts", by_writer)
-
-  // So a revision stands for one draft, and a producer can name the one that they looked at.
-  is_counted = after.situations.all_changes(
-    before.situations,
-    (game, _, _) => is_revised(before, after, game),
-  )
-    and after.layouts.all_changes(
-      before.layouts,
-      ((game, _), _, _) => is_revised(before, after, game),
-    )
-    and after.scripts.all_changes(before.scripts, (game, _, _) => is_revised(before, after, game))
-    and after.revisions.all_changes(
-      before.revisions,
-      (game, _, _) => is_revised(before, after, game),
-    )
-  tx.guard_rule("each edit makes a new revision", is_counted)
-}
-
-fn release_rules(before: State, after: State, edit tx: Tx) {
-  are_final = after.releases.all_old_rows(before.releases, _ => false)
-    and after.editions.all_old_rows(before.editions, _ => false)
-  tx.guard_rule("a release never changes", are_final)
-
-  by_producer = after.releases.all_changes(
-    before.releases,
-    ((game, _), _, _) => is_by(:producer, before, tx, game),
-  )
-  tx.guard_rule("only a producer releases", by_producer)
-
-  is_current = after.releases.all_changes(before.releases, ((game, revision), _, _) => {
-    revision == before.revision(game) and revision == after.revision(game)
+// So a revision stands for one draft, and a producer can name the one that they looked at.
+fn edits_are_counted(before: State, after: State) -> Bool {
+  only_rises = after.revisions.all_changes(before.revisions, (game, _, _) => {
+    is_revised(before, after, game)
   })
 
-  tx.guard_rule("only the current draft is released", is_current)
+  only_rises
+    and all_design_edits(before, after, game => is_revised(before, after, game))
+    and all_script_edits(before, after, game => is_revised(before, after, game))
+}
 
+// A new release has an edition for each layout, and no edition is added apart from its release.
+fn releases_are_whole(before: State, after: State) -> Bool {
   none_missing = after.releases.all_changes(before.releases, ((game, revision), _, _) => {
-    after.layouts.all()
-      .under(game)
-      .keys()
-      .all(((_, platform)) => after.editions.has((game, platform, revision)))
+    layout_keys = after.layouts.all().under(game).keys()
+    layout_keys.all(((_, platform)) => after.editions.has((game, platform, revision)))
   })
 
   none_apart = after.editions.all_changes(before.editions, ((game, _, revision), _, _) => {
     after.releases.has((game, revision)) and not before.releases.has((game, revision))
   })
 
-  tx.guard_rule("every platform goes live together", none_missing and none_apart)
+  none_missing and none_apart
+}
+
+// Whether `holds` is true of each game whose situations or layouts the change edits.
+fn all_design_edits(before: State, after: State, holds: fn(Text) -> Bool) -> Bool {
+  after.situations.all_changes(before.situations, (game, _, _) => holds(game))
+    and after.layouts.all_changes(before.layouts, ((game, _), _, _) => holds(game))
+}
+
+fn all_script_edits(before: State, after: State, holds: fn(Text) -> Bool) -> Bool {
+  after.scripts.all_changes(before.scripts, (game, _, _) => holds(game))
 }
 
 // Whether the change is made by someone who had this role in the game, or by its producer.
