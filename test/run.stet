@@ -1,31 +1,130 @@
-// Runs the built server, for what a simulation can't show: real sockets and files, and speed.
+// Takes the largest game that the limits allow through each route of the built server, and checks
+// that its release is still there after a kill.
 import exec
 import json { Json }
 import settings
 import web
 
 data Login is Json { name: Text, password: Text }
-data Joined is Json { token: Text }
+data Session is Json { token: Text }
+data Game is Json { id: Text }
+data Situation is Json { name: Text, group: Text }
+data Control is Json { button: Text, press: Text, modifiers: List<Text> }
+data Binding is Json { situation: Text, action: Text, control: Control }
+data Prompt is Json { id: Text, situation: Text, text: Text }
+
+const leaf_count = 195  // With the five situations around them, that makes 200.
+
+// Long names that differ only at the end are the slowest to compare.
+fn long(number: Int, size: Size) -> Text { "{number}".pad_start(size, 'x') }
+
+fn nest(depth: Int) -> Text { List.filled(depth, "n".repeat(20)).join("/") }
+
+fn leaf(number: Int) -> Text { "{nest(5)}/{long(number % leaf_count, 23)}" }
+
+fn situations() -> List<Situation> {
+  around = List.filled_by(5, i => Situation { name: nest(i + 1), group: long(i, 48) })
+  around + List.filled_by(leaf_count, i => Situation { name: leaf(i), group: long(5, 48) })
+}
+
+// Every binding has the same control, and only the innermost group keeps them apart.
+fn layout(based_on: Int, action_count: Int) -> Text {
+  control = Control { button: long(63, 24), press: "hold", modifiers: [long(62, 24), long(61, 24)] }
+  bindings = List.filled_by(500, i => {
+    Binding { situation: leaf(i), action: long(i % action_count, 48), control }
+  })
+
+  buttons = List.filled_by(64, i => long(i, 24))
+  json.object().put("based_on", based_on).put("buttons", buttons).put("bindings", bindings).finish()
+}
+
+// The padding is a character that JSON writes in six bytes.
+fn script(based_on: Int, action_count: Int) -> Text {
+  prompts = List.filled_by(1_000, i => {
+    text = "\{{long(i % action_count, 48)}}".repeat(8) + "\u{1}".repeat(600)
+    Prompt { id: long(i, 48), situation: leaf(i), text }
+  })
+
+  wording = json.object().put("tap", long(1, 24)).put("hold", long(2, 24))
+  json.object()
+    .put("based_on", based_on)
+    .object("wording", wording)
+    .put("prompts", prompts)
+    .finish()
+}
 
 // Starts the server, and waits until it says that it's ready.
 fn start() -> exec.Child {
   program = settings.program("PROGRAM") else panic("PROGRAM isn't set")
-  options = exec.Start { output: :pipe, error: :inherit, overrides: exec.any_environment() }
+  options = exec.Start {
+    output: :pipe,
+    error: :inherit,
+    overrides: exec.any_environment(),
+    settings: [
+      exec.EnvVar { name: "ADMIN_NAME", value: "admin" },
+      exec.EnvVar { name: "ADMIN_PASSWORD", value: "a long password" },
+    ],
+  }
+
   :started(server) = exec.start(program, options) else panic("the server didn't start")
   if Exec.stream(server, :output)?.next() is none { panic("the server didn't start") }
   server
 }
 
+fn put(api: web.Client, path: Url, body: Str) {
+  _ = api.request(path, web.Request { method: "PUT", body: :bytes("application/json", body) })
+}
+
+fn get(api: web.Client, path: Url) -> json.Doc {
+  json.parse(api.request(path, web.Request { max_body: 64 << 20 }).body)
+}
+
+fn check(holds: Bool, what: Str) {
+  if not holds { panic("expected {what}") }
+}
+
+// Saves all eight layouts and the script, and returns the new revision.
+fn save_draft(api: web.Client, game: Str, based_on: Int, action_count: Int) -> Int {
+  for i in 0..8 {
+    put(api, "/games/{game}/draft/layouts/pad{i}", layout(based_on, action_count))
+  }
+
+  put(api, "/games/{game}/draft/script", script(based_on, action_count))
+  get(api, "/games/{game}/draft").at("revision").int()
+}
+
 fn main() {
   url = settings.url("URL") else panic("URL isn't set")
-  var api = web.Client { site: web.site(url) }, server = start()
-  login = json.encode(Login { name: "ola", password: "a long password" })
-  _ = api.post_json<Joined>("/join", login)
+  var api = web.Client { site: web.site(url), timeout: 60s }, server = start()
+  login = json.encode(Login { name: "admin", password: "a long password" })
+  api.auth = web.bearer_from_secret(copy api.post_json<Session>("/login", login).token, url)
+  game = api.post_json<Game>("/games", `{"title":"Largest"}`).id
 
-  // The account is really on the disk.
+  tree = json.object().put("based_on", 0).put("situations", situations()).finish()
+  put(api, "/games/{game}/draft/situations", tree)
+
+  // One action is the most work for filling in prompts, and one per situation for finding clashes.
+  var revision = 1
+  for action_count in [1, leaf_count] {
+    revision = save_draft(api, game, revision, action_count)
+    began = Clock.monotonic()
+    check(get(api, "/games/{game}/draft/problems").at("problems").json() == "[]", "no problems")
+    preview = get(api, "/games/{game}/draft/previews/pad0")
+    check(preview.at("prompts").items().count() == 1_000, "every prompt in the preview")
+    release = json.object().put("revision", revision).put("label", "1.0").finish()
+    _ = api.post("/games/{game}/releases", :json(release))
+    Console.print("checked, previewed and released in {Clock.monotonic() - began}")
+  }
+
+  // This draft has thousands of clashes and unbound actions.
+  revision = save_draft(api, game, revision, 1_000)
+  problem_count = get(api, "/games/{game}/draft/problems").at("problems").items().count()
+  check(problem_count == 8 * (305 + 500), "a problem for each later binding and unbound prompt")
+
   _ = exec.stop(server, :kill, 0s)
   server = start()
-  _ = api.post_json<Joined>("/login", login)
-
-  if exec.stop(server, :term, 10s) is not :exited(0) { panic("the server didn't stop cleanly") }
+  edition = get(api, "/games/{game}/editions/pad7")
+  check(edition.at("revision").int() == 19, "the second release to be live")
+  check(edition.at("prompts").items().count() == 1_000, "every prompt in the edition")
+  check(exec.stop(server, :term, 10s) is :exited(0), "a clean stop")
 }
