@@ -16,3 +16,18 @@ SPEC.md is a brief, so these are decisions for the owner to confirm.
 4. What goes live is the draft that the producer looked at, and a release never changes afterward.
 5. Nobody's edit is silently overwritten by a colleague's.
 6. Only designers change layouts, only writers change prompts and only producers release, though a producer may do all three. Nobody outside a game's team sees anything of it.
+
+## Other rules
+- A platform that's removed from the draft keeps its last edition live, since its builds are still played.
+- There's no rollback. To go back, save the old content as the draft and release it.
+- If an action has several controls in a prompt's situation, the prompt shows the innermost, and then the first listed.
+- A report pairs a binding only with the first earlier one that it clashes with, and gives only a prompt's first unbound action on each platform. Mending one problem can reveal another.
+- An action needn't be bound on every platform, unless a prompt for that platform names it.
+- A prompt has to name at least one action, and can have no other braces.
+- A situation's parent has to be listed too, and can't be in the same group as anything nested in it.
+- Actions, prompt ids, platforms, groups and each step of a situation's name are 1 to 48 of a-z, 0-9, _ and -. A situation's whole name is at most 128 bytes.
+- A button's name is shown to players as it's written, in up to 24 bytes with no +. Two of a controller's buttons can't differ only in case.
+- A script that's saved without `wording` goes back to "Press" and "Hold".
+- Anyone may make an account, which sees nothing until a producer adds it to a team. To an outsider, a game's routes answer 404.
+- A build's key belongs to the game, and works until it's revoked, even after its maker has left. A game has at most 100.
+- Games and releases are never deleted.

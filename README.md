@@ -1,3 +1,103 @@
 # Control Guides per Console
 
 An HTTP service that publishes a ported game's control layouts together with its tutorial prompts, so that each instruction works on the controller it describes.
+
+Designers bind actions to taps, holds and combinations. Writers write prompts such as `{fire} to shoot`. The service reports clashes, and fills in each platform's controls. A producer releases it all at once, and game builds and support staff fetch one platform's *edition*: its bindings and its prompts, in one response.
+
+## Running it
+
+    stet build
+    ADMIN_NAME=admin ADMIN_PASSWORD='a long password' tmp/main
+
+It listens on `HOST` and `PORT` (127.0.0.1:8080), and keeps its data in the folder `DATA` (data/). Once it's deployed, set `HOSTS` to the names that it answers to.
+
+This takes a game from nothing to a release. The admin may do every role's work.
+
+```sh
+field() { python3 -c "import json, sys; print(json.load(sys.stdin)['$1'])"; }
+api() { curl -s -w '\n' -X "$1" "127.0.0.1:8080$2" -H "Authorization: Bearer $TOKEN" ${3:+--json "$3"}; }
+
+TOKEN=$(curl -s 127.0.0.1:8080/login --json '{"name": "admin", "password": "a long password"}' | field token)
+GAME=/games/$(api POST /games '{"title": "Nocny Kurier"}' | field id)
+
+api PUT $GAME/draft/situations '{"based_on": 0, "situations": [
+  {"name": "on_foot", "group": "mode"},
+  {"name": "driving", "group": "mode"},
+  {"name": "driving/aiming"}]}'
+
+api PUT $GAME/draft/layouts/ps5 '{"based_on": 0, "buttons": ["Cross", "L1", "R2"], "bindings": [
+  {"situation": "on_foot", "action": "fire", "control": {"button": "R2", "press": "tap"}},
+  {"situation": "driving", "action": "accelerate", "control": {"button": "R2", "press": "hold"}},
+  {"situation": "driving/aiming", "action": "fire",
+   "control": {"button": "Cross", "press": "tap", "modifiers": ["L1"]}}]}'
+
+api PUT $GAME/draft/script '{"based_on": 0, "prompts": [
+  {"id": "drive_by", "situation": "driving/aiming", "text": "{accelerate} to keep up. {fire} to shoot."}]}'
+
+api GET $GAME/draft/problems    # {"revision":3,"problems":[]}
+api POST $GAME/releases '{"revision": 3, "label": "1.0"}'
+
+TOKEN=$(api POST $GAME/keys '{"label": "retail build"}' | field key)
+api GET $GAME/editions/ps5      # ... "text":"Hold R2 to keep up. Hold L1 + Press Cross to shoot." ...
+```
+
+## Drafts
+
+**Situations** nest by name, so `driving` is active whenever `driving/aiming` is. At most one situation of a `group` is active at a time, and any others can be active together. A binding holds in its situation and in all that are nested in it. Nothing overrides it, so to reuse a button while aiming, put its other use in a sibling such as `driving/cruising`, and give the two a group.
+
+**Controls** are a `tap` or a `hold` of a `button`, with up to two `modifiers` kept down. Two bindings of different actions clash if their situations can be active together, and they have the same control, or one's button is the other's modifier. The game has to read a controller to match:
+- A tap fires on release, and only if the press didn't become a hold.
+- Of the buttons that active bindings use as modifiers, exactly a binding's own have to be down. So L1 + Cross doesn't also fire plain Cross.
+
+**Prompts** name actions in braces. Each becomes a whole phrase, verb included, such as "Hold R2". A script's `wording` sets the verbs, as in `{"tap": "Naciśnij", "hold": "Przytrzymaj"}`. A prompt with a list of `platforms` is only for those.
+
+**Each edit** replaces one part: the situations, one layout or the script. It makes a new revision. `based_on` is the revision that you last read, and you get 409 `edited_since` if that part has changed since.
+
+**Problems** don't stop a draft from being saved, only from being released. Each has a `kind`: `clash`, `unknown_button`, `binding_in_unknown_situation`, `unbound_action`, `prompt_in_unknown_situation` or `prompt_for_unknown_platform`.
+
+## Routes
+
+Send a session's token or a build's key as a bearer token. A producer may do all that the rest of the team may, and the admin is a producer of every game. Errors look like `{"error": "code", "message": "…"}`. A write to a game that's repeated with the same `Idempotency-Key` header is done once.
+
+| Route | Who | Body or result |
+|-|-|-|
+| `POST /join`, `POST /login` | anyone | `name`, `password`. Returns a `token` |
+| `POST /logout`, `DELETE /me` | signed in | |
+| `GET /healthz` | anyone | |
+| `POST /games` | admin | `title` |
+| `GET /games` | signed in | The games that you have a role in |
+
+The rest are under `/games/:game`.
+
+| Route | Who | Body or result |
+|-|-|-|
+| `GET`, `POST /team` | producer | `name`, and `role`: `producer`, `designer`, `writer` or `support` |
+| `DELETE /team/:member` | producer | |
+| `GET`, `POST /keys` | producer | `label`, and your `password` if you logged in over ten minutes ago. The `key` is shown once |
+| `DELETE /keys/:key` | producer | By the key's `id` |
+| `GET /draft` | designer, writer | Every part, and the `revision` |
+| `PUT /draft/situations` | designer | `based_on`, `situations` |
+| `PUT /draft/layouts/:platform` | designer | `based_on`, `buttons`, `bindings` |
+| `DELETE /draft/layouts/:platform?based_on=N` | designer | |
+| `PUT /draft/script` | writer | `based_on`, `prompts`, and optionally `wording` |
+| `GET /draft/problems` | designer, writer | |
+| `GET /draft/previews/:platform` | designer, writer | The prompts that can be filled in, and the problems |
+| `POST /releases` | producer | `revision`, `label`. 409 `not_current`, `has_problems`, `no_layouts` or `already_released` |
+| `GET /releases?from=&limit=` | team, build | Newest first. Pass a page's `next` as `from` |
+| `GET /editions/:platform` | team, build | The live edition |
+| `GET /releases/:revision/editions/:platform` | team, build | One release's edition, for a build that's pinned to it |
+
+A game may have 8 platforms, 200 situations nested 6 deep, and 1,000 prompts of up to 1,000 bytes and 8 actions. A layout may have 64 buttons and 500 bindings. The largest such game takes under a second to release.
+
+## How sure it is
+
+**Proved,** for every edition that's built from a draft, given that the game reads situations and controls as described above:
+- Whatever situations are active, performing a binding's control triggers no other action.
+- Whenever a prompt's situation is active, each control that's listed with it is on that controller, performs the action that the writer named, and performs no other. Finding the actions in a prompt's text and putting their controls into words are only tested, and a button that a writer names by hand, outside braces, isn't checked at all.
+- The edition has that draft's bindings for its platform, and that draft's prompts for it, with none left out. Telling which platforms a prompt is for, and saving and sending the right edition, are only tested.
+
+It's also proved that no route changes or removes a release or an edition, and that only an admin adds a game.
+
+**Checked on every write,** which is refused otherwise: each part of a draft and the team is changed only by its role, each edit makes a new revision, only a producer releases, only the current revision is released, and a release has an edition for every platform.
+
+**Only tested:** that a sound draft is accepted and each problem is reported correctly, partly against a model that plays the game; that edits and releases that race, crash or meet a failing disk lose nothing and never go live by halves; and that games and roles are kept apart on every route.
