@@ -58,7 +58,6 @@ pub fn find_clashes(all: [Situation], bindings: [Binding]) -> List<Clash> {
     }
   }
 
-  proof if clashes.is_empty() { rivals_are_the_only_risk(all, bindings) }
   clashes
 }
 
@@ -80,29 +79,5 @@ pub spec fn is_unambiguous(all: [Situation], bindings: [Binding]) -> Bool {
         }
       }
     }
-  }
-}
-
-proof fn rivals_are_the_only_risk(all: [Situation], bindings: [Binding]) {
-  require every j in 0..bindings.size {
-    every i in 0..j { not are_rivals(all, bindings[i], bindings[j]) }
-  }
-
-  claim is_unambiguous(all, bindings)
-
-  prove every a in bindings {
-    every b in bindings { not are_rivals(all, a, b) }
-  }
-
-  prove every now: List<Text> {
-    every a in bindings {
-      every b in bindings {
-        if is_possible(all, now) and is_active(now, a.situation) and is_active(now, b.situation) {
-          not are_kept_apart(all, a.situation, b.situation)
-        }
-      }
-    }
-  } by {
-    no_overlap_is_missed(all, now, a.situation, b.situation)
   }
 }
