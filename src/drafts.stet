@@ -114,7 +114,7 @@ pub spec fn is_playable(all: Situations, layout: Layout) -> Bool {
 
 // These are the script's prompts for this platform, in order, with none left out or added.
 pub spec fn covers(instructions: [Instruction], script: Script, platform: Str) -> Bool {
-  wanted = script.prompts.filter(prompt => prompt.is_for(platform))
+  wanted = script.prompts.filter(prompt => prompt.appears_on(platform))
   instructions.size == wanted.size
     and every i in 0..wanted.size { instructions[i].is_from(wanted[i]) }
 }

@@ -5,7 +5,7 @@ import ./controls { Control, Press }
 import ./layouts { Binding }
 import ./names { are_distinct, is_line, Name }
 import ./situations { is_within, lies_in, SituationName }
-import ./templates { actions_in, Template }
+import ./templates { actions_in, named_in, Template }
 
 pub type Platforms = List<Name> where it.size <= 8, "must have at most 8 platforms"
 
@@ -18,7 +18,13 @@ pub data Prompt is Json {
 }
 
 pub fn Prompt.is_for(self, platform: Str) -> Bool {
+  claim result == @appears_on(platform)
+
   @platforms.is_empty() or @platforms.any(listed => listed == platform)
+}
+
+pub spec fn Prompt.appears_on(self, platform: Str) -> Bool {
+  @platforms.size == 0 or any i in 0..@platforms.size { @platforms[i] == platform }
 }
 
 pub type Verb = Text where is_line(it, 24), "must be one line of 1 to 24 bytes"
@@ -61,7 +67,7 @@ pub data Unbound { action: Text }
 
 pub fn Prompt.instruction(self, bindings: [Binding], wording: Wording) -> Instruction {
   claim if succeeds { result.is_from(self) and result.is_backed_by(bindings) }
-  claim fails == any action in actions_in(@text) { not is_bound(bindings, @situation, action) }
+  claim fails == any action in named_in(@text) { not is_bound(bindings, @situation, action) }
 
   actions = actions_in(@text)
   var controls = List<Mention>()
@@ -84,11 +90,11 @@ fn binding_for(bindings: [Binding], situation: Str, action: Str) -> Binding? {
     .min_by(binding => -binding.situation.size)
 }
 
-pub spec fn binds(binding: Binding, situation: Str, action: Str) -> Bool {
+pub spec fn binds(binding: Binding, situation: Str, action: [u8]) -> Bool {
   binding.action == action and lies_in(situation.bytes, binding.situation.bytes)
 }
 
-pub spec fn is_bound(bindings: [Binding], situation: Str, action: Str) -> Bool {
+pub spec fn is_bound(bindings: [Binding], situation: Str, action: [u8]) -> Bool {
   any binding in bindings { binds(binding, situation, action) }
 }
 
@@ -96,7 +102,7 @@ pub spec fn is_bound(bindings: [Binding], situation: Str, action: Str) -> Bool {
 pub spec fn Instruction.is_from(self, prompt: Prompt) -> Bool {
   @id == prompt.id
     and @situation == prompt.situation
-    and @controls.map(mention => mention.action) == actions_in(prompt.text)
+    and @controls.map(mention => mention.action) == named_in(prompt.text)
 }
 
 // Each control that it names is bound to that action, in its situation or one around it.
