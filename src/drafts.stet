@@ -36,7 +36,14 @@ pub fn Draft.preview(self, platform: Platform) -> Preview {
   }
 
   var prompts = List<Instruction>(), problems = layout_problems(@situations, platform)
-  for prompt in @script.prompts.filter(prompt => prompt.is_for(platform.name)) {
+  wanted = @script.prompts.filter(prompt => prompt.is_for(platform.name))
+  prove wanted == @script.prompts_on(platform.name)
+  for at, prompt in wanted {
+    invariant if problems.is_empty() { is_playable(@situations, platform.layout) }
+    invariant if problems.is_empty() {
+      prompts.size == at and every i in 0..at { prompts[i].renders(wanted[i], @script.wording) }
+    }
+
     instruction = prompt.instruction(platform.layout.bindings, @script.wording) catch unbound {
       problems.push(:unbound_action(BadMention {
         platform: platform.name,
@@ -114,7 +121,7 @@ pub spec fn is_playable(all: Situations, layout: Layout) -> Bool {
 
 // These are the script's prompts for this platform, in order, with none left out or added.
 pub spec fn covers(instructions: [Instruction], script: Script, platform: Str) -> Bool {
-  wanted = script.prompts.filter(prompt => prompt.appears_on(platform))
+  wanted = script.prompts_on(platform)
   instructions.size == wanted.size
-    and every i in 0..wanted.size { instructions[i].is_from(wanted[i]) }
+    and every i in 0..wanted.size { instructions[i].renders(wanted[i], script.wording) }
 }

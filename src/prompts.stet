@@ -5,7 +5,7 @@ import ./controls { Control, Press }
 import ./layouts { Binding }
 import ./names { are_distinct, is_line, Name }
 import ./situations { is_within, lies_in, SituationName }
-import ./templates { actions_in, named_in, Template }
+import ./templates { actions_in, filled_in, named_in, Template }
 
 pub type Platforms = List<Name> where it.size <= 8, "must have at most 8 platforms"
 
@@ -23,10 +23,6 @@ pub fn Prompt.is_for(self, platform: Str) -> Bool {
   @platforms.is_empty() or @platforms.any(listed => listed == platform)
 }
 
-pub spec fn Prompt.appears_on(self, platform: Str) -> Bool {
-  @platforms.size == 0 or any i in 0..@platforms.size { @platforms[i] == platform }
-}
-
 pub type Verb = Text where is_line(it, 24), "must be one line of 1 to 24 bytes"
 
 // The words for a tap and a hold, in the script's language.
@@ -37,6 +33,8 @@ pub fn english() -> Wording { Wording { tap: "Press", hold: "Hold" } }
 
 // A control in words, such as "Hold LB + Press A".
 pub fn Wording.describe(self, control: Control) -> Text {
+  claim result == in_words(self, control)
+
   verb = match control.press {
     :tap => @tap
     :hold => @hold
@@ -66,7 +64,10 @@ pub data Instruction is Json {
 pub data Unbound { action: Text }
 
 pub fn Prompt.instruction(self, bindings: [Binding], wording: Wording) -> Instruction {
-  claim if succeeds { result.is_from(self) and result.is_backed_by(bindings) }
+  claim if succeeds {
+    result.renders(self, wording) and result.is_backed_by(bindings)
+  }
+
   claim fails == any action in named_in(@text) { not is_bound(bindings, @situation, action) }
 
   actions = actions_in(@text)
@@ -90,6 +91,14 @@ fn binding_for(bindings: [Binding], situation: Str, action: Str) -> Binding? {
     .min_by(binding => -binding.situation.size)
 }
 
+spec fn Prompt.appears_on(self, platform: Str) -> Bool {
+  @platforms.size == 0 or any i in 0..@platforms.size { @platforms[i] == platform }
+}
+
+pub spec fn Script.prompts_on(self, platform: Str) -> List<Prompt> {
+  @prompts.filter(prompt => prompt.appears_on(platform))
+}
+
 pub spec fn binds(binding: Binding, situation: Str, action: [u8]) -> Bool {
   binding.action == action and lies_in(situation.bytes, binding.situation.bytes)
 }
@@ -98,11 +107,28 @@ pub spec fn is_bound(bindings: [Binding], situation: Str, action: [u8]) -> Bool 
   any binding in bindings { binds(binding, situation, action) }
 }
 
-// It's the same prompt, with a control for each action that the writer named.
-pub spec fn Instruction.is_from(self, prompt: Prompt) -> Bool {
+// It's the same prompt, with a control for each action that the writer named. Its text is the
+// writer's, with each of those controls in words where that action's braces were.
+pub spec fn Instruction.renders(self, prompt: Prompt, wording: Wording) -> Bool {
+  opaque
+
   @id == prompt.id
     and @situation == prompt.situation
     and @controls.map(mention => mention.action) == named_in(prompt.text)
+    and @text
+      == filled_in(prompt.text, @controls.map(mention => in_words(wording, mention.control)))
+}
+
+// Each modifier to hold, and then the button with the verb for its press.
+spec fn in_words(wording: Wording, control: Control) -> List<u8> {
+  hold = wording.hold + " "
+  verb = if control.press is :hold { hold } else { wording.tap + " " }
+  last = verb + control.button
+  match control.modifiers {
+    [] => last
+    [only] => hold + only + " + " + last
+    [first, second, ..] => hold + first + " + " + hold + second + " + " + last
+  }
 }
 
 // Each control that it names is bound to that action, in its situation or one around it.
