@@ -31,6 +31,7 @@ pub data Preview { prompts: List<Instruction>, problems: List<Problem> }
 
 pub fn Draft.preview(self, platform: Platform) -> Preview {
   claim every prompt in result.prompts { prompt.is_backed_by(platform.layout.bindings) }
+  claim every prompt in result.prompts { prompt.has_best_of(platform.layout.bindings) }
   claim if result.problems.is_empty() {
     is_playable(@situations, platform.layout) and covers(result.prompts, @script, platform.name)
   }

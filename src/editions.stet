@@ -55,6 +55,7 @@ spec fn Edition.is_faithful(self, draft: Draft, platform: Platform) -> Bool {
     and @buttons == platform.layout.buttons
     and @bindings == platform.layout.bindings
     and covers(@prompts, draft.script, platform.name)
+    and every prompt in @prompts { prompt.has_best_of(@bindings) }
 }
 
 spec fn Edition.is_safe(self) -> Bool {

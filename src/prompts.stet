@@ -68,6 +68,7 @@ pub fn Prompt.instruction(self, bindings: [Binding], wording: Wording) -> Instru
     result.renders(self, wording) and result.is_backed_by(bindings)
   }
 
+  claim if succeeds { result.has_best_of(bindings) }
   claim fails == any action in named_in(@text) { not is_bound(bindings, @situation, action) }
 
   actions = actions_in(@text)
@@ -85,6 +86,7 @@ pub fn Prompt.instruction(self, bindings: [Binding], wording: Wording) -> Instru
 fn binding_for(bindings: [Binding], situation: Str, action: Str) -> Binding? {
   claim (result is not none) == is_bound(bindings, situation, action)
   claim if result is some(found) { bindings.has(found) and binds(found, situation, action) }
+  claim if result is some(found) { is_best(bindings, situation, action, found.control) }
 
   bindings
     .filter(binding => binding.action == action and is_within(situation, binding.situation))
@@ -105,6 +107,24 @@ pub spec fn binds(binding: Binding, situation: Str, action: [u8]) -> Bool {
 
 pub spec fn is_bound(bindings: [Binding], situation: Str, action: [u8]) -> Bool {
   any binding in bindings { binds(binding, situation, action) }
+}
+
+// Among the action's bindings here, this control's is nested in all the others' situations, and no
+// earlier one is in the same situation.
+pub spec fn is_best(bindings: [Binding], situation: Str, action: Str, control: Control) -> Bool {
+  any at, best in bindings {
+    best.control == control and binds(best, situation, action) and every i, other in bindings {
+      if binds(other, situation, action) {
+        lies_in(best.situation, other.situation) and (i >= at or other.situation != best.situation)
+      }
+    }
+  }
+}
+
+pub spec fn Instruction.has_best_of(self, bindings: [Binding]) -> Bool {
+  every mention in @controls {
+    is_best(bindings, @situation, mention.action, mention.control)
+  }
 }
 
 // It's the same prompt, with a control for each action that the writer named. Its text is the
