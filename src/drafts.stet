@@ -3,7 +3,7 @@ import json { Json }
 import ./layouts { Binding, find_clashes, is_unambiguous, Layout }
 import ./names { Name }
 import ./prompts { Instruction, Script }
-import ./situations { is_declared, Situations }
+import ./situations { declares, is_declared, Situations }
 
 pub data Platform { name: Name, layout: Layout }
 
@@ -32,15 +32,16 @@ pub data Preview { prompts: List<Instruction>, problems: List<Problem> }
 pub fn Draft.preview(self, platform: Platform) -> Preview {
   claim every prompt in result.prompts { prompt.is_backed_by(platform.layout.bindings) }
   claim every prompt in result.prompts { prompt.has_best_of(platform.layout.bindings) }
-  claim if result.problems.is_empty() {
-    is_playable(@situations, platform.layout) and covers(result.prompts, @script, platform.name)
-  }
+  claim result.problems.is_empty() == @works_on(platform)
+  claim if result.problems.is_empty() { covers(result.prompts, @script, platform.name) }
 
   var prompts = List<Instruction>(), problems = layout_problems(@situations, platform)
   wanted = @script.prompts.filter(prompt => prompt.is_for(platform.name))
   prove wanted == @script.prompts_on(platform.name)
   for at, prompt in wanted {
-    invariant if problems.is_empty() { is_playable(@situations, platform.layout) }
+    invariant problems.is_empty()
+      == (is_playable(@situations, platform.layout)
+        and every i in 0..at { wanted[i].can_be_followed(platform.layout.bindings) })
     invariant if problems.is_empty() {
       prompts.size == at and every i in 0..at { prompts[i].renders(wanted[i], @script.wording) }
     }
@@ -62,10 +63,13 @@ pub fn Draft.preview(self, platform: Platform) -> Preview {
 }
 
 fn layout_problems(all: Situations, platform: Platform) -> List<Problem> {
-  claim if result.is_empty() { is_playable(all, platform.layout) }
+  claim result.is_empty() == is_playable(all, platform.layout)
 
   var problems = List<Problem>()
-  for binding in platform.layout.bindings {
+  for at, binding in platform.layout.bindings {
+    invariant problems.is_empty()
+      == every i in 0..at { is_usable(all, platform.layout, platform.layout.bindings[i]) }
+
     if not is_declared(all, binding.situation) {
       problems.push(:binding_in_unknown_situation(BadBinding { platform: platform.name, binding }))
     }
@@ -75,7 +79,15 @@ fn layout_problems(all: Situations, platform: Platform) -> List<Problem> {
     }
   }
 
-  for clash in find_clashes(all, platform.layout.bindings) {
+  spec are_usable = problems.is_empty()
+  clashes = find_clashes(all, platform.layout.bindings)
+  proof if are_usable and clashes.first() is some(clash) {
+    layouts.rivals_can_meet(all, platform.layout.bindings, clash.first, clash.second)
+  }
+
+  for at, clash in clashes {
+    invariant problems.is_empty() == (are_usable and at == 0)
+
     problems.push(:clash(Clashing {
       platform: platform.name,
       first: clash.first,
@@ -88,6 +100,8 @@ fn layout_problems(all: Situations, platform: Platform) -> List<Problem> {
 
 // The problems that belong to no one platform.
 pub fn Draft.script_problems(self) -> List<Problem> {
+  claim result.is_empty() == @places_every_prompt()
+
   var problems = List<Problem>()
   for prompt in @script.prompts {
     if not is_declared(@situations, prompt.situation) {
@@ -109,15 +123,41 @@ pub fn Draft.script_problems(self) -> List<Problem> {
 }
 
 pub fn Draft.problems(self) -> List<Problem> {
+  claim result.is_empty() == @is_sound()
+
   @script_problems() + @platforms.flat_map(platform => @preview(platform).problems)
 }
 
-// No input triggers two actions, and the controller has every button that a binding needs.
-pub spec fn is_playable(all: Situations, layout: Layout) -> Bool {
-  is_unambiguous(all, layout.bindings) and every binding in layout.bindings {
-    layout.buttons.has(binding.control.button)
-      and every modifier in binding.control.modifiers { layout.buttons.has(modifier) }
+// All that a draft needs in order to be released, given that it has a platform.
+pub spec fn Draft.is_sound(self) -> Bool {
+  @places_every_prompt() and every platform in @platforms { @works_on(platform) }
+}
+
+// Each prompt's situation exists, and so does each platform that it lists.
+pub spec fn Draft.places_every_prompt(self) -> Bool {
+  every prompt in @script.prompts {
+    declares(@situations, prompt.situation) and every listed in prompt.platforms {
+      any platform in @platforms { platform.name == listed }
+    }
   }
+}
+
+pub spec fn Draft.works_on(self, platform: Platform) -> Bool {
+  is_playable(@situations, platform.layout) and every prompt in @script.prompts_on(platform.name) {
+    prompt.can_be_followed(platform.layout.bindings)
+  }
+}
+
+pub spec fn is_playable(all: Situations, layout: Layout) -> Bool {
+  is_unambiguous(all, layout.bindings)
+    and every binding in layout.bindings { is_usable(all, layout, binding) }
+}
+
+// The binding's situation exists, and the controller has every button that it needs.
+spec fn is_usable(all: Situations, layout: Layout, binding: Binding) -> Bool {
+  declares(all, binding.situation)
+    and layout.buttons.has(binding.control.button)
+    and every modifier in binding.control.modifiers { layout.buttons.has(modifier) }
 }
 
 // These are the script's prompts for this platform, in order, with none left out or added.

@@ -4,7 +4,7 @@ import ./controls { Button, sets_off }
 import ./drafts { covers, Draft, is_playable, Platform }
 import ./layouts { Binding, is_unambiguous }
 import ./prompts { Instruction, Mention }
-import ./situations { is_active, is_possible, Situation }
+import ./situations { declares, is_active, is_possible, Situation }
 
 // Only `edition_of` makes one, and nothing can edit one. It keeps the finished text, so that a
 // later version of this service can't reword what was released.
@@ -20,6 +20,7 @@ pub Edition is store.Row
 
 // An edition for each of the draft's platforms, or none if the draft has any problem.
 pub fn editions_of(draft: Draft) -> List<Edition>? {
+  claim (result is not none) == draft.is_sound()
   claim if result is some(editions) {
     editions.size == draft.platforms.size and every i in 0..editions.size {
       editions[i].is_safe() and editions[i].is_faithful(draft, draft.platforms[i])
@@ -34,6 +35,8 @@ pub fn editions_of(draft: Draft) -> List<Edition>? {
 }
 
 fn edition_of(draft: Draft, platform: Platform) -> Edition? {
+  proved require draft.places_every_prompt()
+  claim (result is not none) == draft.works_on(platform)
   claim if result is some(edition) { edition.is_safe() and edition.is_faithful(draft, platform) }
 
   preview = draft.preview(platform)
@@ -61,7 +64,9 @@ spec fn Edition.is_faithful(self, draft: Draft, platform: Platform) -> Bool {
 spec fn Edition.is_safe(self) -> Bool {
   is_unambiguous(@situations, @bindings)
     and every binding in @bindings { @has_buttons_of(binding.control) }
+    and every binding in @bindings { declares(@situations, binding.situation) }
     and every prompt in @prompts { prompt.is_backed_by(@bindings) }
+    and every prompt in @prompts { declares(@situations, prompt.situation) }
 }
 
 spec fn Edition.has_buttons_of(self, control: controls.Control) -> Bool {

@@ -5,7 +5,7 @@ import ./controls { Button, collide, Control, sets_off }
 import ./names { are_distinct, Name }
 import ./situations {
   are_compatible, are_kept_apart, no_overlap_is_missed, choices_for, is_active, is_possible,
-  Situation, SituationName,
+  declares, Situation, SituationName, Situations,
 }
 
 // A binding holds in its situation, and so in every situation that's nested in it.
@@ -80,4 +80,14 @@ pub spec fn is_unambiguous(all: [Situation], bindings: [Binding]) -> Bool {
       }
     }
   }
+}
+
+// A clash that's reported can really happen, so no playable layout is refused for one.
+pub proof fn rivals_can_meet(all: Situations, bindings: [Binding], a: Binding, b: Binding) {
+  require bindings.has(a), bindings.has(b), are_rivals(all, a, b)
+  require declares(all, a.situation), declares(all, b.situation)
+
+  claim not is_unambiguous(all, bindings)
+
+  situations.no_overlap_is_invented(all, a.situation, b.situation)
 }

@@ -69,7 +69,7 @@ pub fn Prompt.instruction(self, bindings: [Binding], wording: Wording) -> Instru
   }
 
   claim if succeeds { result.has_best_of(bindings) }
-  claim fails == any action in named_in(@text) { not is_bound(bindings, @situation, action) }
+  claim succeeds == @can_be_followed(bindings)
 
   actions = actions_in(@text)
   var controls = List<Mention>()
@@ -107,6 +107,10 @@ pub spec fn binds(binding: Binding, situation: Str, action: [u8]) -> Bool {
 
 pub spec fn is_bound(bindings: [Binding], situation: Str, action: [u8]) -> Bool {
   any binding in bindings { binds(binding, situation, action) }
+}
+
+pub spec fn Prompt.can_be_followed(self, bindings: [Binding]) -> Bool {
+  every action in named_in(@text) { is_bound(bindings, @situation, action) }
 }
 
 // Among the action's bindings here, this control's is nested in all the others' situations, and no

@@ -37,6 +37,8 @@ fn can_each_happen(situations: [Situation]) -> Bool {
 }
 
 pub fn is_declared(situations: [Situation], name: Str) -> Bool {
+  claim result == declares(situations, name)
+
   situations.any(situation => situation.name == name)
 }
 
@@ -59,6 +61,10 @@ pub fn are_compatible(first: [Situation], second: [Situation]) -> Bool {
 
 // What follows is the claims' own account of a moment of play. `now` lists the situations that the
 // game has entered, which makes them and those around them active.
+
+pub spec fn declares(situations: [Situation], name: Str) -> Bool {
+  any situation in situations { situation.name == name }
+}
 
 pub spec fn lies_in(inner: [u8], outer: [u8]) -> Bool {
   outer.size <= inner.size
@@ -110,4 +116,15 @@ pub proof fn each_can_be_entered(situations: Situations, situation: Situation) {
   require situations.has(situation)
 
   claim is_possible(situations, [situation.name])
+}
+
+// Nor are two taken to overlap unless the game can have them active at once.
+pub proof fn no_overlap_is_invented(situations: Situations, a: Text, b: Text) {
+  require declares(situations, a), declares(situations, b), not are_kept_apart(situations, a, b)
+
+  claim is_possible(situations, [a, b]) and is_active([a, b], a) and is_active([a, b], b)
+
+  prove every situation in situations { is_possible(situations, [situation.name]) } by {
+    each_can_be_entered(situations, situation)
+  }
 }
