@@ -6,8 +6,9 @@ SPEC.md is a brief, so these are decisions for the owner to confirm.
 1. **Which situations can be active together?** Any two, unless the designers keep them apart with a group. A forgotten declaration then shows up as a clash, and can't hide one.
 2. **May a nested situation override its parent's binding?** No, that's a clash, since both are active. A binding that has to stop while aiming goes in a sibling situation that excludes aiming.
 3. **When are two controls the same input?** A tap and a hold of one button are different inputs, and so are a button alone and with a modifier. A modifier can have no action of its own. This only holds if the game reads a controller that way.
-4. **Are sticks, or several languages, needed?** The brief names neither. A control is made of buttons, and a game has one script, in any language.
-5. **Are editions public?** No, since a port may be unannounced. Support staff sign in, and game builds use a key.
+4. **Do a prompt's controls have to work at the same time?** No, each is checked by itself, since a text doesn't say whether it means "while" or "then". But a modifier stops every control that lacks it, so "Hold R2 to keep up. Hold L1 + Press Cross to shoot." is released, though the car stops accelerating once L1 is down. Catching that would take a way for writers to mark such prompts, or games in which a modifier only affects the buttons that it's combined with.
+5. **Are sticks, or several languages, needed?** The brief names neither. A control is made of buttons, and a game has one script, in any language.
+6. **Are editions public?** No, since a port may be unannounced. Support staff sign in, and game builds use a key.
 
 ## What must always hold
 1. In a released layout, no input triggers two actions in situations that can be active together.

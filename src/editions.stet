@@ -2,7 +2,7 @@
 import server/store
 import ./controls { Button, sets_off }
 import ./drafts { covers, Draft, is_playable, Platform }
-import ./layouts { Binding, is_unambiguous }
+import ./layouts { Binding, fires, Input, is_read_as, is_unambiguous }
 import ./prompts { Instruction, Mention }
 import ./situations { declares, is_active, is_possible, Situation }
 
@@ -75,6 +75,7 @@ spec fn Edition.has_buttons_of(self, control: controls.Control) -> Bool {
 
 // From the player's side: whenever a prompt can be on screen, and whatever else is going on, they
 // can do what it says on their controller, and that performs the action it promises and no other.
+// This takes each control by itself. It doesn't say that two of them can be performed at once.
 pub proof fn following_a_prompt_works(
   edition: Edition,
   prompt: Instruction,
@@ -94,6 +95,15 @@ pub proof fn following_a_prompt_works(
   claim every binding in edition.bindings {
     if is_active(now, binding.situation) and sets_off(mention.control, binding.control) {
       binding.action == mention.action
+    }
+  }
+
+  // Holding other buttons does no harm, unless an active binding uses one of them as a modifier.
+  claim every input: Input {
+    if is_read_as(edition.bindings, now, input, mention.control) {
+      every binding in edition.bindings {
+        if fires(edition.bindings, now, input, binding) { binding.action == mention.action }
+      } and any binding in edition.bindings { fires(edition.bindings, now, input, binding) }
     }
   }
 }

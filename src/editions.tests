@@ -1,6 +1,7 @@
 import ./layouts { Bindings, Layout }
 import ./prompts { Prompt, Script }
-import ./samples { bind, city, moments, Place, play, ready_draft, SmallBinding, Verb }
+import ./samples { bind, city, fired, moments, Place, play, ready_draft, SmallBinding, Verb }
+import ./templates
 
 test "a draft with no problems has an edition for each platform" {
   expect editions_of(ready_draft()) is some([ps5, xbox])
@@ -17,6 +18,48 @@ test "so does a prompt for a platform that doesn't exist" {
   var draft = ready_draft()
   draft.script.prompts[1].platforms = ["ps6"]
   expect editions_of(draft) is none
+}
+
+// The edition of README.md's example, with or without its last binding.
+fn drive_by(binding_count: Size) -> Edition {
+  bindings = [
+    bind("driving", "accelerate", "R2", :hold),
+    bind("driving/aiming", "fire", "Cross", :tap, ["L1"]),
+    bind("driving/aiming", "accelerate", "R2", :hold, ["L1"]),
+  ]
+
+  layout = Layout { buttons: ["Cross", "L1", "R2"], bindings: copy bindings[..binding_count] }
+  text: templates.Template = `{accelerate} to keep up. {fire} to shoot.`
+  draft = Draft {
+    situations: city,
+    platforms: [Platform { name: "ps5", layout }],
+    script: Script { prompts: [Prompt { id: "drive_by", situation: "driving/aiming", text }] },
+  }
+
+  (editions_of(draft) else panic("the example has no problems"))[0]
+}
+
+// What R2 and Cross each do, while the other one and L1 are down.
+fn all_at_once(edition: Edition) -> List<Text> {
+  inputs = [
+    controls.Control { button: "R2", press: :hold, modifiers: ["L1", "Cross"] },
+    controls.Control { button: "Cross", press: :tap, modifiers: ["L1", "R2"] },
+  ]
+
+  inputs.flat_map(input => fired(edition.bindings, ["driving", "driving/aiming"], input).keys())
+}
+
+test "a player can do both things that README.md's example asks for at once" {
+  edition = drive_by(3)
+  expect edition.prompts[0].text == "Hold L1 + Hold R2 to keep up. Hold L1 + Press Cross to shoot."
+  expect all_at_once(edition) == ["accelerate", "fire"]
+}
+
+// This is where the proof stops. NOTES.md asks the owner whether it should be a problem.
+test "a prompt is released even if its controls only work one after the other" {
+  edition = drive_by(2)
+  expect edition.prompts[0].text == "Hold R2 to keep up. Hold L1 + Press Cross to shoot."
+  expect all_at_once(edition) == ["fire"]
 }
 
 // Reads an instruction's words as a player would.

@@ -1,7 +1,7 @@
 // One platform's controller and bindings, and the search for clashes among them.
 import json { Json }
 import unicode
-import ./controls { Button, collide, Control, sets_off }
+import ./controls { Button, collide, Control, Press, sets_off }
 import ./names { are_distinct, Name }
 import ./situations {
   are_compatible, are_kept_apart, no_overlap_is_missed, choices_for, is_active, is_possible,
@@ -90,4 +90,51 @@ pub proof fn rivals_can_meet(all: Situations, bindings: [Binding], a: Binding, b
   claim not is_unambiguous(all, bindings)
 
   situations.no_overlap_is_invented(all, a.situation, b.situation)
+}
+
+// A tap or a hold of one button, and all the other buttons that are down just then.
+pub spec data Input { button: Text, press: Press, others_down: List<Text> }
+
+// README.md's rule for reading a controller: whether this input fires this binding.
+pub spec fn fires(bindings: [Binding], now: [Text], input: Input, binding: Binding) -> Bool {
+  is_active(now, binding.situation) and is_read_as(bindings, now, input, binding.control)
+}
+
+// Of the buttons that active bindings use as modifiers, exactly the control's own are down.
+pub spec fn is_read_as(bindings: [Binding], now: [Text], input: Input, control: Control) -> Bool {
+  input.button == control.button
+    and input.press == control.press
+    and every needed in control.modifiers { input.others_down.has(needed) }
+    and every other in bindings {
+      every modifier in other.control.modifiers {
+        if is_active(now, other.situation) and input.others_down.has(modifier) {
+          control.modifiers.has(modifier)
+        }
+      }
+    }
+}
+
+// Whatever else the player is holding down, one tap or hold never fires two actions.
+pub proof fn one_input_one_action(
+  all: [Situation],
+  bindings: [Binding],
+  now: List<Text>,
+  input: Input,
+  a: Binding,
+  b: Binding,
+) {
+  require is_unambiguous(all, bindings), is_possible(all, now), bindings.has(a), bindings.has(b)
+  require fires(bindings, now, input, a), fires(bindings, now, input, b)
+
+  claim a.action == b.action
+
+  prove sets_off(a.control, b.control)
+}
+
+// Holding down a binding's modifiers and nothing else is always a way to fire it.
+pub proof fn each_binding_can_fire(bindings: [Binding], now: [Text], input: Input, own: Binding) {
+  require is_active(now, own.situation), input.others_down == own.control.modifiers
+  require input.button == own.control.button, input.press == own.control.press
+
+  claim fires(bindings, now, input, own)
 }

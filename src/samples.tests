@@ -77,16 +77,30 @@ pub fn SmallBinding.binding(self) -> Binding {
   bind(city[@place].name, @verb.name, @key.name, @press, modifiers)
 }
 
-// The actions that a game would run, for a player who performs `input` while `active` are active.
-pub fn play(bindings: [Binding], active: [Text], input: Control) -> Set<Text> {
-  var actions = Set<Text>()
-  for binding in bindings {
-    if not active.has(binding.situation) { continue }
-    for held in input.modifiers {
-      if binding.control.button == held { actions.add(binding.action) }
-    }
+// The actions that a game runs for one tap or hold, by README.md's rule for reading a controller.
+// The input's modifiers are all the other buttons that are down.
+pub fn fired(bindings: [Binding], active: [Text], input: Control) -> Set<Text> {
+  live = bindings.filter(binding => active.has(binding.situation))
+  in_use = Set.of(live.flat_map(binding => binding.control.modifiers))
+  down = Set.of(input.modifiers).intersection(in_use)
 
-    if binding.control == input { actions.add(binding.action) }
+  var actions = Set<Text>()
+  for Binding { action, control, .. } in live {
+    is_pressed = control.button == input.button and control.press == input.press
+    if is_pressed and Set.of(control.modifiers) == down { actions.add(action) }
+  }
+
+  actions
+}
+
+// The actions that a game might run, for a player who performs `input` while `active` are active.
+// On its way down, a modifier may be taken for any control that has it as the main button.
+pub fn play(bindings: [Binding], active: [Text], input: Control) -> Set<Text> {
+  var actions = fired(bindings, active, input)
+  for binding in bindings {
+    if active.has(binding.situation) and input.modifiers.has(binding.control.button) {
+      actions.add(binding.action)
+    }
   }
 
   actions
