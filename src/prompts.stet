@@ -27,7 +27,10 @@ pub type Verb = Text where is_line(it, 24), "must be one line of 1 to 24 bytes"
 
 // The words for a tap and a hold, in the script's language.
 pub data Wording is Json { tap: Verb, hold: Verb }
-  where unicode.name_key(tap) != unicode.name_key(hold), "must tell a tap from a hold"
+  where look_different(tap, hold), "must tell a tap from a hold"
+
+// With this written out in the `where`, the prover can't prove the store's rules about scripts.
+fn look_different(a: Str, b: Str) -> Bool { unicode.name_key(a) != unicode.name_key(b) }
 
 pub fn english() -> Wording { Wording { tap: "Press", hold: "Hold" } }
 

@@ -90,15 +90,19 @@ pub State is saved_state.Stored {
       is_leaving or is_by(:producer, before, tx, game)
     })
 
-    tx.guard_rule("only a producer changes the team", team_by_producer)
+    kept_team = tx.keeps_rule("only a producer changes the team", team_by_producer)
+    proved require kept_team
 
     by_designer = all_design_edits(before, after, game => is_by(:designer, before, tx, game))
-    tx.guard_rule("only a designer changes situations and layouts", by_designer)
+    kept_design = tx.keeps_rule("only a designer changes situations and layouts", by_designer)
+    proved require kept_design
 
     by_writer = all_script_edits(before, after, game => is_by(:writer, before, tx, game))
-    tx.guard_rule("only a writer changes prompts", by_writer)
+    kept_script = tx.keeps_rule("only a writer changes prompts", by_writer)
+    proved require kept_script
 
-    tx.guard_rule("each edit makes a new revision", edits_are_counted(before, after))
+    kept_counted = tx.keeps_rule("each edit makes a new revision", edits_are_counted(before, after))
+    proved require kept_counted
 
     are_final = releases.all_old_rows(before.releases, _ => false)
       and editions.all_old_rows(before.editions, _ => false)
@@ -109,13 +113,15 @@ pub State is saved_state.Stored {
       is_by(:producer, before, tx, game)
     })
 
-    tx.guard_rule("only a producer releases", by_producer)
+    kept_by_producer = tx.keeps_rule("only a producer releases", by_producer)
+    proved require kept_by_producer
 
     is_current = releases.all_changes(before.releases, ((game, revision), _, _) => {
       revision == before.revision(game) and revision == after.revision(game)
     })
 
-    tx.guard_rule("only the current draft is released", is_current)
+    kept_current = tx.keeps_rule("only the current draft is released", is_current)
+    proved require kept_current
 
     tx.guard_rule("every platform goes live together", releases_are_whole(before, after))
   }
