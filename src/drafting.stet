@@ -53,9 +53,11 @@ fn save_situations(
   game: Str,
   new: NewSituations,
 ) -> Response {
+  claim before State.revise(_, _, _, based_on) { based_on == new.based_on }
+
   database.write(request, caller, (state, tx) => {
     _ = access.writer_for(state, tx, game, :design)
-    revision = revise(edit state, game, "situations", new.based_on)
+    revision = state.revise(game, :situations, new.based_on)
     state.situations.put(game, Private(game, new.situations))
     http.json_of(200, Saved { revision })
   })
@@ -70,9 +72,11 @@ fn save_layout(
   platform: Name,
   new: NewLayout,
 ) -> Response {
+  claim before State.revise(_, _, _, based_on) { based_on == new.based_on }
+
   database.write(request, caller, (state, tx) => {
     _ = access.writer_for(state, tx, game, :design)
-    revision = revise(edit state, game, "layouts/{platform}", new.based_on)
+    revision = state.revise(game, :layout(platform), new.based_on)
     state.layouts.put((game, platform), Private(game, Layout {
       buttons: new.buttons,
       bindings: new.bindings,
@@ -95,10 +99,12 @@ fn remove_layout(
   platform: Name,
   removal: Removal,
 ) -> Response {
+  claim before State.revise(_, _, _, based_on) { based_on == removal.based_on }
+
   database.write(request, caller, (state, tx) => {
     _ = access.writer_for(state, tx, game, :design)
     if not state.layouts.has((game, platform)) { fail error.not_found() }
-    revision = revise(edit state, game, "layouts/{platform}", removal.based_on)
+    revision = state.revise(game, :layout(platform), removal.based_on)
     state.layouts.remove((game, platform))
     http.json_of(200, Saved { revision })
   })
@@ -107,27 +113,14 @@ fn remove_layout(
 data NewScript is Json { based_on: Int, wording: Wording = english(), prompts: Prompts }
 
 fn save_script(caller: SignedIn<Text>, request: Request, game: Str, new: NewScript) -> Response {
+  claim before State.revise(_, _, _, based_on) { based_on == new.based_on }
+
   database.write(request, caller, (state, tx) => {
     _ = access.writer_for(state, tx, game, :write_prompts)
-    revision = revise(edit state, game, "script", new.based_on)
+    revision = state.revise(game, :script, new.based_on)
     state.scripts.put(game, Private(game, Script { wording: new.wording, prompts: new.prompts }))
     http.json_of(200, Saved { revision })
   })
 }
 
 data Saved is Json { revision: Int }
-
-// Begins an edit of one part, by someone who last read the draft at revision `based_on`, and
-// returns the new revision. Edits of other parts since then don't matter, so a writer never holds
-// up a designer.
-fn revise(edit state: State, game: Str, part: Str, based_on: Int) -> Int {
-  current = state.revision(game)
-  error.check(0 <= based_on <= current, "based_on isn't a revision of this draft")
-  if state.last_edits.get((game, part)) is some(edited) and edited > based_on {
-    fail error.conflict("this part has changed since you read it", code: "edited_since")
-  }
-
-  state.revisions.put(game, current + 1)
-  state.last_edits.put((game, part), current + 1)
-  current + 1
-}

@@ -1,11 +1,14 @@
 // The stored data, and the rules that every change to it has to follow.
+part history
+
+import error
 import json { Json }
 import server/private_rows { Private }
 import server/saved_state { Tx }
 import server/store
 import ./editions { Edition }
 import ./layouts { Layout }
-import ./names { Title }
+import ./names { Name, Title }
 import ./prompts { Script }
 import ./situations { Situations }
 
@@ -37,8 +40,9 @@ pub type State {
   pub scripts: store.Table<Text, Private<Script>> = store.Table(),
 
   // The draft's revision, and the revision in which each of its parts was last saved or removed.
-  pub revisions: store.Table<Text, Int> = store.Table(),
-  pub last_edits: store.Table<(Text, Text), Int> = store.Table(),
+  // Only `revise` changes these.
+  revisions: store.Table<Text, Int> = store.Table(),
+  last_edits: store.Table<(Text, Text), Int> = store.Table(),
 
   // A release goes by the revision that was released. Editions are by game, platform and revision.
   pub releases: store.Table<(Text, Int), Private<Release>> = store.Table(),
@@ -56,6 +60,45 @@ pub fn State.role(self, game: Str, member: Str, account_role: Int) -> Role? {
 
 // How many times a game's draft has been edited.
 pub fn State.revision(self, game: Str) -> Int { @revisions.get(game) else 0 }
+
+// What one edit replaces. A layout goes by its platform.
+pub type Part = situations | layout(Name) | script
+
+fn Part.key(self) -> Text {
+  match self {
+    :situations => "situations"
+    :layout(platform) => "layouts/{platform}"
+    :script => "script"
+  }
+}
+
+fn State.last_edit(self, game: Str, part: Part) -> Int {
+  @last_edits.get((game, part.key())) else 0
+}
+
+// Begins an edit of one part, by someone who last read the draft at revision `based_on`, and
+// returns the new revision. Edits of other parts since then don't matter, so a writer never holds
+// up a designer.
+pub fn State.revise(edit self, game: Str, part: Part, based_on: Int) -> Int {
+  claim succeeds == (old self).is_up_to_date(game, part, based_on)
+  claim if succeeds {
+    result == (old self).revision(game) + 1
+      and @revision(game) == result
+      and @last_edit(game, part) == result
+      and @revisions.differs_only_at(old @revisions, game)
+      and @last_edits.differs_only_at(old @last_edits, (game, part.key()))
+  }
+
+  current = @revision(game)
+  error.check(0 <= based_on <= current, "based_on isn't a revision of this draft")
+  if @last_edit(game, part) > based_on {
+    fail error.conflict("this part has changed since you read it", code: "edited_since")
+  }
+
+  @revisions.put(game, current + 1)
+  @last_edits.put((game, part.key()), current + 1)
+  current + 1
+}
 
 // Takes someone who has deleted their account off every team. Their work stays with the game.
 pub fn State.remove_member(edit self, edit tx: Tx, _member_id: Str) {
@@ -104,6 +147,9 @@ pub State is saved_state.Stored {
     kept_counted = tx.keeps_rule("each edit makes a new revision", edits_are_counted(before, after))
     proved require kept_counted
 
+    kept_noted = tx.keeps_rule("no edit overwrites another unseen", edits_are_noted(before, after))
+    proved require kept_noted
+
     are_final = releases.all_old_rows(before.releases, _ => false)
       and editions.all_old_rows(before.editions, _ => false)
     kept_final = tx.keeps_rule("a release never changes", are_final)
@@ -124,6 +170,13 @@ pub State is saved_state.Stored {
     proved require kept_current
 
     tx.guard_rule("every platform goes live together", releases_are_whole(before, after))
+
+    // These never run. The `if` only leaves out the tests that break a rule on purpose.
+    if not tx.skips_proof {
+      proved require every game: Text {
+        every part: Part { is_fair_step(before, after, game, part) }
+      }
+    }
   }
 }
 
@@ -136,6 +189,30 @@ fn edits_are_counted(before: State, after: State) -> Bool {
   only_rises
     and all_design_edits(before, after, game => is_revised(before, after, game))
     and all_script_edits(before, after, game => is_revised(before, after, game))
+}
+
+// Each part that changes is marked with the new revision, which takes a successful `revise` of that
+// very part, and the next edit from an older copy is then refused.
+fn edits_are_noted(before: State, after: State) -> Bool {
+  only_to_now = after.last_edits.all_changes(before.last_edits, ((game, _), _, edited) => {
+    edited == after.revision(game) and is_revised(before, after, game)
+  })
+
+  only_to_now
+    and after.situations.all_changes(before.situations, (game, _, _) => {
+      after.is_just_edited(game, :situations)
+    })
+    and after.layouts.all_changes(before.layouts, ((game, platform), _, _) => {
+      after.is_just_edited(game, :layout(platform))
+    })
+    and after.scripts.all_changes(
+      before.scripts,
+      (game, _, _) => after.is_just_edited(game, :script),
+    )
+}
+
+fn State.is_just_edited(self, game: Str, part: Part) -> Bool {
+  @last_edit(game, part) == @revision(game)
 }
 
 // A new release has an edition for each layout, and no edition is added apart from its release.

@@ -15,6 +15,7 @@ fn staffed_game() -> State {
 
   publish(edit state, 1, ["ps5"])
   state.revisions.put("g", 2)
+  state.last_edits.put(("g", Part.script.key()), 2)
   state
 }
 
@@ -41,22 +42,26 @@ test "only a producer changes the team, but anyone may leave it" {
   expect refusal("writer", state => state.seats.remove(("g", "writer"))) == ""
 }
 
-type Part = situations | layout | script
+const parts: List<Part> = [:situations, :layout("ps5"), :script]
 
 fn save(edit state: State, part: Part) {
   draft = ready_draft()
   match part {
     :situations => state.situations.put("g", Private("g", draft.situations))
-    :layout => state.layouts.put(("g", "ps5"), Private("g", draft.platforms[1].layout))
+    :layout(name) => state.layouts.put(("g", name), Private("g", draft.platforms[1].layout))
     :script => state.scripts.put("g", Private("g", draft.script))
   }
 }
 
+fn revise(edit state: State, part: Part) {
+  _ = state.revise("g", part, 2) catch _ { panic("the draft is at revision 2") }
+}
+
 test "each part of a draft is changed by its own role, or by a producer" {
-  (part, member) = (each(Part.all), each("producer", "designer", "writer", "support", "stranger"))
+  (part, member) = (each(parts), each("producer", "designer", "writer", "support", "stranger"))
   broken = refusal(member, state => {
+    revise(edit state, part)
     save(edit state, part)
-    state.revisions.put("g", 3)
   })
 
   owner = if part is :script { "writer" } else { "designer" }
@@ -69,8 +74,28 @@ test "each part of a draft is changed by its own role, or by a producer" {
 
 test "each edit makes a new revision" {
   rule = "each edit makes a new revision"
-  expect refusal("producer", state => save(edit state, each(Part.all))) == rule
+  expect refusal("producer", state => save(edit state, each(parts))) == rule
   expect refusal("producer", state => state.revisions.put("g", 1)) == rule
+}
+
+test "a part is only changed after its own check for a colleague's edit" {
+  (saved, checked) = (each(parts + [:layout("switch")]), each(parts))
+  broken = refusal("producer", state => {
+    revise(edit state, checked)
+    save(edit state, saved)
+  })
+
+  expect broken == if saved == checked { "" } else { "no edit overwrites another unseen" }
+}
+
+test "the record of an edit can't be dropped or set back" {
+  broken = refusal("producer", state => {
+    revise(edit state, :situations)
+    key = ("g", Part.script.key())
+    if each(true, false) { state.last_edits.remove(key) } else { state.last_edits.put(key, 1) }
+  })
+
+  expect broken == "no edit overwrites another unseen"
 }
 
 fn publish(edit state: State, revision: Int, platforms: [Text]) {
