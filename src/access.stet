@@ -82,17 +82,28 @@ pub fn Viewer.game(self, state: State) -> Game {
 
 pub fn Viewer.draft(self, state: State) -> Draft {
   claim @role is not :support
+  claim state.has_draft(@reader.owner, result)
 
   if not may(@role, :see_draft) { panic("the route admits its caller for a task on the draft") }
   game = @game_id()
   Draft {
     situations: state.situations.get(game).map(stored => @open(stored)) else [],
-    platforms: state.layouts.all()
-      .under(game)
-      .to_list()
-      .map((((_, name), stored)) => Platform { name, layout: @open(stored) }),
+    platforms: @platforms(state),
     script: state.scripts.get(game).map(stored => @open(stored)) else Script {},
   }
+}
+
+fn Viewer.platforms(self, state: State) -> List<Platform> {
+  claim state.has_platforms(@reader.owner, result)
+
+  rows = state.layouts.all().under(@game_id()).to_list()
+  prove every name: Text {
+    if state.layouts.row((@reader.owner, name)) is not none {
+      rows.map(row => row.0).has((@reader.owner, name))
+    }
+  }
+
+  rows.map((((_, name), stored)) => Platform { name, layout: @open(stored) })
 }
 
 pub type PageSize = Int where 1 <= it <= 200

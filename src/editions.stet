@@ -2,8 +2,8 @@
 import server/store
 import ./controls { Button, sets_off }
 import ./drafts { covers, Draft, is_playable, Platform }
-import ./layouts { Binding, fires, Input, is_read_as, is_unambiguous }
-import ./prompts { Instruction, Mention }
+import ./layouts { Binding, fires, Input, is_read_as, is_unambiguous, Layout }
+import ./prompts { Instruction, Mention, Script }
 import ./situations { declares, is_active, is_possible, Situation }
 
 // Only `edition_of` makes one, and nothing can edit one. It keeps the finished text, so that a
@@ -18,14 +18,29 @@ pub type Edition {
 
 pub Edition is store.Row
 
+// A draft and its editions. Those are built ahead of the change that saves them, which compares
+// this draft with the one that's stored by then.
+pub type Candidate { pub readonly draft: Draft, built: List<Edition>? }
+  claim (@built is not none) == @draft.is_sound()
+  claim if @built is some(editions) { are_editions_of(editions, @draft) }
+
+pub fn Candidate.new(take draft: Draft) -> Candidate {
+  claim result.draft == draft
+
+  Candidate { built: editions_of(draft), draft }
+}
+
+pub fn Candidate.editions(self) -> read List<Edition>? {
+  claim (result is not none) == @draft.is_sound()
+  claim if result is some(editions) { are_editions_of(editions, @draft) }
+
+  @built
+}
+
 // An edition for each of the draft's platforms, or none if the draft has any problem.
 pub fn editions_of(draft: Draft) -> List<Edition>? {
   claim (result is not none) == draft.is_sound()
-  claim if result is some(editions) {
-    editions.size == draft.platforms.size and every i in 0..editions.size {
-      editions[i].is_safe() and editions[i].is_faithful(draft, draft.platforms[i])
-    }
-  }
+  claim if result is some(editions) { are_editions_of(editions, draft) }
 
   if not draft.script_problems().is_empty() { return none }
 
@@ -37,7 +52,7 @@ pub fn editions_of(draft: Draft) -> List<Edition>? {
 fn edition_of(draft: Draft, platform: Platform) -> Edition? {
   proved require draft.places_every_prompt()
   claim (result is not none) == draft.works_on(platform)
-  claim if result is some(edition) { edition.is_safe() and edition.is_faithful(draft, platform) }
+  claim if result is some(edition) { edition.is_for(draft, platform) }
 
   preview = draft.preview(platform)
   if not preview.problems.is_empty() { return none }
@@ -51,17 +66,33 @@ fn edition_of(draft: Draft, platform: Platform) -> Edition? {
   }
 }
 
-// It has the draft's layout for this platform, and all of its prompts.
-spec fn Edition.is_faithful(self, draft: Draft, platform: Platform) -> Bool {
-  @platform == platform.name
-    and @situations == draft.situations
-    and @buttons == platform.layout.buttons
-    and @bindings == platform.layout.bindings
-    and covers(@prompts, draft.script, platform.name)
-    and every prompt in @prompts { prompt.has_best_of(@bindings) }
+pub spec fn are_editions_of(editions: [Edition], draft: Draft) -> Bool {
+  opaque
+
+  editions.size == draft.platforms.size
+    and every i in 0..editions.size { editions[i].is_for(draft, draft.platforms[i]) }
 }
 
-spec fn Edition.is_safe(self) -> Bool {
+spec fn Edition.is_for(self, draft: Draft, platform: Platform) -> Bool {
+  @is_safe()
+    and @platform == platform.name
+    and @situations == draft.situations
+    and @has_layout(platform.layout)
+    and @has_script(draft.script)
+}
+
+pub spec fn Edition.has_layout(self, layout: Layout) -> Bool {
+  @buttons == layout.buttons and @bindings == layout.bindings
+}
+
+// It has all of the script's prompts for its platform, filled in from its own bindings.
+pub spec fn Edition.has_script(self, script: Script) -> Bool {
+  opaque
+
+  covers(@prompts, script, @platform) and every prompt in @prompts { prompt.has_best_of(@bindings) }
+}
+
+pub spec fn Edition.is_safe(self) -> Bool {
   is_unambiguous(@situations, @bindings)
     and every binding in @bindings { @has_buttons_of(binding.control) }
     and every binding in @bindings { declares(@situations, binding.situation) }

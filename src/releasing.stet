@@ -6,7 +6,7 @@ import server/private_rows { Private }
 import server/verbs { Verbs }
 import ./access { PageSize }
 import ./controls { Button }
-import ./editions { Edition, editions_of }
+import ./editions { Candidate, Edition }
 import ./layouts { Binding }
 import ./names { Name, Title }
 import ./prompts { Instruction }
@@ -45,31 +45,28 @@ fn summary(revision: Int, made: Release) -> ReleaseResponse {
 fn release(caller: SignedIn<Text>, request: Request, game: Str, new: NewRelease) -> Response {
   // Checking a large draft would hold up every other write, so that's done before the change. The
   // refusals wait for the change, so that a repeated request gets its first response.
-  (checked_revision, built) = database.read(request, state => {
-    draft = access.viewer_for(state, caller, game, :release).draft(state)
-    (state.revision(game), editions_of(draft))
+  candidate = database.read(request, state => {
+    Candidate(access.viewer_for(state, caller, game, :release).draft(state))
   })
 
   database.write(request, caller, (state, tx) => {
-    _ = access.writer_for(state, tx, game, :release)
+    viewer = access.writer_for(state, tx, game, :release)
     revision = new.revision
     if state.releases.has((game, revision)) {
       fail error.conflict("that revision is already released", code: "already_released")
     }
 
-    if revision != checked_revision or revision != state.revision(game) {
+    if revision != state.revision(game) or candidate.draft != viewer.draft(state) {
       fail error.conflict("that isn't the draft's current revision", code: "not_current")
     }
 
-    editions = built else fail error.conflict("the draft has problems", code: "has_problems")
+    editions =
+      candidate.editions() else fail error.conflict("the draft has problems", code: "has_problems")
     if editions.is_empty() {
       fail error.conflict("the draft has no layout", code: "no_layouts")
     }
 
-    for edition in editions {
-      state.editions.insert((game, edition.platform, revision), Private(game, edition))
-    }
-
+    state.add_editions(game, candidate.draft, editions)
     made = Release {
       label: new.label,
       released_at: tx.now,

@@ -1,16 +1,17 @@
 // The stored data, and the rules that every change to it has to follow.
-part history
+part contents, history
 
 import error
 import json { Json }
 import server/private_rows { Private }
 import server/saved_state { Tx }
 import server/store
-import ./editions { Edition }
+import ./drafts { Draft, Platform }
+import ./editions { are_editions_of, Edition }
 import ./layouts { Layout }
 import ./names { Name, Title }
 import ./prompts { Script }
-import ./situations { Situations }
+import ./situations { Situation, Situations }
 
 // The account role of the studio's admin, who counts as a producer of every game.
 pub const admin_role = 1
@@ -100,6 +101,29 @@ pub fn State.revise(edit self, game: Str, part: Part, based_on: Int) -> Int {
   current + 1
 }
 
+// Saves the editions of the game's draft under its revision.
+pub fn State.add_editions(edit self, game: Str, draft: Draft, built: [Edition]) {
+  proved require @has_draft(game, draft), are_editions_of(built, draft)
+  claim new_editions_hold_the_draft(old self, self)
+  claim every name: Text {
+    if @layouts.row((game, name)) is not none {
+      @editions.row((game, name, @revision_of(game))) is not none
+    }
+  }
+
+  claim @editions.has_same_origin(old @editions)
+  claim every key: (Text, Text, Int) {
+    identical(@editions.row(key), (old @editions).row(key))
+      or ((old @editions).row(key) is none and key.0 == game and key.2 == @revision_of(game))
+  }
+
+  proof editions_are_drafted(self, game, draft, built)
+  revision = @revision(game)
+  for edition in built {
+    @editions.insert((game, edition.platform, revision), Private(game, edition))
+  }
+}
+
 // Takes someone who has deleted their account off every team. Their work stays with the game.
 pub fn State.remove_member(edit self, edit tx: Tx, _member_id: Str) {
   for (game, _) in @seats.all_with_key(it => it.member, tx.user_id).keys() {
@@ -169,13 +193,17 @@ pub State is saved_state.Stored {
     kept_current = tx.keeps_rule("only the current draft is released", is_current)
     proved require kept_current
 
-    tx.guard_rule("every platform goes live together", releases_are_whole(before, after))
+    kept_whole =
+      tx.keeps_rule("every platform goes live together", releases_are_whole(before, after))
+    proved require kept_whole
 
     // These never run. The `if` only leaves out the tests that break a rule on purpose.
     if not tx.skips_proof {
       proved require every game: Text {
         every part: Part { is_fair_step(before, after, game, part) }
       }
+
+      proved require new_editions_hold_the_draft(before, after)
     }
   }
 }

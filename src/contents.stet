@@ -1,0 +1,77 @@
+// The claims' own account of what a game's private rows hold. None of this runs.
+part of state
+
+spec fn State.situations_of(self, game: Text) -> List<Situation> {
+  stored = @situations.row(game) else return []
+  stored.read(private_rows.read_as(game)) else []
+}
+
+spec fn State.script_of(self, game: Text) -> Script? {
+  (try @scripts.row(game)).read(private_rows.read_as(game))
+}
+
+spec fn State.layout_of(self, game: Text, platform: Text) -> Layout? {
+  (try @layouts.row((game, platform))).read(private_rows.read_as(game))
+}
+
+pub spec fn State.edition_of(self, game: Text, platform: Text, revision: Int) -> Edition? {
+  (try @editions.row((game, platform, revision))).read(private_rows.read_as(game))
+}
+
+// This is the game's stored draft.
+pub spec fn State.has_draft(self, game: Text, draft: Draft) -> Bool {
+  has_script = match @script_of(game) {
+    some(script) => draft.script == script
+    none => draft.script.prompts.is_empty()
+  }
+
+  has_script and draft.situations == @situations_of(game) and @has_platforms(game, draft.platforms)
+}
+
+// These are the game's stored layouts, with none left out or added.
+pub spec fn State.has_platforms(self, game: Text, platforms: [Platform]) -> Bool {
+  every platform in platforms { @layout_of(game, platform.name) == platform.layout }
+    and every name: Text {
+      if @layouts.row((game, name)) is not none {
+        any platform in platforms { platform.name == name }
+      }
+    }
+}
+
+// Whatever edition a change adds is made from the draft as it's stored, and goes under that draft's
+// revision.
+pub spec fn new_editions_hold_the_draft(before: State, after: State) -> Bool {
+  every game: Text {
+    every platform: Text {
+      every revision: Int {
+        key = (game, platform, revision)
+        if before.editions.row(key) is none and after.editions.row(key) is not none {
+          revision == after.revision_of(game)
+            and after.edition_of(game, platform, revision) is some(edition)
+            and edition.platform == platform
+            and after.is_drafted(game, edition)
+        }
+      }
+    }
+  }
+}
+
+// The edition is safe, and has the game's stored situations, layout and prompts.
+spec fn State.is_drafted(self, game: Text, edition: Edition) -> Bool {
+  has_prompts = match @script_of(game) {
+    some(script) => edition.has_script(script)
+    none => edition.prompts.is_empty()
+  }
+
+  edition.is_safe()
+    and edition.situations == @situations_of(game)
+    and @layout_of(game, edition.platform) is some(layout)
+    and edition.has_layout(layout)
+    and has_prompts
+}
+
+proof fn editions_are_drafted(state: State, game: Text, draft: Draft, editions: [Edition]) {
+  require state.has_draft(game, draft), are_editions_of(editions, draft)
+
+  claim every edition in editions { state.is_drafted(game, edition) }
+}
