@@ -120,6 +120,11 @@ pub fn Viewer.releases(
 }
 
 pub fn Viewer.edition(self, state: State, platform: Str, revision: Int) -> Edition {
+  claim succeeds == state.has_edition(@reader.owner, platform, revision)
+  claim if succeeds {
+    state.edition_of(@reader.owner, platform, revision) == result
+  }
+
   @open(error.found(state.editions.get((@game_id(), platform, revision))))
 }
 

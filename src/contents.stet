@@ -18,6 +18,10 @@ pub spec fn State.edition_of(self, game: Text, platform: Text, revision: Int) ->
   (try @editions.row((game, platform, revision))).read(private_rows.read_as(game))
 }
 
+pub spec fn State.has_edition(self, game: Text, platform: Text, revision: Int) -> Bool {
+  @editions.row((game, platform, revision)) is not none
+}
+
 // This is the game's stored draft.
 pub spec fn State.has_draft(self, game: Text, draft: Draft) -> Bool {
   has_script = match @script_of(game) {
@@ -44,8 +48,8 @@ pub spec fn new_editions_hold_the_draft(before: State, after: State) -> Bool {
   every game: Text {
     every platform: Text {
       every revision: Int {
-        key = (game, platform, revision)
-        if before.editions.row(key) is none and after.editions.row(key) is not none {
+        if after.has_edition(game, platform, revision)
+            and not before.has_edition(game, platform, revision) {
           revision == after.revision_of(game)
             and after.edition_of(game, platform, revision) is some(edition)
             and edition.platform == platform

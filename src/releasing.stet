@@ -4,14 +4,14 @@ import json { Json }
 import server/http { Created, Reply, Request, Response, SignedIn }
 import server/private_rows { Private }
 import server/verbs { Verbs }
-import ./access { PageSize }
+import ./access { PageSize, Viewer }
 import ./controls { Button }
-import ./editions { Candidate, Edition }
+import ./editions { Candidate }
 import ./layouts { Binding }
 import ./names { Name, Title }
 import ./prompts { Instruction }
 import ./situations { Situation }
-import ./state { database, Release }
+import ./state { database, Release, State }
 
 pub fn add_routes(edit router: http.Router<Text>) {
   router.write("POST /games/:game/releases", release)
@@ -104,7 +104,29 @@ data EditionResponse is Json {
   prompts: List<Instruction>,
 }
 
-fn response_for(revision: Int, edition: Edition) -> EditionResponse {
+// The response is the stored edition of the revision that it names, with nothing left out.
+spec fn EditionResponse.is_stored(self, state: State, game: Text, platform: Text) -> Bool {
+  state.edition_of(game, platform, @revision) is some(edition)
+    and @platform == edition.platform
+    and @situations == edition.situations
+    and @buttons == edition.buttons
+    and @bindings == edition.bindings
+    and @prompts == edition.prompts
+}
+
+// Nor does its JSON lose anything.
+pub proof fn an_edition_reads_back(sent: EditionResponse) {
+  claim json.try_decode<EditionResponse>(json.encode(sent)) == sent
+}
+
+fn pinned_edition(state: State, viewer: Viewer, platform: Str, revision: Int) -> EditionResponse {
+  spec game = viewer.game_id()
+  claim succeeds == state.has_edition(game, platform, revision)
+  claim if succeeds {
+    result.revision == revision and result.is_stored(state, game, platform)
+  }
+
+  edition = viewer.edition(state, platform, revision)
   EditionResponse {
     revision,
     platform: edition.platform,
@@ -113,6 +135,20 @@ fn response_for(revision: Int, edition: Edition) -> EditionResponse {
     bindings: edition.bindings,
     prompts: edition.prompts,
   }
+}
+
+// A platform that's dropped from the draft keeps its last edition, since its builds are still
+// played.
+fn live_edition(state: State, viewer: Viewer, platform: Str) -> EditionResponse {
+  spec game = viewer.game_id()
+  claim if succeeds { result.is_stored(state, game, platform) }
+  claim every revision: Int {
+    if state.has_edition(game, platform, revision) { succeeds and revision <= result.revision }
+  }
+
+  newest = state.editions.all().under((viewer.game_id(), platform)).reversed().limit(1).keys()
+  (_, _, revision) = error.found(newest.first())
+  pinned_edition(state, viewer, platform, revision)
 }
 
 fn show_edition(
@@ -124,13 +160,10 @@ fn show_edition(
 ) -> EditionResponse {
   accounts = database.members()
   database.read(request, state => {
-    viewer = access.fetcher_for(state, accounts, caller, game)
-    response_for(revision, viewer.edition(state, platform, revision))
+    pinned_edition(state, access.fetcher_for(state, accounts, caller, game), platform, revision)
   })
 }
 
-// A platform that's dropped from the draft keeps its last edition, since its builds are still
-// played.
 fn show_live_edition(
   caller: SignedIn<Text>,
   request: Request,
@@ -139,9 +172,6 @@ fn show_live_edition(
 ) -> EditionResponse {
   accounts = database.members()
   database.read(request, state => {
-    viewer = access.fetcher_for(state, accounts, caller, game)
-    newest = state.editions.all().under((game, platform)).reversed().limit(1).keys()
-    (_, _, revision) = error.found(newest.first())
-    response_for(revision, viewer.edition(state, platform, revision))
+    live_edition(state, access.fetcher_for(state, accounts, caller, game), platform)
   })
 }

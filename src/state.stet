@@ -106,9 +106,7 @@ pub fn State.add_editions(edit self, game: Str, draft: Draft, built: [Edition]) 
   proved require @has_draft(game, draft), are_editions_of(built, draft)
   claim new_editions_hold_the_draft(old self, self)
   claim every name: Text {
-    if @layouts.row((game, name)) is not none {
-      @editions.row((game, name, @revision_of(game))) is not none
-    }
+    if @layouts.row((game, name)) is not none { @has_edition(game, name, @revision_of(game)) }
   }
 
   claim @editions.has_same_origin(old @editions)
