@@ -1,0 +1,221 @@
+// Plays generated games the slow way, and compares that with what the service would release. The
+// model knows only README.md: it lists every moment of play, and reads each prompt as a player
+// does.
+import ./controls { Button, Control, Press }
+import ./drafts { Draft, Platform }
+import ./editions { Edition, editions_of }
+import ./layouts { Binding, Layout }
+import ./names { Name }
+import ./prompts { Prompt, Script, Wording }
+import ./samples { bind, play, Verb }
+import ./situations { Situation, SituationName }
+
+// Each parent comes before what's nested in it. "car_boat" only begins like "car".
+table Place | path: SituationName | parent: Text? {
+  car       | "car"               | none
+  aim       | "car/aim"           | "car"
+  zoom      | "car/aim/zoom"      | "car/aim"
+  cruise    | "car/cruise"        | "car"
+  boat      | "car_boat"          | none
+}
+
+table Key | shown: Button {
+  cross   | "✕"
+  stick   | "Left Stick"
+  left    | "Left"
+  trigger | "R2"
+}
+
+// In Polish, the words for a hold begin with the word for a tap.
+table Language | tap: prompts.Verb | hold: prompts.Verb {
+  english      | "Press"           | "Hold"
+  polish       | "Naciśnij"        | "Naciśnij i trzymaj"
+}
+
+type Group = mode | hands
+type Pad = ps5 | xbox
+type Verbs = List<Verb> where 1 <= it.size <= 8
+
+data DrawnBinding { pad: Pad, place: Place, verb: Verb, key: Key, press: Press, held: [Key?; 2] }
+data DrawnPrompt { place: Place, verbs: Verbs, pads: [Pad?; 2] }
+type DrawnBindings = List<DrawnBinding> where it.size <= 40
+type DrawnPrompts = List<DrawnPrompt> where it.size <= 6
+
+// Each place's group, and perhaps a place that the designers forgot or a button that the Xbox
+// lacks.
+data World { groups: [Group?; 5], forgotten: Place?, missing: Key?, language: Language }
+
+// A place is left out if its parent is, and loses a group that it would be nested in.
+fn World.situations(self) -> List<Situation> {
+  var declared = List<Situation>()
+  for place in Place.all {
+    is_orphan = place.parent is some(parent) and not declared.any(known => known.name == parent)
+    if place == @forgotten or is_orphan { continue }
+
+    around = declared.filter(outer => place.path.starts_with("{outer.name}/"))
+    var situation = Situation { name: place.path }
+    if @groups[Int(place)] is some(group) and not around.any(outer => outer.group == group.name) {
+      situation.group = group.name
+    }
+
+    declared.push(situation)
+  }
+
+  declared
+}
+
+// Every set of situations that has each one's parent, and no two of a group.
+fn World.moments(self) -> List<List<Text>> {
+  var sets: List<List<Situation>> = [[]]
+  for next in @situations() {
+    parent = Place.all.first_where(place => place.path == next.name)?.parent
+    allowed = sets.filter(active => {
+      (parent is none or active.any(outer => outer.name == parent))
+        and (next.group is none or active.all(other => other.group != next.group))
+    })
+
+    sets += allowed.map(active => active + [next])
+  }
+
+  sets.map(active => active.map(situation => copy situation.name))
+}
+
+fn World.buttons(self, pad: Pad) -> List<Button> {
+  Key.all.filter(key => pad is :ps5 or key != @missing).map(key => copy key.shown)
+}
+
+fn DrawnBinding.binding(self) -> Binding {
+  var modifiers = List<Button>()
+  for held in @held {
+    if held is some(key) and key != @key { modifiers.push_unique(key.shown) }
+  }
+
+  bind(@place.path, @verb.name, @key.shown, @press, modifiers)
+}
+
+fn bindings_on(drawn: [DrawnBinding], pad: Pad) -> List<Binding> {
+  drawn.filter(binding => binding.pad == pad).map(binding => binding.binding())
+}
+
+fn DrawnPrompt.is_on(self, pad: Pad) -> Bool {
+  @pads.has(pad) or @pads.all(listed => listed is none)
+}
+
+fn DrawnPrompt.prompt(self, number: Int) -> Prompt {
+  text = "Więc: " + @verbs.map(verb => "\{{verb.name}}").join("; ") + "!"
+  var platforms = List<Name>()
+  for listed in @pads {
+    if listed is some(pad) { platforms.push(pad.name) }
+  }
+
+  Prompt { id: "p{number}", situation: @place.path, text, platforms }
+}
+
+fn World.draft(self, bindings: [DrawnBinding], script: [DrawnPrompt]) -> Draft {
+  Draft {
+    situations: @situations(),
+    platforms: Pad.all.map(pad => Platform {
+      name: pad.name,
+      layout: Layout { buttons: @buttons(pad), bindings: bindings_on(bindings, pad) },
+    }),
+    script: Script {
+      wording: Wording { tap: @language.tap, hold: @language.hold },
+      prompts: List.filled_by(script.size, at => script[at].prompt(at)),
+    },
+  }
+}
+
+// Whether each binding can be reached and performed, and then always does just one thing.
+fn World.plays_well(self, drawn: [DrawnBinding]) -> Bool {
+  moments = @moments()
+  Pad.all.all(pad => {
+    (bindings, buttons) = (bindings_on(drawn, pad), @buttons(pad))
+    bindings.all(tried => {
+      live = moments.filter(active => active.has(tried.situation))
+      not live.is_empty()
+        and (tried.control.modifiers + [tried.control.button]).all(button => buttons.has(button))
+        and live.all(active => play(bindings, active, tried.control).size == 1)
+    })
+  })
+}
+
+// Whether the prompt can appear, and each of its actions has a control whenever it does.
+fn World.can_obey(self, prompt: DrawnPrompt, bindings: [DrawnBinding]) -> Bool {
+  on_screen = @moments().filter(active => active.has(prompt.place.path))
+  not on_screen.is_empty() and Pad.all.filter(pad => prompt.is_on(pad)).all(pad => {
+    on_screen.all(active => prompt.verbs.all(verb => {
+      bindings.any(
+        bound => bound.pad == pad and bound.verb == verb and active.has(bound.place.path)
+      )
+    }))
+  })
+}
+
+// Reads one step, such as "Hold R2", which has to mean just one thing on this controller.
+fn World.read_step(self, step: Str, pad: Pad) -> (Press, Button) {
+  var readings = List<(Press, Button)>()
+  for button in @buttons(pad) {
+    if step == "{@language.tap} {button}" { readings.push((:tap, button)) }
+    if step == "{@language.hold} {button}" { readings.push((:hold, button)) }
+  }
+
+  [only] = readings else panic("a player can't tell what to do for {step}")
+  only
+}
+
+// The controls that a player would perform, going by a prompt's text alone.
+fn World.read(self, text: Str, pad: Pad) -> List<Control> {
+  phrases = text.strip_prefix("Więc: ")?.strip_suffix("!") else panic("the writer's words are lost")
+  phrases.split_text("; ").map(phrase => {
+    var steps = phrase.split_text(" + ").map(step => @read_step(step, pad))
+    (press, button) = steps.pop() else panic("there's a step")
+    expect steps.all(((held, _)) => held is :hold)
+    Control { button, press, modifiers: steps.map(((_, modifier)) => modifier) }
+  })
+}
+
+fn World.follow_every_prompt(self, edition: Edition, pad: Pad, script: [DrawnPrompt]) {
+  wanted = script.filter(prompt => prompt.is_on(pad))
+  expect edition.platform == pad.name and edition.prompts.size == wanted.size
+  for at, prompt in wanted {
+    inputs = @read(edition.prompts[at].text, pad)
+    expect inputs.size == prompt.verbs.size
+    for active in @moments().filter(active => active.has(prompt.place.path)) {
+      for i, verb in prompt.verbs {
+        expect play(edition.bindings, active, inputs[i]).keys() == [verb.name]
+      }
+    }
+  }
+}
+
+fn is_released(draft: Draft) -> Bool {
+  expect draft.problems().is_empty() == (editions_of(draft) is not none)
+  editions_of(draft) is not none
+}
+
+// Few generated drafts are sound as a whole. So this adds one piece at a time, expects the service
+// to agree with the model about each, and keeps those that do no harm.
+test "a draft is released just when it plays well, and then a player can go by its words" (
+  world: World,
+  drawn_bindings: DrawnBindings,
+  drawn_prompts: DrawnPrompts,
+) {
+  var bindings = List<DrawnBinding>(), script = List<DrawnPrompt>()
+  for binding in drawn_bindings {
+    is_fine = world.plays_well(bindings + [binding])
+    expect is_released(world.draft(bindings + [binding], [])) == is_fine
+    if is_fine { bindings.push(binding) }
+  }
+
+  for drawn in drawn_prompts {
+    expect is_released(world.draft(bindings, script + [drawn])) == world.can_obey(drawn, bindings)
+
+    // This keeps the actions that the prompt could name.
+    verbs =
+      drawn.verbs.filter(verb => world.can_obey(DrawnPrompt { ..drawn, verbs: [verb] }, bindings))
+    if not verbs.is_empty() { script.push(DrawnPrompt { ..drawn, verbs }) }
+  }
+
+  editions = editions_of(world.draft(bindings, script)) else panic("a sound draft was refused")
+  for at, pad in Pad.all { world.follow_every_prompt(editions[at], pad, script) }
+}
