@@ -1,0 +1,219 @@
+// Runs generated edits, releases and power failures through the real server, and compares what it
+// serves with a model that keeps every revision of the draft.
+import json
+import server/scenarios { Reply, power_loss, start }
+import ./drafts { Draft, Platform }
+import ./editions { editions_of }
+import ./layouts { Layout }
+import ./names { Name }
+import ./prompts { Prompt, Script, Wording }
+import ./samples { bind, city, ready_draft }
+import ./situations { Situation, Situations }
+import ./studio { ready_team, Team, with_server }
+
+// One name begins with the other, so that their stored rows lie side by side.
+table Pad | platform: Name {
+  ps5     | "ps5"
+  ps5_pro | "ps5-pro"
+  xbox    | "xbox"
+}
+
+type Key = a | b | c
+type Part = situations | layout(Pad) | script
+type Edit = situations(Key) | layout(Pad, Key) | remove(Pad) | script(Key)
+
+// How many revisions out of date the sender's copy is.
+type Age = Int where 0 <= it <= 3
+
+type Step = save(Edit, Age) | release(Age) | save_and_release(Edit) | lose_power
+type Steps = List<Step> where it.size <= 12
+
+// Each choice changes an edition. Only `c` can't be released, since it clashes with the map.
+fn layout_with(fire: Key) -> Layout {
+  Layout {
+    buttons: ["a", "b", "c"],
+    bindings: [bind("phone", "map", "c"), bind("driving", "fire", fire.name)],
+  }
+}
+
+fn situations_with(key: Key) -> Situations { city + [Situation { name: key.name }] }
+
+fn script_with(key: Key) -> Script {
+  Script {
+    wording: Wording { tap: "Tap {key.name}", hold: "Keep down" },
+    prompts: [Prompt { id: key.name, situation: "driving/aiming", text: `Now {fire}` }],
+  }
+}
+
+fn Edit.part(self) -> Part {
+  match self {
+    :situations(_) => :situations
+    :layout(pad, _) | :remove(pad) => :layout(pad)
+    :script(_) => :script
+  }
+}
+
+fn Edit.send(self, team: Team, based_on: Int) -> Reply {
+  match self {
+    :situations(key) => team.save_situations(based_on, situations_with(key))
+    :layout(pad, key) => team.save_layout(based_on, pad.platform, layout_with(key))
+    :remove(pad) =>
+      team.designer.delete("{team.path}/draft/layouts/{pad.platform}?based_on={based_on}")
+    :script(key) => team.save_script(based_on, script_with(key))
+  }
+}
+
+fn Edit.applied_to(self, take draft: Draft) -> Draft {
+  if @part() is :layout(pad) { draft.platforms.retain(known => known.name != pad.platform) }
+  match self {
+    :situations(key) => draft.situations = situations_with(key)
+    :layout(pad, key) =>
+      draft.platforms.push(Platform { name: pad.platform, layout: layout_with(key) })
+    :remove(_) => {}
+    :script(key) => draft.script = script_with(key)
+  }
+
+  draft
+}
+
+data Model {
+  draft: Draft = ready_draft(),
+  // The part that each revision changed, beginning with the sample's four.
+  edited: List<Part> = [:situations, :layout(:ps5), :layout(:xbox), :script],
+  // The draft as it was at each release, oldest first.
+  released: Map<Int, Draft> = Map(),
+}
+
+fn has_layout(draft: Draft, pad: Pad) -> Bool {
+  draft.platforms.any(known => known.name == pad.platform)
+}
+
+fn Model.save(edit self, team: Team, change: Edit, age: Age) {
+  based_on = @edited.size - age
+  reply = change.send(team, based_on)
+  if change is :remove(pad) and not has_layout(@draft, pad) {
+    expect reply.status() == 404
+  } else if @edited[based_on..].has(change.part()) {
+    expect reply.text_at("error") == "edited_since"
+  } else {
+    @draft = change.applied_to(@draft)
+    @edited.push(change.part())
+    expect reply.int_at("revision") == @edited.size
+  }
+}
+
+fn Model.release(edit self, team: Team, age: Age) {
+  revision = @edited.size - age
+  reply = team.release(revision)
+  if @released.has(revision) {
+    expect reply.text_at("error") == "already_released"
+  } else if age > 0 {
+    expect reply.text_at("error") == "not_current"
+  } else if editions_of(@draft) is none {
+    expect reply.text_at("error") == "has_problems"
+  } else if @draft.platforms.is_empty() {
+    expect reply.text_at("error") == "no_layouts"
+  } else {
+    expect reply.status() == 201
+    @released[revision] = @draft
+  }
+}
+
+// The whole body of the reply for one of a draft's editions, or none if it lacks that platform.
+fn edition_json(draft: Draft, pad: Pad, revision: Int) -> Text? {
+  platform = try draft.platforms.first_where(known => known.name == pad.platform)
+  json.object()
+    .put("revision", revision)
+    .put("platform", platform.name)
+    .put("situations", draft.situations)
+    .put("buttons", platform.layout.buttons)
+    .put("bindings", platform.layout.bindings)
+    .put("prompts", draft.preview(platform).prompts)
+    .finish()
+}
+
+fn fetch(team: Team, route: Str) -> Text? {
+  reply = team.support.get("{team.path}/{route}")
+  if reply.status() == 404 { none } else { reply.body }
+}
+
+fn Model.check_live_editions(self, team: Team) {
+  for pad in Pad.all {
+    newest = @released.filter_map((revision, draft) => edition_json(draft, pad, revision)).last()
+    expect fetch(team, "editions/{pad.platform}") == newest
+  }
+}
+
+fn Model.check_every_release(self, team: Team) {
+  for revision in 3..=@edited.size {
+    for pad in Pad.all {
+      wanted = if @released.get(revision) is some(draft) {
+        edition_json(draft, pad, revision)
+      } else {
+        none
+      }
+
+      expect fetch(team, "releases/{revision}/editions/{pad.platform}") == wanted
+    }
+  }
+}
+
+fn Model.check_draft(self, team: Team) {
+  stored = team.producer.get("{team.path}/draft")
+  expect stored.int_at("revision") == @edited.size
+  expect stored.json_at("situations") == json.encode(@draft.situations)
+  expect stored.json_at("script") == json.encode(@draft.script)
+  expect json.decode<Map<Name, Layout>>(stored.json_at("layouts"))
+    == Map.of(@draft.platforms, platform => (platform.name, platform.layout))
+}
+
+fn follow(steps: [Step]) {
+  with_server(() => {
+    team = ready_team("kurier")
+    var model = Model {}
+    for step in steps {
+      match step {
+        :save(change, age) => model.save(team, change, age)
+        :release(age) => model.release(team, age)
+        :save_and_release(change) => {
+          model.save(team, change, 0)
+          model.release(team, 0)
+        }
+        :lose_power => {
+          power_loss()
+          start([])
+        }
+      }
+
+      model.check_draft(team)
+      model.check_live_editions(team)
+    }
+
+    model.check_every_release(team)
+  })
+}
+
+test "no edit is lost, and each edition is the whole draft of its revision" (steps: Steps)
+    with scenarios {
+  set_time_limit(5m)
+  follow(steps)
+}
+
+test "that holds as platforms are dropped and come back, and through each refusal" with scenarios {
+  follow([
+    :release(0),
+    :save_and_release(:layout(:ps5_pro, :a)),
+    :save_and_release(:layout(:ps5, :c)),
+    :save(:layout(:ps5, :b), 1),
+    :save(:script(:a), 1),
+    :release(1),
+    :release(2),
+    :save_and_release(:remove(:ps5)),
+    :save(:remove(:ps5), 0),
+    :save(:remove(:xbox), 0),
+    :save_and_release(:remove(:ps5_pro)),
+    :lose_power,
+    :save_and_release(:layout(:ps5, :b)),
+    :save_and_release(:situations(:a)),
+  ])
+}
