@@ -1,11 +1,11 @@
 // These tests find every route by themselves, including any that's added later.
 import server/access_test { Customer }
 import server/request_search
-import server/scenarios { anonymous }
+import server/scenarios { anonymous, TestClient }
 import server/two_worlds
 import ./layouts { Layout }
 import ./samples { ready_draft }
-import ./studio { give_role, log_in, new_team, ready_team, sign_up, with_server }
+import ./studio { give_role, log_in, new_team, ready_team, sign_up, Team, with_server }
 
 // One game, with a release, a build's key and a person in each role.
 fn set_up_game(name: Str) -> Customer {
@@ -16,7 +16,7 @@ fn set_up_game(name: Str) -> Customer {
   spare_id = give_role(team.producer, team.path, "{name}-spare", "producer").text_at("id")
 
   // These only work once, so they come last, where the others can try them first.
-  team.save_sample()
+  Team { ..team, writer: team.producer }.save_sample()
   expect team.save_layout(4, "spare", Layout { buttons: ["A"], bindings: [] }).status() == 200
   expect team.designer.delete("{team.path}/draft/layouts/spare?based_on=5").status() == 200
   expect team.release(6).status() == 201
@@ -70,4 +70,28 @@ test "only those who work on a draft can tell that it has changed" with scenario
       () => team.save_script(4, script),
     )
   })
+}
+
+// The outsiders try every word and id of the scene in every input, so it has as few as it can.
+test "nobody outside a game's team can tell that it has been released" with scenarios {
+  set_time_limit(5m)
+  two_worlds.run(with_server, worlds => {
+    (admin, rival) = (log_in("admin"), sign_up("ola"))
+    (ours, theirs) = (run_by(admin, admin), run_by(rival, admin))
+    expect give_role(admin, theirs.path, "ola", "producer").status() == 200
+    expect ours.save_layout(0, "ps5", Layout { buttons: [], bindings: [] }).status() == 200
+    outsiders = [rival, theirs.new_build("retail").0, anonymous()]
+    _ = worlds.secretly(owner: admin, outsiders, () => ours.release(1))
+
+    // The test can't make this request up by itself.
+    for outsider in outsiders {
+      _ = outsider.put("{ours.path}/draft/script", `{"based_on":1,"prompts":[]}`)
+    }
+  })
+}
+
+// A new game, on which one person does every job.
+fn run_by(person: TestClient, admin: TestClient) -> Team {
+  path = "/games/{admin.post("/games", `{"title":"Port"}`).text_at("id")}"
+  Team { path, producer: person, designer: person, writer: person, support: person }
 }

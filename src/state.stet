@@ -56,6 +56,10 @@ pub const database = saved_state.Database<State>.new()
 
 // A person's role in a game, or none if they aren't on its team.
 pub fn State.role(self, game: Str, member: Str, account_role: Int) -> Role? {
+  // The rules and the routes both call this, so only these claims would notice a mistake in it.
+  claim if account_role < admin_role { result == @seats.row((game, member)) }
+  claim if account_role >= admin_role { result == :producer }
+
   if account_role >= admin_role { :producer } else { @seats.get((game, member)) }
 }
 
