@@ -216,6 +216,11 @@ test "a draft is released just when it plays well, and then a player can go by i
     if not verbs.is_empty() { script.push(DrawnPrompt { ..drawn, verbs }) }
   }
 
+  // Drawn prompts seldom reach the longest controls, so each binding gets a prompt of its own too.
+  for bound in bindings {
+    script.push(DrawnPrompt { place: bound.place, verbs: [bound.verb], pads: [bound.pad, none] })
+  }
+
   editions = editions_of(world.draft(bindings, script)) else panic("a sound draft was refused")
   for at, pad in Pad.all { world.follow_every_prompt(editions[at], pad, script) }
 }

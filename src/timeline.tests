@@ -215,5 +215,9 @@ test "that holds as platforms are dropped and come back, and through each refusa
     :lose_power,
     :save_and_release(:layout(:ps5, :b)),
     :save_and_release(:situations(:a)),
+    :save(:situations(:b), 1),
+    :save(:remove(:ps5), 2),
+    :save(:script(:b), 0),
+    :save(:script(:c), 1),
   ])
 }
