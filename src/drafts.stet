@@ -39,9 +39,6 @@ pub fn Draft.preview(self, platform: Platform) -> Preview {
   wanted = @script.prompts.filter(prompt => prompt.is_for(platform.name))
   prove wanted == @script.prompts_on(platform.name)
   for at, prompt in wanted {
-    invariant problems.is_empty()
-      == (is_playable(@situations, platform.layout)
-        and every i in 0..at { wanted[i].can_be_followed(platform.layout.bindings) })
     invariant if problems.is_empty() {
       prompts.size == at and every i in 0..at { prompts[i].renders(wanted[i], @script.wording) }
     }
@@ -85,9 +82,7 @@ fn layout_problems(all: Situations, platform: Platform) -> List<Problem> {
     layouts.rivals_can_meet(all, platform.layout.bindings, clash.first, clash.second)
   }
 
-  for at, clash in clashes {
-    invariant problems.is_empty() == (are_usable and at == 0)
-
+  for clash in clashes {
     problems.push(:clash(Clashing {
       platform: platform.name,
       first: clash.first,

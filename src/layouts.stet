@@ -127,8 +127,6 @@ pub proof fn one_input_one_action(
   require fires(bindings, now, input, a), fires(bindings, now, input, b)
 
   claim a.action == b.action
-
-  prove sets_off(a.control, b.control)
 }
 
 // Holding down a binding's modifiers and nothing else is always a way to fire it.

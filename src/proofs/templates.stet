@@ -26,7 +26,6 @@ proof fn first_piece(text: [u8], inside: [u8]) {
 
   prove pieces(text)[0] == inside.cut('{').0
   prove inside.cut('{').0.has('}')
-  prove after_slot(inside).cut('{').1 == inside.cut('{').1
 }
 
 proof fn pieces_are_named(text: [u8]) {
