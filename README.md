@@ -96,13 +96,40 @@ A game may have 8 platforms, 200 situations nested 6 deep, and 1,000 prompts of 
 
 ## How sure it is
 
-**Proved,** for every edition that's built from a draft, given that the game reads situations and controls as described above:
-- Whatever situations are active, performing a binding's control triggers no other action.
-- Whenever a prompt's situation is active, each control that's listed with it is on that controller, performs the action that the writer named, and performs no other. Finding the actions in a prompt's text and putting their controls into words are only tested, and a button that a writer names by hand, outside braces, isn't checked at all.
-- The edition has that draft's bindings for its platform, and that draft's prompts for it, with none left out. Telling which platforms a prompt is for, and saving and sending the right edition, are only tested.
+The proofs assume that the game reads situations and controls as described above, and that Stet's store works as its authors say.
 
-It's also proved that no route changes or removes a release or an edition, and that only an admin adds a game.
+### Proved
 
-**Checked on every write,** which is refused otherwise: each part of a draft and the team is changed only by its role, each edit makes a new revision, only a producer releases, only the current revision is released, and a release has an edition for every platform.
+**Of every edition that any route saves:**
+- Whatever situations are active, performing a binding's control triggers no other action. Whatever else is held down, one tap or hold never fires two actions.
+- Whenever a prompt's situation is active, each of its controls is on that controller, performs the action that the writer named, and performs no other. Of several controls, it's the innermost, and then the first listed.
+- A prompt's text is the writer's, with each of those controls, in the script's wording, where its action's braces were.
+- Each of its bindings and prompts is in a declared situation.
+- It's saved under the draft's current revision, and has that draft's situations, its layout for the platform and all of its prompts for the platform. It's saved in the same change as its release, and as an edition for each other layout.
+- No route changes or removes it, or its release.
 
-**Only tested:** that a sound draft is accepted and each problem is reported correctly, partly against a model that plays the game; that edits and releases that race, crash or meet a failing disk lose nothing and never go live by halves; and that games and roles are kept apart on every route.
+**Of fetching:** the live edition is the platform's newest, and is found whenever there is one. The reply that's made for a live or a pinned edition has all of the stored one, and its JSON reads back the same.
+
+**Of checking a draft:** editions are built, and the report of problems is empty, just when the draft is sound. That means that no input can trigger two actions, that each prompt's actions are bound, and that the situations, buttons and platforms which it names exist.
+
+**Of every change, by any route:**
+- A part of a draft changes only along with a new revision, so a revision stands for one draft.
+- A part changes only after a check that nobody has changed it since the revision that the edit is based on. Each of today's four editing routes gives that check the request's `based_on`.
+- Only an admin adds a game, only a producer releases or changes the team (though anyone may leave it), and a part of a draft is changed only by its role or a producer.
+
+### Where the proofs stop
+- **Each control is taken by itself.** A prompt may ask for two that can't be performed at once, since holding a modifier stops every control that lacks it. Nothing checks for that.
+- **People's own words are taken on trust.** Nothing checks a button that a writer names by hand outside braces, that a button's name is the one on the controller, or that the wording's verbs mean a tap and a hold and can't be confused with part of a button's name.
+- **`based_on` is taken on trust.** A client that sends a newer revision than it read can overwrite a colleague's edit.
+- **They're about the data, and not the handlers around it.** These are only tested: that a route saves what was sent, that it accepts a valid edit or release, that it releases the revision which the producer named, and that it sends the reply for the game and platform in its path.
+
+### Checked on every write
+The store also tests its rules on roles, revisions and whole, unchanging releases as the server runs, and refuses a change that breaks one. What's inside a new edition is proved, and isn't tested again there.
+
+### Only tested
+- What each reported problem says, and the preview of a draft that has problems.
+- The limits on sizes and names, and that an edit of one part never holds up another's.
+- That edits and releases which race, crash or meet a failing disk lose nothing and never go live by halves.
+- Signing in and keys, that each route keeps games and roles apart when it reads, and that no reply gives away an edited script or a release to someone who may not see it.
+
+Two models back up the proofs. src/playtest.tests plays generated games by their prompts' words alone, and src/timeline.tests compares the real server with a record of every revision.
