@@ -1,4 +1,4 @@
-import server/scenarios { wait }
+import server/scenarios { checkpoint, wait }
 import ./studio { ready_team, with_server }
 
 test "a build's key fetches its own game's editions and nothing else, until it's revoked"
@@ -40,5 +40,15 @@ test "a key outlasts the producer who made it" with scenarios {
     (build, _) = team.new_build("retail")
     expect team.producer.delete("/me").status() == 204
     expect build.get("{team.path}/editions/ps5").status() == 200
+  })
+}
+
+test "a key that's sent in place of its id isn't logged" with scenarios {
+  with_server(() => {
+    team = ready_team("kurier")
+    key = team.producer.post("{team.path}/keys", `{"label":"retail"}`).text_at("key")
+    since = checkpoint()
+    expect team.producer.delete("{team.path}/keys/{key}").status() == 404
+    expect not since.was_logged(key)
   })
 }
