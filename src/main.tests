@@ -1,7 +1,8 @@
 // These tests find every route by themselves, including any that's added later.
+import json
 import server/access_test { Customer }
 import server/request_search
-import server/scenarios { anonymous, TestClient }
+import server/scenarios { anonymous, checkpoint, served_routes, TestClient }
 import server/two_worlds
 import ./layouts { Layout }
 import ./samples { ready_draft }
@@ -94,4 +95,43 @@ test "nobody outside a game's team can tell that it has been released" with scen
 fn run_by(person: TestClient, admin: TestClient) -> Team {
   path = "/games/{admin.post("/games", `{"title":"Port"}`).text_at("id")}"
   Team { path, producer: person, designer: person, writer: person, support: person }
+}
+
+// The route's path for this team's game, with `secret` for anything but a member or a platform.
+// The audit log is meant to show those two, and the game.
+fn path_with(secret: Str, pattern: Str, team: Team) -> Text {
+  steps = pattern.split('/').map(step => match step {
+    ":member" | ":platform" => copy "ps5"
+    else => if step.starts_with(":") and step != ":game" { copy secret } else { copy step }
+  })
+
+  steps.join("/").replace("/games/:game", team.path)
+}
+
+test "no route logs a key, a token or a password, even one that's sent by mistake" with scenarios {
+  with_server(() => {
+    since = checkpoint()
+    team = ready_team("kurier")
+    key = team.producer.post("{team.path}/keys", `{"label":"retail"}`).text_at("key")
+    password = "correct-horse-battery"
+    token = anonymous().post("/join", "name=ola&password={password}", :form).text_at("token")
+    secret = each(key, token, password)
+
+    callers = [team.producer, sign_up("jan"), team.new_build("qa").0, anonymous()]
+    for (method, pattern) in served_routes() {
+      if pattern is "/logout" | "/me" { continue }  // These would sign the callers out.
+
+      path = path_with(secret, pattern, team)
+      for caller in callers {
+        sender = caller.with_header("idempotency-key", secret)
+        _ = sender.call(method, "{path}?based_on={secret}&from={secret}", "")
+        for field in [secret, "name", "label", "password"] {
+          _ = sender.call(method, path, json.object().put(field, secret).finish())
+        }
+      }
+    }
+
+    expect since.was_logged(team.path.trim_prefix("/games/"))
+    expect since.places_reached(secret) == []
+  })
 }
