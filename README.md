@@ -79,7 +79,7 @@ The rest are under `/games/:game`.
 | `GET`, `POST /team` | producer | `name`, and `role`: `producer`, `designer`, `writer` or `support` |
 | `DELETE /team/:member` | producer | |
 | `GET`, `POST /keys` | producer | `label`, and your `password` if you logged in over ten minutes ago. The `key` is shown once |
-| `DELETE /keys/:key` | producer | By the key's `id` |
+| `DELETE /keys/:id` | producer | Takes the key's `id`. The key itself gets 404, and goes on working |
 | `GET /draft` | designer, writer | Every part, and the `revision` |
 | `PUT /draft/situations` | designer | `based_on`, `situations` |
 | `PUT /draft/layouts/:platform` | designer | `based_on`, `buttons`, `bindings` |
@@ -130,6 +130,7 @@ The store also tests its rules on roles, revisions and whole, unchanging release
 - What each reported problem says, and the preview of a draft that has problems.
 - The limits on sizes and names, and that an edit of one part never holds up another's.
 - That edits and releases which race, crash or meet a failing disk lose nothing and never go live by halves.
+- That no key, token or password is logged, unless it's sent in place of a path's game, member or platform.
 - Signing in and keys, that each route keeps games and roles apart when it reads, and that no reply gives away an edited script or a release to someone who may not see it.
 
 Two models back up the proofs. src/playtest.tests plays generated games by their prompts' words alone, and src/timeline.tests compares the real server with a record of every revision.

@@ -13,7 +13,7 @@ import ./state { database }
 pub fn add_routes(edit router: http.Router<Text>) {
   router.with(members.slow, group => group.write("POST /games/:game/keys", create))
   router.read("GET /games/:game/keys", list)
-  router.write("DELETE /games/:game/keys/:key", revoke)
+  router.write("DELETE /games/:game/keys/:id", revoke)
 }
 
 data NewKey is Json { label: Title, password: account.Password? = none }
@@ -45,10 +45,11 @@ fn list(caller: SignedIn<Text>, game: Str) -> KeyList {
   KeyList { keys: api_keys.list(database.members(), :team(game)) }
 }
 
-fn revoke(caller: SignedIn<Text>, request: Request, game: Str, key: Str) -> Response {
+fn revoke(caller: SignedIn<Text>, request: Request, game: Str, id: Str) -> Response {
   database.write(request, caller, (state, tx) => {
     _ = access.writer_for(state, tx, game, :manage_team)
-    api_keys.revoke(edit tx, :team(game), key)
+    api_keys.revoke(edit tx, :team(game), id)
+    tx.log_after_commit("revoked key {id}")  // A restored backup would bring it back.
     http.empty(204)
   })
 }

@@ -43,12 +43,14 @@ test "a key outlasts the producer who made it" with scenarios {
   })
 }
 
-test "a key that's sent in place of its id isn't logged" with scenarios {
+test "the log has the id of a revoked key, but not a key that's sent in its place" with scenarios {
   with_server(() => {
     team = ready_team("kurier")
-    key = team.producer.post("{team.path}/keys", `{"label":"retail"}`).text_at("key")
+    made = team.producer.post("{team.path}/keys", `{"label":"retail"}`)
+    (id, key) = (made.text_at("id"), made.text_at("key"))
     since = checkpoint()
     expect team.producer.delete("{team.path}/keys/{key}").status() == 404
-    expect not since.was_logged(key)
+    expect team.producer.delete("{team.path}/keys/{id}").status() == 204
+    expect since.was_logged(id) and not since.was_logged(key)
   })
 }

@@ -49,7 +49,8 @@ fn main() {
   http_config = http.Config {
     max_body: 65_536,
     staff_role: admin_role,
-    logged_params: ["game", "member", "platform", "key"],
+    // These are logged as they're sent. A key's id is left out, since it may be the key itself.
+    logged_params: ["game", "member", "platform"],
   }
 
   // Check the settings first, since opening the data may upgrade it, and that can't be undone.
