@@ -58,6 +58,17 @@ test "a release is refused unless a producer names the current draft, and it's s
   })
 }
 
+test "a clash isn't released because one R2 was pasted with an invisible character" with scenarios {
+  with_server(() => {
+    team = ready_team("kurier")
+    var layout = fire_on("R2")
+    layout.buttons.push("R2\u{200b}")
+    layout.bindings.push(bind("driving", "accelerate", "R2\u{200b}", :hold))
+    expect team.save_layout(4, "ps5", layout).status() == 200
+    expect team.release(5).status() == 409
+  })
+}
+
 test "a dropped platform keeps its last edition, and releases are listed newest first"
     with scenarios {
   with_server(() => {
