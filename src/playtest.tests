@@ -1,10 +1,12 @@
 // Plays generated games the slow way, and compares that with what the service would release. The
 // model knows only README.md: it lists every moment of play, and reads each prompt as a player
 // does.
+import json
+import unicode
 import ./controls { Button, Control, Press }
 import ./drafts { Draft, Platform }
 import ./editions { Edition, editions_of }
-import ./layouts { Binding, Layout }
+import ./layouts { Binding, Buttons, Layout }
 import ./names { Name }
 import ./prompts { Prompt, Script, Wording }
 import ./samples { bind, play, Verb }
@@ -223,4 +225,63 @@ test "a draft is released just when it plays well, and then a player can go by i
 
   editions = editions_of(world.draft(bindings, script)) else panic("a sound draft was refused")
   for at, pad in Pad.all { world.follow_every_prompt(editions[at], pad, script) }
+}
+
+// Ways of typing a name that leave it the same to a player.
+type Disguise =
+  | plain
+  | capitals
+  | loose_accents
+  | no_break_space
+  | double_space
+  | soft_hyphen
+  | as_emoji
+  | byte_order_mark
+  | zero_width_space
+
+fn Disguise.applied_to(self, name: Str) -> Text {
+  match self {
+    :plain => name
+    :capitals => unicode.upper(name)
+    :loose_accents => unicode.nfd(name)
+    :no_break_space => name.replace(" ", "\u{a0}")
+    :double_space => name.replace(" ", "  ")
+    :soft_hyphen => unicode.nfd(name).replace("z", "z\u{ad}")
+    :as_emoji => "{name}\u{fe0f}"
+    :byte_order_mark => "\u{feff}{name}"
+    :zero_width_space => "{name} \u{200b}"
+  }
+}
+
+// "Press" with "Left Stick" reads the same as "Press Left" with "Stick".
+table VerbName | seen: Str {
+  press        | "Press"
+  press_left   | "Press Left"
+  hold         | "Przytrzymaj"
+}
+
+table ButtonName | seen: Str {
+  stick          | "Stick"
+  left_stick     | "Left Stick"
+  cross          | "Krzyżyk"
+  cross_sign     | "✖"
+}
+
+// Whether a layout and a script with these names can both be saved, and then released.
+fn accepts(verbs: [Text], buttons: List<Button>) -> Bool {
+  typed = json.object().put("tap", verbs[0]).put("hold", verbs[1]).finish()
+  wording = json.try_decode<Wording>(typed) else return false
+  layout = Layout { buttons: Buttons.of(buttons) else return false, bindings: [] }
+  platforms: List<Platform> = [Platform { name: "ps5", layout }]
+  is_released(Draft { situations: [], platforms, script: Script { wording } })
+}
+
+test "a draft is released just when a player can tell every tap and hold apart" (
+  verbs: [(VerbName, Disguise); 2],
+  buttons: [(ButtonName, Disguise); 2],
+) {
+  seen = verbs.flat_map(((verb, _)) => buttons.map(((button, _)) => "{verb.seen} {button.seen}"))
+  typed_verbs = verbs.map(((verb, disguise)) => disguise.applied_to(verb.seen))
+  typed_buttons = buttons.map(((button, disguise)) => Button(disguise.applied_to(button.seen)))
+  expect accepts(typed_verbs, typed_buttons) == (Set.of(seen).size == 4)
 }
