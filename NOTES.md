@@ -22,7 +22,7 @@ SPEC.md is a brief, so these are decisions for the owner to confirm.
 - A platform that's removed from the draft keeps its last edition live, since its builds are still played.
 - There's no rollback. To go back, save the old content as the draft and release it.
 - If an action has several controls in a prompt's situation, the prompt shows the innermost, and then the first listed.
-- A report pairs a binding only with the first earlier one that it clashes with, and gives only a prompt's first unbound action on each platform. Mending one problem can reveal another.
+- A report pairs a binding only with the first earlier one that it clashes with, and on each platform gives only the first look-alike and a prompt's first unbound action. Mending one problem can reveal another.
 - An action needn't be bound on every platform, unless a prompt for that platform names it.
 - A prompt has to name at least one action, and can have no other braces.
 - A situation's parent has to be listed too, and can't be in the same group as anything nested in it.

@@ -58,7 +58,7 @@ By that rule, holding L1 stops a plain hold of R2 too. **The service doesn't che
 
 **Each edit** replaces one part: the situations, one layout or the script. It makes a new revision. `based_on` is the revision that you last read, and you get 409 `edited_since` if that part has changed since.
 
-**Problems** don't stop a draft from being saved, only from being released. Each has a `kind`: `clash`, `unknown_button`, `binding_in_unknown_situation`, `unbound_action`, `prompt_in_unknown_situation` or `prompt_for_unknown_platform`.
+**Problems** don't stop a draft from being saved, only from being released. Each has a `kind`: `clash`, `look_alike`, `unknown_button`, `binding_in_unknown_situation`, `unbound_action`, `prompt_in_unknown_situation` or `prompt_for_unknown_platform`. A `look_alike` names two taps or holds that would read the same in a prompt, as when one of two buttons or verbs is the other with an invisible character or a different space.
 
 ## Routes
 
@@ -110,7 +110,7 @@ The proofs assume that the game reads situations and controls as described above
 
 **Of fetching:** the live edition is the platform's newest, and is found whenever there is one. The reply that's made for a live or a pinned edition has all of the stored one, and its JSON reads back the same.
 
-**Of checking a draft:** editions are built, and the report of problems is empty, just when the draft is sound. That means that no input can trigger two actions, that each prompt's actions are bound, and that the situations, buttons and platforms which it names exist.
+**Of checking a draft:** editions are built, and the report of problems is empty, just when the draft is sound. That means that no input can trigger two actions, that each prompt's actions are bound, that no look-alikes were found, and that the situations, buttons and platforms which it names exist.
 
 **Of every change, by any route:**
 - A part of a draft changes only along with a new revision, so a revision stands for one draft.
@@ -119,7 +119,7 @@ The proofs assume that the game reads situations and controls as described above
 
 ### Where the proofs stop
 - **Each control is taken by itself.** A prompt may ask for two that can't be performed at once, since holding a modifier stops every control that lacks it. Nothing checks for that.
-- **People's own words are taken on trust.** Nothing checks a button that a writer names by hand outside braces, that a button's name is the one on the controller, or that the wording's verbs mean a tap and a hold and can't be confused with part of a button's name.
+- **People's own words are taken on trust.** Nothing checks a button that a writer names by hand outside braces, that a button's name is the one on the controller, or that the wording's verbs mean a tap and a hold. A Cyrillic А and a Latin A count as two buttons.
 - **`based_on` is taken on trust.** A client that sends a newer revision than it read can overwrite a colleague's edit.
 - **They're about the data, and not the handlers around it.** These are only tested: that a route saves what was sent, that it accepts a valid edit or release, that it releases the revision which the producer named, and that it sends the reply for the game and platform in its path.
 
@@ -127,7 +127,7 @@ The proofs assume that the game reads situations and controls as described above
 The store also tests its rules on roles, revisions and whole, unchanging releases as the server runs, and refuses a change that breaks one. What's inside a new edition is proved, and isn't tested again there.
 
 ### Only tested
-- What each reported problem says, and the preview of a draft that has problems.
+- Finding look-alikes, what each reported problem says, and the preview of a draft that has problems.
 - The limits on sizes and names, and that an edit of one part never holds up another's.
 - That edits and releases which race, crash or meet a failing disk lose nothing and never go live by halves.
 - That no key, token or password is logged, unless it's sent in place of a path's game, member or platform.

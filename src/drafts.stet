@@ -1,5 +1,6 @@
 // A game's work in progress, and the problems that keep it from being released.
 import json { Json }
+import ./controls { Control }
 import ./layouts { Binding, find_clashes, is_unambiguous, Layout }
 import ./names { Name }
 import ./prompts { Instruction, Script }
@@ -12,6 +13,7 @@ pub data Draft { situations: Situations, platforms: List<Platform>, script: Scri
 
 pub type Problem =
   | clash(Clashing)
+  | look_alike(LookingAlike)
   | unknown_button(BadBinding)
   | binding_in_unknown_situation(BadBinding)
   | unbound_action(BadMention)
@@ -21,6 +23,7 @@ pub type Problem =
 pub Problem is Json { tag = :member("kind") }
 
 pub data Clashing { platform: Text, first: Binding, second: Binding }
+pub data LookingAlike { platform: Text, first: Control, second: Control }
 pub data BadBinding { platform: Text, binding: Binding }
 pub data BadMention { platform: Text, prompt: Text, action: Text }
 pub data BadPlace { prompt: Text, situation: Text }
@@ -36,6 +39,10 @@ pub fn Draft.preview(self, platform: Platform) -> Preview {
   claim if result.problems.is_empty() { covers(result.prompts, @script, platform.name) }
 
   var prompts = List<Instruction>(), problems = layout_problems(@situations, platform)
+  if @script.wording.find_look_alikes(platform.layout.buttons) is some((first, second)) {
+    problems.push(:look_alike(LookingAlike { platform: platform.name, first, second }))
+  }
+
   wanted = @script.prompts.filter(prompt => prompt.is_for(platform.name))
   prove wanted == @script.prompts_on(platform.name)
   for at, prompt in wanted {
@@ -138,9 +145,11 @@ pub spec fn Draft.places_every_prompt(self) -> Bool {
 }
 
 pub spec fn Draft.works_on(self, platform: Platform) -> Bool {
-  is_playable(@situations, platform.layout) and every prompt in @script.prompts_on(platform.name) {
-    prompt.can_be_followed(platform.layout.bindings)
-  }
+  is_playable(@situations, platform.layout)
+    and @script.wording.find_look_alikes(platform.layout.buttons) is none
+    and every prompt in @script.prompts_on(platform.name) {
+      prompt.can_be_followed(platform.layout.bindings)
+    }
 }
 
 pub spec fn is_playable(all: Situations, layout: Layout) -> Bool {

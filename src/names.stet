@@ -24,3 +24,10 @@ pub fn is_line(text: Str, max_bytes: Int) -> Bool {
 
 expect is_line("Żółw", 7) and not is_line("Żółw", 6)
 expect not is_line(each("", " a", "a ", "a\nb"), 9)
+
+// The same for two texts that differ only in case, in spacing, in invisible characters or in how an
+// accent was typed.
+pub fn look_of(text: Str) -> Text {
+  visible = Text.from_chars(text.chars.filter(char => not unicode.is_default_ignorable(char)))
+  unicode.name_key(unicode.words(visible).join(" "))
+}

@@ -1,9 +1,9 @@
 // The writers' prompts, and how a platform's controls are filled in.
 import json { Json }
 import unicode
-import ./controls { Control, Press }
+import ./controls { Button, Control, Press }
 import ./layouts { Binding }
-import ./names { are_distinct, is_line, Name }
+import ./names { are_distinct, is_line, look_of, Name }
 import ./situations { is_within, lies_in, SituationName }
 import ./templates { actions_in, filled_in, named_in, Template }
 
@@ -44,6 +44,22 @@ pub fn Wording.describe(self, control: Control) -> Text {
   }
 
   control.modifiers.map(modifier => "{@hold} {modifier} + ").join("") + "{verb} {control.button}"
+}
+
+// The first two taps or holds of these buttons that would read the same in a prompt. They'd be one
+// input to a player, and two to the search for clashes.
+pub fn Wording.find_look_alikes(self, buttons: [Button]) -> (Control, Control)? {
+  var by_look = Map<Text, Control>()
+  for button in buttons {
+    for press in Press.all {
+      control = Control { button, press }
+      look = look_of(@describe(control))
+      if by_look.get(look) is some(earlier) { return (earlier, control) }
+      by_look[look] = control
+    }
+  }
+
+  none
 }
 
 pub type Prompts = List<Prompt>

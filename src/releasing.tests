@@ -66,6 +66,12 @@ test "a clash isn't released because one R2 was pasted with an invisible charact
     layout.bindings.push(bind("driving", "accelerate", "R2\u{200b}", :hold))
     expect team.save_layout(4, "ps5", layout).status() == 200
     expect team.release(5).status() == 409
+
+    report = team.designer.get("{team.path}/draft/problems")
+    expect report.int_at("problems.size") == 1 and report.text_at("problems.0.kind") == "look_alike"
+    expect report.text_at("problems.0.platform") == "ps5"
+    expect report.text_at("problems.0.first.button") == "R2"
+    expect report.text_at("problems.0.second.button") == "R2\u{200b}"
   })
 }
 
