@@ -11,6 +11,8 @@ Designers bind actions to taps, holds and combinations. Writers write prompts su
 
 It listens on `HOST` and `PORT` (127.0.0.1:8080), and keeps its data in the folder `DATA` (data/). Once it's deployed, set `HOSTS` to the names that it answers to.
 
+Each `ADMIN_NAME` is used once, so changing `ADMIN_PASSWORD` does nothing, and an admin who has deleted their account isn't added back. To replace an admin, start with a new name and password. The old admin keeps every right until you log in as them and call `DELETE /me`.
+
 This takes a game from nothing to a release. The admin may do every role's work.
 
 ```sh

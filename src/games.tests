@@ -1,4 +1,4 @@
-import server/scenarios { anonymous, becomes_true, stored_rows }
+import server/scenarios { anonymous, becomes_true, kill, start, stored_rows }
 import ./studio { give_role, log_in, new_team, sign_up, with_server }
 
 test "only the admin adds a game" with scenarios {
@@ -42,5 +42,26 @@ test "a deleted account loses its seat, and the admin can replace the last produ
 
     expect give_role(log_in("admin"), team.path, "kurier-writer", "producer").status() == 200
     expect team.writer.get("{team.path}/team").int_at("team.size") == 3
+  })
+}
+
+test "an admin is replaced by starting with a new name, and deleting the old account"
+    with scenarios {
+  with_server(() => {
+    draft = "{new_team("kurier").path}/draft"
+    stolen = log_in("admin")
+
+    // A new password alone changes nothing.
+    kill()
+    start(["ADMIN_PASSWORD=boss password"])
+    expect log_in("admin").get(draft).status() == 200
+
+    kill()
+    start(["ADMIN_NAME=boss", "ADMIN_PASSWORD=boss password"])
+    expect log_in("boss").get(draft).status() == 200 and stolen.get(draft).status() == 200
+
+    expect log_in("admin").delete("/me").status() == 204
+    expect stolen.get(draft).status() == 401
+    expect sign_up("admin").get(draft).status() == 404
   })
 }
