@@ -6,9 +6,12 @@ SPEC.md is a brief, so these are decisions for the owner to confirm.
 1. **Which situations can be active together?** Any two, unless the designers keep them apart with a group. A forgotten declaration then shows up as a clash, and can't hide one.
 2. **May a nested situation override its parent's binding?** No, that's a clash, since both are active. A binding that has to stop while aiming goes in a sibling situation that excludes aiming.
 3. **When are two controls the same input?** A tap and a hold of one button are different inputs, and so are a button alone and with a modifier. A modifier can have no action of its own. This only holds if the game reads a controller that way.
-4. **Do a prompt's controls have to work at the same time?** No, each is checked by itself, since a text doesn't say whether it means "while" or "then". But a modifier stops every control that lacks it, so "Hold R2 to keep up. Hold L1 + Press Cross to shoot." is released, though the car stops accelerating once L1 is down. Catching that would take a way for writers to mark such prompts, or games in which a modifier only affects the buttons that it's combined with.
+4. **Do a prompt's controls have to work at the same time?** No, each is checked by itself, since a text doesn't say whether it means "while" or "then". But a modifier stops every control that lacks it, so "Hold R2 to keep up. Hold L1 + Press Cross to shoot." is released, though the car stops accelerating once L1 is down. Catching that would take a way for writers to mark such prompts, or games in which a modifier only affects the buttons that it's combined with. One control can fail the same way: if the player holds L2 to aim, "Hold L1 + Press Cross to shoot" ends the aiming. Catching that would take designers saying which action keeps a situation active.
 5. **Are sticks, or several languages, needed?** The brief names neither. A control is made of buttons, and a game has one script, in any language.
-6. **Are editions public?** No, since a port may be unannounced. Support staff sign in, and game builds use a key.
+6. **Are editions public?** No, since a port may be unannounced. Support staff sign in, and game builds use a key. But a key reads every platform of its game, and a release has every layout in the draft. So the key in a shipped PS5 build shows an unannounced Switch port, unless that's kept as a separate game. The alternative is keys that list their platforms.
+7. **May a prompt name a button by hand?** Yes, if it also has an action in braces. So "{jump} to climb. Press Cross to fire." is released whatever Cross does, and stays as it is when `fire` moves. The alternative is to report a verb and a button outside braces, which would also refuse "Hold a moment".
+8. **Should each part of a draft have its own version?** They share the draft's revision. So a client that takes the `revision` from saving one layout as its `based_on` for another overwrites a colleague's edit with no warning. README.md says not to. A version for each part would refuse that, but every client would have to change.
+9. **Are open sign-up and fixed passwords enough?** A producer adds people by name, and a stranger can take a name first, or once it's freed. No route changes a password or removes someone else's account. The alternative is invitations, and routes for those two.
 
 ## What must always hold
 1. In a released layout, no input triggers two actions in situations that can be active together.
@@ -29,6 +32,7 @@ SPEC.md is a brief, so these are decisions for the owner to confirm.
 - Actions, prompt ids, platforms, groups and each step of a situation's name are 1 to 48 of a-z, 0-9, _ and -. A situation's whole name is at most 128 bytes.
 - A button's name is shown to players as it's written, in up to 24 bytes with no +. Two of a controller's buttons can't differ only in case.
 - A script that's saved without `wording` goes back to "Press" and "Hold".
-- Anyone may make an account, which sees nothing until a producer adds it to a team. To an outsider, a game's routes answer 404.
+- Anyone may make an account, which sees nothing until a producer adds it to a team. To an outsider, a game's routes answer as if it didn't exist, which is 404 for a valid request.
 - A build's key belongs to the game, and works until it's revoked, even after its maker has left. A game has at most 100.
+- The log shows who tried each write, with the game, member and platform in its path, and the id of each key that's revoked.
 - Games and releases are never deleted.

@@ -54,11 +54,11 @@ api GET $GAME/editions/ps5
 - A tap fires on release, and only if the press didn't become a hold.
 - Of the other buttons that active bindings use as modifiers, exactly a binding's own have to be down. So L1 + Cross doesn't also fire plain Cross.
 
-By that rule, holding L1 stops a plain hold of R2 too. **The service doesn't check that two controls can be performed at once.** If an action has to carry on while a modifier is down, bind it with that modifier as well, as the example does for `accelerate`.
+By that rule, holding L1 stops a plain hold of R2 too. **The service doesn't check that two controls can be performed at once.** If an action has to carry on while a modifier is down, bind it with that modifier as well, as the example does for `accelerate`. That goes for a hold that keeps a situation active too, such as one to aim.
 
 **Prompts** name actions in braces. Each becomes a whole phrase, verb included, such as "Hold R2". A script's `wording` sets the verbs, as in `{"tap": "Naciśnij", "hold": "Przytrzymaj"}`. A prompt with a list of `platforms` is only for those.
 
-**Each edit** replaces one part: the situations, one layout or the script. It makes a new revision. `based_on` is the revision that you last read, and you get 409 `edited_since` if that part has changed since.
+**Each edit** replaces one part: the situations, one layout or the script. It makes a new revision. `based_on` is the revision at which you last read or saved *that part*, and you get 409 `edited_since` if it has changed since. Keep one for each part. The `revision` from saving another part, or from a report or a preview, would let you overwrite an edit that you haven't seen.
 
 **Problems** don't stop a draft from being saved, only from being released. Each has a `kind`: `clash`, `look_alike`, `unknown_button`, `binding_in_unknown_situation`, `unbound_action`, `prompt_in_unknown_situation` or `prompt_for_unknown_platform`. A `look_alike` names two taps or holds that would read the same in a prompt, as when one of two buttons or verbs is the other with an invisible character or a different space.
 
@@ -94,7 +94,7 @@ The rest are under `/games/:game`.
 | `GET /editions/:platform` | team, build | The live edition |
 | `GET /releases/:revision/editions/:platform` | team, build | One release's edition, for a build that's pinned to it |
 
-A game may have 8 platforms, 200 situations nested 6 deep, and 1,000 prompts of up to 1,000 bytes and 8 actions. A layout may have 64 buttons and 500 bindings. The largest such game takes under a second to release.
+A game may have 8 platforms, 200 situations nested 6 deep, and 1,000 prompts of up to 1,000 bytes and 8 actions. A layout may have 64 buttons and 500 bindings. The largest such game takes about a second to release. Every release stays in memory, and one of that size adds about 30 MB.
 
 ## How sure it is
 
@@ -120,9 +120,9 @@ The proofs assume that the game reads situations and controls as described above
 - Only an admin adds a game, only a producer releases or changes the team (though anyone may leave it), and a part of a draft is changed only by its role or a producer.
 
 ### Where the proofs stop
-- **Each control is taken by itself.** A prompt may ask for two that can't be performed at once, since holding a modifier stops every control that lacks it. Nothing checks for that.
+- **Each control is taken by itself.** A prompt may ask for two that can't be performed at once, since holding a modifier stops every control that lacks it. Even a single control may stop the hold that keeps its situation active, or need two opposite directions of a D-pad. Nothing checks for those.
 - **People's own words are taken on trust.** Nothing checks a button that a writer names by hand outside braces, that a button's name is the one on the controller, or that the wording's verbs mean a tap and a hold. A Cyrillic А and a Latin A count as two buttons.
-- **`based_on` is taken on trust.** A client that sends a newer revision than it read can overwrite a colleague's edit.
+- **`based_on` is taken on trust.** A client that sends a newer revision than its copy of the part can overwrite a colleague's edit.
 - **They're about the data, and not the handlers around it.** These are only tested: that a route saves what was sent, that it accepts a valid edit or release, that it releases the revision which the producer named, and that it sends the reply for the game and platform in its path.
 
 ### Checked on every write
