@@ -1,7 +1,7 @@
 import tasks
 import server/scenarios
 import ./layouts { Layout }
-import ./samples { bind, ready_draft }
+import ./samples { bind, drive_by_draft, ready_draft }
 import ./studio { new_team, ready_team, Team, with_server }
 
 // The sample's PS5 layout, with `fire` moved from R2 to a hold of another button.
@@ -35,6 +35,22 @@ test "a changed binding and its prompt go live together, and the old edition sta
     expect fetch(team, "editions/xbox") == (5, "A", "Hold LB + Hold A to shoot")
     expect fetch(team, "releases/4/editions/ps5") == (4, "R2", "Press R2 to shoot")
     expect team.support.get("{team.path}/releases/3/editions/ps5").status() == 404
+  })
+}
+
+test "a draft and its editions show which action holds a situation" with scenarios {
+  with_server(() => {
+    team = ready_team("kurier", drive_by_draft())
+    expect team.designer.get("{team.path}/draft/problems").json_at("problems") == "[]"
+    expect team.release(4).status() == 201
+
+    edition = team.support.get("{team.path}/editions/ps5")
+    expect edition.text_at("prompts.0.text")
+      == "Hold R2 to keep up. Hold L1 + Press Cross to shoot."
+    for reply in [team.designer.get("{team.path}/draft"), edition] {
+      expect reply.json_at("situations.1") == `{"name":"driving","group":"mode"}`
+      expect reply.json_at("situations.2") == `{"name":"driving/aiming","held_by":"aim"}`
+    }
   })
 }
 

@@ -5,6 +5,7 @@ import ./layouts { Binding, Layout }
 import ./names { Name }
 import ./prompts { Prompt, Script }
 import ./situations { Situation, SituationName }
+import ./templates { Template }
 
 pub const city: List<Situation> = [
   Situation { name: "on_foot", group: "mode" },
@@ -47,6 +48,30 @@ pub fn ready_draft() -> Draft {
     platforms: [Platform { name: "ps5", layout: ps5 }, Platform { name: "xbox", layout: xbox }],
     script: Script { prompts },
   }
+}
+
+// README.md's example, in which the player holds L2 to aim. It has no problems either.
+pub fn drive_by_draft() -> Draft {
+  text: Template = `{accelerate} to keep up. {fire} to shoot.`
+  Draft {
+    situations: [
+      Situation { name: "on_foot", group: "mode" },
+      Situation { name: "driving", group: "mode" },
+      Situation { name: "driving/aiming", held_by: "aim" },
+    ],
+    platforms: [drive_by_platform("ps5", "Cross"), drive_by_platform("xbox", "A")],
+    script: Script { prompts: [Prompt { id: "drive_by", situation: "driving/aiming", text }] },
+  }
+}
+
+fn drive_by_platform(name: Name, fire: Button) -> Platform {
+  bindings: List<Binding> = [
+    bind("driving", "accelerate", "R2", :hold),
+    bind("driving", "aim", "L2", :hold),
+    bind("driving/aiming", "fire", fire, :tap, ["L1"]),
+  ]
+
+  Platform { name, layout: Layout { buttons: [fire, "L1", "L2", "R2"], bindings } }
 }
 
 // Every moment of play in `city`, written out by hand.

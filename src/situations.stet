@@ -13,7 +13,8 @@ fn is_path(text: Str) -> Bool {
   text.size <= 128 and text.split('/').count() <= 6 and text.split('/').all(name => is_name(name))
 }
 
-pub data Situation is Json { name: SituationName, group: Name? = none }
+// `held_by` is the action that a player holds to stay in it.
+pub data Situation is Json { name: SituationName, group: Name? = none, held_by: Name? = none }
 
 pub type Situations = List<Situation>
   where it.size <= 200, "must have at most 200 situations",

@@ -1,6 +1,7 @@
 // Helpers for the tests that run the real server on a simulated network, disk and clock.
 import json
 import server/scenarios { Reply, TestClient, anonymous, as_user }
+import ./drafts { Draft }
 import ./layouts { Layout }
 import ./main
 import ./prompts { Script }
@@ -73,9 +74,8 @@ pub fn Team.save_script(self, based_on: Int, script: Script) -> Reply {
   @writer.put("{@path}/draft/script", body.finish())
 }
 
-// Saves the sample draft, which takes a new game to revision 4.
-pub fn Team.save_sample(self) {
-  draft = ready_draft()
+// Saves a sample draft, which takes a new game to revision 4.
+pub fn Team.save_sample(self, draft: Draft = ready_draft()) {
   expect @save_situations(0, draft.situations).status() == 200
   for platform in draft.platforms {
     expect @save_layout(0, platform.name, platform.layout).status() == 200
@@ -84,9 +84,9 @@ pub fn Team.save_sample(self) {
   expect @save_script(0, draft.script).int_at("revision") == 4
 }
 
-pub fn ready_team(title: Str) -> Team {
+pub fn ready_team(title: Str, draft: Draft = ready_draft()) -> Team {
   team = new_team(title)
-  team.save_sample()
+  team.save_sample(draft)
   team
 }
 
