@@ -1,6 +1,8 @@
 import ./layouts { Bindings, Layout }
 import ./prompts { Prompt, Script }
-import ./samples { bind, city, fired, moments, Place, play, ready_draft, SmallBinding, Verb }
+import ./samples {
+  bind, city, drive_by_draft, fired, moments, Place, play, ready_draft, SmallBinding, Verb,
+}
 import ./templates
 
 test "a draft with no problems has an edition for each platform" {
@@ -46,7 +48,15 @@ fn all_at_once(edition: Edition) -> List<Text> {
     controls.Control { button: "Cross", press: :tap, modifiers: ["L1", "R2"] },
   ]
 
-  inputs.flat_map(input => fired(edition.bindings, ["driving", "driving/aiming"], input).keys())
+  inputs.flat_map(input => {
+    fired(
+      edition.bindings,
+      ["driving", "driving/aiming"],
+      input.button,
+      input.press,
+      input.modifiers,
+    ).keys()
+  })
 }
 
 test "a player can do both things that README.md's example asks for at once" {
@@ -60,6 +70,15 @@ test "a prompt is released even if its controls only work one after the other" {
   edition = drive_by(2)
   expect edition.prompts[0].text == "Hold R2 to keep up. Hold L1 + Press Cross to shoot."
   expect all_at_once(edition) == ["fire"]
+}
+
+test "a player who follows README.md's example fires, and goes on aiming and accelerating" {
+  some([ps5, _]) = editions_of(drive_by_draft()) else panic("the example has no problems")
+  active: List<Text> = ["driving", "driving/aiming"]
+  down: List<Button> = ["L2", "R2", "L1", "Cross"]
+  expect fired(ps5.bindings, active, "Cross", :tap, down).keys() == ["fire"]
+  expect fired(ps5.bindings, active, "L2", :hold, down).keys() == ["aim"]
+  expect fired(ps5.bindings, active, "R2", :hold, down).keys() == ["accelerate"]
 }
 
 // Reads an instruction's words as a player would.

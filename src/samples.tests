@@ -103,16 +103,22 @@ pub fn SmallBinding.binding(self) -> Binding {
 }
 
 // The actions that a game runs for one tap or hold, by README.md's rule for reading a controller.
-// The input's modifiers are all the other buttons that are down.
-pub fn fired(bindings: [Binding], active: [Text], input: Control) -> Set<Text> {
+// `down` has the buttons that are down just then.
+pub fn fired(
+  bindings: [Binding],
+  active: [Text],
+  button: Str,
+  press: Press,
+  down: [Button],
+) -> Set<Text> {
   live = bindings.filter(binding => active.has(binding.situation))
   in_use = Set.of(live.flat_map(binding => binding.control.modifiers))
-  down = Set.of(input.modifiers).intersection(in_use)
+  noticed = Set.of(down).intersection(in_use)
 
   var actions = Set<Text>()
   for Binding { action, control, .. } in live {
-    is_pressed = control.button == input.button and control.press == input.press
-    if is_pressed and Set.of(control.modifiers) == down { actions.add(action) }
+    is_pressed = control.button == button and control.press == press
+    if is_pressed and Set.of(control.modifiers) == noticed { actions.add(action) }
   }
 
   actions
@@ -121,7 +127,7 @@ pub fn fired(bindings: [Binding], active: [Text], input: Control) -> Set<Text> {
 // The actions that a game might run, for a player who performs `input` while `active` are active.
 // On its way down, a modifier may be taken for any control that has it as the main button.
 pub fn play(bindings: [Binding], active: [Text], input: Control) -> Set<Text> {
-  var actions = fired(bindings, active, input)
+  var actions = fired(bindings, active, input.button, input.press, input.modifiers)
   for binding in bindings {
     if active.has(binding.situation) and input.modifiers.has(binding.control.button) {
       actions.add(binding.action)
