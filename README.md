@@ -25,15 +25,14 @@ GAME=/games/$(api POST /games '{"title": "Nocny Kurier"}' | field id)
 api PUT $GAME/draft/situations '{"based_on": 0, "situations": [
   {"name": "on_foot", "group": "mode"},
   {"name": "driving", "group": "mode"},
-  {"name": "driving/aiming"}]}'
+  {"name": "driving/aiming", "held_by": "aim"}]}'
 
-api PUT $GAME/draft/layouts/ps5 '{"based_on": 0, "buttons": ["Cross", "L1", "R2"], "bindings": [
+api PUT $GAME/draft/layouts/ps5 '{"based_on": 0, "buttons": ["Cross", "L1", "L2", "R2"], "bindings": [
   {"situation": "on_foot", "action": "fire", "control": {"button": "R2", "press": "tap"}},
   {"situation": "driving", "action": "accelerate", "control": {"button": "R2", "press": "hold"}},
+  {"situation": "driving", "action": "aim", "control": {"button": "L2", "press": "hold"}},
   {"situation": "driving/aiming", "action": "fire",
-   "control": {"button": "Cross", "press": "tap", "modifiers": ["L1"]}},
-  {"situation": "driving/aiming", "action": "accelerate",
-   "control": {"button": "R2", "press": "hold", "modifiers": ["L1"]}}]}'
+   "control": {"button": "Cross", "press": "tap", "modifiers": ["L1"]}}]}'
 
 api PUT $GAME/draft/script '{"based_on": 0, "prompts": [
   {"id": "drive_by", "situation": "driving/aiming", "text": "{accelerate} to keep up. {fire} to shoot."}]}'
@@ -43,7 +42,7 @@ api POST $GAME/releases '{"revision": 3, "label": "1.0"}'
 
 TOKEN=$(api POST $GAME/keys '{"label": "retail build"}' | field key)
 api GET $GAME/editions/ps5
-# ... "text":"Hold L1 + Hold R2 to keep up. Hold L1 + Press Cross to shoot." ...
+# ... "text":"Hold R2 to keep up. Hold L1 + Press Cross to shoot." ...
 ```
 
 ## Drafts
@@ -52,9 +51,9 @@ api GET $GAME/editions/ps5
 
 **Controls** are a `tap` or a `hold` of a `button`, with up to two `modifiers` kept down. Two bindings of different actions clash if their situations can be active together, and they have the same control, or one's button is the other's modifier. The game has to read a controller to match:
 - A tap fires on release, and only if the press didn't become a hold.
-- Of the other buttons that active bindings use as modifiers, exactly a binding's own have to be down. So L1 + Cross doesn't also fire plain Cross.
+- Of the modifiers that active bindings *of the same button* use, exactly a binding's own have to be down. So L1 + Cross doesn't also fire plain Cross, and L1 stops a hold of L2 only where L2 is combined with L1.
 
-By that rule, holding L1 stops a plain hold of R2 too. **The service doesn't check that two controls can be performed at once.** If an action has to carry on while a modifier is down, bind it with that modifier as well, as the example does for `accelerate`. That goes for a hold that keeps a situation active too, such as one to aim.
+**The service doesn't check that a prompt's own controls can be performed at once,** since a text doesn't say whether it means "while" or "then".
 
 **Prompts** name actions in braces. Each becomes a whole phrase, verb included, such as "Hold R2". A script's `wording` sets the verbs, as in `{"tap": "Naciśnij", "hold": "Przytrzymaj"}`. A prompt with a list of `platforms` is only for those.
 

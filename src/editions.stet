@@ -129,7 +129,7 @@ pub proof fn following_a_prompt_works(
     }
   }
 
-  // Holding other buttons does no harm, unless an active binding uses one of them as a modifier.
+  // Holding other buttons does no harm, unless an active binding combines one with this button.
   claim every input: Input {
     if is_read_as(edition.bindings, now, input, mention.control) {
       every binding in edition.bindings {

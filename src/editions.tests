@@ -1,9 +1,9 @@
+import ./controls { Press }
 import ./layouts { Bindings, Layout }
 import ./prompts { Prompt, Script }
 import ./samples {
   bind, city, drive_by_draft, fired, moments, Place, play, ready_draft, SmallBinding, Verb,
 }
-import ./templates
 
 test "a draft with no problems has an edition for each platform" {
   expect editions_of(ready_draft()) is some([ps5, xbox])
@@ -22,63 +22,31 @@ test "so does a prompt for a platform that doesn't exist" {
   expect editions_of(draft) is none
 }
 
-// The edition of README.md's example, with or without its last binding.
-fn drive_by(binding_count: Size) -> Edition {
-  bindings = [
-    bind("driving", "accelerate", "R2", :hold),
-    bind("driving/aiming", "fire", "Cross", :tap, ["L1"]),
-    bind("driving/aiming", "accelerate", "R2", :hold, ["L1"]),
-  ]
+// Releases README.md's example with these bindings added, and returns what fires for a player who
+// is aiming with L2 and R2 held, and who then holds L1 and taps Cross.
+fn drive_by(added: [Binding]) -> List<Text> {
+  var draft = drive_by_draft()
+  draft.platforms[0].layout.bindings.extend(added)
+  some([ps5, _]) = editions_of(draft) else panic("the draft has no problems")
 
-  layout = Layout { buttons: ["Cross", "L1", "R2"], bindings: copy bindings[..binding_count] }
-  text: templates.Template = `{accelerate} to keep up. {fire} to shoot.`
-  draft = Draft {
-    situations: city,
-    platforms: [Platform { name: "ps5", layout }],
-    script: Script { prompts: [Prompt { id: "drive_by", situation: "driving/aiming", text }] },
-  }
-
-  (editions_of(draft) else panic("the example has no problems"))[0]
-}
-
-// What R2 and Cross each do, while the other one and L1 are down.
-fn all_at_once(edition: Edition) -> List<Text> {
-  inputs = [
-    controls.Control { button: "R2", press: :hold, modifiers: ["L1", "Cross"] },
-    controls.Control { button: "Cross", press: :tap, modifiers: ["L1", "R2"] },
-  ]
-
-  inputs.flat_map(input => {
-    fired(
-      edition.bindings,
-      ["driving", "driving/aiming"],
-      input.button,
-      input.press,
-      input.modifiers,
-    ).keys()
+  inputs: List<(Button, Press)> = [("L2", :hold), ("R2", :hold), ("Cross", :tap)]
+  inputs.flat_map(((button, press)) => {
+    fired(ps5.bindings, ["driving", "driving/aiming"], button, press, ps5.buttons).keys()
   })
 }
 
-test "a player can do both things that README.md's example asks for at once" {
-  edition = drive_by(3)
-  expect edition.prompts[0].text == "Hold L1 + Hold R2 to keep up. Hold L1 + Press Cross to shoot."
-  expect all_at_once(edition) == ["accelerate", "fire"]
-}
-
-// This is where the proof stops. NOTES.md asks the owner whether it should be a problem.
-test "a prompt is released even if its controls only work one after the other" {
-  edition = drive_by(2)
-  expect edition.prompts[0].text == "Hold R2 to keep up. Hold L1 + Press Cross to shoot."
-  expect all_at_once(edition) == ["fire"]
-}
-
 test "a player who follows README.md's example fires, and goes on aiming and accelerating" {
-  some([ps5, _]) = editions_of(drive_by_draft()) else panic("the example has no problems")
-  active: List<Text> = ["driving", "driving/aiming"]
-  down: List<Button> = ["L2", "R2", "L1", "Cross"]
-  expect fired(ps5.bindings, active, "Cross", :tap, down).keys() == ["fire"]
-  expect fired(ps5.bindings, active, "L2", :hold, down).keys() == ["aim"]
-  expect fired(ps5.bindings, active, "R2", :hold, down).keys() == ["accelerate"]
+  expect drive_by([]) == ["aim", "accelerate", "fire"]
+}
+
+test "an action carries on if it's bound with the modifier as well" {
+  expect drive_by([bind("driving/aiming", "accelerate", "R2", :hold, ["L1"])])
+    == ["aim", "accelerate", "fire"]
+}
+
+// A text doesn't say whether it means "while" or "then".
+test "a prompt is released even if its controls only work one after the other" {
+  expect drive_by([bind("driving", "boost", "R2", :hold, ["L1"])]) == ["aim", "boost", "fire"]
 }
 
 // Reads an instruction's words as a player would.

@@ -100,16 +100,15 @@ pub spec fn fires(bindings: [Binding], now: [Text], input: Input, binding: Bindi
   is_active(now, binding.situation) and is_read_as(bindings, now, input, binding.control)
 }
 
-// Of the buttons that active bindings use as modifiers, exactly the control's own are down.
+// Of the modifiers that active bindings of the same button use, exactly the control's own are down.
 pub spec fn is_read_as(bindings: [Binding], now: [Text], input: Input, control: Control) -> Bool {
   input.button == control.button
     and input.press == control.press
     and every needed in control.modifiers { input.others_down.has(needed) }
     and every other in bindings {
       every modifier in other.control.modifiers {
-        if is_active(now, other.situation) and input.others_down.has(modifier) {
-          control.modifiers.has(modifier)
-        }
+        is_in_use = is_active(now, other.situation) and other.control.button == control.button
+        if is_in_use and input.others_down.has(modifier) { control.modifiers.has(modifier) }
       }
     }
 }

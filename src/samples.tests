@@ -111,14 +111,14 @@ pub fn fired(
   press: Press,
   down: [Button],
 ) -> Set<Text> {
-  live = bindings.filter(binding => active.has(binding.situation))
+  live =
+    bindings.filter(binding => active.has(binding.situation) and binding.control.button == button)
   in_use = Set.of(live.flat_map(binding => binding.control.modifiers))
   noticed = Set.of(down).intersection(in_use)
 
   var actions = Set<Text>()
   for Binding { action, control, .. } in live {
-    is_pressed = control.button == button and control.press == press
-    if is_pressed and Set.of(control.modifiers) == noticed { actions.add(action) }
+    if control.press == press and Set.of(control.modifiers) == noticed { actions.add(action) }
   }
 
   actions
