@@ -9,7 +9,7 @@ import ./editions { Edition, editions_of }
 import ./layouts { Binding, Buttons, Layout }
 import ./names { Name }
 import ./prompts { Prompt, Script, Wording }
-import ./samples { bind, play, Verb }
+import ./samples { bind, fired, play, Verb }
 import ./situations { Situation, SituationName }
 
 // Each parent comes before what's nested in it. "car_boat" only begins like "car".
@@ -225,6 +225,127 @@ test "a draft is released just when it plays well, and then a player can go by i
 
   editions = editions_of(world.draft(bindings, script)) else panic("a sound draft was refused")
   for at, pad in Pad.all { world.follow_every_prompt(editions[at], pad, script) }
+}
+
+// A game on the PS5 alone, in which a place may be held by an action.
+data HeldGame { world: World, held_by: [Verb?; 5], bindings: List<Binding> }
+
+fn HeldGame.draft(self, script: [DrawnPrompt]) -> Draft {
+  var draft = @world.draft([], script)
+  draft.platforms.truncate(1)
+  draft.platforms[0].layout.bindings = @bindings
+  draft.situations = draft.situations.map(situation => {
+    at = Place.all.find_where(place => place.path == situation.name) else panic("it's a place")
+    Situation { ..situation, held_by: @held_by[at].map(verb => Name(verb.name)) }
+  })
+
+  draft
+}
+
+// Of this place and those around it, the ones that are held by an action.
+fn HeldGame.held_around(self, inner: Place) -> List<(Place, Verb)> {
+  Place.all
+    .filter(outer => "{inner.path}/".starts_with("{outer.path}/"))
+    .filter_map(outer => (outer, try @held_by[Int(outer)]))
+}
+
+// The first of the action's bindings in this place, or else in the one around it, and so on.
+fn HeldGame.shown(self, place: Place, verb: Verb) -> Control? {
+  own = @bindings.first_where(bound => bound.situation == place.path and bound.action == verb.name)
+  own?.control else @shown(try Place.all.first_where(outer => outer.path == place.parent), verb)
+}
+
+// Whether a control does anything with these buttons down, at every moment in this place.
+fn HeldGame.always_fires(self, place: Place, control: Control, down: [Button]) -> Bool {
+  marked = @bindings + [Binding { situation: place.path, action: "marked", control }]
+  @world.moments().filter(active => active.has(place.path)).all(active => {
+    fired(marked, active, control.button, control.press, down).has("marked")
+  })
+}
+
+// Whether a player who is holding what keeps them in this place can do as a prompt says, and stay.
+fn HeldGame.can_stay_and_do(self, place: Place, verb: Verb) -> Bool {
+  wanted = @shown(place, verb) else return true
+  @held_around(place).all(((outer, held_verb)) => {
+    held = @shown(outer, held_verb) else return true
+    if held.press is :tap { return true }
+
+    down = held.modifiers + wanted.modifiers + [held.button, wanted.button]
+    keeps_holding = wanted.button != held.button and @always_fires(place, held, down)
+    does_it = @always_fires(place, wanted, down)
+    if verb != held_verb { return keeps_holding and does_it }
+    keeps_holding or (does_it and wanted.press is :hold)
+  })
+}
+
+// The JSON of each problem with a hold.
+fn HeldGame.problems(self, script: [DrawnPrompt]) -> Set<Text> {
+  var problems = Set<Text>()
+  for number, prompt in script {
+    for (outer, verb) in @held_around(prompt.place) {
+      if @shown(outer, verb) is none {
+        problems.add(on_ps5("unbound_hold").put("situation", outer.path).finish())
+      }
+    }
+
+    if prompt.verbs.first_where(verb => not @can_stay_and_do(prompt.place, verb)) is some(verb) {
+      problems.add(
+        on_ps5("breaks_hold").put("prompt", "p{number}").put("action", verb.name).finish()
+      )
+    }
+  }
+
+  problems
+}
+
+fn on_ps5(kind: Str) -> json.Writer { json.object().put("kind", kind).put("platform", "ps5") }
+
+// Goes by a released prompt's words while each hold is kept down. The held action has to go on,
+// and not on a button that the player lets go of in order to tap it.
+fn HeldGame.expect_to_stay(self, place: Place, text: Str) {
+  for (outer, verb) in @held_around(place) {
+    held = @shown(outer, verb) else panic("a player can't get into {outer.path}")
+    if held.press is :tap { continue }
+
+    for input in @world.read(text, :ps5) {
+      down = held.modifiers + input.modifiers + [held.button, input.button]
+      kept_down = down.filter(button => button != input.button or input.press is :hold)
+      for active in @world.moments().filter(active => active.has(place.path)) {
+        expect kept_down.any(button => fired(@bindings, active, button, :hold, down).has(verb.name))
+      }
+    }
+  }
+}
+
+test "following a released prompt never ends a hold, and each one that would is reported" (
+  groups: [Group?; 5],
+  held_by: [Verb?; 5],
+  drawn: [DrawnBinding; 20],
+  verbs: Verbs,
+) {
+  world = World { groups, forgotten: none, missing: none, language: :english }
+  var game = HeldGame { world, held_by, bindings: [] }
+  for binding in drawn {
+    game.bindings.push(binding.binding())
+    if not is_released(game.draft([])) { _ = game.bindings.pop() }
+  }
+
+  var script = Place.all.map(place => DrawnPrompt { place, verbs, pads: [none, none] })
+  for place in Place.all {
+    script += Verb.all.map(verb => DrawnPrompt { place, verbs: [verb], pads: [none, none] })
+  }
+
+  for prompt in script {
+    editions = editions_of(game.draft([prompt]))
+    if editions is some([ps5]) { game.expect_to_stay(prompt.place, ps5.prompts[0].text) }
+
+    is_bound = prompt.verbs.all(verb => game.shown(prompt.place, verb) is not none)
+    expect (editions is not none) == (is_bound and game.problems([prompt]).is_empty())
+  }
+
+  reported = game.draft(script).problems().filter(problem => problem is not :unbound_action(_))
+  expect reported.map(problem => json.encode(problem)).sorted()
+    == game.problems(script).keys().sorted()
 }
 
 // Ways of typing a name that leave it the same to a player.
