@@ -6,7 +6,7 @@ SPEC.md is a brief, so these are decisions for the owner to confirm.
 1. **Which situations can be active together?** Any two, unless the designers keep them apart with a group. A forgotten declaration then shows up as a clash, and can't hide one.
 2. **May a nested situation override its parent's binding?** No, that's a clash, since both are active. A binding that has to stop while aiming goes in a sibling situation that excludes aiming.
 3. **When are two controls the same input?** A tap and a hold of one button are different inputs, and so are a button alone and with a modifier. A modifier can have no action of its own. This only holds if the game reads a controller that way.
-4. **Do a prompt's controls have to work at the same time?** No, each is checked by itself, since a text doesn't say whether it means "while" or "then". But a modifier stops every control that lacks it, so "Hold R2 to keep up. Hold L1 + Press Cross to shoot." is released, though the car stops accelerating once L1 is down. Catching that would take a way for writers to mark such prompts, or games in which a modifier only affects the buttons that it's combined with. One control can fail the same way: if the player holds L2 to aim, "Hold L1 + Press Cross to shoot" ends the aiming. Catching that would take designers saying which action keeps a situation active.
+4. **May a prompt end a hold by naming the held action?** No. The rule for holds checks only a prompt's *other* actions. But a nested situation can bind the held action again, say to a tap of the held button, and following that prompt would break rule 7 below. So that's `breaks_hold` too, just when the held action would stop.
 5. **Are sticks, or several languages, needed?** The brief names neither. A control is made of buttons, and a game has one script, in any language.
 6. **Are editions public?** No, since a port may be unannounced. Support staff sign in, and game builds use a key. But a key reads every platform of its game, and a release has every layout in the draft. So the key in a shipped PS5 build shows an unannounced Switch port, unless that's kept as a separate game. The alternative is keys that list their platforms.
 7. **May a prompt name a button by hand?** Yes, if it also has an action in braces. So "{jump} to climb. Press Cross to fire." is released whatever Cross does, and stays as it is when `fire` moves. The alternative is to report a verb and a button outside braces, which would also refuse "Hold a moment".
@@ -20,6 +20,7 @@ SPEC.md is a brief, so these are decisions for the owner to confirm.
 4. What goes live is the draft that the producer looked at, and a release never changes afterward.
 5. Nobody's edit is silently overwritten by a colleague's.
 6. Only designers change layouts, only writers change prompts and only producers release, though a producer may do all three. Nobody outside a game's team sees anything of it.
+7. A released prompt's control can be performed without ending a hold that keeps its situation active.
 
 ## Other rules
 - A platform that's removed from the draft keeps its last edition live, since its builds are still played.

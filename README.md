@@ -57,9 +57,14 @@ api GET $GAME/editions/ps5
 
 **Prompts** name actions in braces. Each becomes a whole phrase, verb included, such as "Hold R2". A script's `wording` sets the verbs, as in `{"tap": "Naciśnij", "hold": "Przytrzymaj"}`. A prompt with a list of `platforms` is only for those.
 
+**Holds.** A situation's `held_by` names the action that's held to stay in it. On each platform, the held control is the one that a prompt in that situation would show for that action. If it's a tap, nothing is held or checked. Otherwise, for each of the platform's prompts in that situation, or nested in it:
+- With no such control, the problem is `unbound_hold`, once for each `platform` and `situation`.
+- Each of the prompt's other actions has to work during the hold. It doesn't if both controls have the same `button`. Nor does it if, with all the buttons of both down, either fails to fire at some moment when the prompt's situation is active. The problem is `breaks_hold`, with the `platform`, the `prompt` and its first such `action`.
+- The prompt may name the held action itself. That's only `breaks_hold` if a nested situation gives the action another control, which ends the hold and doesn't carry it on, such as a tap of the held button.
+
 **Each edit** replaces one part: the situations, one layout or the script. It makes a new revision. `based_on` is the revision at which you last read or saved *that part*, and you get 409 `edited_since` if it has changed since. Keep one for each part. The `revision` from saving another part, or from a report or a preview, would let you overwrite an edit that you haven't seen.
 
-**Problems** don't stop a draft from being saved, only from being released. Each has a `kind`: `clash`, `look_alike`, `unknown_button`, `binding_in_unknown_situation`, `unbound_action`, `prompt_in_unknown_situation` or `prompt_for_unknown_platform`. A `look_alike` names two taps or holds that would read the same in a prompt, as when one of two buttons or verbs is the other with an invisible character or a different space.
+**Problems** don't stop a draft from being saved, only from being released. Each has a `kind`: `clash`, `look_alike`, `unknown_button`, `binding_in_unknown_situation`, `unbound_action`, `unbound_hold`, `breaks_hold`, `prompt_in_unknown_situation` or `prompt_for_unknown_platform`. A `look_alike` names two taps or holds that would read the same in a prompt, as when one of two buttons or verbs is the other with an invisible character or a different space.
 
 ## Routes
 
@@ -104,6 +109,7 @@ The proofs assume that the game reads situations and controls as described above
 **Of every edition that any route saves:**
 - Whatever situations are active, performing a binding's control triggers no other action. Whatever else is held down, one tap or hold never fires two actions.
 - Whenever a prompt's situation is active, each of its controls is on that controller, performs the action that the writer named, and performs no other. Of several controls, it's the innermost, and then the first listed.
+- Each action that holds a prompt's situation, or one around it, has a control. If that's a hold, then with its buttons and those of any one of the prompt's controls down, the held action goes on, and the prompt's action, if it's another, fires.
 - A prompt's text is the writer's, with each of those controls, in the script's wording, where its action's braces were.
 - Each of its bindings and prompts is in a declared situation.
 - It's saved under the draft's current revision, and has that draft's situations, its layout for the platform and all of its prompts for the platform. It's saved in the same change as its release, and as an edition for each other layout.
@@ -111,7 +117,7 @@ The proofs assume that the game reads situations and controls as described above
 
 **Of fetching:** the live edition is the platform's newest, and is found whenever there is one. The reply that's made for a live or a pinned edition has all of the stored one, and its JSON reads back the same.
 
-**Of checking a draft:** editions are built, and the report of problems is empty, just when the draft is sound. That means that no input can trigger two actions, that each prompt's actions are bound, that no look-alikes were found, and that the situations, buttons and platforms which it names exist.
+**Of checking a draft:** editions are built, and the report of problems is empty, just when the draft is sound. That means that no input can trigger two actions, that each prompt's actions are bound, that its situation's holds are bound and it breaks none, that no look-alikes were found, and that the situations, buttons and platforms which it names exist.
 
 **Of every change, by any route:**
 - A part of a draft changes only along with a new revision, so a revision stands for one draft.
@@ -119,7 +125,7 @@ The proofs assume that the game reads situations and controls as described above
 - Only an admin adds a game, only a producer releases or changes the team (though anyone may leave it), and a part of a draft is changed only by its role or a producer.
 
 ### Where the proofs stop
-- **Each control is taken by itself.** A prompt may ask for two that can't be performed at once, since holding a modifier stops every control that lacks it. Even a single control may stop the hold that keeps its situation active, or need two opposite directions of a D-pad. Nothing checks for those.
+- **Each of a prompt's controls is taken by itself, and with one hold at a time.** A prompt may ask for two that can't be performed at once. The holds of two nested situations are only compared if a prompt names one of them, and a control may need two opposite directions of a D-pad. A hold that no `held_by` declares isn't checked.
 - **People's own words are taken on trust.** Nothing checks a button that a writer names by hand outside braces, that a button's name is the one on the controller, or that the wording's verbs mean a tap and a hold. A Cyrillic А and a Latin A count as two buttons.
 - **`based_on` is taken on trust.** A client that sends a newer revision than its copy of the part can overwrite a colleague's edit.
 - **They're about the data, and not the handlers around it.** These are only tested: that a route saves what was sent, that it accepts a valid edit or release, that it releases the revision which the producer named, and that it sends the reply for the game and platform in its path.

@@ -1,9 +1,12 @@
 // A game's work in progress, and the problems that keep it from being released.
 import json { Json }
 import ./controls { Control }
+import ./holds {
+  Break, breaks_no_hold, can_be_held_through, find_breaks, is_unbound_hold, lacks_hold,
+}
 import ./layouts { Binding, find_clashes, is_unambiguous, Layout }
 import ./names { Name }
-import ./prompts { Instruction, Script }
+import ./prompts { Instruction, Prompt, Script, Wording }
 import ./situations { declares, is_declared, Situations }
 
 pub data Platform { name: Name, layout: Layout }
@@ -17,6 +20,8 @@ pub type Problem =
   | unknown_button(BadBinding)
   | binding_in_unknown_situation(BadBinding)
   | unbound_action(BadMention)
+  | unbound_hold(BadHold)
+  | breaks_hold(BadMention)
   | prompt_in_unknown_situation(BadPlace)
   | prompt_for_unknown_platform(BadTarget)
 
@@ -26,6 +31,7 @@ pub data Clashing { platform: Text, first: Binding, second: Binding }
 pub data LookingAlike { platform: Text, first: Control, second: Control }
 pub data BadBinding { platform: Text, binding: Binding }
 pub data BadMention { platform: Text, prompt: Text, action: Text }
+pub data BadHold { platform: Text, situation: Text }
 pub data BadPlace { prompt: Text, situation: Text }
 pub data BadTarget { prompt: Text, platform: Text }
 
@@ -37,6 +43,11 @@ pub fn Draft.preview(self, platform: Platform) -> Preview {
   claim every prompt in result.prompts { prompt.has_best_of(platform.layout.bindings) }
   claim result.problems.is_empty() == @works_on(platform)
   claim if result.problems.is_empty() { covers(result.prompts, @script, platform.name) }
+  claim if result.problems.is_empty() {
+    every prompt in result.prompts {
+      can_be_held_through(@situations, platform.layout.bindings, prompt)
+    }
+  }
 
   var prompts = List<Instruction>(), problems = layout_problems(@situations, platform)
   if @script.wording.find_look_alikes(platform.layout.buttons) is some((first, second)) {
@@ -63,7 +74,34 @@ pub fn Draft.preview(self, platform: Platform) -> Preview {
     prompts.push(instruction)
   }
 
-  Preview { prompts, problems }
+  proof if problems.is_empty() {
+    instructions_keep_holds(@situations, platform.layout.bindings, @script.wording, wanted, prompts)
+  }
+
+  Preview { prompts, problems: problems + hold_problems(@situations, platform, wanted) }
+}
+
+fn hold_problems(all: Situations, platform: Platform, prompts: [Prompt]) -> List<Problem> {
+  claim result.is_empty() == keep_every_hold(all, platform.layout.bindings, prompts)
+
+  var problems = List<Problem>()
+  for at, situation in all {
+    invariant problems.is_empty() == every i in 0..at {
+      every prompt in prompts {
+        not lacks_hold(platform.layout.bindings, prompt.situation, all[i])
+      }
+    }
+
+    if is_unbound_hold(situation, platform.layout.bindings, prompts) {
+      problems.push(:unbound_hold(BadHold { platform: platform.name, situation: situation.name }))
+    }
+  }
+
+  for Break { prompt, action } in find_breaks(all, platform.layout.bindings, prompts) {
+    problems.push(:breaks_hold(BadMention { platform: platform.name, prompt, action }))
+  }
+
+  problems
 }
 
 fn layout_problems(all: Situations, platform: Platform) -> List<Problem> {
@@ -147,9 +185,37 @@ pub spec fn Draft.places_every_prompt(self) -> Bool {
 pub spec fn Draft.works_on(self, platform: Platform) -> Bool {
   is_playable(@situations, platform.layout)
     and @script.wording.find_look_alikes(platform.layout.buttons) is none
+    and keep_every_hold(@situations, platform.layout.bindings, @script.prompts_on(platform.name))
     and every prompt in @script.prompts_on(platform.name) {
       prompt.can_be_followed(platform.layout.bindings)
     }
+}
+
+// Wherever one of these prompts appears, each held action has a control, which it doesn't break.
+spec fn keep_every_hold(all: Situations, bindings: [Binding], prompts: [Prompt]) -> Bool {
+  opaque
+
+  every prompt in prompts {
+    breaks_no_hold(all, bindings, prompt)
+      and every outer in all { not lacks_hold(bindings, prompt.situation, outer) }
+  }
+}
+
+proof fn instructions_keep_holds(
+  all: Situations,
+  bindings: [Binding],
+  wording: Wording,
+  prompts: [Prompt],
+  shown: [Instruction],
+) {
+  require shown.size == prompts.size
+  require every i in 0..shown.size {
+    shown[i].renders(prompts[i], wording) and shown[i].has_best_of(bindings)
+  }
+
+  claim if keep_every_hold(all, bindings, prompts) {
+    every prompt in shown { can_be_held_through(all, bindings, prompt) }
+  }
 }
 
 pub spec fn is_playable(all: Situations, layout: Layout) -> Bool {

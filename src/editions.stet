@@ -2,8 +2,9 @@
 import server/store
 import ./controls { Button, sets_off }
 import ./drafts { covers, Draft, is_playable, Platform }
+import ./holds { can_be_held_through, input_during, is_held_in }
 import ./layouts { Binding, fires, Input, is_read_as, is_unambiguous, Layout }
-import ./prompts { Instruction, Mention, Script }
+import ./prompts { binds, Instruction, Mention, Script }
 import ./situations { declares, is_active, is_possible, Situation }
 
 // Only `edition_of` makes one, and nothing can edit one. It keeps the finished text, so that a
@@ -98,6 +99,7 @@ pub spec fn Edition.is_safe(self) -> Bool {
     and every binding in @bindings { declares(@situations, binding.situation) }
     and every prompt in @prompts { prompt.is_backed_by(@bindings) }
     and every prompt in @prompts { declares(@situations, prompt.situation) }
+    and every prompt in @prompts { can_be_held_through(@situations, @bindings, prompt) }
 }
 
 spec fn Edition.has_buttons_of(self, control: controls.Control) -> Bool {
@@ -136,5 +138,54 @@ pub proof fn following_a_prompt_works(
         if fires(edition.bindings, now, input, binding) { binding.action == mention.action }
       } and any binding in edition.bindings { fires(edition.bindings, now, input, binding) }
     }
+  }
+}
+
+// Nor does following it end its situation. With the buttons of a hold and of the prompt's control
+// all down, the held action is still being held, and not on a button that's let go for a tap.
+pub proof fn following_a_prompt_ends_no_hold(
+  edition: Edition,
+  prompt: Instruction,
+  mention: Mention,
+  held: Mention,
+  now: List<Text>,
+) {
+  require edition.is_safe(), edition.prompts.has(prompt), prompt.controls.has(mention)
+  require is_possible(edition.situations, now), is_active(now, prompt.situation)
+  require is_held_in(edition.situations, edition.bindings, prompt.situation, held)
+
+  spec hold = input_during(held.control, mention.control)
+  spec asked = input_during(mention.control, held.control)
+  claim (asked.button != hold.button and edition.performs(now, hold, held.action))
+    or (asked.press is :hold and edition.performs(now, asked, held.action))
+
+  // And the hold doesn't keep the prompt's action from being performed.
+  claim if mention.action != held.action { edition.performs(now, asked, mention.action) }
+
+  holds.suits_this_hold(edition.situations, edition.bindings, prompt, mention, held, now)
+  a_bound_control_performs(edition, prompt.situation, held, now, hold)
+  a_bound_control_performs(edition, prompt.situation, mention, now, asked)
+}
+
+proof fn a_bound_control_performs(
+  edition: Edition,
+  situation: Text,
+  mention: Mention,
+  now: List<Text>,
+  input: Input,
+) {
+  require is_active(now, situation)
+  require any binding in edition.bindings {
+    binds(binding, situation, mention.action) and binding.control == mention.control
+  }
+
+  claim if is_read_as(edition.bindings, now, input, mention.control) {
+    edition.performs(now, input, mention.action)
+  }
+}
+
+spec fn Edition.performs(self, now: [Text], input: Input, action: Text) -> Bool {
+  any binding in @bindings {
+    binding.action == action and fires(@bindings, now, input, binding)
   }
 }

@@ -102,7 +102,7 @@ pub fn Prompt.instruction(self, bindings: [Binding], wording: Wording) -> Instru
 }
 
 // If an action has several controls here, this picks the innermost, and then the first listed.
-fn binding_for(bindings: [Binding], situation: Str, action: Str) -> Binding? {
+pub fn binding_for(bindings: [Binding], situation: Str, action: Str) -> Binding? {
   claim (result is not none) == is_bound(bindings, situation, action)
   claim if result is some(found) { bindings.has(found) and binds(found, situation, action) }
   claim if result is some(found) { is_best(bindings, situation, action, found.control) }

@@ -121,7 +121,7 @@ pub proof fn each_can_be_entered(situations: Situations, situation: Situation) {
 
 // Nor are two taken to overlap unless the game can have them active at once.
 pub proof fn no_overlap_is_invented(situations: Situations, a: Text, b: Text) {
-  require declares(situations, a), declares(situations, b), not are_kept_apart(situations, a, b)
+  require not are_kept_apart(situations, a, b)
 
   claim is_possible(situations, [a, b]) and is_active([a, b], a) and is_active([a, b], b)
 

@@ -8,7 +8,7 @@ import web
 data Login is Json { name: Text, password: Text }
 data Session is Json { token: Text }
 data Game is Json { id: Text }
-data Situation is Json { name: Text, group: Text }
+data Situation is Json { name: Text, group: Text, held_by: Text? = none }
 data Control is Json { button: Text, press: Text, modifiers: List<Text> }
 data Binding is Json { situation: Text, action: Text, control: Control }
 data Prompt is Json { id: Text, situation: Text, text: Text }
@@ -22,9 +22,14 @@ fn nest(depth: Int) -> Text { List.filled(depth, "n".repeat(20)).join("/") }
 
 fn leaf(number: Int) -> Text { "{nest(5)}/{long(number % leaf_count, 23)}" }
 
-fn situations() -> List<Situation> {
+// Each innermost situation is held by the action of its first binding.
+fn situations(action_count: Int) -> List<Situation> {
   around = List.filled_by(5, i => Situation { name: nest(i + 1), group: long(i, 48) })
-  around + List.filled_by(leaf_count, i => Situation { name: leaf(i), group: long(5, 48) })
+  around + List.filled_by(leaf_count, i => Situation {
+    name: leaf(i),
+    group: long(5, 48),
+    held_by: long(i % action_count, 48),
+  })
 }
 
 // Every binding has the same control, and only the innermost group keeps them apart.
@@ -83,8 +88,10 @@ fn check(holds: Bool, what: Str) {
   if not holds { panic("expected {what}") }
 }
 
-// Saves all eight layouts and the script, and returns the new revision.
+// Saves the situations, all eight layouts and the script, and returns the new revision.
 fn save_draft(api: web.Client, game: Str, based_on: Int, action_count: Int) -> Int {
+  tree = json.object().put("based_on", based_on).put("situations", situations(action_count))
+  put(api, "/games/{game}/draft/situations", tree.finish())
   for i in 0..8 {
     put(api, "/games/{game}/draft/layouts/pad{i}", layout(based_on, action_count))
   }
@@ -100,11 +107,8 @@ fn main() {
   api.auth = web.bearer_from_secret(copy api.post_json<Session>("/login", login).token, url)
   game = api.post_json<Game>("/games", `{"title":"Largest"}`).id
 
-  tree = json.object().put("based_on", 0).put("situations", situations()).finish()
-  put(api, "/games/{game}/draft/situations", tree)
-
   // One action is the most work for filling in prompts, and one per situation for finding clashes.
-  var revision = 1
+  var revision = 0
   for action_count in [1, leaf_count] {
     revision = save_draft(api, game, revision, action_count)
     began = Clock.monotonic()
@@ -116,15 +120,15 @@ fn main() {
     Console.print("checked, previewed and released in {Clock.monotonic() - began}")
   }
 
-  // This draft has thousands of clashes and unbound actions.
+  // This draft has thousands of clashes, unbound actions and broken holds.
   revision = save_draft(api, game, revision, 1_000)
   problem_count = get(api, "/games/{game}/draft/problems").at("problems").items().count()
-  check(problem_count == 8 * (305 + 500), "a problem for each later binding and unbound prompt")
+  check(problem_count == 8 * (305 + 500 + 305), "a problem for each later binding and prompt")
 
   _ = exec.stop(server, :kill, 0s)
   server = start()
   edition = get(api, "/games/{game}/editions/pad7")
-  check(edition.at("revision").int() == 19, "the second release to be live")
+  check(edition.at("revision").int() == 20, "the second release to be live")
   check(edition.at("prompts").items().count() == 1_000, "every prompt in the edition")
   check(exec.stop(server, :term, 10s) is :exited(0), "a clean stop")
 }

@@ -1,0 +1,253 @@
+// The holds that keep situations active, and the prompts that would end them.
+part proofs/holds
+
+import ./controls { Button, Control }
+import ./layouts { Binding, Input, is_read_as }
+import ./prompts { binding_for, Instruction, is_best, is_bound, Mention, Prompt }
+import ./situations {
+  are_compatible, are_kept_apart, choices_for, is_active, is_possible, is_within, lies_in,
+  Situation, Situations,
+}
+import ./templates { actions_in, named_in }
+
+// Whether one of these prompts is in the situation, though the action that holds it has no control.
+pub fn is_unbound_hold(situation: Situation, bindings: [Binding], prompts: [Prompt]) -> Bool {
+  claim result == any prompt in prompts { lacks_hold(bindings, prompt.situation, situation) }
+
+  situation.held_by is some(action)
+    and binding_for(bindings, situation.name, action) is none
+    and prompts.any(prompt => is_within(prompt.situation, situation.name))
+}
+
+pub data Break { prompt: Text, action: Text }
+
+// Each prompt's first action that breaks the hold of its situation, or of one around it.
+pub fn find_breaks(all: Situations, bindings: [Binding], prompts: [Prompt]) -> List<Break> {
+  claim result.is_empty() == every prompt in prompts { breaks_no_hold(all, bindings, prompt) }
+
+  // Most of the work is the same for all the prompts of one situation.
+  places = Set.of(prompts.map(prompt => prompt.situation)).keys()
+  prove every prompt in prompts { places.has(prompt.situation) }
+  places.flat_map(situation => breaks_in(all, bindings, prompts, situation))
+}
+
+fn breaks_in(
+  all: Situations,
+  bindings: [Binding],
+  prompts: [Prompt],
+  situation: Str,
+) -> List<Break> {
+  claim result.is_empty() == every prompt in prompts {
+    if prompt.situation == situation { breaks_no_hold(all, bindings, prompt) }
+  }
+
+  holds = holds_in(all, bindings, situation)
+  if holds.is_empty() { return [] }
+
+  combined = combinations_in(all, bindings, situation)
+  prove every shown: Mention {
+    holds.all(held => combined.allow(shown, held))
+      == suits_every_hold(all, bindings, situation, shown)
+  }
+
+  var breaks = List<Break>()
+  for at, prompt in prompts {
+    invariant breaks.is_empty() == every i in 0..at {
+      if prompts[i].situation == situation { breaks_no_hold(all, bindings, prompts[i]) }
+    }
+
+    if prompt.situation != situation { continue }
+
+    actions = actions_in(prompt.text)
+    for done, action in actions {
+      invariant every shown: Mention {
+        if actions[..done].has(shown.action)
+            and is_best(bindings, situation, shown.action, shown.control) {
+          suits_every_hold(all, bindings, situation, shown)
+        }
+      }
+
+      // An action that has no control is a problem of another kind.
+      shown = mention_of(bindings, situation, action) else continue
+      if not holds.all(held => combined.allow(shown, held)) {
+        breaks.push(Break { prompt: prompt.id, action })
+        break
+      }
+    }
+  }
+
+  breaks
+}
+
+fn mention_of(bindings: [Binding], situation: Str, action: Str) -> Mention? {
+  claim every shown: Mention {
+    (result == shown)
+      == (shown.action == action and is_best(bindings, situation, action, shown.control))
+  }
+
+  Mention { action, control: (try binding_for(bindings, situation, action)).control }
+}
+
+// What a player has to keep holding to stay in this situation.
+fn holds_in(all: [Situation], bindings: [Binding], situation: Str) -> List<Mention> {
+  claim every held: Mention {
+    result.has(held) == is_held_in(all, bindings, situation, held)
+  }
+
+  var holds = List<Mention>()
+  for outer in all {
+    if not is_within(situation, outer.name) { continue }
+    held = mention_of(bindings, outer.name, outer.held_by else continue) else continue
+    if held.control.press is :hold { holds.push(held) }
+  }
+
+  holds
+}
+
+// Each button and modifier that a binding combines, at some moment when a situation is active.
+data Combinations { pairs: Set<(Button, Button)> }
+
+fn combinations_in(all: Situations, bindings: [Binding], situation: Str) -> Combinations {
+  claim every control: Control {
+    every down: Control {
+      result.stop(control, down) == not always_fires(all, bindings, situation, control, down)
+    }
+  }
+
+  choices = choices_for(all, situation)
+  var pairs = Set<(Button, Button)>()
+  for at, binding in bindings {
+    invariant every pair: (Button, Button) {
+      pairs.has(pair) == any i in 0..at { combines(all, situation, bindings[i], pair.0, pair.1) }
+    }
+
+    proof situations.choices_decide(all, situation, binding.situation)
+    if are_compatible(choices, choices_for(all, binding.situation)) {
+      for modifier in binding.control.modifiers { pairs.add((binding.control.button, modifier)) }
+    }
+  }
+
+  prove every control: Control {
+    every down: Control {
+      always_fires(all, bindings, situation, control, down)
+        == every binding in bindings { not interferes(all, situation, binding, control, down) }
+    }
+  } by {
+    only_interference_stops(all, bindings, situation, control, down)
+  }
+
+  Combinations { pairs }
+}
+
+// Whether a player can follow a prompt's control without ending a hold.
+fn Combinations.allow(self, shown: Mention, held: Mention) -> Bool {
+  works = not @stop(shown.control, held.control)
+  keeps_hold =
+    shown.control.button != held.control.button and not @stop(held.control, shown.control)
+  if shown.action != held.action { return works and keeps_hold }
+
+  // A nested situation may give the held action another control. A hold of that carries it on.
+  keeps_hold or (works and shown.control.press is :hold)
+}
+
+// Whether a control may fail to fire while all the buttons of another are down.
+fn Combinations.stop(self, control: Control, down: Control) -> Bool {
+  @is_stopped_by(control, down.button)
+    or down.modifiers.any(button => @is_stopped_by(control, button))
+}
+
+fn Combinations.is_stopped_by(self, control: Control, button: Button) -> Bool {
+  @pairs.has((control.button, button)) and not control.modifiers.has(button)
+}
+
+// What follows is the claims' own account of a hold, in terms of how a game reads a controller.
+
+// `outer` is this situation or one around it, and is held by an action that has no control there.
+pub spec fn lacks_hold(bindings: [Binding], situation: Str, outer: Situation) -> Bool {
+  lies_in(situation.bytes, outer.name.bytes)
+    and outer.held_by is some(action)
+    and not is_bound(bindings, outer.name, action)
+}
+
+// Holding this control is what keeps the player in this situation, or in one around it.
+pub spec fn is_held_in(
+  all: [Situation],
+  bindings: [Binding],
+  situation: Str,
+  held: Mention,
+) -> Bool {
+  held.control.press is :hold and any outer in all {
+    lies_in(situation.bytes, outer.name.bytes)
+      and outer.held_by is some(action)
+      and action == held.action
+      and is_best(bindings, outer.name, action, held.control)
+  }
+}
+
+pub spec fn breaks_no_hold(all: [Situation], bindings: [Binding], prompt: Prompt) -> Bool {
+  opaque
+
+  every shown: Mention {
+    is_shown = named_in(prompt.text).has(shown.action)
+      and is_best(bindings, prompt.situation, shown.action, shown.control)
+    if is_shown { suits_every_hold(all, bindings, prompt.situation, shown) }
+  }
+}
+
+// Each action that holds the prompt's situation has a control, and the prompt's own suit it.
+pub spec fn can_be_held_through(
+  all: [Situation],
+  bindings: [Binding],
+  prompt: Instruction,
+) -> Bool {
+  opaque
+
+  every outer in all { not lacks_hold(bindings, prompt.situation, outer) }
+    and every shown in prompt.controls { suits_every_hold(all, bindings, prompt.situation, shown) }
+}
+
+spec fn suits_every_hold(
+  all: [Situation],
+  bindings: [Binding],
+  situation: Str,
+  shown: Mention,
+) -> Bool {
+  opaque
+
+  every held: Mention {
+    works = always_fires(all, bindings, situation, shown.control, held.control)
+    hold_goes_on = shown.control.button != held.control.button
+      and always_fires(all, bindings, situation, held.control, shown.control)
+    takes_over = works and shown.control.press is :hold
+
+    if is_held_in(all, bindings, situation, held) {
+      if shown.action == held.action { hold_goes_on or takes_over } else { hold_goes_on and works }
+    }
+  }
+}
+
+// With all the buttons of both down, the first control fires whenever the situation is active.
+spec fn always_fires(
+  all: [Situation],
+  bindings: [Binding],
+  situation: Str,
+  control: Control,
+  other: Control,
+) -> Bool {
+  opaque
+
+  every now: List<Text> {
+    if is_possible(all, now) and is_active(now, situation) {
+      is_read_as(bindings, now, input_during(control, other), control)
+    }
+  }
+}
+
+// Performing one control while all the buttons of another are down.
+pub spec fn input_during(control: Control, other: Control) -> Input {
+  Input {
+    button: control.button,
+    press: control.press,
+    others_down: control.modifiers + other.modifiers + [other.button],
+  }
+}

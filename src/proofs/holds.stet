@@ -1,0 +1,90 @@
+// Why looking at each binding by itself gives the same answer as trying every moment of play.
+part of holds
+
+// The binding combines the button with the modifier, and can be active along with the situation.
+spec fn combines(
+  all: [Situation],
+  situation: Str,
+  binding: Binding,
+  button: Button,
+  modifier: Button,
+) -> Bool {
+  binding.control.button == button
+    and binding.control.modifiers.has(modifier)
+    and not are_kept_apart(all, situation, binding.situation)
+}
+
+// It combines the control's button with one of `down`'s, which the control doesn't use.
+spec fn interferes(
+  all: [Situation],
+  situation: Str,
+  binding: Binding,
+  control: Control,
+  down: Control,
+) -> Bool {
+  any modifier in binding.control.modifiers {
+    combines(all, situation, binding, control.button, modifier)
+      and (modifier == down.button or down.modifiers.has(modifier))
+      and not control.modifiers.has(modifier)
+  }
+}
+
+proof fn only_interference_stops(
+  all: Situations,
+  bindings: [Binding],
+  situation: Text,
+  control: Control,
+  down: Control,
+) {
+  claim always_fires(all, bindings, situation, control, down)
+    == every binding in bindings { not interferes(all, situation, binding, control, down) }
+
+  if bindings.first_where(binding => interferes(all, situation, binding, control, down))
+      is some(rival) {
+    situations.no_overlap_is_invented(all, situation, rival.situation)
+    prove not is_read_as(
+      bindings,
+      [situation, rival.situation],
+      input_during(control, down),
+      control,
+    )
+  } else {
+    prove every now: List<Text> {
+      if is_possible(all, now) and is_active(now, situation) {
+        is_read_as(bindings, now, input_during(control, down), control)
+      }
+    } by {
+      prove every binding in bindings {
+        if is_active(now, binding.situation) {
+          not are_kept_apart(all, situation, binding.situation)
+        }
+      } by {
+        situations.no_overlap_is_missed(all, now, situation, binding.situation)
+      }
+    }
+  }
+}
+
+// What `suits_every_hold` says of one hold, at one moment.
+pub proof fn suits_this_hold(
+  all: [Situation],
+  bindings: [Binding],
+  prompt: Instruction,
+  shown: Mention,
+  held: Mention,
+  now: List<Text>,
+) {
+  require can_be_held_through(all, bindings, prompt), prompt.controls.has(shown)
+  require is_held_in(all, bindings, prompt.situation, held)
+  require is_possible(all, now), is_active(now, prompt.situation)
+
+  spec works = is_read_as(bindings, now, input_during(shown.control, held.control), shown.control)
+  spec goes_on = is_read_as(bindings, now, input_during(held.control, shown.control), held.control)
+  claim if shown.action != held.action { works }
+  claim (shown.control.button != held.control.button and goes_on)
+    or (shown.action == held.action and shown.control.press is :hold and works)
+
+  prove suits_every_hold(all, bindings, prompt.situation, shown)
+  prove if always_fires(all, bindings, prompt.situation, shown.control, held.control) { works }
+  prove if always_fires(all, bindings, prompt.situation, held.control, shown.control) { goes_on }
+}
