@@ -11,6 +11,7 @@ import ./names { Name }
 import ./prompts { Prompt, Script, Wording }
 import ./samples { bind, fired, play, Verb }
 import ./situations { Situation, SituationName }
+import ./templates { Template }
 
 // Each parent comes before what's nested in it. "car_boat" only begins like "car".
 table Place | path: SituationName | parent: Text? {
@@ -405,4 +406,79 @@ test "a draft is released just when a player can tell every tap and hold apart" 
   typed_verbs = verbs.map(((verb, disguise)) => disguise.applied_to(verb.seen))
   typed_buttons = buttons.map(((button, disguise)) => Button(disguise.applied_to(button.seen)))
   expect accepts(typed_verbs, typed_buttons) == (Set.of(seen).size == 4)
+}
+
+// The five parts of a phrase that a writer might type. It names a button just if each part counts.
+table Lead  | typed: Str  | counts: Bool {
+  nothing   | ""          | true
+  action    | `{press}`   | true
+  quote     | "Teraz „"   | true
+  same_verb | "Naciśnij " | true
+  letter    | "ż"         | false
+  digit     | "2"         | false
+}
+
+table TypedVerb   | typed: Str      | counts: Bool {
+  tap             | "Naciśnij"      | true
+  capitals        | "NACIŚNIJ"      | true
+  hold            | "schließ fest"  | true
+  longer_capitals | "SCHLIESS FEST" | true
+  half            | "Schließ"       | false
+  longer_word     | "Naciśnijcie"   | false
+  english         | "Press"         | false
+}
+
+table Gap | typed: Str  | counts: Bool {
+  space   | " "         | true
+  several | "\u{a0}\n " | true
+  nothing | ""          | false
+  comma   | ", "        | false
+  action  | ` {press} ` | false
+}
+
+table TypedButton     | typed: Str   | counts: Bool {
+  ps5                 | "✕"          | true
+  xbox                | "A"          | true
+  two_words           | "Left Stick" | true
+  longer_than_another | "L1"         | true
+  half                | "Left"       | false
+  other_case          | "a"          | false
+}
+
+table Tail | typed: Str | counts: Bool {
+  nothing  | ""         | true
+  action   | `{press}`  | true
+  words    | "”, aby"   | true
+  letter   | "ż"        | false
+  digit    | "2"        | false
+}
+
+// A game in which every action is bound, so that only a prompt's own words can be at fault.
+fn draft_saying(text: Template, wording: Wording) -> Draft {
+  bindings: List<Binding> = [bind("car", "press", "L")]
+  Draft {
+    situations: [Situation { name: "car" }],
+    platforms: [
+      Platform { name: "ps5", layout: Layout { buttons: ["L", "L1", "✕"], bindings } },
+      Platform { name: "xbox", layout: Layout { buttons: ["L", "A", "Left Stick"], bindings } },
+    ],
+    script: Script {
+      wording,
+      prompts: [Prompt { id: "p", situation: "car", text, platforms: ["ps5"] }],
+    },
+  }
+}
+
+test "a prompt is released just when the writer's own words name no button" {
+  (lead, verb, gap) = (each(Lead.all), each(TypedVerb.all), each(Gap.all))
+  wording = Wording { tap: "Naciśnij", hold: "Schließ fest" }
+  for button in TypedButton.all {
+    for tail in Tail.all {
+      phrase = "{lead.typed}{verb.typed}{gap.typed}{button.typed}{tail.typed}"
+      is_named = lead.counts and verb.counts and gap.counts and button.counts and tail.counts
+      for text in [phrase + `{press}`, `{press}` + phrase] {
+        expect (text, is_released(draft_saying(text, wording))) == (text, not is_named)
+      }
+    }
+  }
 }
