@@ -9,7 +9,6 @@ SPEC.md is a brief, so these are decisions for the owner to confirm.
 4. **May a prompt end a hold by naming the held action?** No. The rule for holds checks only a prompt's *other* actions. But a nested situation can bind the held action again, say to a tap of the held button, and following that prompt would break rule 7 below. So that's `breaks_hold` too, just when the held action would stop.
 5. **Are sticks, or several languages, needed?** The brief names neither. A control is made of buttons, and a game has one script, in any language.
 6. **Are editions public?** No, since a port may be unannounced. Support staff sign in, and game builds use a key. But a key reads every platform of its game, and a release has every layout in the draft. So the key in a shipped PS5 build shows an unannounced Switch port, unless that's kept as a separate game. The alternative is keys that list their platforms.
-7. **May a prompt name a button by hand?** Yes, if it also has an action in braces. So "{jump} to climb. Press Cross to fire." is released whatever Cross does, and stays as it is when `fire` moves. The alternative is to report a verb and a button outside braces, which would also refuse "Hold a moment".
 8. **Should each part of a draft have its own version?** They share the draft's revision. So a client that takes the `revision` from saving one layout as its `based_on` for another overwrites a colleague's edit with no warning. README.md says not to. A version for each part would refuse that, but every client would have to change.
 9. **Are open sign-up and fixed passwords enough?** A producer adds people by name, and a stranger can take a name first, or once it's freed. No route changes a password or removes someone else's account. The alternative is invitations, and routes for those two.
 

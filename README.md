@@ -57,6 +57,8 @@ api GET $GAME/editions/ps5
 
 **Prompts** name actions in braces. Each becomes a whole phrase, verb included, such as "Hold R2". A script's `wording` sets the verbs, as in `{"tap": "Naciśnij", "hold": "Przytrzymaj"}`. A prompt with a list of `platforms` is only for those.
 
+A prompt that names a button outside braces is reported once, as `named_by_hand`, in the report and in every preview. That takes one of the script's two verbs, in any case, then white space, then a button of any of the draft's layouts, in its exact case. No letter or digit may come just before the verb or just after the button. **Nothing else is noticed,** so "Tap Cross", "Press cross" and "Press the Cross button" are all released unchecked.
+
 **Holds.** A situation's `held_by` names the action that's held to stay in it. On each platform, the held control is the one that a prompt in that situation would show for that action. If it's a tap, nothing is held or checked. Otherwise, for each of the platform's prompts in that situation, or nested in it:
 - With no such control, the problem is `unbound_hold`, once for each `platform` and `situation`.
 - Each of the prompt's other actions has to work during the hold. It doesn't if both controls have the same `button`. Nor does it if, with all the buttons of both down, either fails to fire at some moment when the prompt's situation is active. The problem is `breaks_hold`, with the `platform`, the `prompt` and its first such `action`.
@@ -64,7 +66,7 @@ api GET $GAME/editions/ps5
 
 **Each edit** replaces one part: the situations, one layout or the script. It makes a new revision. `based_on` is the revision at which you last read or saved *that part*, and you get 409 `edited_since` if it has changed since. Keep one for each part. The `revision` from saving another part, or from a report or a preview, would let you overwrite an edit that you haven't seen.
 
-**Problems** don't stop a draft from being saved, only from being released. Each has a `kind`: `clash`, `look_alike`, `unknown_button`, `binding_in_unknown_situation`, `unbound_action`, `unbound_hold`, `breaks_hold`, `prompt_in_unknown_situation` or `prompt_for_unknown_platform`. A `look_alike` names two taps or holds that would read the same in a prompt, as when one of two buttons or verbs is the other with an invisible character or a different space.
+**Problems** don't stop a draft from being saved, only from being released. Each has a `kind`: `clash`, `look_alike`, `unknown_button`, `binding_in_unknown_situation`, `unbound_action`, `unbound_hold`, `breaks_hold`, `named_by_hand`, `prompt_in_unknown_situation` or `prompt_for_unknown_platform`. A `look_alike` names two taps or holds that would read the same in a prompt, as when one of two buttons or verbs is the other with an invisible character or a different space.
 
 ## Routes
 
@@ -117,7 +119,7 @@ The proofs assume that the game reads situations and controls as described above
 
 **Of fetching:** the live edition is the platform's newest, and is found whenever there is one. The reply that's made for a live or a pinned edition has all of the stored one, and its JSON reads back the same.
 
-**Of checking a draft:** editions are built, and the report of problems is empty, just when the draft is sound. That means that no input can trigger two actions, that each prompt's actions are bound, that its situation's holds are bound and it breaks none, that no look-alikes were found, and that the situations, buttons and platforms which it names exist.
+**Of checking a draft:** editions are built, and the report of problems is empty, just when the draft is sound. That means that no input can trigger two actions, that each prompt's actions are bound, that its situation's holds are bound and it breaks none, that no look-alikes or buttons named by hand were found, and that the situations, buttons and platforms which it names exist.
 
 **Of every change, by any route:**
 - A part of a draft changes only along with a new revision, so a revision stands for one draft.
@@ -126,7 +128,7 @@ The proofs assume that the game reads situations and controls as described above
 
 ### Where the proofs stop
 - **Each of a prompt's controls is taken by itself, and with one hold at a time.** A prompt may ask for two that can't be performed at once. The holds of two nested situations are only compared if a prompt names one of them, and a control may need two opposite directions of a D-pad. A hold that no `held_by` declares isn't checked.
-- **People's own words are taken on trust.** Nothing checks a button that a writer names by hand outside braces, that a button's name is the one on the controller, or that the wording's verbs mean a tap and a hold. A Cyrillic А and a Latin A count as two buttons.
+- **People's own words are taken on trust.** Nothing checks a button that a writer names in any way but the one that `named_by_hand` describes, that a button's name is the one on the controller, or that the wording's verbs mean a tap and a hold. A Cyrillic А and a Latin A count as two buttons.
 - **`based_on` is taken on trust.** A client that sends a newer revision than its copy of the part can overwrite a colleague's edit.
 - **They're about the data, and not the handlers around it.** These are only tested: that a route saves what was sent, that it accepts a valid edit or release, that it releases the revision which the producer named, and that it sends the reply for the game and platform in its path.
 
@@ -134,7 +136,7 @@ The proofs assume that the game reads situations and controls as described above
 The store also tests its rules on roles, revisions and whole, unchanging releases as the server runs, and refuses a change that breaks one. What's inside a new edition is proved, and isn't tested again there.
 
 ### Only tested
-- Finding look-alikes, what each reported problem says, and the preview of a draft that has problems.
+- Finding look-alikes and buttons named by hand, what each reported problem says, and the preview of a draft that has problems.
 - The limits on sizes and names, and that an edit of one part never holds up another's.
 - That edits and releases which race, crash or meet a failing disk lose nothing and never go live by halves.
 - That no key, token or password is logged, unless it's sent in place of a path's game, member or platform.

@@ -1,5 +1,6 @@
 // A game's work in progress, and the problems that keep it from being released.
 import json { Json }
+import ./by_hand { names_a_button }
 import ./controls { Control }
 import ./holds {
   Break, breaks_no_hold, can_be_held_through, find_breaks, is_unbound_hold, lacks_hold,
@@ -22,6 +23,7 @@ pub type Problem =
   | unbound_action(BadMention)
   | unbound_hold(BadHold)
   | breaks_hold(BadMention)
+  | named_by_hand(BadText)
   | prompt_in_unknown_situation(BadPlace)
   | prompt_for_unknown_platform(BadTarget)
 
@@ -32,6 +34,7 @@ pub data LookingAlike { platform: Text, first: Control, second: Control }
 pub data BadBinding { platform: Text, binding: Binding }
 pub data BadMention { platform: Text, prompt: Text, action: Text }
 pub data BadHold { platform: Text, situation: Text }
+pub data BadText { prompt: Text }
 pub data BadPlace { prompt: Text, situation: Text }
 pub data BadTarget { prompt: Text, platform: Text }
 
@@ -140,7 +143,7 @@ fn layout_problems(all: Situations, platform: Platform) -> List<Problem> {
 
 // The problems that belong to no one platform.
 pub fn Draft.script_problems(self) -> List<Problem> {
-  claim result.is_empty() == @places_every_prompt()
+  claim result.is_empty() == (@places_every_prompt() and @find_named_by_hand().is_empty())
 
   var problems = List<Problem>()
   for prompt in @script.prompts {
@@ -159,7 +162,15 @@ pub fn Draft.script_problems(self) -> List<Problem> {
     }
   }
 
-  problems
+  problems + @find_named_by_hand()
+}
+
+// Every layout's buttons count, even that of a platform which the prompt isn't for.
+fn Draft.find_named_by_hand(self) -> List<Problem> {
+  buttons = @platforms.flat_map(platform => platform.layout.buttons)
+  @script.prompts
+    .filter(prompt => names_a_button(prompt.text, @script.wording, buttons))
+    .map(prompt => Problem.named_by_hand(BadText { prompt: prompt.id }))
 }
 
 pub fn Draft.problems(self) -> List<Problem> {
@@ -170,7 +181,9 @@ pub fn Draft.problems(self) -> List<Problem> {
 
 // All that a draft needs in order to be released, given that it has a platform.
 pub spec fn Draft.is_sound(self) -> Bool {
-  @places_every_prompt() and every platform in @platforms { @works_on(platform) }
+  @places_every_prompt()
+    and @find_named_by_hand().is_empty()
+    and every platform in @platforms { @works_on(platform) }
 }
 
 // Each prompt's situation exists, and so does each platform that it lists.

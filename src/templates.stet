@@ -45,6 +45,11 @@ pub fn actions_in(text: Str) -> List<Text> {
   slots_in(text).map(slot => copy slot.action)
 }
 
+// The writer's own words, before the first action and after each one.
+pub fn words_outside_braces(text: Str) -> List<Str> {
+  [opening_words(text)] + slots_in(text).filter_map(slot => slot.words_after)
+}
+
 // Puts one phrase in place of each action.
 pub fn fill(template: Template, phrases: [Text]) -> Text {
   claim result == filled_in(template, phrases)
