@@ -1,6 +1,6 @@
 import tasks
 import server/scenarios { power_loss, start }
-import ./samples { city, ready_draft }
+import ./samples { city, drive_by_draft, ready_draft }
 import ./studio { new_team, ready_team, Team, with_server }
 
 fn pad(button: Text) -> Layout { Layout { buttons: [button], bindings: [] } }
@@ -48,6 +48,49 @@ test "an edit from an old copy is refused, even of a layout that has been remove
     expect team.designer.delete("{ps5}?based_on=5").status() == 404
     expect team.save_layout(4, "ps5", pad("R2")).text_at("error") == "edited_since"
     expect team.save_layout(5, "ps5", pad("R2")).int_at("revision") == 6
+  })
+}
+
+test "the revision from saving one part doesn't overwrite a colleague's edit of another"
+    with scenarios {
+  with_server(() => {
+    team = ready_team("kurier", drive_by_draft())
+    (draft, xbox) = ("{team.path}/draft", "{team.path}/draft/layouts/xbox")
+    colleague = Team { ..team, designer: team.producer }
+    expect colleague.save_layout(3, "xbox", pad("B")).int_at("revision") == 5
+    expect team.save_layout(2, "ps5", pad("R2")).int_at("revision") == 6
+
+    saved = team.designer.get(draft).body
+    for based_on in [3, 4, 6] {
+      for reply in [
+        team.save_layout(based_on, "xbox", pad("A")),
+        team.designer.delete("{xbox}?based_on={based_on}"),
+      ] {
+        expect reply.status() == 409 and reply.text_at("error") == "edited_since"
+      }
+    }
+
+    expect team.save_layout(99, "xbox", pad("A")).status() == 400
+    expect team.designer.delete("{xbox}?based_on=99").status() == 400
+    expect team.designer.get(draft).body == saved
+  })
+}
+
+fn versions_of(team: Team) -> Text { team.writer.get("{team.path}/draft").json_at("versions") }
+
+test "a draft shows each part's version, even that of a removed layout" with scenarios {
+  with_server(() => {
+    team = ready_team("kurier", drive_by_draft())
+    expect versions_of(team) == `{"situations":1,"layouts":{"ps5":2,"xbox":3},"script":4}`
+    expect versions_of(new_team("empty")) == `{"situations":0,"layouts":{},"script":0}`
+
+    expect team.save_layout(3, "xbox", pad("B")).int_at("revision") == 5
+    expect team.save_layout(2, "ps5", pad("R2")).int_at("revision") == 6
+    expect team.designer.delete("{team.path}/draft/layouts/xbox?based_on=5").int_at("revision") == 7
+    expect versions_of(team) == `{"situations":1,"layouts":{"ps5":6,"xbox":7},"script":4}`
+
+    expect team.save_layout(7, "xbox", pad("A")).int_at("revision") == 8
+    expect team.designer.get("{team.path}/draft").text_at("layouts.xbox.buttons.0") == "A"
   })
 }
 
