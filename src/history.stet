@@ -6,12 +6,12 @@ part of state
 
 pub spec fn State.revision_of(self, game: Text) -> Int { @revisions.row(game) else 0 }
 
-spec fn State.last_edit_of(self, game: Text, part: Part) -> Int {
+spec fn State.version_of(self, game: Text, part: Part) -> Int {
   @last_edits.row((game, part.key())) else 0
 }
 
 spec fn State.is_up_to_date(self, game: Text, part: Part, based_on: Int) -> Bool {
-  0 <= based_on <= @revision_of(game) and @last_edit_of(game, part) <= based_on
+  0 <= based_on <= @revision_of(game) and based_on == @version_of(game, part)
 }
 
 spec fn State.has_same(self, other: State, game: Text, part: Part) -> Bool {
@@ -26,16 +26,16 @@ spec fn State.has_same(self, other: State, game: Text, part: Part) -> Bool {
 spec fn is_fair_step(before: State, after: State, game: Text, part: Part) -> Bool {
   (was, now) = (before.revision_of(game), after.revision_of(game))
   is_left_alone = after.has_same(before, game, part)
-    and after.last_edit_of(game, part) == before.last_edit_of(game, part)
+    and after.version_of(game, part) == before.version_of(game, part)
 
-  (is_left_alone and now >= was) or (now > was and after.last_edit_of(game, part) == now)
+  (is_left_alone and now >= was) or (now > was and after.version_of(game, part) == now)
 }
 
-// If the part is no longer as it was read, its last edit and the draft's revision both show that.
+// If the part is no longer as it was read, its version and the draft's revision both show that.
 spec fn State.shows_edits_since(self, read: State, game: Text, part: Part) -> Bool {
   then = read.revision_of(game)
   (@has_same(read, game, part) and @revision_of(game) >= then)
-    or (@revision_of(game) > then and @last_edit_of(game, part) > then)
+    or (@revision_of(game) > then and @version_of(game, part) > then)
 }
 
 pub proof fn no_edit_is_hidden(read: State, before: State, after: State, game: Text, part: Part) {
@@ -45,10 +45,34 @@ pub proof fn no_edit_is_hidden(read: State, before: State, after: State, game: T
   }
 }
 
-// An edit that `revise` accepts replaces just what its author read.
+// Both start at 0, so this holds of every state.
+pub proof fn no_version_is_ahead(before: State, after: State, game: Text, part: Part) {
+  require before.version_of(game, part) <= before.revision_of(game)
+  require is_fair_step(before, after, game, part)
+
+  claim after.version_of(game, part) <= after.revision_of(game)
+}
+
+// A revision that has been made, and is refused for a part, stays refused. So the one that came
+// from saving another part can never be used to replace this one.
+pub proof fn a_refusal_is_final(
+  before: State,
+  after: State,
+  game: Text,
+  part: Part,
+  based_on: Int,
+) {
+  require based_on <= before.revision_of(game), not before.is_up_to_date(game, part, based_on)
+  require is_fair_step(before, after, game, part)
+
+  claim not after.is_up_to_date(game, part, based_on)
+}
+
+// An edit that `revise` accepts replaces just the version that its author read.
 pub proof fn nothing_is_overwritten_unseen(read: State, now: State, game: Text, part: Part) {
   require now.shows_edits_since(read, game, part)
-  require now.is_up_to_date(game, part, read.revision_of(game))
+  require read.version_of(game, part) <= read.revision_of(game)
+  require now.is_up_to_date(game, part, read.version_of(game, part))
 
   claim now.has_same(read, game, part)
 }

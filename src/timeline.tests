@@ -22,10 +22,13 @@ type Key = a | b | c
 type Part = situations | layout(Pad) | script
 type Edit = situations(Key) | layout(Pad, Key) | remove(Pad) | script(Key)
 
-// How many revisions out of date the sender's copy is.
+// How far the revision that's sent is behind the draft's.
 type Age = Int where 0 <= it <= 3
 
-type Step = save(Edit, Age) | release(Age) | save_and_release(Edit) | lose_power
+// An edit is based on its part's version, or on a revision that may be any part's.
+type Base = version | revision(Age)
+
+type Step = save(Edit, Base) | release(Age) | save_and_release(Edit) | lose_power
 type Steps = List<Step> where it.size <= 12
 
 // Each choice changes an edition. Only `c` can't be released, since it clashes with the map.
@@ -88,12 +91,21 @@ fn has_layout(draft: Draft, pad: Pad) -> Bool {
   draft.platforms.any(known => known.name == pad.platform)
 }
 
-fn Model.save(edit self, team: Team, change: Edit, age: Age) {
-  based_on = @edited.size - age
+// The revision at which a part last changed, or 0 if it never has.
+fn Model.version(self, part: Part) -> Int {
+  @edited.find_last_where(changed => changed == part).map(at => at + 1) else 0
+}
+
+fn Model.save(edit self, team: Team, change: Edit, base: Base) {
+  based_on = match base {
+    :version => @version(change.part())
+    :revision(age) => @edited.size - age
+  }
+
   reply = change.send(team, based_on)
   if change is :remove(pad) and not has_layout(@draft, pad) {
     expect reply.status() == 404
-  } else if @edited[based_on..].has(change.part()) {
+  } else if based_on != @version(change.part()) {
     expect reply.text_at("error") == "edited_since"
   } else {
     @draft = change.applied_to(@draft)
@@ -165,6 +177,12 @@ fn Model.check_draft(self, team: Team) {
   expect stored.json_at("script") == json.encode(@draft.script)
   expect json.decode<Map<Name, Layout>>(stored.json_at("layouts"))
     == Map.of(@draft.platforms, platform => (platform.name, platform.layout))
+
+  expect stored.int_at("versions.situations") == @version(:situations)
+  expect stored.int_at("versions.script") == @version(:script)
+  ever_saved = Pad.all.filter(pad => @edited.has(:layout(pad)))
+  expect json.decode<Map<Name, Int>>(stored.json_at("versions.layouts"))
+    == Map.of(ever_saved, pad => (Name(pad.platform), @version(:layout(pad))))
 }
 
 fn follow(steps: [Step]) {
@@ -173,10 +191,10 @@ fn follow(steps: [Step]) {
     var model = Model {}
     for step in steps {
       match step {
-        :save(change, age) => model.save(team, change, age)
+        :save(change, base) => model.save(team, change, base)
         :release(age) => model.release(team, age)
         :save_and_release(change) => {
-          model.save(team, change, 0)
+          model.save(team, change, :version)
           model.release(team, 0)
         }
         :lose_power => {
@@ -204,20 +222,25 @@ test "that holds as platforms are dropped and come back, and through each refusa
     :release(0),
     :save_and_release(:layout(:ps5_pro, :a)),
     :save_and_release(:layout(:ps5, :c)),
-    :save(:layout(:ps5, :b), 1),
-    :save(:script(:a), 1),
+    :save(:layout(:ps5, :b), :revision(1)),
+    :save(:script(:a), :version),
     :release(1),
     :release(2),
     :save_and_release(:remove(:ps5)),
-    :save(:remove(:ps5), 0),
-    :save(:remove(:xbox), 0),
+    :save(:remove(:ps5), :version),
+    :save(:remove(:xbox), :version),
     :save_and_release(:remove(:ps5_pro)),
     :lose_power,
     :save_and_release(:layout(:ps5, :b)),
     :save_and_release(:situations(:a)),
-    :save(:situations(:b), 1),
-    :save(:remove(:ps5), 2),
-    :save(:script(:b), 0),
-    :save(:script(:c), 1),
+    :save(:situations(:b), :revision(1)),
+    :save(:remove(:ps5), :revision(2)),
+    :save(:script(:b), :version),
+    :save(:script(:c), :revision(1)),
+    :save(:situations(:c), :revision(0)),
+    :save(:layout(:xbox, :a), :revision(0)),
+    :save(:remove(:ps5), :revision(0)),
+    :save(:layout(:xbox, :a), :version),
+    :save(:script(:c), :revision(0)),
   ])
 }
