@@ -9,7 +9,6 @@ SPEC.md is a brief, so these are decisions for the owner to confirm.
 4. **May a prompt end a hold by naming the held action?** No. The rule for holds checks only a prompt's *other* actions. But a nested situation can bind the held action again, say to a tap of the held button, and following that prompt would break rule 7 below. So that's `breaks_hold` too, just when the held action would stop.
 5. **Are sticks, or several languages, needed?** The brief names neither. A control is made of buttons, and a game has one script, in any language.
 6. **Are editions public?** No, since a port may be unannounced. Support staff sign in, and game builds use a key. But a key reads every platform of its game, and a release has every layout in the draft. So the key in a shipped PS5 build shows an unannounced Switch port, unless that's kept as a separate game. The alternative is keys that list their platforms.
-8. **Should each part of a draft have its own version?** They share the draft's revision. So a client that takes the `revision` from saving one layout as its `based_on` for another overwrites a colleague's edit with no warning. README.md says not to. A version for each part would refuse that, but every client would have to change.
 9. **Are open sign-up and fixed passwords enough?** A producer adds people by name, and a stranger can take a name first, or once it's freed. No route changes a password or removes someone else's account. The alternative is invitations, and routes for those two.
 
 ## What must always hold
@@ -17,12 +16,13 @@ SPEC.md is a brief, so these are decisions for the owner to confirm.
 2. Every released prompt names a control that performs its action, on that controller, in the situation where the prompt appears.
 3. A changed binding and all prompts that mention it go live together, on every platform or on none.
 4. What goes live is the draft that the producer looked at, and a release never changes afterward.
-5. Nobody's edit is silently overwritten by a colleague's.
+5. Nobody's edit is silently overwritten by a colleague's. Each part of a draft has its own version, which an edit has to name.
 6. Only designers change layouts, only writers change prompts and only producers release, though a producer may do all three. Nobody outside a game's team sees anything of it.
 7. A released prompt's control can be performed without ending a hold that keeps its situation active.
 
 ## Other rules
 - A platform that's removed from the draft keeps its last edition live, since its builds are still played.
+- Every save gives its part a new version, even if the content is the same. A `based_on` that's negative or beyond the draft's revision gets 400. Removing a layout that isn't there gets 404, whatever it's based on.
 - There's no rollback. To go back, save the old content as the draft and release it.
 - If an action has several controls in a prompt's situation, the prompt shows the innermost, and then the first listed.
 - A report pairs a binding only with the first earlier one that it clashes with, and on each platform gives only the first look-alike and a prompt's first unbound action. Mending one problem can reveal another.

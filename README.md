@@ -64,7 +64,7 @@ A prompt that names a button outside braces is reported once, as `named_by_hand`
 - Each of the prompt's other actions has to work during the hold. It doesn't if both controls have the same `button`. Nor does it if, with all the buttons of both down, either fails to fire at some moment when the prompt's situation is active. The problem is `breaks_hold`, with the `platform`, the `prompt` and its first such `action`.
 - The prompt may name the held action itself. That's only `breaks_hold` if a nested situation gives the action another control, which ends the hold and doesn't carry it on, such as a tap of the held button.
 
-**Each edit** replaces one part: the situations, one layout or the script. It makes a new revision. `based_on` is the revision at which you last read or saved *that part*, and you get 409 `edited_since` if it has changed since. Keep one for each part. The `revision` from saving another part, or from a report or a preview, would let you overwrite an edit that you haven't seen.
+**Each edit** replaces one part: the situations, one layout or the script. It makes a new revision. A part's *version* is the revision at which it last changed, or 0 if it never has. `GET /draft` gives these, removed layouts included, as in `"versions": {"situations": 1, "layouts": {"ps5": 2}, "script": 3}`. `based_on` has to equal the part's version, and any other revision gets 409 `edited_since`. The `revision` in an edit's reply is that part's new version.
 
 **Problems** don't stop a draft from being saved, only from being released. Each has a `kind`: `clash`, `look_alike`, `unknown_button`, `binding_in_unknown_situation`, `unbound_action`, `unbound_hold`, `breaks_hold`, `named_by_hand`, `prompt_in_unknown_situation` or `prompt_for_unknown_platform`. A `look_alike` names two taps or holds that would read the same in a prompt, as when one of two buttons or verbs is the other with an invisible character or a different space.
 
@@ -88,7 +88,7 @@ The rest are under `/games/:game`.
 | `DELETE /team/:member` | producer | |
 | `GET`, `POST /keys` | producer | `label`, and your `password` if you logged in over ten minutes ago. The `key` is shown once |
 | `DELETE /keys/:id` | producer | Takes the key's `id`. The key itself gets 404, and goes on working |
-| `GET /draft` | designer, writer | Every part, and the `revision` |
+| `GET /draft` | designer, writer | Every part, the `revision` and the `versions` |
 | `PUT /draft/situations` | designer | `based_on`, `situations` |
 | `PUT /draft/layouts/:platform` | designer | `based_on`, `buttons`, `bindings` |
 | `DELETE /draft/layouts/:platform?based_on=N` | designer | |
@@ -123,13 +123,13 @@ The proofs assume that the game reads situations and controls as described above
 
 **Of every change, by any route:**
 - A part of a draft changes only along with a new revision, so a revision stands for one draft.
-- A part changes only after a check that nobody has changed it since the revision that the edit is based on. Each of today's four editing routes gives that check the request's `based_on`.
+- A part changes only after a check that the edit is based on that part's current version, so it replaces just what was read at that version. Each of today's four editing routes gives that check the request's `based_on`.
 - Only an admin adds a game, only a producer releases or changes the team (though anyone may leave it), and a part of a draft is changed only by its role or a producer.
 
 ### Where the proofs stop
 - **Each of a prompt's controls is taken by itself, and with one hold at a time.** A prompt may ask for two that can't be performed at once. The holds of two nested situations are only compared if a prompt names one of them, and a control may need two opposite directions of a D-pad. A hold that no `held_by` declares isn't checked.
 - **People's own words are taken on trust.** Nothing checks a button that a writer names in any way but the one that `named_by_hand` describes, that a button's name is the one on the controller, or that the wording's verbs mean a tap and a hold. A Cyrillic А and a Latin A count as two buttons.
-- **`based_on` is taken on trust.** A client that sends a newer revision than its copy of the part can overwrite a colleague's edit.
+- **A client has to send the version of the copy that it edited.** One that fetches a part's latest version, and sends that with an older copy, still overwrites a colleague's edit.
 - **They're about the data, and not the handlers around it.** These are only tested: that a route saves what was sent, that it accepts a valid edit or release, that it releases the revision which the producer named, and that it sends the reply for the game and platform in its path.
 
 ### Checked on every write
@@ -137,7 +137,7 @@ The store also tests its rules on roles, revisions and whole, unchanging release
 
 ### Only tested
 - Finding look-alikes and buttons named by hand, what each reported problem says, and the preview of a draft that has problems.
-- The limits on sizes and names, and that an edit of one part never holds up another's.
+- The limits on sizes and names, the `versions` that a draft shows, and that an edit of one part never holds up another's.
 - That edits and releases which race, crash or meet a failing disk lose nothing and never go live by halves.
 - That no key, token or password is logged, unless it's sent in place of a path's game, member or platform.
 - Signing in and keys, that each route keeps games and roles apart when it reads, and that no reply gives away an edited script or a release to someone who may not see it.

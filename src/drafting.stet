@@ -9,7 +9,7 @@ import ./layouts { Bindings, Buttons, Layout }
 import ./names { Name }
 import ./prompts { english, Prompts, Script, Wording }
 import ./situations { Situations }
-import ./state { database, State }
+import ./state { database, State, Versions }
 
 const max_platforms = 8
 
@@ -28,6 +28,7 @@ pub fn add_routes(edit router: http.Router<Text>) {
 
 data DraftResponse is Json {
   revision: Int,
+  versions: Versions,
   situations: Situations,
   layouts: Map<Text, Layout>,
   script: Script,
@@ -38,6 +39,7 @@ fn show(caller: SignedIn<Text>, request: Request, game: Str) -> DraftResponse {
     draft = access.viewer_for(state, caller, game, :see_draft).draft(state)
     DraftResponse {
       revision: state.revision(game),
+      versions: state.versions(game),
       situations: draft.situations,
       layouts: Map.of(draft.platforms, platform => (platform.name, platform.layout)),
       script: draft.script,

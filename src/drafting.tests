@@ -44,9 +44,12 @@ test "an edit from an old copy is refused, even of a layout that has been remove
 
     ps5 = "{team.path}/draft/layouts/ps5"
     expect team.designer.delete("{ps5}?based_on=1").text_at("error") == "edited_since"
-    expect team.designer.delete("{ps5}?based_on=4").int_at("revision") == 5
+    expect team.designer.delete("{ps5}?based_on=2").int_at("revision") == 5
     expect team.designer.delete("{ps5}?based_on=5").status() == 404
-    expect team.save_layout(4, "ps5", pad("R2")).text_at("error") == "edited_since"
+    for based_on in [0, 2, 4] {
+      expect team.save_layout(based_on, "ps5", pad("R2")).text_at("error") == "edited_since"
+    }
+
     expect team.save_layout(5, "ps5", pad("R2")).int_at("revision") == 6
   })
 }
@@ -115,8 +118,8 @@ test "a game has at most eight platforms" with scenarios {
       expect team.save_layout(0, "pad{i}", pad("A")).status() == 200
     }
 
-    expect team.save_layout(8, "pad8", pad("A")).text_at("error") == "too_many_platforms"
-    expect team.save_layout(8, "pad0", pad("B")).int_at("revision") == 9
+    expect team.save_layout(0, "pad8", pad("A")).text_at("error") == "too_many_platforms"
+    expect team.save_layout(1, "pad0", pad("B")).int_at("revision") == 9
   })
 }
 

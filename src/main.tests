@@ -18,7 +18,7 @@ fn set_up_game(name: Str) -> Customer {
 
   // These only work once, so they come last, where the others can try them first.
   Team { ..team, writer: team.producer }.save_sample()
-  expect team.save_layout(4, "spare", Layout { buttons: ["A"], bindings: [] }).status() == 200
+  expect team.save_layout(0, "spare", Layout { buttons: ["A"], bindings: [] }).status() == 200
   expect team.designer.delete("{team.path}/draft/layouts/spare?based_on=5").status() == 200
   expect team.release(6).status() == 201
 
@@ -86,7 +86,7 @@ test "nobody outside a game's team can tell that it has been released" with scen
 
     // The test can't make this request up by itself.
     for outsider in outsiders {
-      _ = outsider.put("{ours.path}/draft/script", `{"based_on":1,"prompts":[]}`)
+      _ = outsider.put("{ours.path}/draft/script", `{"based_on":0,"prompts":[]}`)
     }
   })
 }

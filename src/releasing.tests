@@ -27,7 +27,7 @@ test "a changed binding and its prompt go live together, and the old edition sta
     expect team.support.get("{team.path}/editions/ps5").status() == 404
     expect team.release(4).json_at("platforms") == `["ps5","xbox"]`
 
-    expect team.save_layout(4, "ps5", fire_on("Cross")).status() == 200
+    expect team.save_layout(2, "ps5", fire_on("Cross")).status() == 200
     expect fetch(team, "editions/ps5") == (4, "R2", "Press R2 to shoot")
 
     expect team.release(5).status() == 201
@@ -68,7 +68,7 @@ test "a release is refused unless a producer names the current draft, and it's s
     expect team.release(4).status() == 201
     expect team.release(4).text_at("error") == "already_released"
 
-    expect team.save_layout(4, "ps5", fire_on("RT")).status() == 200
+    expect team.save_layout(2, "ps5", fire_on("RT")).status() == 200
     expect team.release(5).text_at("error") == "has_problems"
     expect fetch(team, "editions/xbox").0 == 4
   })
@@ -80,7 +80,7 @@ test "a clash isn't released because one R2 was pasted with an invisible charact
     var layout = fire_on("R2")
     layout.buttons.push("R2\u{200b}")
     layout.bindings.push(bind("driving", "accelerate", "R2\u{200b}", :hold))
-    expect team.save_layout(4, "ps5", layout).status() == 200
+    expect team.save_layout(2, "ps5", layout).status() == 200
     expect team.release(5).status() == 409
 
     report = team.designer.get("{team.path}/draft/problems")
@@ -96,7 +96,7 @@ test "a dropped platform keeps its last edition, and releases are listed newest 
   with_server(() => {
     team = ready_team("kurier")
     expect team.release(4).status() == 201
-    expect team.designer.delete("{team.path}/draft/layouts/xbox?based_on=4").status() == 200
+    expect team.designer.delete("{team.path}/draft/layouts/xbox?based_on=3").status() == 200
     expect team.release(5).json_at("platforms") == `["ps5"]`
     expect fetch(team, "editions/xbox").0 == 4
     expect team.support.get("{team.path}/releases/5/editions/xbox").status() == 404
@@ -113,7 +113,7 @@ test "an edit that races a release is never in it, and a fetch sees one whole ed
   with_server(() => {
     team = ready_team("kurier")
     expect team.release(4).status() == 201
-    expect team.save_layout(4, "ps5", fire_on("Cross")).status() == 200
+    expect team.save_layout(2, "ps5", fire_on("Cross")).status() == 200
 
     (released, edited, seen) = simulate(
       only: [],
@@ -140,7 +140,7 @@ test "a release that names a revision as it's being saved never holds the one be
       only: [],
       () => tasks.all(
         () => team.release(5).status(),
-        () => team.save_layout(4, "ps5", fire_on("Cross")),
+        () => team.save_layout(2, "ps5", fire_on("Cross")),
       ),
     )
 
@@ -163,7 +163,7 @@ test "whatever fails, a release is live on every platform or none, and a retry m
   with_server(() => {
     team = ready_team("kurier")
     expect team.release(4).status() == 201
-    expect team.save_layout(4, "ps5", fire_on("Cross")).status() == 200
+    expect team.save_layout(2, "ps5", fire_on("Cross")).status() == 200
 
     retrying = Team { ..team, producer: team.producer.with_header("idempotency-key", "k") }
     reply = simulate(() => retrying.release(5))

@@ -21,7 +21,7 @@ test "a writer sees their prompts with each platform's controls" with scenarios 
 test "removing a binding reports the prompt that needed it" with scenarios {
   with_server(() => {
     team = ready_team("kurier")
-    expect team.save_layout(4, "xbox", Layout { buttons: ["A"], bindings: [] }).status() == 200
+    expect team.save_layout(3, "xbox", Layout { buttons: ["A"], bindings: [] }).status() == 200
 
     problems = `[{"kind":"unbound_action","platform":"xbox","prompt":"shoot","action":"fire"}]`
     expect team.designer.get("{team.path}/draft/problems").json_at("problems") == problems

@@ -69,35 +69,47 @@ pub fn State.revision(self, game: Str) -> Int { @revisions.get(game) else 0 }
 // What one edit replaces. A layout goes by its platform.
 pub type Part = situations | layout(Name) | script
 
+const layout_prefix = "layouts/"
+
 fn Part.key(self) -> Text {
   match self {
     :situations => "situations"
-    :layout(platform) => "layouts/{platform}"
+    :layout(platform) => "{layout_prefix}{platform}"
     :script => "script"
   }
 }
 
-fn State.last_edit(self, game: Str, part: Part) -> Int {
-  @last_edits.get((game, part.key())) else 0
+// The revision at which a part last changed, or 0 if it never has.
+fn State.version(self, game: Str, part: Part) -> Int { @last_edits.get((game, part.key())) else 0 }
+
+// `layouts` includes those that have been removed.
+pub data Versions is Json { situations: Int, layouts: Map<Text, Int>, script: Int }
+
+pub fn State.versions(self, game: Str) -> Versions {
+  var layouts = Map<Text, Int>()
+  for ((_, key), version) in @last_edits.all().under(game).to_list() {
+    if key.strip_prefix(layout_prefix) is some(platform) { layouts[platform] = version }
+  }
+
+  Versions { situations: @version(game, :situations), layouts, script: @version(game, :script) }
 }
 
-// Begins an edit of one part, by someone who last read the draft at revision `based_on`, and
-// returns the new revision. Edits of other parts since then don't matter, so a writer never holds
-// up a designer.
+// Begins an edit of one part, by someone whose copy of it has the version `based_on`, and returns
+// the new revision. Edits of other parts don't matter, so a writer never holds up a designer.
 pub fn State.revise(edit self, game: Str, part: Part, based_on: Int) -> Int {
   claim succeeds == (old self).is_up_to_date(game, part, based_on)
   claim if succeeds {
     result == (old self).revision(game) + 1
       and @revision(game) == result
-      and @last_edit(game, part) == result
+      and @version(game, part) == result
       and @revisions.differs_only_at(old @revisions, game)
       and @last_edits.differs_only_at(old @last_edits, (game, part.key()))
   }
 
   current = @revision(game)
   error.check(0 <= based_on <= current, "based_on isn't a revision of this draft")
-  if @last_edit(game, part) > based_on {
-    fail error.conflict("this part has changed since you read it", code: "edited_since")
+  if @version(game, part) != based_on {
+    fail error.conflict("based_on isn't this part's current version", code: "edited_since")
   }
 
   @revisions.put(game, current + 1)
@@ -242,7 +254,7 @@ fn edits_are_noted(before: State, after: State) -> Bool {
 }
 
 fn State.is_just_edited(self, game: Str, part: Part) -> Bool {
-  @last_edit(game, part) == @revision(game)
+  @version(game, part) == @revision(game)
 }
 
 // A new release has an edition for each layout, and no edition is added apart from its release.

@@ -54,7 +54,7 @@ fn save(edit state: State, part: Part) {
 }
 
 fn revise(edit state: State, part: Part) {
-  _ = state.revise("g", part, 2) catch _ { panic("the draft is at revision 2") }
+  _ = state.revise("g", part, state.version("g", part)) catch _ { panic("that's its version") }
 }
 
 test "each part of a draft is changed by its own role, or by a producer" {

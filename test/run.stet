@@ -8,6 +8,7 @@ import web
 data Login is Json { name: Text, password: Text }
 data Session is Json { token: Text }
 data Game is Json { id: Text }
+data Versions is Json { situations: Int, layouts: Map<Text, Int>, script: Int }
 data Situation is Json { name: Text, group: Text, held_by: Text? = none }
 data Control is Json { button: Text, press: Text, modifiers: List<Text> }
 data Binding is Json { situation: Text, action: Text, control: Control }
@@ -89,14 +90,17 @@ fn check(holds: Bool, what: Str) {
 }
 
 // Saves the situations, all eight layouts and the script, and returns the new revision.
-fn save_draft(api: web.Client, game: Str, based_on: Int, action_count: Int) -> Int {
-  tree = json.object().put("based_on", based_on).put("situations", situations(action_count))
+fn save_draft(api: web.Client, game: Str, action_count: Int) -> Int {
+  versions = get(api, "/games/{game}/draft").at("versions").decode<Versions>()
+  tree =
+    json.object().put("based_on", versions.situations).put("situations", situations(action_count))
   put(api, "/games/{game}/draft/situations", tree.finish())
   for i in 0..8 {
+    based_on = versions.layouts.get("pad{i}") else 0
     put(api, "/games/{game}/draft/layouts/pad{i}", layout(based_on, action_count))
   }
 
-  put(api, "/games/{game}/draft/script", script(based_on, action_count))
+  put(api, "/games/{game}/draft/script", script(versions.script, action_count))
   get(api, "/games/{game}/draft").at("revision").int()
 }
 
@@ -108,9 +112,8 @@ fn main() {
   game = api.post_json<Game>("/games", `{"title":"Largest"}`).id
 
   // One action is the most work for filling in prompts, and one per situation for finding clashes.
-  var revision = 0
   for action_count in [1, leaf_count] {
-    revision = save_draft(api, game, revision, action_count)
+    revision = save_draft(api, game, action_count)
     began = Clock.monotonic()
     check(get(api, "/games/{game}/draft/problems").at("problems").json() == "[]", "no problems")
     preview = get(api, "/games/{game}/draft/previews/pad0")
@@ -121,7 +124,7 @@ fn main() {
   }
 
   // This draft has thousands of clashes, unbound actions and broken holds.
-  revision = save_draft(api, game, revision, 1_000)
+  _ = save_draft(api, game, 1_000)
   problem_count = get(api, "/games/{game}/draft/problems").at("problems").items().count()
   check(problem_count == 8 * (305 + 500 + 305), "a problem for each later binding and prompt")
 
