@@ -5,7 +5,7 @@ import server/request_search
 import server/scenarios { anonymous, checkpoint, served_routes, TestClient }
 import server/two_worlds
 import ./layouts { Layout }
-import ./samples { ready_draft }
+import ./samples { drive_by_draft, ready_draft }
 import ./studio { give_role, log_in, new_team, ready_team, sign_up, Team, with_server }
 
 // One game, with a release, a build's key and a person in each role.
@@ -16,10 +16,14 @@ fn set_up_game(name: Str) -> Customer {
   spare = sign_up("{name}-spare")
   spare_id = give_role(team.producer, team.path, "{name}-spare", "producer").text_at("id")
 
+  var draft = drive_by_draft()
+  draft.script.prompts[0].text = "\{fire} at {name}"
+
   // These only work once, so they come last, where the others can try them first.
-  Team { ..team, writer: team.producer }.save_sample()
-  expect team.save_layout(0, "spare", Layout { buttons: ["A"], bindings: [] }).status() == 200
-  expect team.designer.delete("{team.path}/draft/layouts/spare?based_on=5").status() == 200
+  alone = Team { ..team, designer: team.producer, writer: team.producer }
+  alone.save_sample(draft)
+  expect alone.save_layout(0, "spare", Layout { buttons: ["A"], bindings: [] }).status() == 200
+  expect team.producer.delete("{team.path}/draft/layouts/spare?based_on=5").status() == 200
   expect team.release(6).status() == 201
 
   released = "/games/:game/editions/* /games/:game/releases/*"
