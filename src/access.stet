@@ -10,7 +10,7 @@ import server/store
 import ./drafts { Draft, Platform }
 import ./editions { Edition }
 import ./prompts { Script }
-import ./state { admin_role, Game, Release, Role, State }
+import ./state { admin_role, Game, KeyPlatforms, Release, Role, State }
 
 pub type Task = fetch_editions | see_draft | design | write_prompts | release | manage_team
 
@@ -104,6 +104,11 @@ fn Viewer.platforms(self, state: State) -> List<Platform> {
   }
 
   rows.map((((_, name), stored)) => Platform { name, layout: @open(stored) })
+}
+
+// The platforms that one of the game's keys lists, or none if it reads them all.
+pub fn Viewer.key_platforms(self, state: State, key_id: Str) -> KeyPlatforms? {
+  state.key_platforms.get((@game_id(), key_id)).map(stored => @open(stored))
 }
 
 pub type PageSize = Int where 1 <= it <= 200

@@ -1,14 +1,16 @@
 // The routes for the keys with which a game's builds fetch its editions. A key belongs to the game,
 // so a shipped build keeps working after the producer who made its key has left.
+import format { Flat }
 import json { Json }
 import server/account
 import server/api_keys { Key }
 import server/http { Request, Response, SignedIn }
 import server/members
+import server/private_rows { Private }
 import server/verbs { Verbs }
 import ./access
 import ./names { Title }
-import ./state { database }
+import ./state { database, KeyPlatforms }
 
 pub fn add_routes(edit router: http.Router<Text>) {
   router.with(members.slow, group => group.write("POST /games/:game/keys", create))
@@ -16,7 +18,13 @@ pub fn add_routes(edit router: http.Router<Text>) {
   router.write("DELETE /games/:game/keys/:id", revoke)
 }
 
-data NewKey is Json { label: Title, password: account.Password? = none }
+data NewKey is Json {
+  label: Title,
+  platforms: KeyPlatforms? = none,
+  password: account.Password? = none,
+}
+
+data KeyResponse is Json { key: Flat<Key>, platforms: KeyPlatforms? }
 
 // Ten minutes after logging in, a producer has to send their password to do this.
 fn create(caller: SignedIn<Text>, request: Request, game: Str, new: NewKey) -> Response {
@@ -32,17 +40,29 @@ fn create(caller: SignedIn<Text>, request: Request, game: Str, new: NewKey) -> R
     password_grace: 600s,
     (state, tx, key) => {
       _ = access.writer_for(state, tx, game, :manage_team)
-      http.json_of(201, key)
+      if new.platforms is some(platforms) {
+        state.key_platforms.insert((game, key.id), Private(game, platforms))
+      }
+
+      http.json_of(201, KeyResponse { key: Flat(key), platforms: new.platforms })
     },
     rights: :team(game),
   )
 }
 
-data KeyList is Json { keys: List<Key> }
+data KeyList is Json { keys: List<KeyResponse> }
 
 fn list(caller: SignedIn<Text>, game: Str) -> KeyList {
-  _ = access.viewer_for(database.state(), caller, game, :manage_team)
-  KeyList { keys: api_keys.list(database.members(), :team(game)) }
+  // The keys are read first, so that even the newest one's platforms are in the state.
+  keys = api_keys.list(database.members(), :team(game))
+  state = database.state()
+  viewer = access.viewer_for(state, caller, game, :manage_team)
+  KeyList {
+    keys: keys.map(key => KeyResponse {
+      key: Flat(key),
+      platforms: viewer.key_platforms(state, key.id),
+    }),
+  }
 }
 
 fn revoke(caller: SignedIn<Text>, request: Request, game: Str, id: Str) -> Response {

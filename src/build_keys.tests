@@ -54,3 +54,23 @@ test "the log has the id of a revoked key, but not a key that's sent in its plac
     expect since.was_logged(id) and not since.was_logged(key)
   })
 }
+
+test "a key may list 1 to 8 distinct platforms, which the list of keys shows" with scenarios {
+  with_server(() => {
+    team = ready_team("kurier")
+    keys = "{team.path}/keys"
+    bad_label = team.producer.post(keys, `{"label":""}`)
+    for listed in [`[]`, `["ps5","ps5"]`, `["PS5"]`, `["a","b","c","d","e","f","g","h","i"]`] {
+      reply = team.producer.post(keys, `{"label":"qa","platforms":` + listed + `}`)
+      expect reply.status() == 400 and reply.text_at("error") == bad_label.text_at("error")
+      expect reply.text_at("field").starts_with("platforms")
+    }
+
+    eight = `["ps5","b","c","d","e","f","g","a"]`
+    made = team.producer.post(keys, `{"label":"retail","platforms":` + eight + `}`)
+    _ = team.new_build("qa")
+    shown = team.producer.get(keys)
+    expect made.json_at("platforms") == eight and shown.json_at("keys.0.platforms") == eight
+    expect shown.int_at("keys.size") == 2 and not shown.json_at("keys.1").contains("platforms")
+  })
+}

@@ -9,7 +9,7 @@ import server/store
 import ./drafts { Draft, Platform }
 import ./editions { are_editions_of, Edition }
 import ./layouts { Layout }
-import ./names { Name, Title }
+import ./names { are_distinct, Name, Title }
 import ./prompts { Script }
 import ./situations { Situation, Situations }
 
@@ -19,6 +19,10 @@ pub const admin_role = 1
 pub data Game { title: Title }
 
 pub data Release { label: Text, released_at: Moment, platforms: List<Text> }
+
+pub type KeyPlatforms = List<Name>
+  where 1 <= it.size <= 8, "must have 1 to 8 platforms",
+    are_distinct(it), "must not repeat a platform"
 
 pub type Role = producer | designer | writer | support
 pub Role is Json
@@ -48,6 +52,9 @@ pub type State {
   // A release goes by the revision that was released. Editions are by game, platform and revision.
   pub releases: store.Table<(Text, Int), Private<Release>> = store.Table(),
   pub editions: store.Table<(Text, Text, Int), Private<Edition>> = store.Table(),
+
+  // By game and the id of a build's key. A key that has no row reads every platform.
+  pub key_platforms: store.Table<(Text, Text), Private<KeyPlatforms>> = store.Table(),
 }
 
 pub State is store.Tables
@@ -160,6 +167,7 @@ pub State is saved_state.Stored {
       last_edits: _,
       releases,
       editions,
+      key_platforms,
     } = after
 
     by_admin = games.all_changes(before.games, (_, _, _) => tx.role >= admin_role)
@@ -210,6 +218,11 @@ pub State is saved_state.Stored {
     kept_whole =
       tx.keeps_rule("every platform goes live together", releases_are_whole(before, after))
     proved require kept_whole
+
+    // A row outlasts its key, or a fetch that raced the key's revocation could read everything.
+    are_fixed = key_platforms.all_old_rows(before.key_platforms, _ => false)
+    kept_fixed = tx.keeps_rule("a key's platforms never change", are_fixed)
+    proved require kept_fixed
 
     // These never run. The `if` only leaves out the tests that break a rule on purpose.
     if not tx.skips_proof {

@@ -14,6 +14,7 @@ fn staffed_game() -> State {
   }
 
   publish(edit state, 1, ["ps5"])
+  state.key_platforms.put(("g", "retail"), Private("g", KeyPlatforms(["ps5"])))
   state.revisions.put("g", 2)
   state.last_edits.put(("g", Part.script.key()), 2)
   state
@@ -125,4 +126,12 @@ test "a release never changes" {
   rule = "a release never changes"
   expect refusal("producer", state => state.releases.remove(("g", 1))) == rule
   expect refusal("producer", state => state.editions.remove(("g", "ps5", 1))) == rule
+}
+
+test "a key's platforms never change" {
+  rule = "a key's platforms never change"
+  wider = Private("g", KeyPlatforms(["ps5", "xbox"]))
+  expect refusal("producer", state => state.key_platforms.put(("g", "qa"), wider)) == ""
+  expect refusal("producer", state => state.key_platforms.put(("g", "retail"), wider)) == rule
+  expect refusal("producer", state => state.key_platforms.remove(("g", "retail"))) == rule
 }

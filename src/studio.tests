@@ -95,8 +95,10 @@ pub fn Team.release(self, revision: Int) -> Reply {
   @producer.post("{@path}/releases", body.finish())
 }
 
+data NewKey is json.Json { label: Text, platforms: List<Text>? }
+
 // A game build with a new key, and that key's id.
-pub fn Team.new_build(self, name: Str) -> (TestClient, Text) {
-  reply = @producer.post("{@path}/keys", json.object().put("label", name).finish())
+pub fn Team.new_build(self, name: Str, platforms: List<Text>? = none) -> (TestClient, Text) {
+  reply = @producer.post("{@path}/keys", json.encode(NewKey { label: name, platforms }))
   (as_user(name).with_login(reply, token_at: "key"), reply.text_at("id"))
 }
