@@ -1,4 +1,5 @@
-import server/scenarios { checkpoint, wait }
+import server/scenarios { checkpoint, kill, start, wait }
+import ./samples { drive_by_draft }
 import ./studio { ready_team, with_server }
 
 test "a build's key fetches its own game's editions and nothing else, until it's revoked"
@@ -72,5 +73,34 @@ test "a key may list 1 to 8 distinct platforms, which the list of keys shows" wi
     shown = team.producer.get(keys)
     expect made.json_at("platforms") == eight and shown.json_at("keys.0.platforms") == eight
     expect shown.int_at("keys.size") == 2 and not shown.json_at("keys.1").contains("platforms")
+  })
+}
+
+test "the key in a PS5 build doesn't reveal another port, even after a restart" with scenarios {
+  with_server(() => {
+    team = ready_team("kurier", drive_by_draft())
+    expect team.release(4).status() == 201
+    expect team.designer.delete("{team.path}/draft/layouts/ps5?based_on=2").status() == 200
+    expect team.release(5).status() == 201
+    (retail, qa) = (team.new_build("retail", ["ps5"]).0, team.new_build("qa").0)
+    if each(false, true) {
+      kill()
+      start([])
+    }
+
+    expect retail.get("{team.path}/editions/ps5").int_at("revision") == 4
+    for editions in ["{team.path}/editions", "{team.path}/releases/4/editions"] {
+      (hidden, missing) = (retail.get("{editions}/xbox"), retail.get("{editions}/wii"))
+      expect hidden.status() == 404 and hidden.body == missing.body
+      expect qa.get("{editions}/xbox").status() == 200
+    }
+
+    page = retail.get("{team.path}/releases?limit=1")
+    expect page.int_at("releases.0.revision") == 4 and page.json_at("next") == "null"
+    expect page.json_at("releases.0.platforms") == `["ps5"]`
+
+    all = qa.get("{team.path}/releases")
+    expect all.json_at("releases.0.platforms") == `["xbox"]`
+    expect all.json_at("releases.1.platforms") == `["ps5","xbox"]`
   })
 }
