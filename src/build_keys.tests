@@ -1,3 +1,4 @@
+import tasks
 import server/scenarios { checkpoint, kill, start, wait }
 import ./samples { drive_by_draft }
 import ./studio { ready_team, with_server }
@@ -102,5 +103,22 @@ test "the key in a PS5 build doesn't reveal another port, even after a restart" 
     all = qa.get("{team.path}/releases")
     expect all.json_at("releases.0.platforms") == `["xbox"]`
     expect all.json_at("releases.1.platforms") == `["ps5","xbox"]`
+  })
+}
+
+test "a key that's being revoked doesn't read more than it could" with scenarios {
+  with_server(() => {
+    team = ready_team("kurier")
+    expect team.release(4).status() == 201
+    (retail, id) = team.new_build("retail", ["ps5"])
+    (revoked, fetched) = simulate(
+      only: [],
+      () => tasks.all(
+        () => team.producer.delete("{team.path}/keys/{id}").status(),
+        () => retail.get("{team.path}/editions/xbox").status(),
+      ),
+    )
+
+    expect revoked == 204 and fetched is 401 | 404
   })
 }

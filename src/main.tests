@@ -95,6 +95,24 @@ test "nobody outside a game's team can tell that it has been released" with scen
   })
 }
 
+test "no route tells a key that lists platforms which others there are" with scenarios {
+  set_time_limit(5m)
+  two_worlds.run(with_server, worlds => {
+    admin = log_in("admin")
+    (team, layout) = (run_by(admin, admin), Layout { buttons: [], bindings: [] })
+    expect team.save_layout(0, "ps5", layout).status() == 200
+    _ = worlds.secretly_either(
+      owner: admin,
+      outsiders: [team.new_build("retail", ["ps5"]).0],
+      () => team.save_layout(0, "xbox", layout),
+      () => team.save_layout(0, "wii", layout),
+    )
+
+    expect team.release(2).status() == 201
+    worlds.also_get(["{team.path}/editions/xbox", "{team.path}/releases/2/editions/xbox"])
+  })
+}
+
 // A new game, on which one person does every job.
 fn run_by(person: TestClient, admin: TestClient) -> Team {
   path = "/games/{admin.post("/games", `{"title":"Port"}`).text_at("id")}"

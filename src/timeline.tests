@@ -1,7 +1,7 @@
 // Runs generated edits, releases and power failures through the real server, and compares what it
 // serves with a model that keeps every revision of the draft.
 import json
-import server/scenarios { Reply, power_loss, start }
+import server/scenarios { Reply, TestClient, power_loss, start }
 import ./drafts { Draft, Platform }
 import ./editions { editions_of }
 import ./layouts { Layout }
@@ -144,19 +144,50 @@ fn edition_json(draft: Draft, pad: Pad, revision: Int) -> Text? {
     .finish()
 }
 
-fn fetch(team: Team, route: Str) -> Text? {
-  reply = team.support.get("{team.path}/{route}")
+// Someone who fetches a game's releases, and the platforms that they may know of.
+data Fetcher { client: TestClient, path: Text, pads: List<Pad> }
+
+fn Fetcher.fetch(self, route: Str) -> Text? {
+  reply = @client.get("{@path}/{route}")
   if reply.status() == 404 { none } else { reply.body }
 }
 
-fn Model.check_live_editions(self, team: Team) {
+// The model as it would be if no other platform had ever been released.
+fn Model.limited_to(self, pads: [Pad]) -> Model {
+  var released = Map<Int, Draft>()
+  for revision, draft in @released {
+    platforms = draft.platforms.filter(known => pads.any(pad => pad.platform == known.name))
+    if not platforms.is_empty() { released[revision] = Draft { ..draft, platforms } }
+  }
+
+  Model { ..self, released }
+}
+
+// Goes through the list of releases, one to a page.
+fn Model.check_list(self, fetcher: Fetcher) {
+  first = "{fetcher.path}/releases?limit=1"
+  var page = fetcher.client.get(first)
+  if @released.is_empty() { expect page.json_at("releases") == "[]" }
+  for at, entry in reverse @released.entry_list() {
+    names = entry.value.platforms.map(platform => platform.name).sorted()
+    expect page.int_at("releases.0.revision") == entry.key
+    expect page.json_at("releases.0.platforms") == json.encode(names)
+    if at > 0 {
+      page = fetcher.client.get("{first}&from={page.text_at("next")}")
+    }
+  }
+
+  expect page.json_at("next") == "null"
+}
+
+fn Model.check_live_editions(self, fetcher: Fetcher) {
   for pad in Pad.all {
     newest = @released.filter_map((revision, draft) => edition_json(draft, pad, revision)).last()
-    expect fetch(team, "editions/{pad.platform}") == newest
+    expect fetcher.fetch("editions/{pad.platform}") == newest
   }
 }
 
-fn Model.check_every_release(self, team: Team) {
+fn Model.check_every_release(self, fetcher: Fetcher) {
   for revision in 3..=@edited.size {
     for pad in Pad.all {
       wanted = if @released.get(revision) is some(draft) {
@@ -165,7 +196,7 @@ fn Model.check_every_release(self, team: Team) {
         none
       }
 
-      expect fetch(team, "releases/{revision}/editions/{pad.platform}") == wanted
+      expect fetcher.fetch("releases/{revision}/editions/{pad.platform}") == wanted
     }
   }
 }
@@ -185,9 +216,17 @@ fn Model.check_draft(self, team: Team) {
     == Map.of(ever_saved, pad => (Name(pad.platform), @version(:layout(pad))))
 }
 
-fn follow(steps: [Step]) {
+// Support staff fetch every platform, and a build has a key that lists these.
+fn follow(listed: [Pad], steps: [Step]) {
   with_server(() => {
     team = ready_team("kurier")
+    pads = Pad.all.filter(pad => listed.has(pad))
+    (build, _) = team.new_build("retail", pads.map(pad => Text(pad.platform)))
+    fetchers = [
+      Fetcher { client: team.support, path: team.path, pads: Pad.all },
+      Fetcher { client: build, path: team.path, pads },
+    ]
+
     var model = Model {}
     for step in steps {
       match step {
@@ -204,43 +243,52 @@ fn follow(steps: [Step]) {
       }
 
       model.check_draft(team)
-      model.check_live_editions(team)
+      for fetcher in fetchers { model.limited_to(fetcher.pads).check_live_editions(fetcher) }
     }
 
-    model.check_every_release(team)
+    for fetcher in fetchers {
+      known = model.limited_to(fetcher.pads)
+      known.check_every_release(fetcher)
+      known.check_list(fetcher)
+    }
   })
 }
 
-test "no edit is lost, and each edition is the whole draft of its revision" (steps: Steps)
-    with scenarios {
+test "no edit is lost, and each edition is the whole draft of its revision" (
+  listed: [Pad; 2],
+  steps: Steps,
+) with scenarios {
   set_time_limit(5m)
-  follow(steps)
+  follow(listed, steps)
 }
 
 test "that holds as platforms are dropped and come back, and through each refusal" with scenarios {
-  follow([
-    :release(0),
-    :save_and_release(:layout(:ps5_pro, :a)),
-    :save_and_release(:layout(:ps5, :c)),
-    :save(:layout(:ps5, :b), :revision(1)),
-    :save(:script(:a), :version),
-    :release(1),
-    :release(2),
-    :save_and_release(:remove(:ps5)),
-    :save(:remove(:ps5), :version),
-    :save(:remove(:xbox), :version),
-    :save_and_release(:remove(:ps5_pro)),
-    :lose_power,
-    :save_and_release(:layout(:ps5, :b)),
-    :save_and_release(:situations(:a)),
-    :save(:situations(:b), :revision(1)),
-    :save(:remove(:ps5), :revision(2)),
-    :save(:script(:b), :version),
-    :save(:script(:c), :revision(1)),
-    :save(:situations(:c), :revision(0)),
-    :save(:layout(:xbox, :a), :revision(0)),
-    :save(:remove(:ps5), :revision(0)),
-    :save(:layout(:xbox, :a), :version),
-    :save(:script(:c), :revision(0)),
-  ])
+  follow(
+    [each(Pad.all)],
+    [
+      :release(0),
+      :save_and_release(:layout(:ps5_pro, :a)),
+      :save_and_release(:layout(:ps5, :c)),
+      :save(:layout(:ps5, :b), :revision(1)),
+      :save(:script(:a), :version),
+      :release(1),
+      :release(2),
+      :save_and_release(:remove(:ps5)),
+      :save(:remove(:ps5), :version),
+      :save(:remove(:xbox), :version),
+      :save_and_release(:remove(:ps5_pro)),
+      :lose_power,
+      :save_and_release(:layout(:ps5, :b)),
+      :save_and_release(:situations(:a)),
+      :save(:situations(:b), :revision(1)),
+      :save(:remove(:ps5), :revision(2)),
+      :save(:script(:b), :version),
+      :save(:script(:c), :revision(1)),
+      :save(:situations(:c), :revision(0)),
+      :save(:layout(:xbox, :a), :revision(0)),
+      :save(:remove(:ps5), :revision(0)),
+      :save(:layout(:xbox, :a), :version),
+      :save(:script(:c), :revision(0)),
+    ],
+  )
 }
