@@ -8,7 +8,6 @@ SPEC.md is a brief, so these are decisions for the owner to confirm.
 3. **When are two controls the same input?** A tap and a hold of one button are different inputs, and so are a button alone and with a modifier. A modifier can have no action of its own. This only holds if the game reads a controller that way.
 4. **May a prompt end a hold by naming the held action?** No. The rule for holds checks only a prompt's *other* actions. But a nested situation can bind the held action again, say to a tap of the held button, and following that prompt would break rule 7 below. So that's `breaks_hold` too, just when the held action would stop.
 5. **Are sticks, or several languages, needed?** The brief names neither. A control is made of buttons, and a game has one script, in any language.
-6. **Are editions public?** No, since a port may be unannounced. Support staff sign in, and game builds use a key. But a key reads every platform of its game, and a release has every layout in the draft. So the key in a shipped PS5 build shows an unannounced Switch port, unless that's kept as a separate game. The alternative is keys that list their platforms.
 9. **Are open sign-up and fixed passwords enough?** A producer adds people by name, and a stranger can take a name first, or once it's freed. No route changes a password or removes someone else's account. The alternative is invitations, and routes for those two.
 
 ## What must always hold
@@ -19,6 +18,7 @@ SPEC.md is a brief, so these are decisions for the owner to confirm.
 5. Nobody's edit is silently overwritten by a colleague's. Each part of a draft has its own version, which an edit has to name.
 6. Only designers change layouts, only writers change prompts and only producers release, though a producer may do all three. Nobody outside a game's team sees anything of it.
 7. A released prompt's control can be performed without ending a hold that keeps its situation active.
+8. A key that lists platforms never gets another platform's name or edition.
 
 ## Other rules
 - A platform that's removed from the draft keeps its last edition live, since its builds are still played.

@@ -86,7 +86,7 @@ The rest are under `/games/:game`.
 |-|-|-|
 | `GET`, `POST /team` | producer | `name`, and `role`: `producer`, `designer`, `writer` or `support` |
 | `DELETE /team/:member` | producer | |
-| `GET`, `POST /keys` | producer | `label`, and your `password` if you logged in over ten minutes ago. The `key` is shown once |
+| `GET`, `POST /keys` | producer | `label`, optionally `platforms`, and your `password` if you logged in over ten minutes ago. The `key` is shown once |
 | `DELETE /keys/:id` | producer | Takes the key's `id`. The key itself gets 404, and goes on working |
 | `GET /draft` | designer, writer | Every part, the `revision` and the `versions` |
 | `PUT /draft/situations` | designer | `based_on`, `situations` |
@@ -99,6 +99,8 @@ The rest are under `/games/:game`.
 | `GET /releases?from=&limit=` | team, build | Newest first. Pass a page's `next` as `from` |
 | `GET /editions/:platform` | team, build | The live edition |
 | `GET /releases/:revision/editions/:platform` | team, build | One release's edition, for a build that's pinned to it |
+
+A new key may list 1 to 8 distinct `platforms`, which needn't exist yet, and the list of keys shows them. To that key, other platforms' editions, live or pinned, answer as if they didn't exist. Its list of releases has only those with one of its platforms, and shows only those platforms. **Labels and situations are still shared,** as are revision numbers, so keep an unannounced port's name out of them. A key with no `platforms` reads everything, so revoke any that has shipped before you release such a port.
 
 A game may have 8 platforms, 200 situations nested 6 deep, and 1,000 prompts of up to 1,000 bytes and 8 actions. A layout may have 64 buttons and 500 bindings. The largest such game takes about a second to release. Every release stays in memory, and one of that size adds about 30 MB.
 
@@ -117,13 +119,14 @@ The proofs assume that the game reads situations and controls as described above
 - It's saved under the draft's current revision, and has that draft's situations, its layout for the platform and all of its prompts for the platform. It's saved in the same change as its release, and as an edition for each other layout.
 - No route changes or removes it, or its release.
 
-**Of fetching:** the live edition is the platform's newest, and is found whenever there is one. The reply that's made for a live or a pinned edition has all of the stored one, and its JSON reads back the same.
+**Of fetching:** the live edition is the platform's newest, and is found whenever there is one that the caller may see. A key that lists platforms is given no other platform's edition, and no other's name in a release's `platforms`. The reply that's made for a live or a pinned edition has all of the stored one, and its JSON reads back the same.
 
 **Of checking a draft:** editions are built, and the report of problems is empty, just when the draft is sound. That means that no input can trigger two actions, that each prompt's actions are bound, that its situation's holds are bound and it breaks none, that no look-alikes or buttons named by hand were found, and that the situations, buttons and platforms which it names exist.
 
 **Of every change, by any route:**
 - A part of a draft changes only along with a new revision, so a revision stands for one draft.
 - A part changes only after a check that the edit is based on that part's current version, so it replaces just what was read at that version. Each of today's four editing routes gives that check the request's `based_on`.
+- A key's list of platforms is never changed or removed.
 - Only an admin adds a game, only a producer releases or changes the team (though anyone may leave it), and a part of a draft is changed only by its role or a producer.
 
 ### Where the proofs stop
@@ -133,13 +136,14 @@ The proofs assume that the game reads situations and controls as described above
 - **They're about the data, and not the handlers around it.** These are only tested: that a route saves what was sent, that it accepts a valid edit or release, that it releases the revision which the producer named, and that it sends the reply for the game and platform in its path.
 
 ### Checked on every write
-The store also tests its rules on roles, revisions and whole, unchanging releases as the server runs, and refuses a change that breaks one. What's inside a new edition is proved, and isn't tested again there.
+The store also tests its rules on roles, revisions, keys' platforms and whole, unchanging releases as the server runs, and refuses a change that breaks one. What's inside a new edition is proved, and isn't tested again there.
 
 ### Only tested
 - Finding look-alikes and buttons named by hand, what each reported problem says, and the preview of a draft that has problems.
 - The limits on sizes and names, the `versions` that a draft shows, and that an edit of one part never holds up another's.
 - That edits and releases which race, crash or meet a failing disk lose nothing and never go live by halves.
 - That no key, token or password is logged, unless it's sent in place of a path's game, member or platform.
+- That a key gets the same 404 for a hidden platform as for a missing one, and that its pages have each of its releases.
 - Signing in and keys, that each route keeps games and roles apart when it reads, and that no reply gives away an edited script or a release to someone who may not see it.
 
 Two models back up the proofs. src/playtest.tests plays generated games by their prompts' words alone, and src/timeline.tests compares the real server with a record of every revision.

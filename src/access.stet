@@ -22,8 +22,8 @@ table may(role: Role, task: Task) -> Bool {
   _         | _                            => false
 }
 
-// Someone's access to one game.
-pub check Viewer { reader: Reader, role: Role }
+// Someone's access to one game. `listed` is none unless they have a key that lists platforms.
+pub check Viewer { reader: Reader, role: Role, listed: KeyPlatforms? }
 
 // Admits the caller of a read.
 pub fn viewer_for(state: State, caller: SignedIn<Text>, game: Str, task: Task) -> Viewer {
@@ -31,7 +31,7 @@ pub fn viewer_for(state: State, caller: SignedIn<Text>, game: Str, task: Task) -
   claim if succeeds { state.role(game, caller.id, caller.role) == result.role }
 
   role = permitted_role(state, game, state.role(game, caller.id, caller.role), task)
-  Viewer { reader: private_rows.read_as(game), role }
+  Viewer { reader: private_rows.read_as(game), role, listed: none }
 }
 
 // Admits whoever a change is for, which a handler can't set.
@@ -40,7 +40,7 @@ pub fn writer_for(state: State, tx: Tx, game: Str, task: Task) -> Viewer {
   claim if succeeds { state.role(game, tx.user_id, tx.role) == result.role }
 
   role = permitted_role(state, game, state.role(game, tx.user_id, tx.role), task)
-  Viewer { reader: private_rows.read_as(game), role }
+  Viewer { reader: private_rows.read_as(game), role, listed: none }
 }
 
 // Admits anyone on the team to what's released, and also a build that has one of the game's keys.
@@ -51,10 +51,19 @@ pub fn fetcher_for(state: State, accounts: Members, caller: SignedIn<Text>, game
       or state.role(game, caller.id, caller.role) is not none
   }
 
+  claim if succeeds and api_keys.team_of(accounts, caller) is none { result.listed is none }
+  claim if succeeds and api_keys.team_of(accounts, caller) is not none {
+    caller.id.strip_prefix("key:") is some(id) and result.listed == state.key_platforms_of(game, id)
+  }
+
   key_game =
     api_keys.team_of(accounts, caller) else return viewer_for(state, caller, game, :fetch_editions)
   if key_game != game { fail error.not_found() }
-  Viewer { reader: private_rows.read_as(key_game), role: :support }
+
+  key_id = caller.id.strip_prefix("key:") else panic("a key's caller is named after its id")
+  support = Viewer { reader: private_rows.read_as(key_game), role: :support, listed: none }
+  listed = support.key_platforms(state, key_id)
+  Viewer { reader: private_rows.read_as(key_game), role: :support, listed }
 }
 
 // An outsider gets 404, as if the game didn't exist.
@@ -75,6 +84,17 @@ pub fn games_of(state: State, caller: SignedIn<Text>) -> List<Text> {
 }
 
 pub fn Viewer.game_id(self) -> Str { @reader.owner }
+
+// Whether they may know that this platform exists.
+pub fn Viewer.sees(self, platform: Str) -> Bool {
+  // The claims about fetching call this too, so only these would notice a mistake in it.
+  claim if @listed is none { result }
+  claim if @listed is some(names) {
+    result == any name in names { name == platform }
+  }
+
+  @listed is not some(names) or names.any(name => name == platform)
+}
 
 pub fn Viewer.game(self, state: State) -> Game {
   @open(state.games.get(@game_id()) else panic("games are never removed"))
@@ -113,23 +133,36 @@ pub fn Viewer.key_platforms(self, state: State, key_id: Str) -> KeyPlatforms? {
 
 pub type PageSize = Int where 1 <= it <= 200
 
-// A page of the game's releases with their revisions, newest first.
+// A page of the game's releases with their revisions, newest first, as if it had only the
+// platforms that they see.
 pub fn Viewer.releases(
   self,
   state: State,
   cursor: Str,
   limit: PageSize,
 ) -> store.Page<(Int, Release)> {
+  claim if succeeds {
+    every item in result.items {
+      not item.1.platforms.is_empty() and every platform in item.1.platforms { @sees(platform) }
+    }
+  }
+
   rows = state.releases.all().under(@game_id()).reversed()
-  rows.page(cursor, limit, ((_, revision), stored) => (revision, @open(stored)))
+  rows.page(cursor, limit, ((_, revision), stored) => (revision, try @visible_part(@open(stored))))
+}
+
+fn Viewer.visible_part(self, release: Release) -> Release? {
+  platforms = release.platforms.filter(platform => @sees(platform))
+  if platforms.is_empty() { none } else { Release { ..release, platforms } }
 }
 
 pub fn Viewer.edition(self, state: State, platform: Str, revision: Int) -> Edition {
-  claim succeeds == state.has_edition(@reader.owner, platform, revision)
+  claim succeeds == (@sees(platform) and state.has_edition(@reader.owner, platform, revision))
   claim if succeeds {
     state.edition_of(@reader.owner, platform, revision) == result
   }
 
+  if not @sees(platform) { fail error.not_found() }
   @open(error.found(state.editions.get((@game_id(), platform, revision))))
 }
 

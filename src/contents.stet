@@ -22,6 +22,10 @@ pub spec fn State.has_edition(self, game: Text, platform: Text, revision: Int) -
   @editions.row((game, platform, revision)) is not none
 }
 
+pub spec fn State.key_platforms_of(self, game: Text, key_id: Text) -> KeyPlatforms? {
+  (try @key_platforms.row((game, key_id))).read(private_rows.read_as(game))
+}
+
 // This is the game's stored draft.
 pub spec fn State.has_draft(self, game: Text, draft: Draft) -> Bool {
   has_script = match @script_of(game) {

@@ -12,7 +12,7 @@ import ./studio { give_role, log_in, new_team, ready_team, sign_up, Team, with_s
 fn set_up_game(name: Str) -> Customer {
   team = new_team(name)
   (build, _) = team.new_build("{name}-build")
-  (old_build, old_key) = team.new_build("{name}-old-build")
+  (old_build, old_key) = team.new_build("{name}-old-build", ["ps5", "xbox"])
   spare = sign_up("{name}-spare")
   spare_id = give_role(team.producer, team.path, "{name}-spare", "producer").text_at("id")
 
@@ -101,15 +101,19 @@ test "no route tells a key that lists platforms which others there are" with sce
     admin = log_in("admin")
     (team, layout) = (run_by(admin, admin), Layout { buttons: [], bindings: [] })
     expect team.save_layout(0, "ps5", layout).status() == 200
+    (retail, _) = team.new_build("retail", ["ps5"])
     _ = worlds.secretly_either(
       owner: admin,
-      outsiders: [team.new_build("retail", ["ps5"]).0],
+      outsiders: [retail],
       () => team.save_layout(0, "xbox", layout),
       () => team.save_layout(0, "wii", layout),
     )
 
     expect team.release(2).status() == 201
     worlds.also_get(["{team.path}/editions/xbox", "{team.path}/releases/2/editions/xbox"])
+
+    // The test can't make this request up by itself.
+    _ = retail.put("{team.path}/draft/script", `{"based_on":0,"prompts":[]}`)
   })
 }
 

@@ -121,7 +121,7 @@ pub proof fn an_edition_reads_back(sent: EditionResponse) {
 
 fn pinned_edition(state: State, viewer: Viewer, platform: Str, revision: Int) -> EditionResponse {
   spec game = viewer.game_id()
-  claim succeeds == state.has_edition(game, platform, revision)
+  claim succeeds == (viewer.sees(platform) and state.has_edition(game, platform, revision))
   claim if succeeds {
     result.revision == revision and result.is_stored(state, game, platform)
   }
@@ -141,9 +141,14 @@ fn pinned_edition(state: State, viewer: Viewer, platform: Str, revision: Int) ->
 // played.
 fn live_edition(state: State, viewer: Viewer, platform: Str) -> EditionResponse {
   spec game = viewer.game_id()
-  claim if succeeds { result.is_stored(state, game, platform) }
+  claim if succeeds {
+    viewer.sees(platform) and result.is_stored(state, game, platform)
+  }
+
   claim every revision: Int {
-    if state.has_edition(game, platform, revision) { succeeds and revision <= result.revision }
+    if viewer.sees(platform) and state.has_edition(game, platform, revision) {
+      succeeds and revision <= result.revision
+    }
   }
 
   newest = state.editions.all().under((viewer.game_id(), platform)).reversed().limit(1).keys()

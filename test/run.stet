@@ -7,6 +7,7 @@ import web
 
 data Login is Json { name: Text, password: Text }
 data Session is Json { token: Text }
+data Key is Json { key: Text }
 data Game is Json { id: Text }
 data Versions is Json { situations: Int, layouts: Map<Text, Int>, script: Int }
 data Situation is Json { name: Text, group: Text, held_by: Text? = none }
@@ -128,10 +129,17 @@ fn main() {
   problem_count = get(api, "/games/{game}/draft/problems").at("problems").items().count()
   check(problem_count == 8 * (305 + 500 + 305), "a problem for each later binding and prompt")
 
+  new_key =
+    json.object().put("label", "retail").put("platforms", List.filled_by(8, i => "pad{i + 1}"))
+  key = api.post_json<Key>("/games/{game}/keys", new_key.finish()).key
+  api.auth = web.bearer_from_secret(copy key, url)
+
   _ = exec.stop(server, :kill, 0s)
   server = start()
   edition = get(api, "/games/{game}/editions/pad7")
   check(edition.at("revision").int() == 20, "the second release to be live")
   check(edition.at("prompts").items().count() == 1_000, "every prompt in the edition")
+  newest = get(api, "/games/{game}/releases")
+  check(newest.at("releases").item(0).at("platforms").items().count() == 7, "all but pad0")
   check(exec.stop(server, :term, 10s) is :exited(0), "a clean stop")
 }
