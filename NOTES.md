@@ -1,14 +1,8 @@
 # Notes
 
 ## Open questions
-SPEC.md is a brief, so these are decisions for the owner to confirm.
-
-1. **Which situations can be active together?** Any two, unless the designers keep them apart with a group. A forgotten declaration then shows up as a clash, and can't hide one.
-2. **May a nested situation override its parent's binding?** No, that's a clash, since both are active. A binding that has to stop while aiming goes in a sibling situation that excludes aiming.
-3. **When are two controls the same input?** A tap and a hold of one button are different inputs, and so are a button alone and with a modifier. A modifier can have no action of its own. This only holds if the game reads a controller that way.
-4. **May a prompt end a hold by naming the held action?** No. The rule for holds checks only a prompt's *other* actions. But a nested situation can bind the held action again, say to a tap of the held button, and following that prompt would break rule 7 below. So that's `breaks_hold` too, just when the held action would stop.
-5. **Are sticks, or several languages, needed?** The brief names neither. A control is made of buttons, and a game has one script, in any language.
-9. **Are open sign-up and fixed passwords enough?** A producer adds people by name, and a stranger can take a name first, or once it's freed. No route changes a password or removes someone else's account. The alternative is invitations, and routes for those two.
+1. **May a prompt end a hold by naming the held action?** No. The rule for holds checks only a prompt's *other* actions. But a nested situation can bind the held action again, say to a tap of the held button, and following that prompt would break rule 7 below. So that's `breaks_hold` too, just when the held action would stop.
+2. **Should nested holds be checked against each other?** They're only compared if a prompt names one of them. So if the hold for `driving/aiming` stops the hold for `driving`, no player can stay in it, and its other prompts are still released.
 
 ## What must always hold
 1. In a released layout, no input triggers two actions in situations that can be active together.
@@ -21,6 +15,13 @@ SPEC.md is a brief, so these are decisions for the owner to confirm.
 8. A key that lists platforms never gets another platform's name or edition.
 
 ## Other rules
+- Any two situations can be active together, unless a group keeps them apart. So a nested situation can't override its parent's binding, which is a clash.
+- A tap and a hold of one button are different inputs, and so are a button alone and with a modifier. A modifier can have no action of its own, and only stops the buttons that an active binding combines it with.
+- A prompt's own controls needn't work at once.
+- A prompt that has a verb and a button outside braces isn't released. Letters, digits, case and white space go by Unicode. Accents, and spaces inside a verb or a button, only match as they were typed.
+- A control is made of buttons, with no sticks, and a game has one script, in any language.
+- Editions aren't public. Support staff sign in, and a build uses a key. A key's platforms can't be changed, and `"platforms": null` is the same as leaving them out.
+- Every release stays in memory.
 - A platform that's removed from the draft keeps its last edition live, since its builds are still played.
 - Every save gives its part a new version, even if the content is the same. A `based_on` that's negative or beyond the draft's revision gets 400. Removing a layout that isn't there gets 404, whatever it's based on.
 - There's no rollback. To go back, save the old content as the draft and release it.
@@ -33,6 +34,7 @@ SPEC.md is a brief, so these are decisions for the owner to confirm.
 - A button's name is shown to players as it's written, in up to 24 bytes with no +. Two of a controller's buttons can't differ only in case.
 - A script that's saved without `wording` goes back to "Press" and "Hold".
 - Anyone may make an account, which sees nothing until a producer adds it to a team. To an outsider, a game's routes answer as if it didn't exist, which is 404 for a valid request.
+- A name goes to whoever takes it first, or once it's freed. No route changes a password or removes someone else's account.
 - A build's key belongs to the game, and works until it's revoked, even after its maker has left. A game has at most 100.
 - The log shows who tried each write, with the game, member and platform in its path, and the id of each key that's revoked.
 - Games and releases are never deleted.

@@ -102,7 +102,7 @@ The rest are under `/games/:game`.
 
 A new key may list 1 to 8 distinct `platforms`, which needn't exist yet, and the list of keys shows them. To that key, other platforms' editions, live or pinned, answer as if they didn't exist. Its list of releases has only those with one of its platforms, and shows only those platforms. **Labels and situations are still shared,** as are revision numbers, so keep an unannounced port's name out of them. A key with no `platforms` reads everything, so revoke any that has shipped before you release such a port.
 
-A game may have 8 platforms, 200 situations nested 6 deep, and 1,000 prompts of up to 1,000 bytes and 8 actions. A layout may have 64 buttons and 500 bindings. The largest such game takes about a second to release. Every release stays in memory, and one of that size adds about 30 MB.
+A game may have 8 platforms, 200 situations nested 6 deep, and 1,000 prompts of up to 1,000 bytes and 8 actions. A layout may have 64 buttons and 500 bindings. The largest such game takes a second or two to release. Every release stays in memory, and one of that size adds about 30 MB.
 
 ## How sure it is
 
@@ -133,7 +133,7 @@ The proofs assume that the game reads situations and controls as described above
 - **Each of a prompt's controls is taken by itself, and with one hold at a time.** A prompt may ask for two that can't be performed at once. The holds of two nested situations are only compared if a prompt names one of them, and a control may need two opposite directions of a D-pad. A hold that no `held_by` declares isn't checked.
 - **People's own words are taken on trust.** Nothing checks a button that a writer names in any way but the one that `named_by_hand` describes, that a button's name is the one on the controller, or that the wording's verbs mean a tap and a hold. A Cyrillic А and a Latin A count as two buttons.
 - **A client has to send the version of the copy that it edited.** One that fetches a part's latest version, and sends that with an older copy, still overwrites a colleague's edit.
-- **They're about the data, and not the handlers around it.** These are only tested: that a route saves what was sent, that it accepts a valid edit or release, that it releases the revision which the producer named, and that it sends the reply for the game and platform in its path.
+- **They're about the data, and not the handlers around it.** These are only tested: that a route saves what was sent, that it accepts a valid edit or release, that it releases the revision which the producer named, and that it sends the reply for its caller, and for the game and platform in its path.
 
 ### Checked on every write
 The store also tests its rules on roles, revisions, keys' platforms and whole, unchanging releases as the server runs, and refuses a change that breaks one. What's inside a new edition is proved, and isn't tested again there.
