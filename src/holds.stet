@@ -121,7 +121,6 @@ fn combinations_in(all: Situations, bindings: [Binding], situation: Str) -> Comb
       pairs.has(pair) == any i in 0..at { combines(all, situation, bindings[i], pair.0, pair.1) }
     }
 
-    proof situations.choices_decide(all, situation, binding.situation)
     if are_compatible(choices, choices_for(all, binding.situation)) {
       for modifier in binding.control.modifiers { pairs.add((binding.control.button, modifier)) }
     }

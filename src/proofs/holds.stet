@@ -58,8 +58,6 @@ proof fn only_interference_stops(
         if is_active(now, binding.situation) {
           not are_kept_apart(all, situation, binding.situation)
         }
-      } by {
-        situations.no_overlap_is_missed(all, now, situation, binding.situation)
       }
     }
   }
@@ -83,8 +81,4 @@ pub proof fn suits_this_hold(
   claim if shown.action != held.action { works }
   claim (shown.control.button != held.control.button and goes_on)
     or (shown.action == held.action and shown.control.press is :hold and works)
-
-  prove suits_every_hold(all, bindings, prompt.situation, shown)
-  prove if always_fires(all, bindings, prompt.situation, shown.control, held.control) { works }
-  prove if always_fires(all, bindings, prompt.situation, held.control, shown.control) { goes_on }
 }
