@@ -59,9 +59,10 @@ api GET $GAME/editions/ps5
 
 A prompt that names a button outside braces is reported once, as `named_by_hand`, in the report and in every preview. That takes one of the script's two verbs, in any case, then white space, then a button of any of the draft's layouts, in its exact case. No letter or digit may come just before the verb or just after the button. **Nothing else is noticed,** so "Tap Cross", "Press cross" and "Press the Cross button" are all released unchecked.
 
-**Holds.** A situation's `held_by` names the action that's held to stay in it. On each platform, the held control is the one that a prompt in that situation would show for that action. If it's a tap, nothing is held or checked. Otherwise, for each of the platform's prompts in that situation, or nested in it:
+**Holds.** A situation's `held_by` names the action that's held to stay in it. On each platform, the held control is the one that a prompt in that situation would show for that action. For each of the platform's prompts in that situation, or nested in it:
 - With no such control, the problem is `unbound_hold`, once for each `platform` and `situation`.
-- Each of the prompt's other actions has to work during the hold. It doesn't if both controls have the same `button`. Nor does it if, with all the buttons of both down, either fails to fire at some moment when the prompt's situation is active. The problem is `breaks_hold`, with the `platform`, the `prompt` and its first such `action`.
+- If it's a tap, nothing is held or checked.
+- Otherwise each of the prompt's other actions has to work during the hold. It doesn't if both controls have the same `button`. Nor does it if, with all the buttons of both down, either fails to fire at some moment when the prompt's situation is active. The problem is `breaks_hold`, with the `platform`, the `prompt` and its first such `action`.
 - The prompt may name the held action itself. That's only `breaks_hold` if a nested situation gives the action another control, which ends the hold and doesn't carry it on, such as a tap of the held button.
 
 **Each edit** replaces one part: the situations, one layout or the script. It makes a new revision. A part's *version* is the revision at which it last changed, or 0 if it never has. `GET /draft` gives these, removed layouts included, as in `"versions": {"situations": 1, "layouts": {"ps5": 2}, "script": 3}`. `based_on` has to equal the part's version, and any other revision gets 409 `edited_since`. The `revision` in an edit's reply is that part's new version.
@@ -143,7 +144,7 @@ The store also tests its rules on roles, revisions, keys' platforms and whole, u
 - The limits on sizes and names, the `versions` that a draft shows, and that an edit of one part never holds up another's.
 - That edits and releases which race, crash or meet a failing disk lose nothing and never go live by halves.
 - That no key, token or password is logged, unless it's sent in place of a path's game, member or platform.
-- That a key gets the same 404 for a hidden platform as for a missing one, and that its pages have each of its releases.
+- That a key's platforms are saved under the id that it signs in with, that it gets the same 404 for a hidden platform as for a missing one, and that its pages have each of its releases.
 - Signing in and keys, that each route keeps games and roles apart when it reads, and that no reply gives away an edited script or a release to someone who may not see it.
 
 Two models back up the proofs. src/playtest.tests plays generated games by their prompts' words alone, and src/timeline.tests compares the real server with a record of every revision.
