@@ -7,7 +7,7 @@ import server/verbs { Verbs }
 import ./access
 import ./layouts { Bindings, Buttons, Layout }
 import ./names { Name }
-import ./prompts { english, Prompts, Script, Wording }
+import ./prompts { english, Prompts, Script, undetermined, Wording }
 import ./situations { Situations }
 import ./state { database, State, Versions }
 
@@ -112,7 +112,12 @@ fn remove_layout(
   })
 }
 
-data NewScript is Json { based_on: Int, wording: Wording = english(), prompts: Prompts }
+data NewScript is Json {
+  based_on: Int,
+  language: Name = undetermined,
+  wording: Wording = english(),
+  prompts: Prompts,
+}
 
 fn save_script(caller: SignedIn<Text>, request: Request, game: Str, new: NewScript) -> Response {
   claim before State.revise(_, _, _, based_on) { based_on == new.based_on }
@@ -120,7 +125,8 @@ fn save_script(caller: SignedIn<Text>, request: Request, game: Str, new: NewScri
   database.write(request, caller, (state, tx) => {
     _ = access.writer_for(state, tx, game, :write_prompts)
     revision = state.revise(game, :script, new.based_on)
-    state.scripts.put(game, Private(game, Script { wording: new.wording, prompts: new.prompts }))
+    script = Script { language: new.language, wording: new.wording, prompts: new.prompts }
+    state.scripts.put(game, Private(game, script))
     http.json_of(200, Saved { revision })
   })
 }

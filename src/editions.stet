@@ -4,8 +4,9 @@ import ./controls { Button, sets_off }
 import ./drafts { covers, Draft, is_playable, Platform }
 import ./holds { can_be_held_through, input_during, is_held_in }
 import ./layouts { Binding, fires, Input, is_read_as, is_unambiguous, Layout }
-import ./prompts { binds, Instruction, Mention, Script }
+import ./prompts { binds, Instruction, Mention, Script, undetermined }
 import ./situations { declares, is_active, is_possible, Situation }
+import ./names { Name }
 
 // Only `edition_of` makes one, and nothing can edit one. It keeps the finished text, so that a
 // later version of this service can't reword what was released.
@@ -15,6 +16,7 @@ pub type Edition {
   pub readonly buttons: List<Button>,
   pub readonly bindings: List<Binding>,
   pub readonly prompts: List<Instruction>,
+  pub readonly language: Name = undetermined,
 }
 
 pub Edition is store.Row
@@ -64,6 +66,7 @@ fn edition_of(draft: Draft, platform: Platform) -> Edition? {
     buttons: platform.layout.buttons,
     bindings: platform.layout.bindings,
     prompts: preview.prompts,
+    language: draft.script.language,
   }
 }
 

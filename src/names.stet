@@ -4,7 +4,8 @@ import unicode
 // A game's title, or a release's label.
 pub type Title = Text where is_line(it, 200), "must be one line of 1 to 200 bytes"
 
-// What a game's code calls an action, a prompt, a platform or a group. Each has just one spelling.
+// What a game's code calls an action, a prompt, a platform, a language or a group. Each has just
+// one spelling.
 pub type Name = Text where is_name(it), "must be 1 to 48 of a-z, 0-9, _ and -"
 
 pub fn is_name(text: Str) -> Bool {

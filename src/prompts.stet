@@ -66,7 +66,14 @@ pub type Prompts = List<Prompt>
   where it.size <= 1_000, "must have at most 1,000 prompts",
     are_distinct(it.map(prompt => prompt.id)), "must not repeat an id"
 
-pub data Script is Json { wording: Wording = english(), prompts: Prompts = [] }
+// The language of a script that doesn't name one.
+pub const undetermined: Name = "und"
+
+pub data Script is Json {
+  language: Name = undetermined,
+  wording: Wording = english(),
+  prompts: Prompts = [],
+}
 
 pub data Mention is Json { action: Text, control: Control }
 

@@ -31,6 +31,7 @@ data ReleaseResponse is Json {
   label: Text,
   released_at: Moment,
   platforms: List<Text>,
+  languages: List<Name>,
 }
 
 fn summary(revision: Int, made: Release) -> ReleaseResponse {
@@ -39,6 +40,7 @@ fn summary(revision: Int, made: Release) -> ReleaseResponse {
     label: made.label,
     released_at: made.released_at,
     platforms: made.platforms,
+    languages: made.languages,
   }
 }
 
@@ -71,6 +73,7 @@ fn release(caller: SignedIn<Text>, request: Request, game: Str, new: NewRelease)
       label: new.label,
       released_at: tx.now,
       platforms: editions.map(edition => edition.platform),
+      languages: [candidate.draft.script.language],
     }
 
     state.releases.insert((game, revision), Private(game, made))
@@ -98,6 +101,7 @@ fn list(caller: SignedIn<Text>, request: Request, game: Str, wanted: Wanted) -> 
 data EditionResponse is Json {
   revision: Int,
   platform: Text,
+  language: Text,
   situations: List<Situation>,
   buttons: List<Button>,
   bindings: List<Binding>,
@@ -130,6 +134,7 @@ fn pinned_edition(state: State, viewer: Viewer, platform: Str, revision: Int) ->
   EditionResponse {
     revision,
     platform: edition.platform,
+    language: edition.language,
     situations: edition.situations,
     buttons: edition.buttons,
     bindings: edition.bindings,

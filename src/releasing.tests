@@ -54,6 +54,26 @@ test "a draft and its editions show which action holds a situation" with scenari
   })
 }
 
+test "previews, releases and editions show the script's language, or und" with scenarios {
+  with_server(() => {
+    team = ready_team("kurier")
+    script = "{team.path}/draft/script"
+    expect team.writer.put(script, `{"based_on":4,"language":"pt-BR","prompts":[]}`).status() == 400
+
+    (body, language) = each(
+      (`{"based_on":4,"language":"pt-br","prompts":[]}`, "pt-br"),
+      (`{"based_on":4,"prompts":[]}`, "und"),
+    )
+
+    expect team.writer.put(script, body).status() == 200
+    expect team.writer.get("{team.path}/draft").text_at("script.language") == language
+    expect team.release(5).json_at("languages") == "[\"{language}\"]"
+    for route in ["draft/previews/ps5", "editions/ps5", "releases/5/editions/ps5"] {
+      expect team.writer.get("{team.path}/{route}").text_at("language") == language
+    }
+  })
+}
+
 test "a release is refused unless a producer names the current draft, and it's sound"
     with scenarios {
   with_server(() => {

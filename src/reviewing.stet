@@ -23,7 +23,12 @@ fn list_problems(caller: SignedIn<Text>, request: Request, game: Str) -> Report 
   })
 }
 
-data PreviewResponse is Json { revision: Int, prompts: List<Instruction>, problems: List<Problem> }
+data PreviewResponse is Json {
+  revision: Int,
+  language: Text,
+  prompts: List<Instruction>,
+  problems: List<Problem>,
+}
 
 fn show_preview(
   caller: SignedIn<Text>,
@@ -37,6 +42,7 @@ fn show_preview(
       draft.preview(error.found(draft.platforms.first_where(known => known.name == platform)))
     PreviewResponse {
       revision: state.revision(game),
+      language: draft.script.language,
       prompts: preview.prompts,
       problems: draft.script_problems() + preview.problems,
     }

@@ -10,7 +10,7 @@ import ./drafts { Draft, Platform }
 import ./editions { are_editions_of, Edition }
 import ./layouts { Layout }
 import ./names { are_distinct, Name, Title }
-import ./prompts { Script }
+import ./prompts { Script, undetermined }
 import ./situations { Situation, Situations }
 
 // The account role of the studio's admin, who counts as a producer of every game.
@@ -18,7 +18,12 @@ pub const admin_role = 1
 
 pub data Game { title: Title }
 
-pub data Release { label: Text, released_at: Moment, platforms: List<Text> }
+pub data Release {
+  label: Text,
+  released_at: Moment,
+  platforms: List<Text>,
+  languages: List<Name> = [undetermined],
+}
 
 pub type KeyPlatforms = List<Name>
   where 1 <= it.size <= 8, "must have 1 to 8 platforms",

@@ -69,6 +69,7 @@ pub fn Team.save_layout(self, based_on: Int, platform: Str, layout: Layout) -> R
 pub fn Team.save_script(self, based_on: Int, script: Script) -> Reply {
   body = json.object()
     .put("based_on", based_on)
+    .put("language", script.language)
     .put("wording", script.wording)
     .put("prompts", script.prompts)
   @writer.put("{@path}/draft/script", body.finish())

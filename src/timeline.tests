@@ -137,6 +137,7 @@ fn edition_json(draft: Draft, pad: Pad, revision: Int) -> Text? {
   json.object()
     .put("revision", revision)
     .put("platform", platform.name)
+    .put("language", draft.script.language)
     .put("situations", draft.situations)
     .put("buttons", platform.layout.buttons)
     .put("bindings", platform.layout.bindings)
