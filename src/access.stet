@@ -7,7 +7,7 @@ import server/members { Members }
 import server/private_rows { Private, Reader }
 import server/saved_state { Tx }
 import server/store
-import ./drafts { Draft, Platform }
+import ./drafts { Draft, Language, Platform }
 import ./editions { Edition }
 import ./prompts { Script }
 import ./state { admin_role, Game, KeyPlatforms, Release, Role, State }
@@ -110,6 +110,7 @@ pub fn Viewer.draft(self, state: State) -> Draft {
     situations: state.situations.get(game).map(stored => @open(stored)) else [],
     platforms: @platforms(state),
     script: state.scripts.get(game).map(stored => @open(stored)) else Script {},
+    translations: @translations(state),
   }
 }
 
@@ -124,6 +125,11 @@ fn Viewer.platforms(self, state: State) -> List<Platform> {
   }
 
   rows.map((((_, name), stored)) => Platform { name, layout: @open(stored) })
+}
+
+fn Viewer.translations(self, state: State) -> List<Language> {
+  rows = state.translations.all().under(@game_id()).to_list()
+  rows.map((((_, name), stored)) => Language { name, translation: @open(stored) })
 }
 
 // The platforms that one of the game's keys lists, or none if it reads them all.

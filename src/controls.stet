@@ -7,6 +7,12 @@ import ./names { are_distinct, is_line }
 pub type Button = Text
   where is_line(it, 24) and not it.contains("+"), "must be one line of 1 to 24 bytes, with no +"
 
+// What a translation calls a button.
+pub type ButtonName = Text
+  where is_line(it, 48) and not it.contains("+"), "must be one line of 1 to 48 bytes, with no +"
+
+pub type ButtonNames = Map<Button, ButtonName> where it.size <= 64, "must have at most 64 buttons"
+
 pub type Press = tap | hold
 
 // A tap or a hold of `button`, while the modifiers are kept down.

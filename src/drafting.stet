@@ -10,12 +10,15 @@ import ./names { Name }
 import ./prompts { english, Prompts, Script, undetermined, Wording }
 import ./situations { Situations }
 import ./state { database, State, Versions }
+import ./translations { NamesByPlatform, TranslatedPrompts, Translation }
 
 const max_platforms = 8
+const max_translations = 12
 
 pub fn add_routes(edit router: http.Router<Text>) {
   router.read("GET /games/:game/draft", show)
   router.write("DELETE /games/:game/draft/layouts/:platform", remove_layout)
+  router.write("DELETE /games/:game/draft/translations/:language", remove_translation)
 
   // There's room for the largest script, even if its JSON escapes every character.
   router.with(http.Options { max_body: 12 << 20 }, group => {
@@ -23,6 +26,11 @@ pub fn add_routes(edit router: http.Router<Text>) {
     group.write("PUT /games/:game/draft/situations", save_situations)
     group.write("PUT /games/:game/draft/layouts/:platform", save_layout)
     group.write("PUT /games/:game/draft/script", save_script)
+  })
+
+  // A translation has each prompt's text twice.
+  router.with(http.Options { max_body: 16 << 20 }, group => {
+    group.write("PUT /games/:game/draft/translations/:language", save_translation)
   })
 }
 
@@ -32,6 +40,7 @@ data DraftResponse is Json {
   situations: Situations,
   layouts: Map<Text, Layout>,
   script: Script,
+  translations: Map<Text, Translation>,
 }
 
 fn show(caller: SignedIn<Text>, request: Request, game: Str) -> DraftResponse {
@@ -43,6 +52,7 @@ fn show(caller: SignedIn<Text>, request: Request, game: Str) -> DraftResponse {
       situations: draft.situations,
       layouts: Map.of(draft.platforms, platform => (platform.name, platform.layout)),
       script: draft.script,
+      translations: Map.of(draft.translations, language => (language.name, language.translation)),
     }
   })
 }
@@ -127,6 +137,57 @@ fn save_script(caller: SignedIn<Text>, request: Request, game: Str, new: NewScri
     revision = state.revise(game, :script, new.based_on)
     script = Script { language: new.language, wording: new.wording, prompts: new.prompts }
     state.scripts.put(game, Private(game, script))
+    http.json_of(200, Saved { revision })
+  })
+}
+
+data NewTranslation is Json {
+  based_on: Int,
+  wording: Wording,
+  prompts: TranslatedPrompts,
+  button_names: NamesByPlatform = Map(),
+}
+
+fn save_translation(
+  caller: SignedIn<Text>,
+  request: Request,
+  game: Str,
+  language: Name,
+  new: NewTranslation,
+) -> Response {
+  claim before State.revise(_, _, _, based_on) { based_on == new.based_on }
+
+  database.write(request, caller, (state, tx) => {
+    _ = access.writer_for(state, tx, game, :write_prompts)
+    revision = state.revise(game, :translation(language), new.based_on)
+    state.translations.put((game, language), Private(game, Translation {
+      wording: new.wording,
+      prompts: new.prompts,
+      button_names: new.button_names,
+    }))
+
+    if state.translations.count_under(game) > max_translations {
+      fail error.conflict("a game has at most 12 translations", code: "too_many_translations")
+    }
+
+    http.json_of(200, Saved { revision })
+  })
+}
+
+fn remove_translation(
+  caller: SignedIn<Text>,
+  request: Request,
+  game: Str,
+  language: Name,
+  removal: Removal,
+) -> Response {
+  claim before State.revise(_, _, _, based_on) { based_on == removal.based_on }
+
+  database.write(request, caller, (state, tx) => {
+    _ = access.writer_for(state, tx, game, :write_prompts)
+    if not state.translations.has((game, language)) { fail error.not_found() }
+    revision = state.revise(game, :translation(language), removal.based_on)
+    state.translations.remove((game, language))
     http.json_of(200, Saved { revision })
   })
 }

@@ -9,11 +9,18 @@ import ./layouts { Binding, find_clashes, is_unambiguous, Layout }
 import ./names { Name }
 import ./prompts { Instruction, Prompt, Script, Wording }
 import ./situations { declares, is_declared, Situations }
+import ./translations { Translation }
 
 pub data Platform { name: Name, layout: Layout }
+pub data Language { name: Name, translation: Translation }
 
 // Different people edit these parts at different times, so they needn't agree until a release.
-pub data Draft { situations: Situations, platforms: List<Platform>, script: Script }
+pub data Draft {
+  situations: Situations,
+  platforms: List<Platform>,
+  script: Script,
+  translations: List<Language> = [],
+}
 
 pub type Problem =
   | clash(Clashing)

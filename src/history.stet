@@ -19,6 +19,8 @@ spec fn State.has_same(self, other: State, game: Text, part: Part) -> Bool {
     :situations => identical(@situations.row(game), other.situations.row(game))
     :layout(name) => identical(@layouts.row((game, name)), other.layouts.row((game, name)))
     :script => identical(@scripts.row(game), other.scripts.row(game))
+    :translation(name) =>
+      identical(@translations.row((game, name)), other.translations.row((game, name)))
   }
 }
 

@@ -5,7 +5,7 @@ import server/request_search
 import server/scenarios { anonymous, checkpoint, served_routes, TestClient }
 import server/two_worlds
 import ./layouts { Layout }
-import ./samples { drive_by_draft, ready_draft }
+import ./samples { drive_by_draft, polish, ready_draft }
 import ./studio { give_role, log_in, new_team, ready_team, sign_up, Team, with_server }
 
 // One game, with a release, a build's key and a person in each role.
@@ -18,15 +18,22 @@ fn set_up_game(name: Str) -> Customer {
 
   var draft = drive_by_draft()
   draft.script.prompts[0].text = "\{fire} at {name}"
+  var translation = polish()
+  translation.prompts[0].source = draft.script.prompts[0].text
+  translation.prompts[0].text = "\{fire} do {name}"
 
   // These only work once, so they come last, where the others can try them first.
   alone = Team { ..team, designer: team.producer, writer: team.producer }
   alone.save_sample(draft)
   expect alone.save_layout(0, "spare", Layout { buttons: ["A"], bindings: [] }).status() == 200
   expect team.producer.delete("{team.path}/draft/layouts/spare?based_on=5").status() == 200
-  expect team.release(6).status() == 201
+  expect alone.save_translation(0, "pl", translation).status() == 200
+  expect alone.save_translation(0, "de", translation).status() == 200
+  expect alone.remove_translation(8, "de").status() == 200
+  expect team.release(9).status() == 201
 
   released = "/games/:game/editions/* /games/:game/releases/*"
+  translations = "/games/:game/draft/translations/*"
   Customer {
     people: [team.producer, team.designer, team.writer, team.support, build],
     staff: [log_in("admin")],
@@ -34,9 +41,13 @@ fn set_up_game(name: Str) -> Customer {
     refused: [
       (team.designer, "/games/:game/* except /games/:game/draft/* {released}"),
       (team.designer, "PUT /games/:game/draft/script"),
+      (team.designer, "PUT DELETE {translations}"),
       (team.designer, "POST /games/:game/releases"),
       (team.writer, "/games/:game/* except /games/:game/draft/* {released}"),
-      (team.writer, "POST PUT DELETE /games/:game/* except /games/:game/draft/script"),
+      (
+        team.writer,
+        "POST PUT DELETE /games/:game/* except /games/:game/draft/script {translations}",
+      ),
       (team.support, "/games/:game/* except {released}"),
       (team.support, "POST /games/:game/releases"),
       (build, "/games/* except {released}"),
@@ -69,11 +80,10 @@ test "only those who work on a draft can tell that it has changed" with scenario
 
     var script = ready_draft().script
     script.prompts[0].text = `{fire} at the secret boss`
-    _ = worlds.secretly(
-      owner: team.writer,
-      outsiders: [team.support, team.new_build("retail").0, sign_up("ola"), anonymous()],
-      () => team.save_script(4, script),
-    )
+    outsiders = [team.support, team.new_build("retail").0, sign_up("ola"), anonymous()]
+    _ = worlds.secretly(owner: team.writer, outsiders, () => team.save_script(4, script))
+
+    for outsider in outsiders { try_to_write(outsider, team) }
   })
 }
 
@@ -88,10 +98,7 @@ test "nobody outside a game's team can tell that it has been released" with scen
     outsiders = [rival, theirs.new_build("retail").0, anonymous()]
     _ = worlds.secretly(owner: admin, outsiders, () => ours.release(1))
 
-    // The test can't make this request up by itself.
-    for outsider in outsiders {
-      _ = outsider.put("{ours.path}/draft/script", `{"based_on":0,"prompts":[]}`)
-    }
+    for outsider in outsiders { try_to_write(outsider, ours) }
   })
 }
 
@@ -112,9 +119,15 @@ test "no route tells a key that lists platforms which others there are" with sce
     expect team.release(2).status() == 201
     worlds.also_get(["{team.path}/editions/xbox", "{team.path}/releases/2/editions/xbox"])
 
-    // The test can't make this request up by itself.
-    _ = retail.put("{team.path}/draft/script", `{"based_on":0,"prompts":[]}`)
+    try_to_write(retail, team)
   })
+}
+
+// two_worlds can't make these requests up by itself.
+fn try_to_write(outsider: TestClient, team: Team) {
+  _ = outsider.put("{team.path}/draft/script", `{"based_on":0,"prompts":[]}`)
+  translation = `{"based_on":0,"wording":{"tap":"Press","hold":"Hold"},"prompts":[]}`
+  _ = outsider.put("{team.path}/draft/translations/und", translation)
 }
 
 // A new game, on which one person does every job.

@@ -1,11 +1,13 @@
 // A small game, for the tests of several modules.
+import json
 import ./controls { Button, Control, Press }
-import ./drafts { Draft, Platform }
+import ./drafts { Draft, Language, Platform }
 import ./layouts { Binding, Layout }
 import ./names { Name }
 import ./prompts { Prompt, Script }
 import ./situations { Situation, SituationName }
 import ./templates { Template }
+import ./translations { Translation }
 
 pub const city: List<Situation> = [
   Situation { name: "on_foot", group: "mode" },
@@ -72,6 +74,42 @@ fn drive_by_platform(name: Name, fire: Button) -> Platform {
   ]
 
   Platform { name, layout: Layout { buttons: [fire, "L1", "L2", "R2"], bindings } }
+}
+
+pub const polish_json = `{"wording":{"tap":"Naciśnij","hold":"Przytrzymaj"},`
+  + `"prompts":[{"id":"drive_by","source":"{accelerate} to keep up. {fire} to shoot.",`
+  + `"text":"{fire}, aby strzelić. {accelerate}, aby nadążyć."}],`
+  + `"button_names":{"ps5":{"Cross":"Krzyżyk","Circle":"Kółko"}}}`
+
+pub fn polish() -> Translation {
+  json.try_decode<Translation>(polish_json) else panic("it's a translation")
+}
+
+// The drive-by in English and Polish, with no problems.
+pub fn bilingual_draft() -> Draft {
+  Draft {
+    situations: [
+      Situation { name: "driving" },
+      Situation { name: "driving/aiming", held_by: "aim" },
+    ],
+    platforms: [
+      with_five_buttons("ps5", ["Cross", "Circle", "L1", "L2", "R2"]),
+      with_five_buttons("xbox", ["A", "B", "LB", "LT", "RT"]),
+    ],
+    script: Script { ..drive_by_draft().script, language: "en" },
+    translations: [Language { name: "pl", translation: polish() }],
+  }
+}
+
+fn with_five_buttons(name: Name, buttons: List<Button>) -> Platform {
+  [fire, _, modifier, aim, accelerate] = buttons else panic("there are five")
+  bindings: List<Binding> = [
+    bind("driving", "accelerate", accelerate, :hold),
+    bind("driving", "aim", aim, :hold),
+    bind("driving/aiming", "fire", fire, :tap, [modifier]),
+  ]
+
+  Platform { name, layout: Layout { buttons, bindings } }
 }
 
 // Every moment of play in `city`, written out by hand.

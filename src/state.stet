@@ -12,6 +12,7 @@ import ./layouts { Layout }
 import ./names { are_distinct, Name, Title }
 import ./prompts { Script, undetermined }
 import ./situations { Situation, Situations }
+import ./translations { Translation }
 
 // The account role of the studio's admin, who counts as a producer of every game.
 pub const admin_role = 1
@@ -44,10 +45,12 @@ pub type State {
   // By game and member.
   pub seats: store.Table<(Text, Text), Role, store.InMemory, SeatIndexes> = store.Table(),
 
-  // The parts of the draft. Layouts are by game and platform.
+  // The parts of the draft. Layouts are by game and platform, and translations by game and
+  // language.
   pub situations: store.Table<Text, Private<Situations>> = store.Table(),
   pub layouts: store.Table<(Text, Text), Private<Layout>> = store.Table(),
   pub scripts: store.Table<Text, Private<Script>> = store.Table(),
+  pub translations: store.Table<(Text, Text), Private<Translation>> = store.Table(),
 
   // The draft's revision, and the revision in which each of its parts was last saved or removed.
   // Only `revise` changes these.
@@ -78,32 +81,48 @@ pub fn State.role(self, game: Str, member: Str, account_role: Int) -> Role? {
 // How many times a game's draft has been edited.
 pub fn State.revision(self, game: Str) -> Int { @revisions.get(game) else 0 }
 
-// What one edit replaces. A layout goes by its platform.
-pub type Part = situations | layout(Name) | script
+// What one edit replaces. A layout goes by its platform, and a translation by its language.
+pub type Part = situations | layout(Name) | script | translation(Name)
 
 const layout_prefix = "layouts/"
+const translation_prefix = "translations/"
 
 fn Part.key(self) -> Text {
   match self {
     :situations => "situations"
     :layout(platform) => "{layout_prefix}{platform}"
     :script => "script"
+    :translation(language) => "{translation_prefix}{language}"
   }
 }
 
 // The revision at which a part last changed, or 0 if it never has.
 fn State.version(self, game: Str, part: Part) -> Int { @last_edits.get((game, part.key())) else 0 }
 
-// `layouts` includes those that have been removed.
-pub data Versions is Json { situations: Int, layouts: Map<Text, Int>, script: Int }
+// `layouts` and `translations` include those that have been removed.
+pub data Versions is Json {
+  situations: Int,
+  layouts: Map<Text, Int>,
+  script: Int,
+  translations: Map<Text, Int>,
+}
 
 pub fn State.versions(self, game: Str) -> Versions {
-  var layouts = Map<Text, Int>()
+  Versions {
+    situations: @version(game, :situations),
+    layouts: @versions_under(game, layout_prefix),
+    script: @version(game, :script),
+    translations: @versions_under(game, translation_prefix),
+  }
+}
+
+fn State.versions_under(self, game: Str, prefix: Str) -> Map<Text, Int> {
+  var versions = Map<Text, Int>()
   for ((_, key), version) in @last_edits.all().under(game).to_list() {
-    if key.strip_prefix(layout_prefix) is some(platform) { layouts[platform] = version }
+    if key.strip_prefix(prefix) is some(name) { versions[name] = version }
   }
 
-  Versions { situations: @version(game, :situations), layouts, script: @version(game, :script) }
+  versions
 }
 
 // Begins an edit of one part, by someone whose copy of it has the version `based_on`, and returns
@@ -168,6 +187,7 @@ pub State is saved_state.Stored {
       situations: _,
       layouts: _,
       scripts: _,
+      translations: _,
       revisions: _,
       last_edits: _,
       releases,
@@ -191,7 +211,7 @@ pub State is saved_state.Stored {
     kept_design = tx.keeps_rule("only a designer changes situations and layouts", by_designer)
     proved require kept_design
 
-    by_writer = all_script_edits(before, after, game => is_by(:writer, before, tx, game))
+    by_writer = all_prompt_edits(before, after, game => is_by(:writer, before, tx, game))
     kept_script = tx.keeps_rule("only a writer changes prompts", by_writer)
     proved require kept_script
 
@@ -248,7 +268,7 @@ fn edits_are_counted(before: State, after: State) -> Bool {
 
   only_rises
     and all_design_edits(before, after, game => is_revised(before, after, game))
-    and all_script_edits(before, after, game => is_revised(before, after, game))
+    and all_prompt_edits(before, after, game => is_revised(before, after, game))
 }
 
 // Each part that changes is marked with the new revision, which takes a successful `revise` of that
@@ -269,6 +289,9 @@ fn edits_are_noted(before: State, after: State) -> Bool {
       before.scripts,
       (game, _, _) => after.is_just_edited(game, :script),
     )
+    and after.translations.all_changes(before.translations, ((game, language), _, _) => {
+      after.is_just_edited(game, :translation(language))
+    })
 }
 
 fn State.is_just_edited(self, game: Str, part: Part) -> Bool {
@@ -295,8 +318,10 @@ fn all_design_edits(before: State, after: State, holds: fn(Text) -> Bool) -> Boo
     and after.layouts.all_changes(before.layouts, ((game, _), _, _) => holds(game))
 }
 
-fn all_script_edits(before: State, after: State, holds: fn(Text) -> Bool) -> Bool {
+// The same for each game whose script or translations it edits.
+fn all_prompt_edits(before: State, after: State, holds: fn(Text) -> Bool) -> Bool {
   after.scripts.all_changes(before.scripts, (game, _, _) => holds(game))
+    and after.translations.all_changes(before.translations, ((game, _), _, _) => holds(game))
 }
 
 // Whether the change is made by someone who had this role in the game, or by its producer.

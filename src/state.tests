@@ -1,7 +1,7 @@
 // These tests break each rule in `State.rules` on purpose. The routes never do, so nothing else
 // would notice if a rule were weakened.
 
-import ./samples { ready_draft }
+import ./samples { polish, ready_draft }
 
 // The game "g", in which each person's id is the name of their role. Its draft is at revision 2,
 // and revision 1 was released.
@@ -43,7 +43,8 @@ test "only a producer changes the team, but anyone may leave it" {
   expect refusal("writer", state => state.seats.remove(("g", "writer"))) == ""
 }
 
-const parts: List<Part> = [:situations, :layout("ps5"), :script]
+// A language may have the same name as a platform.
+const parts: List<Part> = [:situations, :layout("ps5"), :script, :translation("ps5")]
 
 fn save(edit state: State, part: Part) {
   draft = ready_draft()
@@ -51,6 +52,7 @@ fn save(edit state: State, part: Part) {
     :situations => state.situations.put("g", Private("g", draft.situations))
     :layout(name) => state.layouts.put(("g", name), Private("g", draft.platforms[1].layout))
     :script => state.scripts.put("g", Private("g", draft.script))
+    :translation(name) => state.translations.put(("g", name), Private("g", polish()))
   }
 }
 
@@ -65,7 +67,7 @@ test "each part of a draft is changed by its own role, or by a producer" {
     save(edit state, part)
   })
 
-  owner = if part is :script { "writer" } else { "designer" }
+  owner = if part is :script | :translation(_) { "writer" } else { "designer" }
   if member == owner or member == "producer" {
     expect broken == ""
   } else {
@@ -80,7 +82,7 @@ test "each edit makes a new revision" {
 }
 
 test "a part is only changed after its own check for a colleague's edit" {
-  (saved, checked) = (each(parts + [:layout("switch")]), each(parts))
+  (saved, checked) = (each(parts + [:layout("switch"), :translation("pl")]), each(parts))
   broken = refusal("producer", state => {
     revise(edit state, checked)
     save(edit state, saved)

@@ -7,6 +7,7 @@ import ./main
 import ./prompts { Script }
 import ./samples { ready_draft }
 import ./situations { Situation }
+import ./translations { Translation }
 
 pub fn with_server(scene: fn()) {
   scenarios.run(main.main, settings: ["ADMIN_NAME=admin", "ADMIN_PASSWORD=admin password"], scene)
@@ -75,7 +76,25 @@ pub fn Team.save_script(self, based_on: Int, script: Script) -> Reply {
   @writer.put("{@path}/draft/script", body.finish())
 }
 
-// Saves a sample draft, which takes a new game to revision 4.
+pub fn Team.save_translation(
+  self,
+  based_on: Int,
+  language: Str,
+  translation: Translation,
+) -> Reply {
+  body = json.object()
+    .put("based_on", based_on)
+    .put("wording", translation.wording)
+    .put("prompts", translation.prompts)
+    .put("button_names", translation.button_names)
+  @writer.put("{@path}/draft/translations/{language}", body.finish())
+}
+
+pub fn Team.remove_translation(self, based_on: Int, language: Str) -> Reply {
+  @writer.delete("{@path}/draft/translations/{language}?based_on={based_on}")
+}
+
+// Saves a sample draft, which takes a new game to revision 4, and one more for each translation.
 pub fn Team.save_sample(self, draft: Draft = ready_draft()) {
   expect @save_situations(0, draft.situations).status() == 200
   for platform in draft.platforms {
@@ -83,6 +102,9 @@ pub fn Team.save_sample(self, draft: Draft = ready_draft()) {
   }
 
   expect @save_script(0, draft.script).int_at("revision") == 4
+  for language in draft.translations {
+    expect @save_translation(0, language.name, language.translation).status() == 200
+  }
 }
 
 pub fn ready_team(title: Str, draft: Draft = ready_draft()) -> Team {
