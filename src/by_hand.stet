@@ -1,17 +1,16 @@
 // The search for a control that a writer has typed out, which no layout would keep up to date.
 import unicode
-import ./controls { Button }
 import ./prompts { Wording }
 import ./templates { Template, words_outside_braces }
 
 // Whether the text has, outside braces, a verb in any case, white space and one of these buttons,
 // with no letter or digit on either side.
-pub fn names_a_button(text: Template, wording: Wording, buttons: [Button]) -> Bool {
+pub fn names_a_button(text: Template, wording: Wording, buttons: [Text]) -> Bool {
   verbs = [unicode.fold_full(wording.tap), unicode.fold_full(wording.hold)]
   words_outside_braces(text).any(words => verbs.any(verb => has_phrase(words, verb, buttons)))
 }
 
-fn has_phrase(words: Str, folded_verb: Str, buttons: [Button]) -> Bool {
+fn has_phrase(words: Str, folded_verb: Str, buttons: [Text]) -> Bool {
   var is_inside_word = false
   for (at, char) in unicode.char_indices(words) {
     if not is_inside_word and starts_with_phrase(words[at..], folded_verb, buttons) { return true }
@@ -21,7 +20,7 @@ fn has_phrase(words: Str, folded_verb: Str, buttons: [Button]) -> Bool {
   false
 }
 
-fn starts_with_phrase(words: Str, folded_verb: Str, buttons: [Button]) -> Bool {
+fn starts_with_phrase(words: Str, folded_verb: Str, buttons: [Text]) -> Bool {
   rest = after_verb(words, folded_verb) else return false
   (gap, named) = unicode.split_prefix_where(rest, char => char.is_space())
   not gap.is_empty() and buttons.any(button => {

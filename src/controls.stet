@@ -13,6 +13,9 @@ pub type ButtonName = Text
 
 pub type ButtonNames = Map<Button, ButtonName> where it.size <= 64, "must have at most 64 buttons"
 
+// A button that has no other name keeps its own.
+pub fn name_of(button: Button, names: ButtonNames) -> Str { names.get(button) else button }
+
 pub type Press = tap | hold
 
 // A tap or a hold of `button`, while the modifiers are kept down.

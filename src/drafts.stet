@@ -33,17 +33,23 @@ pub type Problem =
   | named_by_hand(BadText)
   | prompt_in_unknown_situation(BadPlace)
   | prompt_for_unknown_platform(BadTarget)
+  | missing_translation(BadText)
+  | stale_translation(BadText)
+  | different_actions(BadText)
+  | duplicate_language(BadLanguage)
 
 pub Problem is Json { tag = :member("kind") }
 
+// Only a translation's problems have a `language`.
 pub data Clashing { platform: Text, first: Binding, second: Binding }
-pub data LookingAlike { platform: Text, first: Control, second: Control }
+pub data LookingAlike { language: Text? = none, platform: Text, first: Control, second: Control }
 pub data BadBinding { platform: Text, binding: Binding }
 pub data BadMention { platform: Text, prompt: Text, action: Text }
 pub data BadHold { platform: Text, situation: Text }
-pub data BadText { prompt: Text }
+pub data BadText { language: Text? = none, prompt: Text }
 pub data BadPlace { prompt: Text, situation: Text }
 pub data BadTarget { prompt: Text, platform: Text }
+pub data BadLanguage { language: Text }
 
 // One platform's prompts, as far as they can be filled in, and that platform's problems.
 pub data Preview { prompts: List<Instruction>, problems: List<Problem> }
@@ -60,7 +66,7 @@ pub fn Draft.preview(self, platform: Platform) -> Preview {
   }
 
   var prompts = List<Instruction>(), problems = layout_problems(@situations, platform)
-  if @script.wording.find_look_alikes(platform.layout.buttons) is some((first, second)) {
+  if @script.wording.find_look_alikes(platform.layout.buttons, Map()) is some((first, second)) {
     problems.push(:look_alike(LookingAlike { platform: platform.name, first, second }))
   }
 
@@ -180,10 +186,56 @@ fn Draft.find_named_by_hand(self) -> List<Problem> {
     .map(prompt => Problem.named_by_hand(BadText { prompt: prompt.id }))
 }
 
+// A translation's problems that belong to no one platform.
+fn Draft.translation_problems(self, language: Language) -> List<Problem> {
+  buttons = @platforms.flat_map(platform => language.every_name_on(platform))
+  var problems = @script.prompts.filter_map(prompt => language.problem_with(prompt, buttons))
+  if language.name == @script.language {
+    problems.push(:duplicate_language(BadLanguage { language: language.name }))
+  }
+
+  problems
+}
+
+// A controller's buttons, under both their own names and their translated ones.
+fn Language.every_name_on(self, platform: Platform) -> List<Text> {
+  names = @translation.names_on(platform.name)
+  platform.layout.buttons.map(button => Text(button))
+    + platform.layout.buttons.filter_map(button => names.get(button))
+}
+
+fn Language.problem_with(self, prompt: Prompt, buttons: [Text]) -> Problem? {
+  bad = BadText { language: @name, prompt: prompt.id }
+  text = @translation.text_for(prompt) catch reason {
+    return match reason {
+      :missing => :missing_translation(bad)
+      :stale => :stale_translation(bad)
+      :different_actions => :different_actions(bad)
+    }
+  }
+
+  if names_a_button(text, @translation.wording, buttons) { :named_by_hand(bad) } else { none }
+}
+
+fn Language.look_alikes_on(self, platform: Platform) -> List<Problem> {
+  names = @translation.names_on(platform.name)
+  (first, second) =
+    @translation.wording.find_look_alikes(platform.layout.buttons, names) else return []
+  [:look_alike(LookingAlike { language: @name, platform: platform.name, first, second })]
+}
+
+// All of one translation's problems.
+pub fn Draft.problems_in(self, language: Language) -> List<Problem> {
+  @translation_problems(language)
+    + @platforms.flat_map(platform => language.look_alikes_on(platform))
+}
+
 pub fn Draft.problems(self) -> List<Problem> {
   claim result.is_empty() == @is_sound()
 
-  @script_problems() + @platforms.flat_map(platform => @preview(platform).problems)
+  @script_problems()
+    + @platforms.flat_map(platform => @preview(platform).problems)
+    + @translations.flat_map(language => @problems_in(language))
 }
 
 // All that a draft needs in order to be released, given that it has a platform.
@@ -204,7 +256,7 @@ pub spec fn Draft.places_every_prompt(self) -> Bool {
 
 pub spec fn Draft.works_on(self, platform: Platform) -> Bool {
   is_playable(@situations, platform.layout)
-    and @script.wording.find_look_alikes(platform.layout.buttons) is none
+    and @script.wording.find_look_alikes(platform.layout.buttons, Map()) is none
     and keep_every_hold(@situations, platform.layout.bindings, @script.prompts_on(platform.name))
     and every prompt in @script.prompts_on(platform.name) {
       prompt.can_be_followed(platform.layout.bindings)

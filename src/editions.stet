@@ -46,6 +46,7 @@ pub fn editions_of(draft: Draft) -> List<Edition>? {
   claim if result is some(editions) { are_editions_of(editions, draft) }
 
   if not draft.script_problems().is_empty() { return none }
+  if not draft.translations.all(language => draft.problems_in(language).is_empty()) { return none }
 
   var editions = List<Edition>()
   for platform in draft.platforms { editions.push(try edition_of(draft, platform)) }

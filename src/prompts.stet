@@ -1,7 +1,7 @@
 // The writers' prompts, and how a platform's controls are filled in.
 import json { Json }
 import unicode
-import ./controls { Button, Control, Press }
+import ./controls { Button, ButtonNames, Control, name_of, Press }
 import ./layouts { Binding }
 import ./names { are_distinct, is_line, look_of, Name }
 import ./situations { is_within, lies_in, SituationName }
@@ -35,25 +35,30 @@ fn look_different(a: Str, b: Str) -> Bool { unicode.name_key(a) != unicode.name_
 pub fn english() -> Wording { Wording { tap: "Press", hold: "Hold" } }
 
 // A control in words, such as "Hold LB + Press A".
-pub fn Wording.describe(self, control: Control) -> Text {
-  claim result == in_words(self, control)
+pub fn Wording.describe(self, control: Control, names: ButtonNames) -> Text {
+  claim result == in_words(self, control, names)
 
   verb = match control.press {
     :tap => @tap
     :hold => @hold
   }
 
-  control.modifiers.map(modifier => "{@hold} {modifier} + ").join("") + "{verb} {control.button}"
+  control.modifiers.map(modifier => "{@hold} {name_of(modifier, names)} + ").join("")
+    + "{verb} {name_of(control.button, names)}"
 }
 
 // The first two taps or holds of these buttons that would read the same in a prompt. They'd be one
 // input to a player, and two to the search for clashes.
-pub fn Wording.find_look_alikes(self, buttons: [Button]) -> (Control, Control)? {
+pub fn Wording.find_look_alikes(
+  self,
+  buttons: [Button],
+  names: ButtonNames,
+) -> (Control, Control)? {
   var by_look = Map<Text, Control>()
   for button in buttons {
     for press in Press.all {
       control = Control { button, press }
-      look = look_of(@describe(control))
+      look = look_of(@describe(control, names))
       if by_look.get(look) is some(earlier) { return (earlier, control) }
       by_look[look] = control
     }
@@ -104,7 +109,7 @@ pub fn Prompt.instruction(self, bindings: [Binding], wording: Wording) -> Instru
     controls.push(Mention { action, control: binding.control })
   }
 
-  text = templates.fill(@text, controls.map(mention => wording.describe(mention.control)))
+  text = templates.fill(@text, controls.map(mention => wording.describe(mention.control, Map())))
   Instruction { id: @id, situation: @situation, text, controls }
 }
 
@@ -166,19 +171,24 @@ pub spec fn Instruction.renders(self, prompt: Prompt, wording: Wording) -> Bool 
     and @situation == prompt.situation
     and @controls.map(mention => mention.action) == named_in(prompt.text)
     and @text
-      == filled_in(prompt.text, @controls.map(mention => in_words(wording, mention.control)))
+      == filled_in(prompt.text, @controls.map(mention => in_words(wording, mention.control, Map())))
 }
 
 // Each modifier to hold, and then the button with the verb for its press.
-spec fn in_words(wording: Wording, control: Control) -> List<u8> {
+pub spec fn in_words(wording: Wording, control: Control, names: ButtonNames) -> List<u8> {
   hold = wording.hold + " "
   verb = if control.press is :hold { hold } else { wording.tap + " " }
-  last = verb + control.button
+  last = verb + called(control.button, names)
   match control.modifiers {
     [] => last
-    [only] => hold + only + " + " + last
-    [first, second, ..] => hold + first + " + " + hold + second + " + " + last
+    [only] => hold + called(only, names) + " + " + last
+    [first, second, ..] =>
+      hold + called(first, names) + " + " + hold + called(second, names) + " + " + last
   }
+}
+
+spec fn called(button: Button, names: ButtonNames) -> List<u8> {
+  if names.has(button) { names[button] } else { button }
 }
 
 // Each control that it names is bound to that action, in its situation or one around it.

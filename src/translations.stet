@@ -2,8 +2,8 @@
 import json { Json }
 import ./controls { ButtonNames }
 import ./names { are_distinct, Name }
-import ./prompts { Wording }
-import ./templates { Template }
+import ./prompts { Prompt, Wording }
+import ./templates { actions_in, Template }
 
 // `source` is the script's text as the translator saw it.
 pub data TranslatedPrompt is Json { id: Name, source: Template, text: Template }
@@ -20,4 +20,23 @@ pub data Translation is Json {
   wording: Wording,
   prompts: TranslatedPrompts,
   button_names: NamesByPlatform = Map(),
+}
+
+pub fn Translation.names_on(self, platform: Name) -> ButtonNames {
+  @button_names.get(platform) else Map()
+}
+
+// Why a translation has no text for one of the script's prompts.
+pub type Untranslated = missing | stale | different_actions
+
+pub fn Translation.text_for(self, prompt: Prompt) -> Template {
+  found = @prompts.first_where(entry => entry.id == prompt.id) else fail Untranslated.missing
+  if found.source != prompt.text { fail Untranslated.stale }
+  if not name_same_actions(found.text, prompt.text) { fail Untranslated.different_actions }
+  found.text
+}
+
+fn name_same_actions(a: Template, b: Template) -> Bool {
+  (ours, theirs) = (actions_in(a), actions_in(b))
+  ours.all(action => theirs.has(action)) and theirs.all(action => ours.has(action))
 }
