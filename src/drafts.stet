@@ -9,7 +9,7 @@ import ./layouts { Binding, find_clashes, is_unambiguous, Layout }
 import ./names { Name }
 import ./prompts { Instruction, Prompt, Script, Wording }
 import ./situations { declares, is_declared, Situations }
-import ./translations { Translation }
+import ./translations { Translation, Untranslated }
 
 pub data Platform { name: Name, layout: Layout }
 pub data Language { name: Name, translation: Translation }
@@ -95,6 +95,31 @@ pub fn Draft.preview(self, platform: Platform) -> Preview {
   }
 
   Preview { prompts, problems: problems + hold_problems(@situations, platform, wanted) }
+}
+
+// What a writer sees of one platform in one language, with the problems that hold on every platform
+// too. It's none if the draft lacks that language.
+pub fn Draft.preview_in(self, platform: Platform, name: Name) -> Preview? {
+  found = @translations.first_where(language => language.name == name)
+  if found is none and name != @script.language { return none }
+
+  var preview = @preview(platform)
+  preview.problems = @script_problems() + preview.problems
+  language = found else return preview
+  preview.problems += @translation_problems(language) + language.look_alikes_on(platform)
+  if name == @script.language { return preview }
+
+  names = language.translation.names_on(platform.name)
+  prompts = @script.prompts.filter_map(prompt => {
+    original = try preview.prompts.first_where(filled => filled.id == prompt.id)
+    rewording = language.translation.reword(prompt, original, names) catch Untranslated(_) {
+      return none
+    }
+
+    rewording.applied_to(original)
+  })
+
+  Preview { ..preview, prompts }
 }
 
 fn hold_problems(all: Situations, platform: Platform, prompts: [Prompt]) -> List<Problem> {

@@ -30,21 +30,27 @@ data PreviewResponse is Json {
   problems: List<Problem>,
 }
 
+// An empty `language` is a badly spelled one.
+pub data InLanguage { language: Name? }
+pub InLanguage is http.Query { null_is_none = false }
+
 fn show_preview(
   caller: SignedIn<Text>,
   request: Request,
   game: Str,
   platform: Name,
+  wanted: InLanguage,
 ) -> PreviewResponse {
   database.read(request, state => {
     draft = access.viewer_for(state, caller, game, :see_draft).draft(state)
-    preview =
-      draft.preview(error.found(draft.platforms.first_where(known => known.name == platform)))
+    shown = error.found(draft.platforms.first_where(known => known.name == platform))
+    language = wanted.language else draft.script.language
+    preview = error.found(draft.preview_in(shown, language))
     PreviewResponse {
       revision: state.revision(game),
-      language: draft.script.language,
+      language,
       prompts: preview.prompts,
-      problems: draft.script_problems() + preview.problems,
+      problems: preview.problems,
     }
   })
 }

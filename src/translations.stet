@@ -2,7 +2,7 @@
 import json { Json }
 import ./controls { ButtonNames }
 import ./names { are_distinct, Name }
-import ./prompts { Prompt, Wording }
+import ./prompts { Instruction, Prompt, Wording }
 import ./templates { actions_in, Template }
 
 // `source` is the script's text as the translator saw it.
@@ -39,4 +39,30 @@ pub fn Translation.text_for(self, prompt: Prompt) -> Template {
 fn name_same_actions(a: Template, b: Template) -> Bool {
   (ours, theirs) = (actions_in(a), actions_in(b))
   ours.all(action => theirs.has(action)) and theirs.all(action => ours.has(action))
+}
+
+// All that a language changes in a filled-in prompt. It has no controls of its own: `order` has the
+// position, among the original's, of each one that its text names.
+pub data Rewording { text: Text, order: List<Size> }
+
+// `original` is the prompt as it's filled in for one platform, and `names` are that platform's.
+pub fn Translation.reword(
+  self,
+  prompt: Prompt,
+  original: Instruction,
+  names: ButtonNames,
+) -> Rewording {
+  template = @text_for(prompt)
+  order = actions_in(template).map(action => position_of(action, original))
+  phrases = order.map(at => @wording.describe(original.controls[at].control, names))
+  Rewording { text: templates.fill(template, phrases), order }
+}
+
+fn position_of(action: Str, original: Instruction) -> Size {
+  original.controls.find_where(mention => mention.action == action)
+    else panic("both texts name the same actions")
+}
+
+pub fn Rewording.applied_to(self, original: Instruction) -> Instruction {
+  Instruction { ..original, text: @text, controls: @order.map(at => original.controls[at]) }
 }

@@ -1,16 +1,22 @@
 // Each of these scenes starts from the sample in English and Polish, at revision 5.
-import server/scenarios
+import server/scenarios { Reply }
 import ./controls { Control }
 import ./drafts { Draft }
 import ./samples { bilingual_draft, bind }
-import ./studio { ready_team, with_server }
+import ./studio { ready_team, Team, with_server }
 
-// Saves the draft, and expects just these problems. It's only released if there are none.
+fn preview(team: Team, query: Str) -> Reply {
+  team.writer.get("{team.path}/draft/previews/{query}")
+}
+
+// Saves the draft, and expects just these problems, in its report and in the PS5's Polish preview.
+// It's only released if there are none.
 fn expect_problems(draft: Draft, problems: [Text]) {
   with_server(() => {
     team = ready_team("kurier", draft)
     listed = "[{problems.join(",")}]"
     expect team.writer.get("{team.path}/draft/problems").json_at("problems") == listed
+    expect preview(team, "ps5?language=pl").json_at("problems") == listed
 
     reply = team.release(5)
     if problems.is_empty() {
@@ -108,13 +114,88 @@ test "buttons that read the same in Polish are reported under the layout's names
 test "a problem with a binding isn't repeated for each language" with scenarios {
   var draft = bilingual_draft()
   draft.platforms[0].layout.bindings[2] = bind("driving/aiming", "fire", "L2")
-  expect_problems(draft, [
-    `{"kind":"breaks_hold","platform":"ps5","prompt":"drive_by","action":"fire"}`,
-  ])
+  problem = `{"kind":"breaks_hold","platform":"ps5","prompt":"drive_by","action":"fire"}`
+  if each(true, false) { return expect_problems(draft, [problem]) }
+
+  with_server(() => {
+    expect preview(ready_team("kurier", draft), "ps5?language=en").json_at("problems")
+      == "[{problem}]"
+  })
 }
 
 test "a translation can't be in the script's own language" with scenarios {
   var draft = bilingual_draft()
   draft.script.language = "pl"
   expect_problems(draft, [`{"kind":"duplicate_language","language":"pl"}`])
+}
+
+const english_on_ps5 = "Hold R2 to keep up. Hold L1 + Press Cross to shoot."
+
+const polish_on_ps5 =
+  "Przytrzymaj L1 + Naciśnij Krzyżyk, aby strzelić. Przytrzymaj R2, aby nadążyć."
+
+const polish_on_xbox = "Przytrzymaj LB + Naciśnij A, aby strzelić. Przytrzymaj RT, aby nadążyć."
+
+// A preview's or an edition's language, and its first prompt.
+fn words_of(reply: Reply) -> (Text, Text) {
+  (reply.text_at("language"), reply.text_at("prompts.0.text"))
+}
+
+// `route` is the path of the sample's previews or editions, up to the platform.
+fn expect_both_languages(client: scenarios.TestClient, route: Str) {
+  polish = client.get("{route}/ps5?language=pl")
+  expect words_of(polish) == ("pl", polish_on_ps5)
+  expect polish.text_at("prompts.0.controls.0.action") == "fire"
+  expect polish.text_at("prompts.0.controls.0.control.button") == "Cross"
+  expect polish.text_at("prompts.0.controls.1.action") == "accelerate"
+  expect words_of(client.get("{route}/xbox?language=pl")) == ("pl", polish_on_xbox)
+
+  for query in ["", "?language=en"] {
+    expect words_of(client.get("{route}/ps5{query}")) == ("en", english_on_ps5)
+  }
+
+  for query in ["ps5?language=PL", "ps5?language=", "wii?language=PL"] {
+    expect client.get("{route}/{query}").status() == 400
+  }
+}
+
+test "a preview is in any language that the draft has" with scenarios {
+  with_server(() => {
+    team = ready_team("kurier", bilingual_draft())
+    expect_both_languages(team.writer, "{team.path}/draft/previews")
+    expect preview(team, "ps5?language=de").status() == 404
+  })
+}
+
+test "a preview leaves out untranslated prompts, and other languages' problems" with scenarios {
+  with_server(() => {
+    draft = each(with_script_rewritten(), with_polish(`{fire}`))
+    team = ready_team("kurier", draft)
+    expect preview(team, "ps5?language=pl").json_at("prompts") == "[]"
+
+    english = preview(team, "ps5?language=en")
+    expect english.int_at("prompts.size") == draft.script.prompts.size
+    expect english.json_at("problems") == "[]"
+  })
+}
+
+test "it keeps a prompt that names a button, and has only its own platform's look-alike"
+    with scenarios {
+  with_server(() => {
+    draft = with_polish(`{fire}! {accelerate}! {fire}! Naciśnij B!`)
+    team = ready_team("kurier", with_names(draft, `{"ps5":{"Cross":"R2"},"xbox":{"LB":"Lewy"}}`))
+    xbox = preview(team, "xbox?language=pl")
+    expect xbox.json_at("problems") == "[{in_polish("named_by_hand")}]"
+    expect xbox.int_at("prompts.0.controls.size") == 3
+    expect xbox.text_at("prompts.0.text").ends_with("Przytrzymaj Lewy + Naciśnij A! Naciśnij B!")
+  })
+}
+
+test "a preview in the script's language has the script's own text" with scenarios {
+  with_server(() => {
+    var draft = bilingual_draft()
+    draft.script.language = "pl"
+    expect words_of(preview(ready_team("kurier", draft), "ps5?language=pl"))
+      == ("pl", english_on_ps5)
+  })
 }
