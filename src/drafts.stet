@@ -22,6 +22,11 @@ pub data Draft {
   translations: List<Language> = [],
 }
 
+// The script's language, and then each translation's.
+pub fn Draft.languages(self) -> List<Name> {
+  [@script.language] + @translations.map(language => language.name)
+}
+
 pub type Problem =
   | clash(Clashing)
   | look_alike(LookingAlike)

@@ -1,15 +1,16 @@
 // What a game build gets: one platform's layout, with the prompts that were filled in from it.
 import server/store
 import ./controls { Button, sets_off }
-import ./drafts { covers, Draft, is_playable, Platform }
+import ./drafts { covers, Draft, is_playable, Language, Platform }
 import ./holds { can_be_held_through, input_during, is_held_in }
 import ./layouts { Binding, fires, Input, is_read_as, is_unambiguous, Layout }
 import ./prompts { binds, Instruction, Mention, Script, undetermined }
 import ./situations { declares, is_active, is_possible, Situation }
+import ./translations { Rewording }
 import ./names { Name }
 
 // Only `edition_of` makes one, and nothing can edit one. It keeps the finished text, so that a
-// later version of this service can't reword what was released.
+// later version of this service can't reword what was released. `prompts` are in `language`.
 pub type Edition {
   pub readonly platform: Text,
   pub readonly situations: List<Situation>,
@@ -17,9 +18,21 @@ pub type Edition {
   pub readonly bindings: List<Binding>,
   pub readonly prompts: List<Instruction>,
   pub readonly language: Name = undetermined,
+  pub readonly translations: List<Translated> = [],
 }
 
 pub Edition is store.Row
+
+// Another language's words for each of an edition's prompts, in order.
+pub data Translated { language: Name, prompts: List<Rewording> }
+
+// The edition in just this language, or in just the script's if it lacks that.
+pub fn Edition.in_language(take self, wanted: Name?) -> Edition {
+  found = @translations.first_where(translated => translated.language == wanted)
+    else return Edition { ..self, translations: [] }
+  prompts = List.filled_by(@prompts.size, at => found.prompts[at].applied_to(@prompts[at]))
+  Edition { ..self, prompts, language: found.language, translations: [] }
+}
 
 // A draft and its editions. Those are built ahead of the change that saves them, which compares
 // this draft with the one that's stored by then.
@@ -61,6 +74,9 @@ fn edition_of(draft: Draft, platform: Platform) -> Edition? {
   preview = draft.preview(platform)
   if not preview.problems.is_empty() { return none }
 
+  translations = draft.translations.map(
+    language => translated_into(language, draft.script, platform, preview.prompts)
+  )
   Edition {
     platform: platform.name,
     situations: draft.situations,
@@ -68,7 +84,28 @@ fn edition_of(draft: Draft, platform: Platform) -> Edition? {
     bindings: platform.layout.bindings,
     prompts: preview.prompts,
     language: draft.script.language,
+    translations,
   }
+}
+
+// `originals` are all of the script's prompts for the platform, filled in.
+fn translated_into(
+  language: Language,
+  script: Script,
+  platform: Platform,
+  originals: [Instruction],
+) -> Translated {
+  names = language.translation.names_on(platform.name)
+  var prompts = List<Rewording>()
+  for at, prompt in script.prompts.filter(prompt => prompt.is_for(platform.name)) {
+    rewording = language.translation.reword(prompt, originals[at], names) catch _ {
+      panic("a translation with no problems has every prompt")
+    }
+
+    prompts.push(rewording)
+  }
+
+  Translated { language: language.name, prompts }
 }
 
 pub spec fn are_editions_of(editions: [Edition], draft: Draft) -> Bool {

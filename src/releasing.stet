@@ -10,6 +10,7 @@ import ./editions { Candidate }
 import ./layouts { Binding }
 import ./names { Name, Title }
 import ./prompts { Instruction }
+import ./reviewing { InLanguage }
 import ./situations { Situation }
 import ./state { database, Release, State }
 
@@ -73,7 +74,7 @@ fn release(caller: SignedIn<Text>, request: Request, game: Str, new: NewRelease)
       label: new.label,
       released_at: tx.now,
       platforms: editions.map(edition => edition.platform),
-      languages: [candidate.draft.script.language],
+      languages: candidate.draft.languages(),
     }
 
     state.releases.insert((game, revision), Private(game, made))
@@ -123,14 +124,20 @@ pub proof fn an_edition_reads_back(sent: EditionResponse) {
   claim json.try_decode<EditionResponse>(json.encode(sent)) == sent
 }
 
-fn pinned_edition(state: State, viewer: Viewer, platform: Str, revision: Int) -> EditionResponse {
+fn pinned_edition(
+  state: State,
+  viewer: Viewer,
+  platform: Str,
+  revision: Int,
+  language: Name?,
+) -> EditionResponse {
   spec game = viewer.game_id()
   claim succeeds == (viewer.sees(platform) and state.has_edition(game, platform, revision))
   claim if succeeds {
     result.revision == revision and result.is_stored(state, game, platform)
   }
 
-  edition = viewer.edition(state, platform, revision)
+  edition = viewer.edition(state, platform, revision).in_language(language)
   EditionResponse {
     revision,
     platform: edition.platform,
@@ -144,7 +151,7 @@ fn pinned_edition(state: State, viewer: Viewer, platform: Str, revision: Int) ->
 
 // A platform that's dropped from the draft keeps its last edition, since its builds are still
 // played.
-fn live_edition(state: State, viewer: Viewer, platform: Str) -> EditionResponse {
+fn live_edition(state: State, viewer: Viewer, platform: Str, language: Name?) -> EditionResponse {
   spec game = viewer.game_id()
   claim if succeeds {
     viewer.sees(platform) and result.is_stored(state, game, platform)
@@ -158,7 +165,7 @@ fn live_edition(state: State, viewer: Viewer, platform: Str) -> EditionResponse 
 
   newest = state.editions.all().under((viewer.game_id(), platform)).reversed().limit(1).keys()
   (_, _, revision) = error.found(newest.first())
-  pinned_edition(state, viewer, platform, revision)
+  pinned_edition(state, viewer, platform, revision, language)
 }
 
 fn show_edition(
@@ -167,10 +174,12 @@ fn show_edition(
   game: Str,
   revision: Int,
   platform: Name,
+  wanted: InLanguage,
 ) -> EditionResponse {
   accounts = database.members()
   database.read(request, state => {
-    pinned_edition(state, access.fetcher_for(state, accounts, caller, game), platform, revision)
+    viewer = access.fetcher_for(state, accounts, caller, game)
+    pinned_edition(state, viewer, platform, revision, wanted.language)
   })
 }
 
@@ -179,9 +188,11 @@ fn show_live_edition(
   request: Request,
   game: Str,
   platform: Name,
+  wanted: InLanguage,
 ) -> EditionResponse {
   accounts = database.members()
   database.read(request, state => {
-    live_edition(state, access.fetcher_for(state, accounts, caller, game), platform)
+    viewer = access.fetcher_for(state, accounts, caller, game)
+    live_edition(state, viewer, platform, wanted.language)
   })
 }

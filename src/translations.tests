@@ -1,8 +1,8 @@
 // Each of these scenes starts from the sample in English and Polish, at revision 5.
-import server/scenarios { Reply }
+import server/scenarios { kill, Reply, start, TestClient }
 import ./controls { Control }
 import ./drafts { Draft }
-import ./samples { bilingual_draft, bind }
+import ./samples { bilingual_draft, bind, polish }
 import ./studio { ready_team, Team, with_server }
 
 fn preview(team: Team, query: Str) -> Reply {
@@ -142,12 +142,12 @@ fn words_of(reply: Reply) -> (Text, Text) {
 }
 
 // `route` is the path of the sample's previews or editions, up to the platform.
-fn expect_both_languages(client: scenarios.TestClient, route: Str) {
-  polish = client.get("{route}/ps5?language=pl")
-  expect words_of(polish) == ("pl", polish_on_ps5)
-  expect polish.text_at("prompts.0.controls.0.action") == "fire"
-  expect polish.text_at("prompts.0.controls.0.control.button") == "Cross"
-  expect polish.text_at("prompts.0.controls.1.action") == "accelerate"
+fn expect_both_languages(client: TestClient, route: Str) {
+  ps5 = client.get("{route}/ps5?language=pl")
+  expect words_of(ps5) == ("pl", polish_on_ps5)
+  expect ps5.text_at("prompts.0.controls.0.action") == "fire"
+  expect ps5.text_at("prompts.0.controls.0.control.button") == "Cross"
+  expect ps5.text_at("prompts.0.controls.1.action") == "accelerate"
   expect words_of(client.get("{route}/xbox?language=pl")) == ("pl", polish_on_xbox)
 
   for query in ["", "?language=en"] {
@@ -197,5 +197,68 @@ test "a preview in the script's language has the script's own text" with scenari
     draft.script.language = "pl"
     expect words_of(preview(ready_team("kurier", draft), "ps5?language=pl"))
       == ("pl", english_on_ps5)
+  })
+}
+
+test "one release has every language, which a key reads on its own platforms" with scenarios {
+  with_server(() => {
+    team = ready_team("kurier", bilingual_draft())
+    expect team.release(5).json_at("languages") == `["en","pl"]`
+
+    (retail, _) = team.new_build("retail", ["ps5"])
+    expect retail.get("{team.path}/releases").json_at("releases.0.languages") == `["en","pl"]`
+    for route in ["{team.path}/editions", "{team.path}/releases/5/editions"] {
+      expect_both_languages(team.support, route)
+      (english, translated) =
+        (retail.get("{route}/ps5?language=de"), retail.get("{route}/ps5?language=pl"))
+      expect words_of(english) == ("en", english_on_ps5)
+      expect words_of(translated) == ("pl", polish_on_ps5)
+      for field in ["situations", "buttons", "bindings"] {
+        expect translated.json_at(field) == english.json_at(field)
+      }
+
+      hidden = retail.get("{route}/xbox?language=pl")
+      expect hidden.status() == 404 and hidden.body == retail.get("{route}/wii?language=pl").body
+    }
+  })
+}
+
+test "a release lists the script's language, and then the others in byte order" with scenarios {
+  with_server(() => {
+    team = ready_team("kurier", bilingual_draft())
+    for language in ["pt_pt", "pt-br", "de", "pt0", "pt"] {
+      expect team.save_translation(0, language, polish()).status() == 200
+    }
+
+    expect team.release(10).json_at("languages") == `["en","de","pl","pt","pt-br","pt0","pt_pt"]`
+  })
+}
+
+test "a changed binding needs no translator, and a dropped language stays in its releases"
+    with scenarios {
+  with_server(() => {
+    team = ready_team("kurier", bilingual_draft())
+    live = "{team.path}/editions/ps5?language=pl"
+    expect team.release(5).status() == 201
+
+    var layout = copy bilingual_draft().platforms[0].layout
+    layout.bindings[2] = bind("driving/aiming", "fire", "Circle")
+    expect team.save_layout(2, "ps5", layout).status() == 200
+    expect words_of(team.support.get(live)) == ("pl", polish_on_ps5)
+    expect team.release(6).status() == 201
+    expect words_of(team.support.get(live))
+      == ("pl", "Naciśnij Kółko, aby strzelić. Przytrzymaj R2, aby nadążyć.")
+
+    expect team.remove_translation(5, "pl").status() == 200
+    expect team.release(7).json_at("languages") == `["en"]`
+    if each(false, true) {
+      kill()
+      start([])
+    }
+
+    newest = team.support.get(live)
+    expect newest.int_at("revision") == 7 and newest.text_at("language") == "en"
+    expect words_of(team.support.get("{team.path}/releases/5/editions/ps5?language=pl"))
+      == ("pl", polish_on_ps5)
   })
 }
