@@ -18,7 +18,8 @@ pub type Edition {
   pub readonly bindings: List<Binding>,
   pub readonly prompts: List<Instruction>,
   pub readonly language: Name = undetermined,
-  pub readonly translations: List<Translated> = [],
+  // These are frozen so that a fetch doesn't copy every language.
+  pub readonly translations: List<Frozen<Translated>> = [],
 }
 
 pub Edition is store.Row
@@ -36,33 +37,59 @@ pub fn Edition.in_language(take self, wanted: Name?) -> Edition {
 
 // A draft and its editions. Those are built ahead of the change that saves them, which compares
 // this draft with the one that's stored by then.
-pub type Candidate { pub readonly draft: Draft, built: List<Edition>? }
-  claim (@built is not none) == @draft.is_sound()
+pub type Candidate {
+  pub readonly draft: Draft,
+  pub readonly is_too_large: Bool = false,
+  built: List<Edition>?,
+}
+  claim (@built is not none) == (@draft.is_sound() and not @is_too_large)
+  claim if @draft.translations.is_empty() { not @is_too_large }
   claim if @built is some(editions) { are_editions_of(editions, @draft) }
 
 pub fn Candidate.new(take draft: Draft) -> Candidate {
   claim result.draft == draft
 
-  Candidate { built: editions_of(draft), draft }
+  built = editions_of(draft) catch TooLarge(_) {
+    return Candidate { draft, is_too_large: true, built: none }
+  }
+
+  Candidate { draft, built }
 }
 
 pub fn Candidate.editions(self) -> read List<Edition>? {
-  claim (result is not none) == @draft.is_sound()
+  claim (result is not none) == (@draft.is_sound() and not @is_too_large)
   claim if result is some(editions) { are_editions_of(editions, @draft) }
 
   @built
 }
 
+// The store's `max_change_bytes`, which is the most that it saves in one change.
+const max_release_bytes = 64 << 20
+
+// The translated texts alone are more than the store would save. Building the rest of them could
+// take more memory than a request has.
+pub data TooLarge {}
+
 // An edition for each of the draft's platforms, or none if the draft has any problem.
 pub fn editions_of(draft: Draft) -> List<Edition>? {
-  claim (result is not none) == draft.is_sound()
-  claim if result is some(editions) { are_editions_of(editions, draft) }
+  claim if draft.translations.is_empty() { succeeds }
+  claim if succeeds { (result is not none) == draft.is_sound() }
+  claim if succeeds and result is some(editions) { are_editions_of(editions, draft) }
 
   if not draft.script_problems().is_empty() { return none }
   if not draft.translations.all(language => draft.problems_in(language).is_empty()) { return none }
 
-  var editions = List<Edition>()
-  for platform in draft.platforms { editions.push(try edition_of(draft, platform)) }
+  var editions = List<Edition>(), translated_bytes = 0
+  for platform in draft.platforms {
+    edition = try edition_of(draft, platform)
+    for translated in edition.translations {
+      translated_bytes += translated.prompts.sum(prompt => prompt.text.size)
+      if translated_bytes > max_release_bytes { fail TooLarge {} }
+    }
+
+    editions.push(edition)
+  }
+
   editions
 }
 
@@ -75,7 +102,7 @@ fn edition_of(draft: Draft, platform: Platform) -> Edition? {
   if not preview.problems.is_empty() { return none }
 
   translations = draft.translations.map(
-    language => translated_into(language, draft.script, platform, preview.prompts)
+    language => Frozen.of(translated_into(language, draft.script, platform, preview.prompts))
   )
   Edition {
     platform: platform.name,
