@@ -12,6 +12,7 @@ import ./prompts { Prompt, Script, Wording }
 import ./samples { bind, fired, play, Verb }
 import ./situations { Situation, SituationName }
 import ./templates { Template }
+import ./translations { TranslatedPrompt, Translation }
 
 // Each parent comes before what's nested in it. "car_boat" only begins like "car".
 table Place | path: SituationName | parent: Text? {
@@ -226,6 +227,82 @@ test "a draft is released just when it plays well, and then a player can go by i
 
   editions = editions_of(world.draft(bindings, script)) else panic("a sound draft was refused")
   for at, pad in Pad.all { world.follow_every_prompt(editions[at], pad, script) }
+}
+
+// On the PS5, a translator gives each button the next one's name, which is the easiest way to
+// mislead a player. They also put each prompt's actions in reverse, and list the prompts that way.
+fn Key.translated(self) -> Button { Key.all[(Int(self) + 1) % Key.all.size].shown }
+
+fn into_polish(script: [DrawnPrompt]) -> Translation {
+  entries = List.filled_by(script.size, at => {
+    (source, turned) =
+      (script[at].prompt(at), DrawnPrompt { ..script[at], verbs: script[at].verbs.reversed() })
+    TranslatedPrompt { id: source.id, source: source.text, text: turned.prompt(at).text }
+  })
+
+  names: controls.ButtonNames =
+    Map.of(Key.all, key => (Button(key.shown), controls.ButtonName(key.translated())))
+  Translation {
+    wording: Wording { tap: Language.polish.tap, hold: Language.polish.hold },
+    prompts: entries.reversed(),
+    button_names: Map.of_pairs([(Name("ps5"), names)]),
+  }
+}
+
+// What a Polish player does for a control that they've read.
+fn as_understood(seen: Control, pad: Pad) -> Control {
+  if pad is :xbox { return seen }
+
+  meant = Map.of(Key.all, key => (key.translated(), Button(key.shown)))
+  Control {
+    button: meant[seen.button],
+    press: seen.press,
+    modifiers: seen.modifiers.map(name => meant[name]),
+  }
+}
+
+test "a player can go by a translation's words, too" (
+  groups: [Group?; 5],
+  drawn: [DrawnBinding; 12],
+  drawn_prompts: DrawnPrompts,
+) {
+  world = World { groups, forgotten: none, missing: none, language: :english }
+  var bindings = List<DrawnBinding>(), script = List<DrawnPrompt>()
+  for binding in drawn {
+    if world.plays_well(bindings + [binding]) { bindings.push(binding) }
+  }
+
+  for_bindings = bindings.map(bound => DrawnPrompt {
+    place: bound.place,
+    verbs: Verb.all,
+    pads: [bound.pad, none],
+  })
+
+  for prompt in drawn_prompts + for_bindings {
+    verbs =
+      prompt.verbs.filter(verb => world.can_obey(DrawnPrompt { ..prompt, verbs: [verb] }, bindings))
+    if not verbs.is_empty() { script.push(DrawnPrompt { ..prompt, verbs }) }
+  }
+
+  var draft = world.draft(bindings, script)
+  draft.translations.push(drafts.Language { name: "pl", translation: into_polish(script) })
+  editions = editions_of(draft) else panic("a sound draft was refused")
+  for pad in Pad.all {
+    edition = editions[Int(pad)].in_language("pl")
+    expect draft.preview_in(draft.platforms[Int(pad)], "pl")?.prompts == edition.prompts
+
+    wanted = script.filter(prompt => prompt.is_on(pad))
+    expect edition.prompts.size == wanted.size
+    for at, shown in edition.prompts {
+      inputs = World { ..world, language: :polish }.read(shown.text, pad)
+        .map(seen => as_understood(seen, pad))
+      expect inputs == shown.controls.map(mention => mention.control)
+      for active in world.moments().filter(active => active.has(wanted[at].place.path)) {
+        expect inputs.map(input => play(edition.bindings, active, input).keys().join(" and "))
+          == wanted[at].verbs.reversed().map(verb => Text(verb.name))
+      }
+    }
+  }
 }
 
 // A game on the PS5 alone, in which a place may be held by an action.

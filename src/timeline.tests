@@ -2,14 +2,16 @@
 // serves with a model that keeps every revision of the draft.
 import json
 import server/scenarios { Reply, TestClient, power_loss, start }
-import ./drafts { Draft, Platform }
+import ./drafts { Draft, Language, Platform }
 import ./editions { editions_of }
 import ./layouts { Layout }
 import ./names { Name }
-import ./prompts { Prompt, Script, Wording }
+import ./prompts { Instruction, Prompt, Script, Wording }
 import ./samples { bind, city, ready_draft }
 import ./situations { Situation, Situations }
 import ./studio { ready_team, Team, with_server }
+import ./translations { TranslatedPrompt, Translation }
+import ./templates
 
 // One name begins with the other, so that their stored rows lie side by side.
 table Pad | platform: Name {
@@ -18,9 +20,21 @@ table Pad | platform: Name {
   xbox    | "xbox"
 }
 
+table Tongue | code: Name {
+  portuguese | "pt"
+  brazilian  | "pt-br"
+}
+
 type Key = a | b | c
-type Part = situations | layout(Pad) | script
-type Edit = situations(Key) | layout(Pad, Key) | remove(Pad) | script(Key)
+type Part = situations | layout(Pad) | script | translation(Tongue)
+
+type Edit =
+  | situations(Key)
+  | layout(Pad, Key)
+  | remove(Pad)
+  | script(Key)
+  | translate(Tongue, Key)
+  | untranslate(Tongue)
 
 // How far the revision that's sent is behind the draft's.
 type Age = Int where 0 <= it <= 3
@@ -43,8 +57,37 @@ fn situations_with(key: Key) -> Situations { city + [Situation { name: key.name 
 
 fn script_with(key: Key) -> Script {
   Script {
+    language: key.name,
     wording: Wording { tap: "Tap {key.name}", hold: "Keep down" },
     prompts: [Prompt { id: key.name, situation: "driving/aiming", text: `Now {fire}` }],
+  }
+}
+
+// It covers each of `script_with`'s prompts, but not the sample's. With `c`, it's stale.
+fn translation_with(tongue: Tongue, key: Key) -> Translation {
+  source: templates.Template = if key is :c { `Then {fire}` } else { `Now {fire}` }
+  names = "\{\"ps5\":\{\"a\":\"{tongue.code} {key.name}\"}}"
+  Translation {
+    wording: Wording { tap: "Toque {tongue.code} {key.name}", hold: "Segure" },
+    prompts: Key.all.map(id => TranslatedPrompt { id: id.name, source, text: `{fire}, {fire}` }),
+    button_names: json.try_decode<translations.NamesByPlatform>(names) else panic("they're valid"),
+  }
+}
+
+// One of those prompts, as it should read in a translation.
+fn translated(original: Instruction, translation: Translation, pad: Pad) -> Instruction {
+  button = original.controls[0].control.button
+  name: Text = if pad is :ps5 and button == "a" {
+    translation.button_names["ps5"]["a"]
+  } else {
+    button
+  }
+
+  phrase = "{translation.wording.tap} {name}"
+  Instruction {
+    ..original,
+    text: "{phrase}, {phrase}",
+    controls: original.controls + original.controls,
   }
 }
 
@@ -53,6 +96,7 @@ fn Edit.part(self) -> Part {
     :situations(_) => :situations
     :layout(pad, _) | :remove(pad) => :layout(pad)
     :script(_) => :script
+    :translate(tongue, _) | :untranslate(tongue) => :translation(tongue)
   }
 }
 
@@ -63,17 +107,28 @@ fn Edit.send(self, team: Team, based_on: Int) -> Reply {
     :remove(pad) =>
       team.designer.delete("{team.path}/draft/layouts/{pad.platform}?based_on={based_on}")
     :script(key) => team.save_script(based_on, script_with(key))
+    :translate(tongue, key) =>
+      team.save_translation(based_on, tongue.code, translation_with(tongue, key))
+    :untranslate(tongue) => team.remove_translation(based_on, tongue.code)
   }
 }
 
 fn Edit.applied_to(self, take draft: Draft) -> Draft {
   if @part() is :layout(pad) { draft.platforms.retain(known => known.name != pad.platform) }
+  if @part() is :translation(tongue) {
+    draft.translations.retain(known => known.name != tongue.code)
+  }
+
   match self {
     :situations(key) => draft.situations = situations_with(key)
     :layout(pad, key) =>
       draft.platforms.push(Platform { name: pad.platform, layout: layout_with(key) })
-    :remove(_) => {}
+    :remove(_) | :untranslate(_) => {}
     :script(key) => draft.script = script_with(key)
+    :translate(tongue, key) => draft.translations.push(Language {
+      name: tongue.code,
+      translation: translation_with(tongue, key),
+    })
   }
 
   draft
@@ -91,6 +146,10 @@ fn has_layout(draft: Draft, pad: Pad) -> Bool {
   draft.platforms.any(known => known.name == pad.platform)
 }
 
+fn translation_of(draft: Draft, tongue: Tongue) -> Translation? {
+  draft.translations.first_where(known => known.name == tongue.code)?.translation
+}
+
 // The revision at which a part last changed, or 0 if it never has.
 fn Model.version(self, part: Part) -> Int {
   @edited.find_last_where(changed => changed == part).map(at => at + 1) else 0
@@ -104,6 +163,8 @@ fn Model.save(edit self, team: Team, change: Edit, base: Base) {
 
   reply = change.send(team, based_on)
   if change is :remove(pad) and not has_layout(@draft, pad) {
+    expect reply.status() == 404
+  } else if change is :untranslate(tongue) and translation_of(@draft, tongue) is none {
     expect reply.status() == 404
   } else if based_on != @version(change.part()) {
     expect reply.text_at("error") == "edited_since"
@@ -132,24 +193,33 @@ fn Model.release(edit self, team: Team, age: Age) {
 }
 
 // The whole body of the reply for one of a draft's editions, or none if it lacks that platform.
-fn edition_json(draft: Draft, pad: Pad, revision: Int) -> Text? {
+fn edition_json(draft: Draft, pad: Pad, revision: Int, wanted: Tongue?) -> Text? {
   platform = try draft.platforms.first_where(known => known.name == pad.platform)
+  var language = draft.script.language, prompts = draft.preview(platform).prompts
+  if wanted is some(tongue) and translation_of(draft, tongue) is some(translation) {
+    language = tongue.code
+    prompts = prompts.map(original => translated(original, translation, pad))
+  }
+
   json.object()
     .put("revision", revision)
     .put("platform", platform.name)
-    .put("language", draft.script.language)
+    .put("language", language)
     .put("situations", draft.situations)
     .put("buttons", platform.layout.buttons)
     .put("bindings", platform.layout.bindings)
-    .put("prompts", draft.preview(platform).prompts)
+    .put("prompts", prompts)
     .finish()
 }
 
 // Someone who fetches a game's releases, and the platforms that they may know of.
 data Fetcher { client: TestClient, path: Text, pads: List<Pad> }
 
-fn Fetcher.fetch(self, route: Str) -> Text? {
-  reply = @client.get("{@path}/{route}")
+const askable: List<Tongue?> = [none, :portuguese, :brazilian]
+
+fn Fetcher.fetch(self, route: Str, wanted: Tongue?) -> Text? {
+  query = wanted.map(tongue => "?language={tongue.code}") else ""
+  reply = @client.get("{@path}/{route}{query}")
   if reply.status() == 404 { none } else { reply.body }
 }
 
@@ -173,6 +243,10 @@ fn Model.check_list(self, fetcher: Fetcher) {
     names = entry.value.platforms.map(platform => platform.name).sorted()
     expect page.int_at("releases.0.revision") == entry.key
     expect page.json_at("releases.0.platforms") == json.encode(names)
+
+    languages = [entry.value.script.language]
+      + entry.value.translations.map(language => language.name).sorted()
+    expect page.json_at("releases.0.languages") == json.encode(languages)
     if at > 0 {
       page = fetcher.client.get("{first}&from={page.text_at("next")}")
     }
@@ -183,21 +257,25 @@ fn Model.check_list(self, fetcher: Fetcher) {
 
 fn Model.check_live_editions(self, fetcher: Fetcher) {
   for pad in Pad.all {
-    newest = @released.filter_map((revision, draft) => edition_json(draft, pad, revision)).last()
-    expect fetcher.fetch("editions/{pad.platform}") == newest
+    for tongue in askable {
+      all = @released.filter_map((revision, draft) => edition_json(draft, pad, revision, tongue))
+      expect fetcher.fetch("editions/{pad.platform}", tongue) == all.last()
+    }
   }
 }
 
 fn Model.check_every_release(self, fetcher: Fetcher) {
   for revision in 3..=@edited.size {
     for pad in Pad.all {
-      wanted = if @released.get(revision) is some(draft) {
-        edition_json(draft, pad, revision)
-      } else {
-        none
-      }
+      for tongue in askable {
+        wanted = if @released.get(revision) is some(draft) {
+          edition_json(draft, pad, revision, tongue)
+        } else {
+          none
+        }
 
-      expect fetcher.fetch("releases/{revision}/editions/{pad.platform}") == wanted
+        expect fetcher.fetch("releases/{revision}/editions/{pad.platform}", tongue) == wanted
+      }
     }
   }
 }
@@ -215,6 +293,12 @@ fn Model.check_draft(self, team: Team) {
   ever_saved = Pad.all.filter(pad => @edited.has(:layout(pad)))
   expect json.decode<Map<Name, Int>>(stored.json_at("versions.layouts"))
     == Map.of(ever_saved, pad => (Name(pad.platform), @version(:layout(pad))))
+
+  expect json.decode<Map<Name, Translation>>(stored.json_at("translations"))
+    == Map.of(@draft.translations, language => (language.name, language.translation))
+  ever_translated = Tongue.all.filter(tongue => @edited.has(:translation(tongue)))
+  expect json.decode<Map<Name, Int>>(stored.json_at("versions.translations"))
+    == Map.of(ever_translated, tongue => (Name(tongue.code), @version(:translation(tongue))))
 }
 
 // Support staff fetch every platform, and a build has a key that lists these.
@@ -290,6 +374,27 @@ test "that holds as platforms are dropped and come back, and through each refusa
       :save(:remove(:ps5), :revision(0)),
       :save(:layout(:xbox, :a), :version),
       :save(:script(:c), :revision(0)),
+    ],
+  )
+}
+
+test "and as languages are added, go stale and are dropped" with scenarios {
+  follow(
+    [each(Pad.all)],
+    [
+      :save_and_release(:translate(:brazilian, :a)),
+      :save(:layout(:ps5, :a), :version),
+      :save(:layout(:xbox, :a), :version),
+      :save_and_release(:script(:a)),
+      :save_and_release(:translate(:portuguese, :b)),
+      :save_and_release(:layout(:ps5, :b)),
+      :save_and_release(:remove(:xbox)),
+      :save_and_release(:translate(:brazilian, :c)),
+      :lose_power,
+      :save(:untranslate(:brazilian), :revision(1)),
+      :save_and_release(:untranslate(:brazilian)),
+      :save(:untranslate(:brazilian), :version),
+      :save_and_release(:script(:b)),
     ],
   )
 }

@@ -1,4 +1,5 @@
 // Each of these scenes starts from the sample in English and Polish, at revision 5.
+import tasks
 import server/scenarios { kill, Reply, start, TestClient }
 import ./controls { Control }
 import ./drafts { Draft }
@@ -234,6 +235,15 @@ test "a release lists the script's language, and then the others in byte order" 
   })
 }
 
+fn fire_with_circle(team: Team) {
+  var layout = copy bilingual_draft().platforms[0].layout
+  layout.bindings[2] = bind("driving/aiming", "fire", "Circle")
+  expect team.save_layout(2, "ps5", layout).status() == 200
+}
+
+const english_with_circle = "Hold R2 to keep up. Press Circle to shoot."
+const polish_with_circle = "Naciśnij Kółko, aby strzelić. Przytrzymaj R2, aby nadążyć."
+
 test "a changed binding needs no translator, and a dropped language stays in its releases"
     with scenarios {
   with_server(() => {
@@ -241,13 +251,10 @@ test "a changed binding needs no translator, and a dropped language stays in its
     live = "{team.path}/editions/ps5?language=pl"
     expect team.release(5).status() == 201
 
-    var layout = copy bilingual_draft().platforms[0].layout
-    layout.bindings[2] = bind("driving/aiming", "fire", "Circle")
-    expect team.save_layout(2, "ps5", layout).status() == 200
+    fire_with_circle(team)
     expect words_of(team.support.get(live)) == ("pl", polish_on_ps5)
     expect team.release(6).status() == 201
-    expect words_of(team.support.get(live))
-      == ("pl", "Naciśnij Kółko, aby strzelić. Przytrzymaj R2, aby nadążyć.")
+    expect words_of(team.support.get(live)) == ("pl", polish_with_circle)
 
     expect team.remove_translation(5, "pl").status() == 200
     expect team.release(7).json_at("languages") == `["en"]`
@@ -260,5 +267,41 @@ test "a changed binding needs no translator, and a dropped language stays in its
     expect newest.int_at("revision") == 7 and newest.text_at("language") == "en"
     expect words_of(team.support.get("{team.path}/releases/5/editions/ps5?language=pl"))
       == ("pl", polish_on_ps5)
+  })
+}
+
+fn live_text(team: Team, language: Str) -> Text {
+  team.support.get("{team.path}/editions/ps5?language={language}").text_at("prompts.0.text")
+}
+
+test "whatever fails, a changed binding goes live in every language or in none" with scenarios {
+  set_time_limit(5m)
+  with_server(() => {
+    team = ready_team("kurier", bilingual_draft())
+    expect team.release(5).status() == 201
+    fire_with_circle(team)
+
+    reply = simulate(() => team.release(6))
+    live = (live_text(team, "en"), live_text(team, "pl"))
+    expect live == (english_with_circle, polish_with_circle)
+      or (live == (english_on_ps5, polish_on_ps5) and reply.end is not :status(201))
+  })
+}
+
+test "a release that names a translation's revision as it's being saved never has the one before"
+    with scenarios {
+  with_server(() => {
+    team = ready_team("kurier", bilingual_draft())
+    renamed = with_names(bilingual_draft(), `{"ps5":{"Cross":"Iks"}}`).translations[0].translation
+    (released, _) = simulate(
+      only: [],
+      () => tasks.all(
+        () => team.release(6).status(),
+        () => team.save_translation(5, "pl", renamed),
+      ),
+    )
+
+    expect team.release(6).status() == if released == 201 { 409 } else { 201 }
+    expect live_text(team, "pl") == polish_on_ps5.replace("Krzyżyk", "Iks")
   })
 }
