@@ -218,7 +218,9 @@ fn Draft.find_named_by_hand(self) -> List<Problem> {
 
 // A translation's problems that belong to no one platform.
 fn Draft.translation_problems(self, language: Language) -> List<Problem> {
-  buttons = @platforms.flat_map(platform => language.every_name_on(platform))
+  claim result.is_empty() == @is_translated_into(language)
+
+  buttons = @button_names_in(language)
   var problems = @script.prompts.filter_map(prompt => language.problem_with(prompt, buttons))
   if language.name == @script.language {
     problems.push(:duplicate_language(BadLanguage { language: language.name }))
@@ -227,14 +229,18 @@ fn Draft.translation_problems(self, language: Language) -> List<Problem> {
   problems
 }
 
-// A controller's buttons, under both their own names and their translated ones.
-fn Language.every_name_on(self, platform: Platform) -> List<Text> {
-  names = @translation.names_on(platform.name)
-  platform.layout.buttons.map(button => Text(button))
-    + platform.layout.buttons.filter_map(button => names.get(button))
+// Every layout's buttons, under both their own names and their translated ones.
+fn Draft.button_names_in(self, language: Language) -> List<Text> {
+  @platforms.flat_map(platform => {
+    names = language.translation.names_on(platform.name)
+    platform.layout.buttons.map(button => Text(button))
+      + platform.layout.buttons.filter_map(button => names.get(button))
+  })
 }
 
 fn Language.problem_with(self, prompt: Prompt, buttons: [Text]) -> Problem? {
+  claim (result is none) == @has_words_for(prompt, buttons)
+
   bad = BadText { language: @name, prompt: prompt.id }
   text = @translation.text_for(prompt) catch reason {
     return match reason {
@@ -256,6 +262,8 @@ fn Language.look_alikes_on(self, platform: Platform) -> List<Problem> {
 
 // All of one translation's problems.
 pub fn Draft.problems_in(self, language: Language) -> List<Problem> {
+  claim result.is_empty() == @works_in(language)
+
   @translation_problems(language)
     + @platforms.flat_map(platform => language.look_alikes_on(platform))
 }
@@ -273,6 +281,28 @@ pub spec fn Draft.is_sound(self) -> Bool {
   @places_every_prompt()
     and @find_named_by_hand().is_empty()
     and every platform in @platforms { @works_on(platform) }
+    and every language in @translations { @works_in(language) }
+}
+
+pub spec fn Draft.works_in(self, language: Language) -> Bool {
+  opaque
+
+  @is_translated_into(language)
+    and every platform in @platforms { language.look_alikes_on(platform).is_empty() }
+}
+
+spec fn Draft.is_translated_into(self, language: Language) -> Bool {
+  language.name != @script.language and every prompt in @script.prompts {
+    language.has_words_for(prompt, @button_names_in(language))
+  }
+}
+
+spec fn Language.has_words_for(self, prompt: Prompt, buttons: [Text]) -> Bool {
+  opaque
+
+  any entry in @translation.prompts {
+    entry.translates(prompt) and not names_a_button(entry.text, @translation.wording, buttons)
+  }
 }
 
 // Each prompt's situation exists, and so does each platform that it lists.

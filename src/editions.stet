@@ -6,7 +6,7 @@ import ./holds { can_be_held_through, input_during, is_held_in }
 import ./layouts { Binding, fires, Input, is_read_as, is_unambiguous, Layout }
 import ./prompts { binds, Instruction, Mention, Script, undetermined }
 import ./situations { declares, is_active, is_possible, Situation }
-import ./translations { Rewording }
+import ./translations { Rewording, Translation }
 import ./names { Name }
 
 // Only `edition_of` makes one, and nothing can edit one. It keeps the finished text, so that a
@@ -122,9 +122,14 @@ fn translated_into(
   platform: Platform,
   originals: [Instruction],
 ) -> Translated {
+  claim result.language == language.name
+  claim result.is_from(language.translation, script, platform.name, originals)
+
   names = language.translation.names_on(platform.name)
   var prompts = List<Rewording>()
-  for at, prompt in script.prompts.filter(prompt => prompt.is_for(platform.name)) {
+  wanted = script.prompts.filter(prompt => prompt.is_for(platform.name))
+  prove wanted == script.prompts_on(platform.name)
+  for at, prompt in wanted {
     rewording = language.translation.reword(prompt, originals[at], names) catch _ {
       panic("a translation with no problems has every prompt")
     }
@@ -148,6 +153,32 @@ spec fn Edition.is_for(self, draft: Draft, platform: Platform) -> Bool {
     and @situations == draft.situations
     and @has_layout(platform.layout)
     and @has_script(draft.script)
+    and @language == draft.script.language
+    and @translations.size == draft.translations.size
+    and every i, language in draft.translations {
+      @translations[i].language == language.name
+        and @translations[i].is_from(language.translation, draft.script, platform.name, @prompts)
+    }
+}
+
+// It rewords each of the script's prompts for the platform, by a translation of its current text.
+pub spec fn Translated.is_from(
+  self,
+  translation: Translation,
+  script: Script,
+  platform: Str,
+  originals: [Instruction],
+) -> Bool {
+  opaque
+
+  wanted = script.prompts_on(platform)
+  names = translation.names_on(platform)
+  @prompts.size == wanted.size and wanted.size <= originals.size and every i in 0..wanted.size {
+    any entry in translation.prompts {
+      entry.translates(wanted[i])
+        and @prompts[i].renders(originals[i], entry.text, translation.wording, names)
+    }
+  }
 }
 
 pub spec fn Edition.has_layout(self, layout: Layout) -> Bool {

@@ -113,10 +113,19 @@ data EditionResponse is Json {
   prompts: List<Instruction>,
 }
 
-// The response is the stored edition of the revision that it names, with nothing left out.
-spec fn EditionResponse.is_stored(self, state: State, game: Text, platform: Text) -> Bool {
-  state.edition_of(game, platform, @revision) is some(edition)
-    and @platform == edition.platform
+// The response is the stored edition of the revision that it names, as it's shown to someone who
+// asks for this language, with nothing left out.
+spec fn EditionResponse.is_stored(
+  self,
+  state: State,
+  game: Text,
+  platform: Text,
+  language: Name?,
+) -> Bool {
+  stored = state.edition_of(game, platform, @revision) else return false
+  edition = stored.in_language(language)
+  @platform == edition.platform
+    and @language == edition.language
     and @situations == edition.situations
     and @buttons == edition.buttons
     and @bindings == edition.bindings
@@ -138,7 +147,7 @@ fn pinned_edition(
   spec game = viewer.game_id()
   claim succeeds == (viewer.sees(platform) and state.has_edition(game, platform, revision))
   claim if succeeds {
-    result.revision == revision and result.is_stored(state, game, platform)
+    result.revision == revision and result.is_stored(state, game, platform, language)
   }
 
   edition = viewer.edition(state, platform, revision).in_language(language)
@@ -158,7 +167,7 @@ fn pinned_edition(
 fn live_edition(state: State, viewer: Viewer, platform: Str, language: Name?) -> EditionResponse {
   spec game = viewer.game_id()
   claim if succeeds {
-    viewer.sees(platform) and result.is_stored(state, game, platform)
+    viewer.sees(platform) and result.is_stored(state, game, platform, language)
   }
 
   claim every revision: Int {

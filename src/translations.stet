@@ -2,8 +2,8 @@
 import json { Json }
 import ./controls { ButtonNames }
 import ./names { are_distinct, Name }
-import ./prompts { Instruction, Prompt, Wording }
-import ./templates { actions_in, Template }
+import ./prompts { in_words, Instruction, Prompt, Wording }
+import ./templates { actions_in, filled_in, named_in, Template }
 
 // `source` is the script's text as the translator saw it.
 pub data TranslatedPrompt is Json { id: Name, source: Template, text: Template }
@@ -22,7 +22,14 @@ pub data Translation is Json {
   button_names: NamesByPlatform = Map(),
 }
 
-pub fn Translation.names_on(self, platform: Name) -> ButtonNames {
+pub fn Translation.names_on(self, platform: Str) -> ButtonNames {
+  // The claims about texts call this too, so only this one would notice a mistake in it.
+  claim if @button_names.has(platform) {
+    result == @button_names[platform]
+  } else {
+    result.is_empty()
+  }
+
   @button_names.get(platform) else Map()
 }
 
@@ -30,6 +37,11 @@ pub fn Translation.names_on(self, platform: Name) -> ButtonNames {
 pub type Untranslated = missing | stale | different_actions
 
 pub fn Translation.text_for(self, prompt: Prompt) -> Template {
+  claim succeeds == @covers(prompt)
+  claim if succeeds {
+    any entry in @prompts { entry.translates(prompt) and entry.text == result }
+  }
+
   found = @prompts.first_where(entry => entry.id == prompt.id) else fail Untranslated.missing
   if found.source != prompt.text { fail Untranslated.stale }
   if not name_same_actions(found.text, prompt.text) { fail Untranslated.different_actions }
@@ -37,6 +49,8 @@ pub fn Translation.text_for(self, prompt: Prompt) -> Template {
 }
 
 fn name_same_actions(a: Template, b: Template) -> Bool {
+  claim result == have_same_actions(a, b)
+
   (ours, theirs) = (actions_in(a), actions_in(b))
   ours.all(action => theirs.has(action)) and theirs.all(action => ours.has(action))
 }
@@ -52,6 +66,13 @@ pub fn Translation.reword(
   original: Instruction,
   names: ButtonNames,
 ) -> Rewording {
+  claim succeeds == @covers(prompt)
+  claim if succeeds {
+    any entry in @prompts {
+      entry.translates(prompt) and result.renders(original, entry.text, @wording, names)
+    }
+  }
+
   template = @text_for(prompt)
   order = actions_in(template).map(action => position_of(action, original))
   phrases = order.map(at => @wording.describe(original.controls[at].control, names))
@@ -59,10 +80,48 @@ pub fn Translation.reword(
 }
 
 fn position_of(action: Str, original: Instruction) -> Size {
+  claim result < original.controls.size and original.controls[result].action == action
+
   original.controls.find_where(mention => mention.action == action)
     else panic("both texts name the same actions")
 }
 
 pub fn Rewording.applied_to(self, original: Instruction) -> Instruction {
   Instruction { ..original, text: @text, controls: @order.map(at => original.controls[at]) }
+}
+
+// What follows is the claims' own account of a translation.
+
+pub spec fn Translation.covers(self, prompt: Prompt) -> Bool {
+  any entry in @prompts { entry.translates(prompt) }
+}
+
+// It was made from this prompt's very text, and names the same actions.
+pub spec fn TranslatedPrompt.translates(self, prompt: Prompt) -> Bool {
+  @id == prompt.id and @source == prompt.text and have_same_actions(@text, prompt.text)
+}
+
+spec fn have_same_actions(a: [u8], b: [u8]) -> Bool {
+  opaque
+
+  every action in named_in(a) { named_in(b).has(action) }
+    and every action in named_in(b) { named_in(a).has(action) }
+}
+
+// Its text is the translator's, with the original's control for each action, in these words, where
+// that action's braces were.
+pub spec fn Rewording.renders(
+  self,
+  original: Instruction,
+  text: Template,
+  wording: Wording,
+  names: ButtonNames,
+) -> Bool {
+  opaque
+
+  if not every at in @order { at < original.controls.size } { return false }
+
+  mentions = @order.map(at => original.controls[at])
+  mentions.map(mention => mention.action) == named_in(text)
+    and @text == filled_in(text, mentions.map(mention => in_words(wording, mention.control, names)))
 }
