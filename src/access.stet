@@ -128,7 +128,15 @@ fn Viewer.platforms(self, state: State) -> List<Platform> {
 }
 
 fn Viewer.translations(self, state: State) -> List<Language> {
+  claim state.has_translations(@reader.owner, result)
+
   rows = state.translations.all().under(@game_id()).to_list()
+  prove every name: Text {
+    if state.translations.row((@reader.owner, name)) is not none {
+      rows.map(row => row.0).has((@reader.owner, name))
+    }
+  }
+
   rows.map((((_, name), stored)) => Language { name, translation: @open(stored) })
 }
 

@@ -1,11 +1,14 @@
 // What a game build gets: one platform's layout, with the prompts that were filled in from it.
+part proofs/editions
+
 import server/store
-import ./controls { Button, sets_off }
+import ./controls { Button, ButtonNames, sets_off }
 import ./drafts { covers, Draft, is_playable, Language, Platform }
 import ./holds { can_be_held_through, input_during, is_held_in }
 import ./layouts { Binding, fires, Input, is_read_as, is_unambiguous, Layout }
-import ./prompts { binds, Instruction, Mention, Script, undetermined }
+import ./prompts { binds, in_words, Instruction, Mention, Script, undetermined, Wording }
 import ./situations { declares, is_active, is_possible, Situation }
+import ./templates { Template }
 import ./translations { Rewording, Translation }
 import ./names { Name }
 
@@ -63,6 +66,14 @@ pub fn Candidate.editions(self) -> read List<Edition>? {
   @built
 }
 
+pub fn Candidate.is_of(self, draft: Draft) -> Bool {
+  claim if result and @editions() is some(editions) { are_editions_of(editions, draft) }
+
+  if @draft != draft { return false }
+  proof if @built is some(editions) { equal_drafts_share_editions(editions, @draft, draft) }
+  true
+}
+
 // The store's `max_change_bytes`, which is the most that it saves in one change.
 const max_release_bytes = 64 << 20
 
@@ -95,6 +106,7 @@ pub fn editions_of(draft: Draft) -> List<Edition>? {
 
 fn edition_of(draft: Draft, platform: Platform) -> Edition? {
   proved require draft.places_every_prompt()
+  proved require every language in draft.translations { draft.works_in(language) }
   claim (result is not none) == draft.works_on(platform)
   claim if result is some(edition) { edition.is_for(draft, platform) }
 
@@ -147,16 +159,16 @@ pub spec fn are_editions_of(editions: [Edition], draft: Draft) -> Bool {
     and every i in 0..editions.size { editions[i].is_for(draft, draft.platforms[i]) }
 }
 
-spec fn Edition.is_for(self, draft: Draft, platform: Platform) -> Bool {
+pub spec fn Edition.is_for(self, draft: Draft, platform: Platform) -> Bool {
   @is_safe()
     and @platform == platform.name
     and @situations == draft.situations
     and @has_layout(platform.layout)
     and @has_script(draft.script)
-    and @language == draft.script.language
     and @translations.size == draft.translations.size
     and every i, language in draft.translations {
       @translations[i].language == language.name
+        and language.name != @language
         and @translations[i].is_from(language.translation, draft.script, platform.name, @prompts)
     }
 }
@@ -189,7 +201,9 @@ pub spec fn Edition.has_layout(self, layout: Layout) -> Bool {
 pub spec fn Edition.has_script(self, script: Script) -> Bool {
   opaque
 
-  covers(@prompts, script, @platform) and every prompt in @prompts { prompt.has_best_of(@bindings) }
+  @language == script.language
+    and covers(@prompts, script, @platform)
+    and every prompt in @prompts { prompt.has_best_of(@bindings) }
 }
 
 pub spec fn Edition.is_safe(self) -> Bool {

@@ -59,7 +59,8 @@ fn release(caller: SignedIn<Text>, request: Request, game: Str, new: NewRelease)
       fail error.conflict("that revision is already released", code: "already_released")
     }
 
-    if revision != state.revision(game) or candidate.draft != viewer.draft(state) {
+    stored = viewer.draft(state)
+    if revision != state.revision(game) or not candidate.is_of(stored) {
       fail error.conflict("that isn't the draft's current revision", code: "not_current")
     }
 
@@ -73,12 +74,12 @@ fn release(caller: SignedIn<Text>, request: Request, game: Str, new: NewRelease)
       fail error.conflict("the draft has no layout", code: "no_layouts")
     }
 
-    state.add_editions(game, candidate.draft, editions)
+    state.add_editions(game, stored, editions)
     made = Release {
       label: new.label,
       released_at: tx.now,
       platforms: editions.map(edition => edition.platform),
-      languages: candidate.draft.languages(),
+      languages: stored.languages(),
     }
 
     state.releases.insert((game, revision), Private(game, made))

@@ -6,8 +6,8 @@ import json { Json }
 import server/private_rows { Private }
 import server/saved_state { Tx }
 import server/store
-import ./drafts { Draft, Platform }
-import ./editions { are_editions_of, Edition }
+import ./drafts { Draft, Language, Platform }
+import ./editions { are_editions_of, Edition, Translated }
 import ./layouts { Layout }
 import ./names { are_distinct, Name, Title }
 import ./prompts { Script, undetermined }
@@ -165,6 +165,10 @@ pub fn State.add_editions(edit self, game: Str, draft: Draft, built: [Edition]) 
   proof editions_are_drafted(self, game, draft, built)
   revision = @revision(game)
   for edition in built {
+    invariant identical(@translations, old @translations) and identical(@scripts, old @scripts)
+    invariant every made in built { @is_drafted(game, made) }
+    invariant new_editions_hold_the_draft(old self, self)
+
     @editions.insert((game, edition.platform, revision), Private(game, edition))
   }
 }
