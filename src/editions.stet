@@ -1,5 +1,5 @@
 // What a game build gets: one platform's layout, with the prompts that were filled in from it.
-part proofs/editions
+part proofs/editions, proofs/languages
 
 import server/store
 import ./controls { Button, ButtonNames, sets_off }
@@ -8,7 +8,7 @@ import ./holds { can_be_held_through, input_during, is_held_in }
 import ./layouts { Binding, fires, Input, is_read_as, is_unambiguous, Layout }
 import ./prompts { binds, in_words, Instruction, Mention, Script, undetermined, Wording }
 import ./situations { declares, is_active, is_possible, Situation }
-import ./templates { Template }
+import ./templates { named_in, Template }
 import ./translations { Rewording, Translation }
 import ./names { Name }
 
@@ -32,6 +32,8 @@ pub data Translated { language: Name, prompts: List<Rewording> }
 
 // The edition in just this language, or in just the script's if it lacks that.
 pub fn Edition.in_language(take self, wanted: Name?) -> Edition {
+  claim result.shows(self, wanted)
+
   found = @translations.first_where(translated => translated.language == wanted)
     else return Edition { ..self, translations: [] }
   prompts = List.filled_by(@prompts.size, at => found.prompts[at].applied_to(@prompts[at]))
@@ -217,6 +219,92 @@ pub spec fn Edition.is_safe(self) -> Bool {
 
 spec fn Edition.has_buttons_of(self, control: controls.Control) -> Bool {
   @buttons.has(control.button) and every modifier in control.modifiers { @buttons.has(modifier) }
+}
+
+// This is what someone gets who asks for a stored edition in a language.
+pub spec fn Edition.shows(self, stored: Edition, wanted: Name?) -> Bool {
+  opaque
+
+  has_words = if any translated in stored.translations { translated.language == wanted } {
+    @language == wanted
+      and @prompts.size == stored.prompts.size
+      and any translated in stored.translations {
+        translated.language == wanted
+          and @prompts.size <= translated.prompts.size
+          and every i, shown in @prompts { translated.prompts[i].turns(stored.prompts[i], shown) }
+      }
+  } else {
+    @language == stored.language and @prompts == stored.prompts
+  }
+
+  has_words
+    and @platform == stored.platform
+    and @situations == stored.situations
+    and @buttons == stored.buttons
+    and @bindings == stored.bindings
+}
+
+// So the two proofs about following a prompt, below, hold in whatever language it's fetched.
+pub proof fn every_language_is_safe(stored: Edition, wanted: Name?, shown: Edition) {
+  require stored.is_safe(), shown.shows(stored, wanted)
+
+  claim shown.is_safe()
+
+  prove shown.prompts.size == stored.prompts.size
+  prove every i, prompt in shown.prompts { has_no_other_control(prompt, stored.prompts[i]) }
+  prove every i, prompt in shown.prompts {
+    prompt.is_backed_by(stored.bindings)
+      and can_be_held_through(stored.situations, stored.bindings, prompt)
+  } by {
+    the_same_controls_are_safe(stored, stored.prompts[i], prompt)
+  }
+}
+
+// The prompt is in the same situation as the other, which gives each of its actions the same
+// control.
+spec fn has_no_other_control(prompt: Instruction, other: Instruction) -> Bool {
+  prompt.situation == other.situation
+    and every mention in prompt.controls { other.controls.has(mention) }
+}
+
+// Players in every language are taught the same: none misses a prompt or an action, or is told
+// another control.
+pub proof fn every_language_teaches_the_same(
+  draft: Draft,
+  platform: Platform,
+  stored: Edition,
+  wanted: Name?,
+  shown: Edition,
+  at: Size,
+) {
+  require stored.is_for(draft, platform), shown.shows(stored, wanted)
+
+  claim shown.prompts.size == stored.prompts.size
+  claim if at < stored.prompts.size {
+    shown.prompts[at].id == stored.prompts[at].id
+      and has_no_other_control(shown.prompts[at], stored.prompts[at])
+      and has_no_other_control(stored.prompts[at], shown.prompts[at])
+  }
+
+  prove shown.prompts.size == stored.prompts.size
+
+  if at < stored.prompts.size {
+    prove every i, translated in stored.translations {
+      at < translated.prompts.size
+        and if translated.prompts[at].turns(stored.prompts[at], shown.prompts[at]) {
+          has_no_other_control(stored.prompts[at], shown.prompts[at])
+        }
+    } by {
+      a_translation_drops_no_control(
+        stored,
+        draft.script,
+        draft.translations[i].translation,
+        translated.value,
+        at,
+        shown.prompts[at],
+      )
+    }
+  }
 }
 
 // From the player's side: whenever a prompt can be on screen, and whatever else is going on, they

@@ -87,6 +87,8 @@ fn position_of(action: Str, original: Instruction) -> Size {
 }
 
 pub fn Rewording.applied_to(self, original: Instruction) -> Instruction {
+  claim @turns(original, result)
+
   Instruction { ..original, text: @text, controls: @order.map(at => original.controls[at]) }
 }
 
@@ -124,4 +126,15 @@ pub spec fn Rewording.renders(
   mentions = @order.map(at => original.controls[at])
   mentions.map(mention => mention.action) == named_in(text)
     and @text == filled_in(text, mentions.map(mention => in_words(wording, mention.control, names)))
+}
+
+// `shown` is the same prompt as the original, with this text and the controls that it picks.
+pub spec fn Rewording.turns(self, original: Instruction, shown: Instruction) -> Bool {
+  shown.id == original.id
+    and shown.situation == original.situation
+    and shown.text == @text
+    and shown.controls.size == @order.size
+    and every i, at in @order {
+      at < original.controls.size and shown.controls[i] == original.controls[at]
+    }
 }
