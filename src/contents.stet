@@ -159,14 +159,4 @@ proof fn no_language_is_left_out(
   require state.has_draft(game, draft), edition.is_for(draft, platform)
 
   claim has_every_language(state.translations, game, state.script_of(game), edition)
-
-  prove every i in 0..edition.translations.size {
-    is_translated(
-      state.translations,
-      game,
-      state.script_of(game),
-      edition,
-      edition.translations[i].value,
-    )
-  }
 }

@@ -250,14 +250,7 @@ pub proof fn every_language_is_safe(stored: Edition, wanted: Name?, shown: Editi
 
   claim shown.is_safe()
 
-  prove shown.prompts.size == stored.prompts.size
   prove every i, prompt in shown.prompts { has_no_other_control(prompt, stored.prompts[i]) }
-  prove every i, prompt in shown.prompts {
-    prompt.is_backed_by(stored.bindings)
-      and can_be_held_through(stored.situations, stored.bindings, prompt)
-  } by {
-    the_same_controls_are_safe(stored, stored.prompts[i], prompt)
-  }
 }
 
 // The prompt is in the same situation as the other, which gives each of its actions the same
@@ -285,8 +278,6 @@ pub proof fn every_language_teaches_the_same(
       and has_no_other_control(shown.prompts[at], stored.prompts[at])
       and has_no_other_control(stored.prompts[at], shown.prompts[at])
   }
-
-  prove shown.prompts.size == stored.prompts.size
 
   if at < stored.prompts.size {
     prove every i, translated in stored.translations {

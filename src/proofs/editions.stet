@@ -16,8 +16,6 @@ proof fn equal_drafts_share_an_edition(edition: Edition, a: Draft, b: Draft, pla
 
   claim edition.is_for(b, platform)
 
-  prove a.translations.size == b.translations.size
-  prove every i in 0..a.translations.size { a.translations[i].name == b.translations[i].name }
   prove every i in 0..a.translations.size {
     edition.translations[i].is_from(
       b.translations[i].translation,

@@ -1,15 +1,6 @@
 // Why a translated prompt is as safe as its original, and has all of its controls.
 part of editions
 
-proof fn the_same_controls_are_safe(edition: Edition, original: Instruction, shown: Instruction) {
-  require edition.is_safe(), edition.prompts.has(original), has_no_other_control(shown, original)
-
-  claim shown.is_backed_by(edition.bindings)
-  claim can_be_held_through(edition.situations, edition.bindings, shown)
-
-  prove can_be_held_through(edition.situations, edition.bindings, original)
-}
-
 proof fn a_translation_drops_no_control(
   edition: Edition,
   script: Script,
@@ -26,14 +17,10 @@ proof fn a_translation_drops_no_control(
       has_no_other_control(edition.prompts[at], shown)
     }
 
-  prove edition.prompts.size == script.prompts_on(edition.platform).size
-  prove at < translated.prompts.size
-
   spec prompt = script.prompts_on(edition.platform)[at]
   spec (original, rewording) = (edition.prompts[at], translated.prompts[at])
   spec names = translation.names_on(edition.platform)
   prove original.renders(prompt, script.wording) and original.has_best_of(edition.bindings)
-  prove original.controls.map(mention => mention.action) == named_in(prompt.text)
   if rewording.turns(original, shown) {
     prove every entry in translation.prompts {
       if entry.translates(prompt)
@@ -42,7 +29,6 @@ proof fn a_translation_drops_no_control(
       }
     } by {
       prove shown.controls == rewording.order.map(i => original.controls[i])
-      prove shown.controls.map(mention => mention.action) == named_in(entry.text)
       an_action_has_one_control(
         edition.bindings,
         original,
@@ -67,8 +53,4 @@ proof fn an_action_has_one_control(
   require every action in ours { theirs.has(action) }
 
   claim has_no_other_control(original, shown)
-
-  prove every i, mention in original.controls {
-    theirs.has(ours[i]) and any other in shown.controls { other.action == mention.action }
-  }
 }
