@@ -28,7 +28,7 @@ None.
 - A translation in the script's own language is still checked like any other. That language's preview has its problems, and all of the script's own prompts.
 - Languages match exactly, so asking for `pt-br` never gives `pt`. An empty `?language=` is badly spelled. In a translation's path, a badly spelled language gets 404, as a platform does.
 - Editions aren't public. Support staff sign in, and a build uses a key. A key's platforms can't be changed, and `"platforms": null` is the same as leaving them out.
-- Every release stays in memory.
+- Every release stays in memory. One that's too large and also has problems may get either 413 or 409.
 - A platform that's removed from the draft keeps its last edition live, since its builds are still played.
 - Every save gives its part a new version, even if the content is the same. A `based_on` that's negative or beyond the draft's revision gets 400. Removing a layout or a translation that isn't there gets 404, whatever it's based on.
 - There's no rollback. To go back, save the old content as the draft and release it.

@@ -2,7 +2,7 @@
 
 An HTTP service that publishes a ported game's control layouts together with its tutorial prompts, so that each instruction works on the controller it describes.
 
-Designers bind actions to taps, holds and combinations. Writers write prompts such as `{fire} to shoot`. The service reports clashes, and fills in each platform's controls. A producer releases it all at once, and game builds and support staff fetch one platform's *edition*: its bindings and its prompts, in one response.
+Designers bind actions to taps, holds and combinations. Writers write prompts such as `{fire} to shoot`. The service reports clashes, and fills in each platform's controls. A producer releases it all at once, in every language, and game builds and support staff fetch one platform's *edition*: its bindings and one language's prompts, in one response.
 
 ## Running it
 
@@ -34,15 +34,23 @@ api PUT $GAME/draft/layouts/ps5 '{"based_on": 0, "buttons": ["Cross", "L1", "L2"
   {"situation": "driving/aiming", "action": "fire",
    "control": {"button": "Cross", "press": "tap", "modifiers": ["L1"]}}]}'
 
-api PUT $GAME/draft/script '{"based_on": 0, "prompts": [
+api PUT $GAME/draft/script '{"based_on": 0, "language": "en", "prompts": [
   {"id": "drive_by", "situation": "driving/aiming", "text": "{accelerate} to keep up. {fire} to shoot."}]}'
 
-api GET $GAME/draft/problems    # {"revision":3,"problems":[]}
-api POST $GAME/releases '{"revision": 3, "label": "1.0"}'
+api PUT $GAME/draft/translations/pl '{"based_on": 0,
+  "wording": {"tap": "Naciśnij", "hold": "Przytrzymaj"},
+  "button_names": {"ps5": {"Cross": "Krzyżyk"}},
+  "prompts": [{"id": "drive_by", "source": "{accelerate} to keep up. {fire} to shoot.",
+               "text": "{fire}, aby strzelić. {accelerate}, aby nadążyć."}]}'
+
+api GET $GAME/draft/problems    # {"revision":4,"problems":[]}
+api POST $GAME/releases '{"revision": 4, "label": "1.0"}'
 
 TOKEN=$(api POST $GAME/keys '{"label": "retail build"}' | field key)
 api GET $GAME/editions/ps5
 # ... "text":"Hold R2 to keep up. Hold L1 + Press Cross to shoot." ...
+api GET "$GAME/editions/ps5?language=pl"
+# ... "text":"Przytrzymaj L1 + Naciśnij Krzyżyk, aby strzelić. Przytrzymaj R2, aby nadążyć." ...
 ```
 
 ## Drafts
@@ -65,9 +73,25 @@ A prompt that names a button outside braces is reported once, as `named_by_hand`
 - Otherwise each of the prompt's other actions has to work during the hold. It doesn't if both controls have the same `button`. Nor does it if, with all the buttons of both down, either fails to fire at some moment when the prompt's situation is active. The problem is `breaks_hold`, with the `platform`, the `prompt` and its first such `action`.
 - The prompt may name the held action itself. That's only `breaks_hold` if a nested situation gives the action another control, which ends the hold and doesn't carry it on, such as a tap of the held button.
 
-**Each edit** replaces one part: the situations, one layout or the script. It makes a new revision. A part's *version* is the revision at which it last changed, or 0 if it never has. `GET /draft` gives these, removed layouts included, as in `"versions": {"situations": 1, "layouts": {"ps5": 2}, "script": 3}`. `based_on` has to equal the part's version, and any other revision gets 409 `edited_since`. The `revision` in an edit's reply is that part's new version.
+**Each edit** replaces one part: the situations, one layout, the script or one translation. It makes a new revision. A part's *version* is the revision at which it last changed, or 0 if it never has. `GET /draft` gives these, removed parts included, as in `"versions": {"situations": 1, "layouts": {"ps5": 2}, "script": 3, "translations": {"pl": 4}}`. `based_on` has to equal the part's version, and any other revision gets 409 `edited_since`. The `revision` in an edit's reply is that part's new version.
 
 **Problems** don't stop a draft from being saved, only from being released. Each has a `kind`: `clash`, `look_alike`, `unknown_button`, `binding_in_unknown_situation`, `unbound_action`, `unbound_hold`, `breaks_hold`, `named_by_hand`, `prompt_in_unknown_situation` or `prompt_for_unknown_platform`. A `look_alike` names two taps or holds that would read the same in a prompt, as when one of two buttons or verbs is the other with an invisible character or a different space.
+
+## Languages
+
+A script's `language` is spelled as a platform is, such as `pt-br`. It's `und` if it's left out, as it is in older drafts and releases.
+
+**A translation** has its own `wording`, and `prompts`, each with the script's `id`, the script's text that was translated as `source`, and its own `text`. Situations and platforms come from the script, and controls from the layouts, so changing a binding needs no translator. Its optional `button_names` go by platform and then by button, and may have 48 bytes each. They're only used in a prompt's `text`. Everywhere else, and if it has no other, a button has the layout's name. Entries for prompts, platforms or buttons that the draft lacks are kept, and have no effect.
+
+**Its problems** block a release, and have its `language`. Each of the script's prompts gets the first of these that applies:
+1. `missing_translation`.
+2. `stale_translation`, if `source` isn't exactly the script's text.
+3. `different_actions`, if either text names an action that the other doesn't. Order and repeats are free.
+4. `named_by_hand`, by the translation's verbs, and every layout's buttons under both their own and their translated names.
+
+It's also checked for a `look_alike` on each platform, by its own verbs and names, and is a `duplicate_language` if it's in the script's. The draft's other problems are reported once, with no `language`.
+
+**Editions and previews** take `?language=`, which defaults to the script's, and show the `language` that they're in. A badly spelled one gets 400. Prompts are in the script's order, and each one's `controls` follow its own text. The release is chosen whatever the language, and **if it lacks that language, the edition is in its script's.** A preview in a language that the draft lacks gets 404. It leaves out prompts with problems 1 to 3, and other languages' problems.
 
 ## Routes
 
@@ -93,17 +117,28 @@ The rest are under `/games/:game`.
 | `PUT /draft/situations` | designer | `based_on`, `situations` |
 | `PUT /draft/layouts/:platform` | designer | `based_on`, `buttons`, `bindings` |
 | `DELETE /draft/layouts/:platform?based_on=N` | designer | |
-| `PUT /draft/script` | writer | `based_on`, `prompts`, and optionally `wording` |
+| `PUT /draft/script` | writer | `based_on`, `prompts`, and optionally `language` and `wording` |
+| `PUT /draft/translations/:language` | writer | `based_on`, `wording`, `prompts`, and optionally `button_names`. 409 `too_many_translations` |
+| `DELETE /draft/translations/:language?based_on=N` | writer | |
 | `GET /draft/problems` | designer, writer | |
-| `GET /draft/previews/:platform` | designer, writer | The prompts that can be filled in, and the problems |
-| `POST /releases` | producer | `revision`, `label`. 409 `not_current`, `has_problems`, `no_layouts` or `already_released` |
-| `GET /releases?from=&limit=` | team, build | Newest first. Pass a page's `next` as `from` |
-| `GET /editions/:platform` | team, build | The live edition |
-| `GET /releases/:revision/editions/:platform` | team, build | One release's edition, for a build that's pinned to it |
+| `GET /draft/previews/:platform?language=` | designer, writer | The prompts that can be filled in, and the problems |
+| `POST /releases` | producer | `revision`, `label`. 409 `not_current`, `has_problems`, `no_layouts` or `already_released`, or 413 if it's too large |
+| `GET /releases?from=&limit=` | team, build | Newest first. Each has its `platforms`, and its `languages`: the script's, and then the others in byte order. Pass a page's `next` as `from` |
+| `GET /editions/:platform?language=` | team, build | The live edition |
+| `GET /releases/:revision/editions/:platform?language=` | team, build | One release's edition, for a build that's pinned to it |
 
-A new key may list 1 to 8 distinct `platforms`, which needn't exist yet, and the list of keys shows them. To that key, other platforms' editions, live or pinned, answer as if they didn't exist. Its list of releases has only those with one of its platforms, and shows only those platforms. **Labels and situations are still shared,** as are revision numbers, so keep an unannounced port's name out of them. A key with no `platforms` reads everything, so revoke any that has shipped before you release such a port.
+A new key may list 1 to 8 distinct `platforms`, which needn't exist yet, and the list of keys shows them. To that key, other platforms' editions, live or pinned, answer as if they didn't exist. Its list of releases has only those with one of its platforms, and shows only those platforms. It reads every language. **Labels, languages and situations are still shared,** as are revision numbers, so keep an unannounced port's name out of them. A key with no `platforms` reads everything, so revoke any that has shipped before you release such a port.
 
-A game may have 8 platforms, 200 situations nested 6 deep, and 1,000 prompts of up to 1,000 bytes and 8 actions. A layout may have 64 buttons and 500 bindings. The largest such game takes a second or two to release. Every release stays in memory, and one of that size adds about 30 MB.
+## Limits
+
+A game may have 8 platforms, 12 translations, 200 situations nested 6 deep, and 1,000 prompts of up to 1,000 bytes and 8 actions. A layout may have 64 buttons and 500 bindings. A translation has the script's limits, and may name 64 buttons on each of 8 platforms. In one language, the largest game takes a second or two to release. Every release stays in memory, and one of that size adds about 30 MB.
+
+**A release can store 64 MiB.** A larger one gets 413, and none of it goes live. What counts is mostly each prompt's filled-in text, on each platform and in each language, and 50 MB of that always fits. So:
+- Any game fits in one language.
+- Four platforms with 500 prompts of 200 bytes fit in 13 languages, even with the longest verbs, names and controls, and release in about a second.
+- Eight platforms with 1,000 prompts fit in 13 languages if a filled-in prompt averages 480 bytes or less. With the longest prompts, they fit in only two or three.
+
+**Any draft within the limits can be checked,** the largest usually in two seconds. A contrived one, in which every word of all 13,000 texts is a verb, took 12 seconds. A busy server may stop a request after 10, with a 500, and that releases nothing either.
 
 ## How sure it is
 
@@ -116,32 +151,34 @@ The proofs assume that the game reads situations and controls as described above
 - Whenever a prompt's situation is active, each of its controls is on that controller, performs the action that the writer named, and performs no other. Of several controls, it's the innermost, and then the first listed.
 - Each action that holds a prompt's situation, or one around it, has a control. If that's a hold, then with its buttons and those of any one of the prompt's controls down, the held action goes on, and the prompt's action, if it's another, fires.
 - A prompt's text is the writer's, with each of those controls, in the script's wording, where its action's braces were.
+- It has each of the draft's translations, and no other. Each has all of its prompts, by a text whose `source` is the script's as released. That text is filled in with the same controls, in the translation's verbs and that platform's names.
+- In whatever language it's fetched, it has the same prompts in the same order, each naming the same actions with the same controls. So what's said above of a prompt's controls holds in every language.
 - Each of its bindings and prompts is in a declared situation.
 - It's saved under the draft's current revision, and has that draft's situations, its layout for the platform and all of its prompts for the platform. It's saved in the same change as its release, and as an edition for each other layout.
 - No route changes or removes it, or its release.
 
-**Of fetching:** the live edition is the platform's newest, and is found whenever there is one that the caller may see. A key that lists platforms is given no other platform's edition, and no other's name in a release's `platforms`. The reply that's made for a live or a pinned edition has all of the stored one, and its JSON reads back the same.
+**Of fetching:** the live edition is the platform's newest, and is found whenever there is one that the caller may see. A key that lists platforms is given no other platform's edition, and no other's name in a release's `platforms`. The reply that's made for a live or a pinned edition has the stored one's layout and all of its prompts, in the language that's asked for or, if it lacks that, in the script's. Its JSON reads back the same.
 
-**Of checking a draft:** editions are built, and the report of problems is empty, just when the draft is sound. That means that no input can trigger two actions, that each prompt's actions are bound, that its situation's holds are bound and it breaks none, that no look-alikes or buttons named by hand were found, and that the situations, buttons and platforms which it names exist.
+**Of checking a draft:** the report of problems is empty just when the draft is sound. Editions are built just then too, unless its translations are found to be too large. That means that no input can trigger two actions, that each prompt's actions are bound, that its situation's holds are bound and it breaks none, that each translation is in another language than the script's and has a current text with the same actions for each prompt, that no look-alikes or buttons named by hand were found in any language, and that the situations, buttons and platforms which it names exist.
 
 **Of every change, by any route:**
 - A part of a draft changes only along with a new revision, so a revision stands for one draft.
-- A part changes only after a check that the edit is based on that part's current version, so it replaces just what was read at that version. Each of today's four editing routes gives that check the request's `based_on`.
+- A part changes only after a check that the edit is based on that part's current version, so it replaces just what was read at that version. Each of today's six editing routes gives that check the request's `based_on`.
 - A key's list of platforms is never changed or removed.
 - Only an admin adds a game, only a producer releases or changes the team (though anyone may leave it), and a part of a draft is changed only by its role or a producer.
 
 ### Where the proofs stop
 - **Each of a prompt's controls is taken by itself, and with one hold at a time.** A prompt may ask for two that can't be performed at once. The holds of two nested situations are only compared if a prompt names one of them, and a control may need two opposite directions of a D-pad. A hold that no `held_by` declares isn't checked.
-- **People's own words are taken on trust.** Nothing checks a button that a writer names in any way but the one that `named_by_hand` describes, that a button's name is the one on the controller, or that the wording's verbs mean a tap and a hold. A Cyrillic А and a Latin A count as two buttons.
+- **People's own words are taken on trust.** Nothing checks a button that a writer names in any way but the one that `named_by_hand` describes, that a button's name is the one on the controller, that the wording's verbs mean a tap and a hold, or that a translation means what its `source` does. A translation may even swap two buttons' names. A Cyrillic А and a Latin A count as two buttons.
 - **A client has to send the version of the copy that it edited.** One that fetches a part's latest version, and sends that with an older copy, still overwrites a colleague's edit.
-- **They're about the data, and not the handlers around it.** These are only tested: that a route saves what was sent, that it accepts a valid edit or release, that it releases the revision which the producer named, and that it sends the reply for its caller, and for the game and platform in its path.
+- **They're about the data, and not the handlers around it.** These are only tested: that a route saves what was sent, that it accepts a valid edit or release, that it releases the revision which the producer named, and that it sends the reply for its caller, and for the game, platform and language in its request.
 
 ### Checked on every write
 The store also tests its rules on roles, revisions, keys' platforms and whole, unchanging releases as the server runs, and refuses a change that breaks one. What's inside a new edition is proved, and isn't tested again there.
 
 ### Only tested
-- Finding look-alikes and buttons named by hand, what each reported problem says, and the preview of a draft that has problems.
-- The limits on sizes and names, the `versions` that a draft shows, and that an edit of one part never holds up another's.
+- Finding look-alikes and buttons named by hand, what each reported problem says, the preview of a draft that has problems, and previews in a translation.
+- The limits on sizes and names, which releases are too large, the `versions` that a draft shows, the `languages` that a release shows, and that an edit of one part never holds up another's.
 - That edits and releases which race, crash or meet a failing disk lose nothing and never go live by halves.
 - That no key, token or password is logged, unless it's sent in place of a path's game, member or platform.
 - That a key's platforms are saved under the id that it signs in with, that it gets the same 404 for a hidden platform as for a missing one, and that its pages have each of its releases.
