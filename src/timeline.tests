@@ -76,14 +76,13 @@ fn translation_with(tongue: Tongue, key: Key) -> Translation {
 
 // One of those prompts, as it should read in a translation.
 fn translated(original: Instruction, translation: Translation, pad: Pad) -> Instruction {
-  button = original.controls[0].control.button
-  name: Text = if pad is :ps5 and button == "a" {
-    translation.button_names["ps5"]["a"]
-  } else {
-    button
-  }
-
-  phrase = "{translation.wording.tap} {name}"
+  control = original.controls[0].control
+  is_renamed = pad is :ps5 and control.button == "a"
+  name: Text = if is_renamed { translation.button_names["ps5"]["a"] } else { control.button }
+  Wording { tap, hold } = translation.wording
+  steps = control.modifiers.map(modifier => "{hold} {modifier}")
+    + [if control.press is :tap { "{tap} {name}" } else { "{hold} {name}" }]
+  phrase = steps.join(" + ")
   Instruction {
     ..original,
     text: "{phrase}, {phrase}",
@@ -384,8 +383,8 @@ test "and as languages are added, go stale and are dropped" with scenarios {
     [
       :save_and_release(:translate(:brazilian, :a)),
       :save(:layout(:ps5, :a), :version),
-      :save(:layout(:xbox, :a), :version),
       :save_and_release(:script(:a)),
+      :save(:layout(:xbox, :a), :version),
       :save_and_release(:translate(:portuguese, :b)),
       :save_and_release(:layout(:ps5, :b)),
       :save_and_release(:remove(:xbox)),
