@@ -1,7 +1,7 @@
 # Notes
 
 ## Open questions
-None.
+- Should a button's name by itself be `named_by_hand` where a verb is just `{button}`? It isn't, or no prompt could say "A guard is coming" in a game with an A button. So in such a language, a hand-written "Jump: A" is released unchecked.
 
 ## What must always hold
 1. In a released layout, no input triggers two actions in situations that can be active together.
@@ -13,7 +13,9 @@ None.
 7. A released prompt's control can be performed without ending a hold that keeps its situation active.
 8. A key that lists platforms never gets another platform's name or edition.
 9. Every language of a release has the same prompts on a platform, naming the same actions with the same controls, each translated from the script's text as released.
-10. In every language of a release, no two of a controller's taps or holds read the same.
+10. In every language of a release, no two of a controller's taps or holds read the same, counting the combinations that its layout binds.
+11. Wording changes only a prompt's `text`, and never its `controls` or an edition's bindings.
+12. A wording with no `{button}` and no `join` gives each verb, a space and the button's name, with " + " between the parts.
 
 ## Other rules
 - Any two situations can be active together, unless a group keeps them apart. So a nested situation can't override its parent's binding, which is a clash.
@@ -21,7 +23,10 @@ None.
 - A prompt's own controls needn't work at once.
 - A prompt may not end a hold by naming the held action. If a nested situation binds that action again, say to a tap of the held button, it's `breaks_hold` just when the held action would stop.
 - Two nested holds are only compared if a prompt names one of them. So if the hold for `driving/aiming` stops the hold for `driving`, no player can stay in it, and its other prompts are still released.
-- A prompt that has a verb and a button outside braces isn't released. Letters, digits, case and white space go by Unicode. Accents, and spaces inside a verb or a button, only match as they were typed.
+- A prompt that has a verb and a button outside braces, in the order that its wording gives them, isn't released. Letters, digits, case and white space go by Unicode. Accents, and spaces inside a verb or a button, only match as they were typed.
+- A verb that was saved with braces before they had a meaning still opens, and can be released. Its first `{button}` is filled in, and any other braces are shown as written. Saving it again gets 400.
+- A `join` may be nothing but spaces, of any of Unicode's kinds, but has no tab. `"join": null` gets 400.
+- Verbs that only read the same once they're filled in, such as "Use" and "Use {button}", can be saved, and are a `look_alike`.
 - A control is made of buttons, with no sticks.
 - A translated prompt's `source` has the limits of a script's text, as its `text` does, so one that names no action gets 400.
 - A translation's problems with prompts are in all of its language's previews, even of a platform that the prompt isn't for. Problems with no `language`, such as the script's own `named_by_hand`, are in every language's.
@@ -39,7 +44,7 @@ None.
 - A situation's parent has to be listed too, and can't be in the same group as anything nested in it.
 - Actions, prompt ids, platforms, languages, groups and each step of a situation's name are 1 to 48 of a-z, 0-9, _ and -. A situation's whole name is at most 128 bytes.
 - A button's name is shown to players as it's written, in up to 24 bytes with no +. Two of a controller's buttons can't differ only in case.
-- A script that's saved without `wording` goes back to "Press" and "Hold", and one without `language` to `und`.
+- A script that's saved without `wording` goes back to "Press", "Hold" and " + ", and one without `language` to `und`.
 - Anyone may make an account, which sees nothing until a producer adds it to a team. To an outsider, a game's routes answer as if it didn't exist, which is 404 for a valid request.
 - A name goes to whoever takes it first, or once it's freed. No route changes a password or removes someone else's account.
 - A build's key belongs to the game, and works until it's revoked, even after its maker has left. A game has at most 100.
