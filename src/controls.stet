@@ -3,7 +3,7 @@ import json { Json }
 import ./names { are_distinct, is_line }
 
 // A button goes by the words that a prompt shows for it, such as "R2" or "Cross". In a prompt, +
-// joins the buttons of a combination.
+// joins the buttons of a combination, unless the wording has its own join.
 pub type Button = Text
   where is_line(it, 24) and not it.contains("+"), "must be one line of 1 to 24 bytes, with no +"
 

@@ -165,7 +165,8 @@ test "a translation is a writer's part, with its own version" with scenarios {
     start([])
 
     expect team.writer.get(draft).json_at("versions.translations") == `{"de":6,"pl":7}`
-    expect team.writer.get(draft).json_at("translations") == `{"de":` + polish_json + `}`
+    shown = polish_json.replace(`"Przytrzymaj"`, `"Przytrzymaj","join":" + "`)
+    expect team.writer.get(draft).json_at("translations") == `{"de":` + shown + `}`
     expect team.save_translation(0, "pl", polish()).text_at("error") == "edited_since"
     expect team.save_translation(7, "pl", polish()).int_at("revision") == 8
   })

@@ -25,8 +25,19 @@ pub fn Prompt.is_for(self, platform: Str) -> Bool {
 
 pub type Verb = Text where is_line(it, 24), "must be one line of 1 to 24 bytes"
 
-// The words for a tap and a hold, in the script's language.
-pub data Wording is Json { tap: Verb, hold: Verb }
+// Unlike other lines, it may begin or end with a space.
+pub type Join = Text where is_join(it), "must be one line of 1 to 24 bytes, with no braces"
+
+fn is_join(text: Str) -> Bool {
+  1 <= text.size <= 24
+    and not has_brace(text)
+    and text.chars.all(char => not char.is_unsafe_to_print())
+}
+
+fn has_brace(text: Str) -> Bool { text.has('{') or text.has('}') }
+
+// One language's words for a tap and a hold, and for what goes between the parts of a combination.
+pub data Wording is Json { tap: Verb, hold: Verb, join: Join = " + " }
   where look_different(tap, hold), "must tell a tap from a hold"
 
 // With this written out in the `where`, the prover can't prove the store's rules about scripts.
@@ -43,7 +54,7 @@ pub fn Wording.describe(self, control: Control, names: ButtonNames) -> Text {
     :hold => @hold
   }
 
-  control.modifiers.map(modifier => "{@hold} {name_of(modifier, names)} + ").join("")
+  control.modifiers.map(modifier => "{@hold} {name_of(modifier, names)}{@join}").join("")
     + "{verb} {name_of(control.button, names)}"
 }
 
@@ -181,9 +192,14 @@ pub spec fn in_words(wording: Wording, control: Control, names: ButtonNames) -> 
   last = verb + called(control.button, names)
   match control.modifiers {
     [] => last
-    [only] => hold + called(only, names) + " + " + last
-    [first, second, ..] =>
-      hold + called(first, names) + " + " + hold + called(second, names) + " + " + last
+    [only] => hold + called(only, names) + wording.join + last
+    [first, second, ..] => hold
+      + called(first, names)
+      + wording.join
+      + hold
+      + called(second, names)
+      + wording.join
+      + last
   }
 }
 

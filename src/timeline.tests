@@ -58,7 +58,7 @@ fn situations_with(key: Key) -> Situations { city + [Situation { name: key.name 
 fn script_with(key: Key) -> Script {
   Script {
     language: key.name,
-    wording: Wording { tap: "Tap {key.name}", hold: "Keep down" },
+    wording: Wording { tap: "Tap {key.name}", hold: "Keep down", join: ", " },
     prompts: [Prompt { id: key.name, situation: "driving/aiming", text: `Now {fire}` }],
   }
 }
@@ -68,7 +68,7 @@ fn translation_with(tongue: Tongue, key: Key) -> Translation {
   source: templates.Template = if key is :c { `Then {fire}` } else { `Now {fire}` }
   names = "\{\"ps5\":\{\"a\":\"{tongue.code} {key.name}\"}}"
   Translation {
-    wording: Wording { tap: "Toque {tongue.code} {key.name}", hold: "Segure" },
+    wording: Wording { tap: "Toque {tongue.code} {key.name}", hold: "Segure", join: " e " },
     prompts: Key.all.map(id => TranslatedPrompt { id: id.name, source, text: `{fire}, {fire}` }),
     button_names: json.try_decode<translations.NamesByPlatform>(names) else panic("they're valid"),
   }
@@ -79,10 +79,10 @@ fn translated(original: Instruction, translation: Translation, pad: Pad) -> Inst
   control = original.controls[0].control
   is_renamed = pad is :ps5 and control.button == "a"
   name: Text = if is_renamed { translation.button_names["ps5"]["a"] } else { control.button }
-  Wording { tap, hold } = translation.wording
+  Wording { tap, hold, join } = translation.wording
   steps = control.modifiers.map(modifier => "{hold} {modifier}")
     + [if control.press is :tap { "{tap} {name}" } else { "{hold} {name}" }]
-  phrase = steps.join(" + ")
+  phrase = steps.join(join)
   Instruction {
     ..original,
     text: "{phrase}, {phrase}",
