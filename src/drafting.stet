@@ -7,7 +7,7 @@ import server/verbs { Verbs }
 import ./access
 import ./layouts { Bindings, Buttons, Layout }
 import ./names { Name }
-import ./prompts { english, Prompts, Script, undetermined, Wording }
+import ./prompts { english, NewWording, Prompts, Script, undetermined }
 import ./situations { Situations }
 import ./state { database, State, Versions }
 import ./translations { NamesByPlatform, TranslatedPrompts, Translation }
@@ -125,7 +125,7 @@ fn remove_layout(
 data NewScript is Json {
   based_on: Int,
   language: Name = undetermined,
-  wording: Wording = english(),
+  wording: NewWording = english(),
   prompts: Prompts,
 }
 
@@ -143,7 +143,7 @@ fn save_script(caller: SignedIn<Text>, request: Request, game: Str, new: NewScri
 
 data NewTranslation is Json {
   based_on: Int,
-  wording: Wording,
+  wording: NewWording,
   prompts: TranslatedPrompts,
   button_names: NamesByPlatform = Map(),
 }

@@ -23,7 +23,19 @@ pub fn Prompt.is_for(self, platform: Str) -> Bool {
   @platforms.is_empty() or @platforms.any(listed => listed == platform)
 }
 
-pub type Verb = Text where is_line(it, 24), "must be one line of 1 to 24 bytes"
+pub type Verb = Text where is_line(it, 48), "must be one line of 1 to 48 bytes"
+
+// Where a verb puts its button's name.
+pub const button_slot = `{button}`
+
+// A verb with no slot comes before the name, with a space between them.
+fn with_button(verb: Str, name: Str) -> Text {
+  claim result == phrase(verb, name)
+
+  (before, rest) = verb.cut_text(button_slot)
+  after = rest else return "{verb} {name}"
+  "{before}{name}{after}"
+}
 
 // Unlike other lines, it may begin or end with a space.
 pub type Join = Text where is_join(it), "must be one line of 1 to 24 bytes, with no braces"
@@ -43,6 +55,14 @@ pub data Wording is Json { tap: Verb, hold: Verb, join: Join = " + " }
 // With this written out in the `where`, the prover can't prove the store's rules about scripts.
 fn look_different(a: Str, b: Str) -> Bool { unicode.name_key(a) != unicode.name_key(b) }
 
+// What a writer may save. Older drafts could have any braces in their verbs, and have to open, so
+// this rule isn't part of the stored type.
+pub type NewWording = Wording
+  where not has_stray_brace(it.tap) and not has_stray_brace(it.hold),
+    "must have no braces in tap or hold, apart from one \{button} in each"
+
+fn has_stray_brace(verb: Str) -> Bool { has_brace(with_button(verb, "")) }
+
 pub fn english() -> Wording { Wording { tap: "Press", hold: "Hold" } }
 
 // A control in words, such as "Hold LB + Press A".
@@ -54,8 +74,8 @@ pub fn Wording.describe(self, control: Control, names: ButtonNames) -> Text {
     :hold => @hold
   }
 
-  control.modifiers.map(modifier => "{@hold} {name_of(modifier, names)}{@join}").join("")
-    + "{verb} {name_of(control.button, names)}"
+  control.modifiers.map(modifier => with_button(@hold, name_of(modifier, names)) + @join).join("")
+    + with_button(verb, name_of(control.button, names))
 }
 
 // The first two taps or holds of these buttons that would read the same in a prompt. They'd be one
@@ -187,19 +207,24 @@ pub spec fn Instruction.renders(self, prompt: Prompt, wording: Wording) -> Bool 
 
 // Each modifier to hold, and then the button with the verb for its press.
 pub spec fn in_words(wording: Wording, control: Control, names: ButtonNames) -> List<u8> {
-  hold = wording.hold + " "
-  verb = if control.press is :hold { hold } else { wording.tap + " " }
-  last = verb + called(control.button, names)
+  verb = if control.press is :hold { wording.hold } else { wording.tap }
+  last = phrase(verb, called(control.button, names))
   match control.modifiers {
     [] => last
-    [only] => hold + called(only, names) + wording.join + last
-    [first, second, ..] => hold
-      + called(first, names)
+    [only] => phrase(wording.hold, called(only, names)) + wording.join + last
+    [first, second, ..] => phrase(wording.hold, called(first, names))
       + wording.join
-      + hold
-      + called(second, names)
+      + phrase(wording.hold, called(second, names))
       + wording.join
       + last
+  }
+}
+
+// The name in place of the verb's first {button}, or else after the verb and a space.
+spec fn phrase(verb: Str, name: [u8]) -> List<u8> {
+  match verb.cut_text(`{button}`) {
+    (before, some(after)) => before.bytes + name + after.bytes
+    (_, none) => verb.bytes + " " + name
   }
 }
 

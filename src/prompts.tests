@@ -37,6 +37,20 @@ test "the writers choose the words for a tap and a hold" {
   expect json.try_decode<Wording>(`{"tap":"Use","hold":"use"}`) is none
 }
 
+test "a verb that was stored with any braces can still be read, and names its button" {
+  (tap, expected) =
+    each((`Press {`, `Press { RT`), (`{fire}`, `{fire} RT`), (`{button} {button}`, `RT {button}`))
+
+  stored = json.object().put("tap", tap).put("hold", "Hold").finish()
+  expect shown("on_foot", `{fire}`, json.decode<Wording>(stored)) == expected
+}
+
+test "braces in a button's own name aren't filled in" {
+  control = Control { button: `{fire}`, press: :tap, modifiers: [`{button}`] }
+  expect Wording { tap: `<{button}>`, hold: `[{button}]` }.describe(control, Map())
+    == `[{button}] + <{fire}>`
+}
+
 test "two prompts can't share an id" {
   prompt = Prompt { id: "p", situation: "driving", text: `{brake}` }
   expect Prompts.of([prompt]) is not none and Prompts.of([prompt, prompt]) is none

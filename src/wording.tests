@@ -1,8 +1,10 @@
 // Each of these scenes starts from the sample in English and Polish, at revision 5.
 import json
-import server/scenarios { Reply }
+import server/scenarios { kill, Reply, start }
 import ./samples { bilingual_draft, bind, polish }
 import ./studio { ready_team, Team, with_server }
+import ./templates { Template }
+import ./translations { TranslatedPrompt }
 
 // These take a wording as JSON, so that it can lack a field or be invalid.
 fn with_wording(wording: Str, take rest: json.Writer) -> Text {
@@ -39,13 +41,15 @@ test "each language joins a combination in its own way" with scenarios {
     var layout = copy bilingual_draft().platforms[0].layout
     layout.bindings[2] = bind("driving/aiming", "fire", "Cross", :tap, ["L1", "Circle"])
     expect team.save_layout(2, "ps5", layout).status() == 200
-    expect reword_script(team, `{"tap":"Tap","hold":"Keep","join":", "}`).status() == 200
+    expect reword_script(team, `{"tap":"Tap","hold":"Keep {button} down","join":", "}`).status()
+      == 200
     if each(false, true) {
       expect reword_polish(team, `{"tap":"Naciśnij","hold":"Przytrzymaj"}`).status() == 200
     }
 
     expect problems(team) == "[]"
-    expect previewed(team, "ps5") == "Keep R2 to keep up. Keep L1, Keep Circle, Tap Cross to shoot."
+    expect previewed(team, "ps5")
+      == "Keep R2 down to keep up. Keep L1 down, Keep Circle down, Tap Cross to shoot."
     expect previewed(team, "ps5?language=pl")
       == "Przytrzymaj L1 + Przytrzymaj Kółko + Naciśnij Krzyżyk, aby strzelić. "
         + "Przytrzymaj R2, aby nadążyć."
@@ -77,5 +81,102 @@ test "a join is one line of 1 to 24 bytes, with no braces" with scenarios {
     expect_refused(team, `{"tap":"Tap","hold":"Keep","join":null}`)
     expect reword_script(team, wording_of(join: " ")).status() == 200
     expect reword_polish(team, wording_of(join: longest)).status() == 200
+  })
+}
+
+test "a verb has at most 48 bytes, and no braces but one slot for its button" with scenarios {
+  with_server(() => {
+    team = ready_team("kurier", bilingual_draft())
+    for verb in [
+      `{button} {button}`,
+      `{Button} drücken`,
+      `{fire}`,
+      `Press {`,
+      `{button}}`,
+      `{{button}button}`,
+      `{button} `,
+      `Нажмите и удерживайте {button}`,
+    ] {
+      expect_refused(team, wording_of(tap: verb))
+      expect_refused(team, wording_of(hold: verb))
+    }
+
+    longest = wording_of("ż".repeat(24), "ż".repeat(20) + `{button}`)
+    expect reword_script(team, longest).status() == 200
+    expect reword_polish(team, longest).status() == 200
+  })
+}
+
+fn add_language(team: Team, language: Str, wording: Str, text: Template, button_names: Str = `{}`) {
+  rest = json.object()
+    .put("based_on", 0)
+    .put("prompts", polish().prompts.map(prompt => TranslatedPrompt { ..prompt, text }))
+    .put("button_names", json.decode<translations.NamesByPlatform>(button_names))
+  path = "{team.path}/draft/translations/{language}"
+  expect team.writer.put(path, with_wording(wording, rest)).status() == 200
+}
+
+test "German puts the button first, in previews and in editions" with scenarios {
+  with_server(() => {
+    team = ready_team("kurier", bilingual_draft())
+    wording = `{"tap":"{button} drücken","hold":"{button} gedrückt halten","join":" und "}`
+    text: Template = `Zum Schießen {fire}. Zum Beschleunigen {accelerate}.`
+    add_language(team, "de", wording, text, `{"ps5":{"Cross":"Kreuz"}}`)
+    expect problems(team) == "[]" and team.release(6).status() == 201
+
+    for route in ["{team.path}/draft/previews", "{team.path}/editions"] {
+      ps5 = team.writer.get("{route}/ps5?language=de")
+      expect ps5.text_at("prompts.0.text")
+        == "Zum Schießen L1 gedrückt halten und Kreuz drücken. "
+          + "Zum Beschleunigen R2 gedrückt halten."
+      expect ps5.json_at("prompts.0.controls.0.control")
+        == `{"button":"Cross","press":"tap","modifiers":["L1"]}`
+      expect team.writer.get("{route}/xbox?language=de").text_at("prompts.0.text")
+        == "Zum Schießen LB gedrückt halten und A drücken. Zum Beschleunigen RT gedrückt halten."
+    }
+  })
+}
+
+test "Japanese gets no spaces" with scenarios {
+  with_server(() => {
+    team = ready_team("kurier", bilingual_draft())
+    wording = `{"tap":"{button}を押す","hold":"{button}を長押し","join":"しながら"}`
+    add_language(team, "ja", wording, `射撃：{fire}。加速：{accelerate}。`)
+    expect previewed(team, "xbox?language=ja")
+      == "射撃：LBを長押ししながらAを押す。加速：RTを長押し。"
+  })
+}
+
+test "a verb may be just its button, or have no slot" with scenarios {
+  with_server(() => {
+    team = ready_team("kurier", bilingual_draft())
+    wording = `{"tap":"{button}","hold":"Нажмите и удерживайте"}`
+    add_language(team, "ru", wording, `Огонь: {fire}. Газ: {accelerate}.`)
+    expect previewed(team, "xbox?language=ru")
+      == "Огонь: Нажмите и удерживайте LB + A. Газ: Нажмите и удерживайте RT."
+  })
+}
+
+test "a new wording changes no control, and no earlier release" with scenarios {
+  with_server(() => {
+    team = ready_team("kurier", bilingual_draft())
+    expect team.release(5).status() == 201
+    expect reword_script(team, `{"tap":"Press [{button}]","hold":"Hold [{button}]"}`).status()
+      == 200
+    expect team.release(6).status() == 201
+    if each(false, true) {
+      kill()
+      start([])
+    }
+
+    live = team.support.get("{team.path}/editions/ps5")
+    earlier = team.support.get("{team.path}/releases/5/editions/ps5")
+    expect live.text_at("prompts.0.text")
+      == "Hold [R2] to keep up. Hold [L1] + Press [Cross] to shoot."
+    expect earlier.text_at("prompts.0.text")
+      == "Hold R2 to keep up. Hold L1 + Press Cross to shoot."
+    for field in ["bindings", "prompts.0.controls"] {
+      expect live.json_at(field) == earlier.json_at(field)
+    }
   })
 }
