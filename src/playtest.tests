@@ -559,3 +559,16 @@ test "a prompt is released just when the writer's own words name no button" {
     }
   }
 }
+
+test "so it is if the wording puts the button first, or inside the verb" {
+  (lead, verb, gap) = (each(Lead.all), each(TypedVerb.all), each(Gap.all))
+  opening = each("", "Już ")
+  wording = Wording { tap: opening + `{button} Naciśnij`, hold: opening + `{button} Schließ fest` }
+  for button in TypedButton.all {
+    for tail in Tail.all {
+      text = "{lead.typed}{opening}{button.typed}{gap.typed}{verb.typed}{tail.typed}" + `{press}`
+      is_named = lead.counts and verb.counts and gap.counts and button.counts and tail.counts
+      expect (text, is_released(draft_saying(text, wording))) == (text, not is_named)
+    }
+  }
+}

@@ -180,3 +180,14 @@ test "a new wording changes no control, and no earlier release" with scenarios {
     }
   })
 }
+
+test "a control that's typed out in the new order isn't released" with scenarios {
+  with_server(() => {
+    team = ready_team("kurier", bilingual_draft())
+    wording = wording_of(`{button} drücken`, `{button} gedrückt halten`)
+    text = `{fire}, {accelerate} oder ` + each("Kreuz drücken.", "LB gedrückt halten.")
+    add_language(team, "de", wording, text, `{"ps5":{"Cross":"Kreuz"}}`)
+    expect problems(team) == `[{"kind":"named_by_hand","language":"de","prompt":"drive_by"}]`
+    expect team.release(6).text_at("error") == "has_problems"
+  })
+}
