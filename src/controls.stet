@@ -30,7 +30,7 @@ pub fn collide(a: Control, b: Control) -> Bool {
   is_same_input(a, b) or a.modifiers.has(b.button) or b.modifiers.has(a.button)
 }
 
-fn is_same_input(a: Control, b: Control) -> Bool {
+pub fn is_same_input(a: Control, b: Control) -> Bool {
   a.press == b.press
     and a.button == b.button
     and a.modifiers.all(modifier => b.modifiers.has(modifier))

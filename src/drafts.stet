@@ -71,7 +71,7 @@ pub fn Draft.preview(self, platform: Platform) -> Preview {
   }
 
   var prompts = List<Instruction>(), problems = layout_problems(@situations, platform)
-  if @script.wording.find_look_alikes(platform.layout.buttons, Map()) is some((first, second)) {
+  if @script.wording.find_look_alikes(platform.layout, Map()) is some((first, second)) {
     problems.push(:look_alike(LookingAlike { platform: platform.name, first, second }))
   }
 
@@ -255,8 +255,7 @@ fn Language.problem_with(self, prompt: Prompt, buttons: [Text]) -> Problem? {
 
 fn Language.look_alikes_on(self, platform: Platform) -> List<Problem> {
   names = @translation.names_on(platform.name)
-  (first, second) =
-    @translation.wording.find_look_alikes(platform.layout.buttons, names) else return []
+  (first, second) = @translation.wording.find_look_alikes(platform.layout, names) else return []
   [:look_alike(LookingAlike { language: @name, platform: platform.name, first, second })]
 }
 
@@ -316,7 +315,7 @@ pub spec fn Draft.places_every_prompt(self) -> Bool {
 
 pub spec fn Draft.works_on(self, platform: Platform) -> Bool {
   is_playable(@situations, platform.layout)
-    and @script.wording.find_look_alikes(platform.layout.buttons, Map()) is none
+    and @script.wording.find_look_alikes(platform.layout, Map()) is none
     and keep_every_hold(@situations, platform.layout.bindings, @script.prompts_on(platform.name))
     and every prompt in @script.prompts_on(platform.name) {
       prompt.can_be_followed(platform.layout.bindings)

@@ -25,6 +25,16 @@ pub fn Layout.can_perform(self, control: Control) -> Bool {
   @buttons.has(control.button) and control.modifiers.all(modifier => @buttons.has(modifier))
 }
 
+// A tap and a hold of each button, and then each combination of them that's bound.
+pub fn Layout.controls(self) -> List<Control> {
+  var all = @buttons.flat_map(button => Press.all.map(press => Control { button, press }))
+  for control in Set.of(@bindings.map(binding => binding.control)) {
+    if not control.modifiers.is_empty() and @can_perform(control) { all.push(control) }
+  }
+
+  all
+}
+
 pub data Clash is Json { first: Binding, second: Binding }
 
 // Pairs each binding with the first earlier one that it clashes with. Listing every pair could make

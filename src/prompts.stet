@@ -1,8 +1,8 @@
 // The writers' prompts, and how a platform's controls are filled in.
 import json { Json }
 import unicode
-import ./controls { Button, ButtonNames, Control, name_of, Press }
-import ./layouts { Binding }
+import ./controls { Button, ButtonNames, Control, is_same_input, name_of }
+import ./layouts { Binding, Layout }
 import ./names { are_distinct, is_line, look_of, Name }
 import ./situations { is_within, lies_in, SituationName }
 import ./templates { actions_in, filled_in, named_in, Template }
@@ -78,21 +78,13 @@ pub fn Wording.describe(self, control: Control, names: ButtonNames) -> Text {
     + with_button(verb, name_of(control.button, names))
 }
 
-// The first two taps or holds of these buttons that would read the same in a prompt. They'd be one
-// input to a player, and two to the search for clashes.
-pub fn Wording.find_look_alikes(
-  self,
-  buttons: [Button],
-  names: ButtonNames,
-) -> (Control, Control)? {
+// The first two of a layout's inputs that would read the same in a prompt. They'd be one input to a
+// player, and two to the search for clashes.
+pub fn Wording.find_look_alikes(self, layout: Layout, names: ButtonNames) -> (Control, Control)? {
   var by_look = Map<Text, Control>()
-  for button in buttons {
-    for press in Press.all {
-      control = Control { button, press }
-      look = look_of(@describe(control, names))
-      if by_look.get(look) is some(earlier) { return (earlier, control) }
-      by_look[look] = control
-    }
+  for control in layout.controls() {
+    earlier = by_look.get_or_insert(look_of(@describe(control, names)), control)
+    if not is_same_input(earlier, control) { return (earlier, control) }
   }
 
   none

@@ -51,6 +51,16 @@ test "braces in a button's own name aren't filled in" {
     == `[{button}] + <{fire}>`
 }
 
+test "two combinations that read the same are look-alikes, but one that's bound twice isn't" {
+  wording = Wording { tap: `{button}!`, hold: `{button}`, join: " " }
+  buttons: layouts.Buttons = ["Left", "Left Stick", "Stick Up", "Up"]
+  lean = bind("driving", "lean", "Up", :tap, ["Left Stick"])
+  look = bind("driving", "look", "Stick Up", :tap, ["Left"])
+  expect wording.find_look_alikes(Layout { buttons, bindings: [lean, look] }, Map())
+    == (lean.control, look.control)
+  expect wording.find_look_alikes(Layout { buttons, bindings: [lean, lean] }, Map()) is none
+}
+
 test "two prompts can't share an id" {
   prompt = Prompt { id: "p", situation: "driving", text: `{brake}` }
   expect Prompts.of([prompt]) is not none and Prompts.of([prompt, prompt]) is none

@@ -191,3 +191,28 @@ test "a control that's typed out in the new order isn't released" with scenarios
     expect team.release(6).text_at("error") == "has_problems"
   })
 }
+
+test "a join can't make a combination read as another control" with scenarios {
+  with_server(() => {
+    var draft = bilingual_draft()
+    draft.platforms[1].layout.buttons.push("LB-A")
+    team = ready_team("kurier", draft)
+    (join, is_polish) = (each("-", "/"), each(false, true))
+    wording = wording_of(`{button}`, "Hold", join)
+    saved = if is_polish { reword_polish(team, wording) } else { reword_script(team, wording) }
+    expect saved.status() == 200
+
+    if join == "/" {
+      expect team.release(6).status() == 201
+    } else {
+      language = if is_polish { `"language":"pl",` } else { "" }
+      expect problems(team)
+        == `[{"kind":"look_alike",`
+          + language
+          + `"platform":"xbox",`
+          + `"first":{"button":"LB-A","press":"hold","modifiers":[]},`
+          + `"second":{"button":"A","press":"tap","modifiers":["LB"]}}]`
+      expect team.release(6).text_at("error") == "has_problems"
+    }
+  })
+}
