@@ -9,7 +9,7 @@ import ./editions { Edition, editions_of }
 import ./layouts { Binding, Buttons, Layout }
 import ./names { Name }
 import ./prompts { Prompt, Script, Wording }
-import ./samples { bind, fired, play, Verb }
+import ./samples { bind, fired, play, said, Verb }
 import ./situations { Situation, SituationName }
 import ./templates { Template }
 import ./translations { TranslatedPrompt, Translation }
@@ -31,10 +31,15 @@ table Key | shown: Button {
 }
 
 // In Polish, the words for a hold begin with the word for a tap.
-table Language | tap: prompts.Verb | hold: prompts.Verb {
-  english      | "Press"           | "Hold"
-  polish       | "Naciśnij"        | "Naciśnij i trzymaj"
+table Language | tap: prompts.Verb  | hold: prompts.Verb         | join: prompts.Join {
+  english      | "Press"            | "Hold"                     | " + "
+  polish       | "Naciśnij"         | "Naciśnij i trzymaj"       | " + "
+  german       | `{button} drücken` | `{button} gedrückt halten` | " und "
+  japanese     | `{button}を押す`   | `{button}を長押し`         | "しながら"
+  terse        | `{button}`         | `Keep {button} down`       | ", "
 }
+
+fn Language.wording(self) -> Wording { Wording { tap: @tap, hold: @hold, join: @join } }
 
 type Group = mode | hands
 type Pad = ps5 | xbox
@@ -123,7 +128,7 @@ fn World.draft(self, bindings: [DrawnBinding], script: [DrawnPrompt]) -> Draft {
       layout: Layout { buttons: @buttons(pad), bindings: bindings_on(bindings, pad) },
     }),
     script: Script {
-      wording: Wording { tap: @language.tap, hold: @language.hold },
+      wording: @language.wording(),
       prompts: List.filled_by(script.size, at => script[at].prompt(at)),
     },
   }
@@ -159,8 +164,8 @@ fn World.can_obey(self, prompt: DrawnPrompt, bindings: [DrawnBinding]) -> Bool {
 fn World.read_step(self, step: Str, pad: Pad) -> (Press, Button) {
   var readings = List<(Press, Button)>()
   for button in @buttons(pad) {
-    if step == "{@language.tap} {button}" { readings.push((:tap, button)) }
-    if step == "{@language.hold} {button}" { readings.push((:hold, button)) }
+    if step == said(@language.tap, button) { readings.push((:tap, button)) }
+    if step == said(@language.hold, button) { readings.push((:hold, button)) }
   }
 
   [only] = readings else panic("a player can't tell what to do for {step}")
@@ -171,7 +176,7 @@ fn World.read_step(self, step: Str, pad: Pad) -> (Press, Button) {
 fn World.read(self, text: Str, pad: Pad) -> List<Control> {
   phrases = text.strip_prefix("Więc: ")?.strip_suffix("!") else panic("the writer's words are lost")
   phrases.split_text("; ").map(phrase => {
-    var steps = phrase.split_text(" + ").map(step => @read_step(step, pad))
+    var steps = phrase.split_text(@language.join).map(step => @read_step(step, pad))
     (press, button) = steps.pop() else panic("there's a step")
     expect steps.all(((held, _)) => held is :hold)
     Control { button, press, modifiers: steps.map(((_, modifier)) => modifier) }
@@ -233,7 +238,7 @@ test "a draft is released just when it plays well, and then a player can go by i
 // mislead a player. They also put each prompt's actions in reverse, and list the prompts that way.
 fn Key.translated(self) -> Button { Key.all[(Int(self) + 1) % Key.all.size].shown }
 
-fn into_polish(script: [DrawnPrompt]) -> Translation {
+fn translation_of(script: [DrawnPrompt], language: Language) -> Translation {
   entries = List.filled_by(script.size, at => {
     (source, turned) =
       (script[at].prompt(at), DrawnPrompt { ..script[at], verbs: script[at].verbs.reversed() })
@@ -243,13 +248,13 @@ fn into_polish(script: [DrawnPrompt]) -> Translation {
   names: controls.ButtonNames =
     Map.of(Key.all, key => (Button(key.shown), controls.ButtonName(key.translated())))
   Translation {
-    wording: Wording { tap: Language.polish.tap, hold: Language.polish.hold },
+    wording: language.wording(),
     prompts: entries.reversed(),
     button_names: Map.of_pairs([(Name("ps5"), names)]),
   }
 }
 
-// What a Polish player does for a control that they've read.
+// What a player does for a control that they've read in that translation.
 fn as_understood(seen: Control, pad: Pad) -> Control {
   if pad is :xbox { return seen }
 
@@ -262,6 +267,7 @@ fn as_understood(seen: Control, pad: Pad) -> Control {
 }
 
 test "a player can go by a translation's words, too" (
+  language: Language,
   groups: [Group?; 5],
   drawn: [DrawnBinding; 12],
   drawn_prompts: DrawnPrompts,
@@ -285,7 +291,11 @@ test "a player can go by a translation's words, too" (
   }
 
   var draft = world.draft(bindings, script)
-  draft.translations.push(drafts.Language { name: "pl", translation: into_polish(script) })
+  draft.translations.push(drafts.Language {
+    name: "pl",
+    translation: translation_of(script, language),
+  })
+
   editions = editions_of(draft) else panic("a sound draft was refused")
   for pad in Pad.all {
     edition = editions[Int(pad)].in_language("pl")
@@ -294,8 +304,8 @@ test "a player can go by a translation's words, too" (
     wanted = script.filter(prompt => prompt.is_on(pad))
     expect edition.prompts.size == wanted.size
     for at, shown in edition.prompts {
-      inputs = World { ..world, language: :polish }.read(shown.text, pad)
-        .map(seen => as_understood(seen, pad))
+      inputs =
+        World { ..world, language }.read(shown.text, pad).map(seen => as_understood(seen, pad))
       expect inputs == shown.controls.map(mention => mention.control)
       for active in world.moments().filter(active => active.has(wanted[at].place.path)) {
         expect inputs.map(input => play(edition.bindings, active, input).keys().join(" and "))

@@ -174,3 +174,8 @@ pub fn play(bindings: [Binding], active: [Text], input: Control) -> Set<Text> {
 
   actions
 }
+
+// README.md's rule for a verb and its button.
+pub fn said(verb: Str, name: Str) -> Text {
+  if verb.contains(`{button}`) { verb.replace(`{button}`, name) } else { "{verb} {name}" }
+}

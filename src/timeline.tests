@@ -7,7 +7,7 @@ import ./editions { editions_of }
 import ./layouts { Layout }
 import ./names { Name }
 import ./prompts { Instruction, Prompt, Script, Wording }
-import ./samples { bind, city, ready_draft }
+import ./samples { bind, city, ready_draft, said }
 import ./situations { Situation, Situations }
 import ./studio { ready_team, Team, with_server }
 import ./translations { TranslatedPrompt, Translation }
@@ -68,7 +68,11 @@ fn translation_with(tongue: Tongue, key: Key) -> Translation {
   source: templates.Template = if key is :c { `Then {fire}` } else { `Now {fire}` }
   names = "\{\"ps5\":\{\"a\":\"{tongue.code} {key.name}\"}}"
   Translation {
-    wording: Wording { tap: "Toque {tongue.code} {key.name}", hold: "Segure", join: " e " },
+    wording: Wording {
+      tap: "Toque {tongue.code} {key.name}",
+      hold: `Segure {button} firme`,
+      join: " e ",
+    },
     prompts: Key.all.map(id => TranslatedPrompt { id: id.name, source, text: `{fire}, {fire}` }),
     button_names: json.try_decode<translations.NamesByPlatform>(names) else panic("they're valid"),
   }
@@ -80,8 +84,8 @@ fn translated(original: Instruction, translation: Translation, pad: Pad) -> Inst
   is_renamed = pad is :ps5 and control.button == "a"
   name: Text = if is_renamed { translation.button_names["ps5"]["a"] } else { control.button }
   Wording { tap, hold, join } = translation.wording
-  steps = control.modifiers.map(modifier => "{hold} {modifier}")
-    + [if control.press is :tap { "{tap} {name}" } else { "{hold} {name}" }]
+  steps = control.modifiers.map(modifier => said(hold, modifier))
+    + [said(if control.press is :tap { tap } else { hold }, name)]
   phrase = steps.join(join)
   Instruction {
     ..original,
