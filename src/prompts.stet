@@ -232,3 +232,41 @@ pub spec fn Instruction.is_backed_by(self, bindings: [Binding]) -> Bool {
     }
   }
 }
+
+// A wording that uses neither a slot nor a join of its own reads as wordings always have.
+pub proof fn plain_verbs_come_first(wording: Wording, control: Control, names: ButtonNames) {
+  require wording.tap.cut_text(`{button}`).1 is none, wording.hold.cut_text(`{button}`).1 is none
+  require wording.join == " + "
+
+  spec hold = wording.hold + " "
+  spec verb = if control.press is :hold { hold } else { wording.tap + " " }
+  spec last = verb + called(control.button, names)
+  claim in_words(wording, control, names) == match control.modifiers {
+    [] => last
+    [only] => hold + called(only, names) + " + " + last
+    [first, second, ..] =>
+      hold + called(first, names) + " + " + hold + called(second, names) + " + " + last
+  }
+}
+
+// No verb, not even an old one with stray braces, leaves a player without the button's whole name.
+pub proof fn no_verb_hides_its_button(verb: Verb, name: Text) {
+  spec at = verb.cut_text(`{button}`).0.size
+    + if verb.cut_text(`{button}`).1 is none { 1 } else { 0 }
+  claim at + name.size <= phrase(verb, name).size and phrase(verb, name)[at..at + name.size] == name
+}
+
+// Whatever a prompt's wording is, it gets the same controls.
+pub proof fn wording_changes_no_control(
+  prompt: Prompt,
+  bindings: [Binding],
+  ours: Wording,
+  theirs: Wording,
+  a: Instruction,
+  b: Instruction,
+) {
+  require a.renders(prompt, ours), a.has_best_of(bindings)
+  require b.renders(prompt, theirs), b.has_best_of(bindings)
+
+  claim a.id == b.id and a.situation == b.situation and a.controls == b.controls
+}

@@ -76,7 +76,12 @@ pub fn Translation.reword(
   template = @text_for(prompt)
   order = actions_in(template).map(action => position_of(action, original))
   phrases = order.map(at => @wording.describe(original.controls[at].control, names))
-  Rewording { text: templates.fill(template, phrases), order }
+  prove phrases == order
+    .map(at => original.controls[at])
+    .map(mention => in_words(@wording, mention.control, names))
+  rewording = Rewording { text: templates.fill(template, phrases), order }
+  prove rewording.renders(original, template, @wording, names)
+  rewording
 }
 
 fn position_of(action: Str, original: Instruction) -> Size {
