@@ -1,11 +1,12 @@
 // The search for a control that a writer has typed out, which no layout would keep up to date.
 import unicode
+import ./controls { max_name_bytes }
 import ./prompts { button_slot, Wording }
 import ./templates { Template, words_outside_braces }
 
 // Whether the text has, outside braces, a tap or a hold of one of these buttons as the wording
 // would put it, with the verb in any case, and not as part of a longer word.
-pub fn names_a_button(text: Template, wording: Wording, buttons: [Text]) -> Bool {
+pub fn names_a_button(text: Template, wording: Wording, buttons: Set<Text>) -> Bool {
   patterns = [Pattern(wording.tap), Pattern(wording.hold)]
   words_outside_braces(text).any(words => patterns.any(pattern => pattern.is_in(words, buttons)))
 }
@@ -29,38 +30,42 @@ fn Pattern.new(verb: Str) -> Pattern {
   }
 }
 
-// There may be a thousand buttons, so they're only tried where the verb's words are. A verb with no
-// words is never found, since "A" by itself needn't be a button.
-fn Pattern.is_in(self, words: Str, buttons: [Text]) -> Bool {
-  if not @before.folded.is_empty() { return @has_verb_then_button(words, buttons) }
-  not @after.folded.is_empty() and @has_button_then_verb(words, buttons)
-}
+// There may be a thousand buttons, so this finds where the verb leaves room for one, and then looks
+// up what's there.
+fn Pattern.is_in(self, words: Str, buttons: Set<Text>) -> Bool {
+  // A verb with no words is never found, since "A" by itself needn't be a button.
+  if @before.folded.is_empty() and @after.folded.is_empty() { return false }
 
-fn Pattern.has_verb_then_button(self, words: Str, buttons: [Text]) -> Bool {
-  var is_inside_word = false
+  starts = @button_starts(words)
+  if starts.is_empty() { return false }
+
   for (at, char) in unicode.char_indices(words) {
-    if not is_inside_word and @begins(words[at..], buttons) { return true }
-    is_inside_word = @continues_a_word(char)
+    end = at + char.utf8_size()
+    if char.is_space() or not @is_completed_by(words[end..]) { continue }
+    for start in reverse starts[..starts.partition_point(start => start < end)] {
+      if end - start > max_name_bytes { break }
+      if buttons.has(words[start..end]) { return true }
+    }
   }
 
   false
 }
 
-fn Pattern.begins(self, words: Str, buttons: [Text]) -> Bool {
-  rest = after_verb(words, @before.folded) else return false
-  (gap, named) = unicode.split_prefix_where(rest, char => char.is_space())
-  @before.allows(gap)
-    and buttons.any(button => named.strip_prefix(button) is some(after) and @is_completed_by(after))
-}
+// Each place, in order, that has what the verb puts before its button.
+fn Pattern.button_starts(self, words: Str) -> List<Int> {
+  var starts = List<Int>(), is_inside_word = false
+  for (at, char) in unicode.char_indices(words) {
+    if not is_inside_word
+        and not char.is_space()
+        and after_verb(words[at..], @before.folded) is some(rest) {
+      (gap, named) = unicode.split_prefix_where(rest, next => next.is_space())
+      if @before.allows(gap) { starts.push(words.size - named.size) }
+    }
 
-fn Pattern.has_button_then_verb(self, words: Str, buttons: [Text]) -> Bool {
-  unicode.char_indices(words).any(((at, char)) => {
-    end = at + char.utf8_size()
-    not char.is_space() and @is_completed_by(words[end..]) and buttons.any(button => {
-      earlier = words[..end].strip_suffix(button) else return false
-      unicode.split_suffix_where(earlier, last => @continues_a_word(last)).1.is_empty()
-    })
-  })
+    is_inside_word = @continues_a_word(char)
+  }
+
+  starts
 }
 
 // Whether what follows a button begins with the rest of the verb, if any, and a word ends there.
@@ -87,10 +92,18 @@ fn is_written_without_spaces(char: Char) -> Bool {
 
 // Folding can change a text's size, as from ß to ss, so this takes one character at a time.
 fn after_verb(words: Str, folded_verb: Str) -> Str? {
+  if folded_verb.is_empty() { return words }
+
   var unmatched = folded_verb
   for (at, char) in unicode.char_indices(words) {
     end = at + char.utf8_size()
-    unmatched = try unmatched.strip_prefix(unicode.fold_full(words[at..end]))
+    simple = unicode.fold_char(char)  // This is usually the whole fold, and is much quicker.
+    unmatched = if unmatched.chars.first() == simple {
+      unmatched[simple.utf8_size()..]
+    } else {
+      try unmatched.strip_prefix(unicode.fold_full(words[at..end]))
+    }
+
     if unmatched.is_empty() { return words[end..] }
   }
 

@@ -1,7 +1,8 @@
 import ./prompts { Verb }
 
 fn is_found(tap: Verb, words: Str) -> Bool {
-  names_a_button(words + `{fire}`, Wording { tap, hold: "Hold" }, ["A", "Kreuz", "○"])
+  buttons = Set<Text>.of(["A", "Kreuz", "○", "ż".repeat(24)])
+  names_a_button(words + `{fire}`, Wording { tap, hold: "Hold" }, buttons)
 }
 
 test "a verb is looked for in its own order, and as a whole" {
@@ -27,4 +28,9 @@ test "only a verb with a slot is looked for there" {
 test "a button's name alone isn't a phrase, but the other verb still counts" {
   expect not is_found(`{button}`, "A guard is coming.")
   expect is_found(`{button}`, "Hold A.")
+}
+
+test "the longest name is found, however far it is from its verb" {
+  (name, gap) = ("ż".repeat(24), " ".repeat(100))
+  expect is_found("Press", "Press{gap}{name}") and is_found(`{button} ab`, "{name}{gap}ab")
 }

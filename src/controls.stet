@@ -7,9 +7,13 @@ import ./names { are_distinct, is_line }
 pub type Button = Text
   where is_line(it, 24) and not it.contains("+"), "must be one line of 1 to 24 bytes, with no +"
 
+// No button goes by a longer name, in any language.
+pub const max_name_bytes = 48
+
 // What a translation calls a button.
 pub type ButtonName = Text
-  where is_line(it, 48) and not it.contains("+"), "must be one line of 1 to 48 bytes, with no +"
+  where is_line(it, max_name_bytes) and not it.contains("+"),
+    "must be one line of 1 to 48 bytes, with no +"
 
 pub type ButtonNames = Map<Button, ButtonName> where it.size <= 64, "must have at most 64 buttons"
 

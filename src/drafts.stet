@@ -210,7 +210,7 @@ pub fn Draft.script_problems(self) -> List<Problem> {
 
 // Every layout's buttons count, even that of a platform which the prompt isn't for.
 fn Draft.find_named_by_hand(self) -> List<Problem> {
-  buttons = @platforms.flat_map(platform => platform.layout.buttons)
+  buttons = Set<Text>.of(@platforms.flat_map(platform => platform.layout.buttons))
   @script.prompts
     .filter(prompt => names_a_button(prompt.text, @script.wording, buttons))
     .map(prompt => Problem.named_by_hand(BadText { prompt: prompt.id }))
@@ -230,15 +230,15 @@ fn Draft.translation_problems(self, language: Language) -> List<Problem> {
 }
 
 // Every layout's buttons, under both their own names and their translated ones.
-fn Draft.button_names_in(self, language: Language) -> List<Text> {
-  @platforms.flat_map(platform => {
+fn Draft.button_names_in(self, language: Language) -> Set<Text> {
+  Set.of(@platforms.flat_map(platform => {
     names = language.translation.names_on(platform.name)
     platform.layout.buttons.map(button => Text(button))
       + platform.layout.buttons.filter_map(button => names.get(button))
-  })
+  }))
 }
 
-fn Language.problem_with(self, prompt: Prompt, buttons: [Text]) -> Problem? {
+fn Language.problem_with(self, prompt: Prompt, buttons: Set<Text>) -> Problem? {
   claim (result is none) == @has_words_for(prompt, buttons)
 
   bad = BadText { language: @name, prompt: prompt.id }
@@ -296,7 +296,7 @@ spec fn Draft.is_translated_into(self, language: Language) -> Bool {
   }
 }
 
-spec fn Language.has_words_for(self, prompt: Prompt, buttons: [Text]) -> Bool {
+spec fn Language.has_words_for(self, prompt: Prompt, buttons: Set<Text>) -> Bool {
   opaque
 
   any entry in @translation.prompts {
