@@ -43,8 +43,8 @@ data DraftResponse is Json {
   translations: Map<Text, Translation>,
 }
 
-fn show(caller: SignedIn<Text>, request: Request, game: Str) -> DraftResponse {
-  database.read(request, state => {
+fn show(caller: SignedIn<Text>, request: Request, game: Str) -> Response {
+  shown = database.read(request, state => {
     draft = access.viewer_for(state, caller, game, :see_draft).draft(state)
     DraftResponse {
       revision: state.revision(game),
@@ -55,6 +55,9 @@ fn show(caller: SignedIn<Text>, request: Request, game: Str) -> DraftResponse {
       translations: Map.of(draft.translations, language => (language.name, language.translation)),
     }
   })
+
+  // The largest draft's JSON can take longer to write than a request may keep its core.
+  request.compute(() => http.json_of(200, shown))
 }
 
 data NewSituations is Json { based_on: Int, situations: Situations }

@@ -28,6 +28,8 @@ data Shape {
   text_size: Size = 1_000,
   action_count: Int = 1,
   action_size: Size = 48,
+  verb_size: Size = 48,
+  join_size: Size = 24,
 }
 
 fn Shape.action(self, number: Int) -> Text { long(number % @action_count, @action_size) }
@@ -62,8 +64,12 @@ fn layout(based_on: Int, shape: Shape) -> Text {
   json.object().put("based_on", based_on).put("buttons", buttons).put("bindings", bindings).finish()
 }
 
-fn with_wording(based_on: Int) -> json.Writer {
-  wording = json.object().put("tap", long(1, 24)).put("hold", long(2, 24))
+// A verb with no {button} makes the longest phrase.
+fn with_wording(based_on: Int, shape: Shape) -> json.Writer {
+  wording = json.object()
+    .put("tap", long(1, shape.verb_size))
+    .put("hold", long(2, shape.verb_size))
+    .put("join", long(3, shape.join_size))
   json.object().put("based_on", based_on).object("wording", wording)
 }
 
@@ -72,7 +78,7 @@ fn script(based_on: Int, shape: Shape) -> Text {
     Prompt { id: long(i, 48), situation: leaf(i), text: shape.text(i) }
   })
 
-  with_wording(based_on).put("prompts", prompts).finish()
+  with_wording(based_on, shape).put("prompts", prompts).finish()
 }
 
 fn translation(shape: Shape) -> Text {
@@ -82,7 +88,7 @@ fn translation(shape: Shape) -> Text {
 
   names = Map.of_pairs(List.filled_by(64, i => (long(i, 24), long(i, 48))))
   by_platform = Map.of_pairs(List.filled_by(8, i => ("pad{i}", copy names)))
-  with_wording(0).put("prompts", prompts).put("button_names", by_platform).finish()
+  with_wording(0, shape).put("prompts", prompts).put("button_names", by_platform).finish()
 }
 
 // Starts the server, and waits until it says that it's ready.
@@ -146,6 +152,19 @@ fn release_in_13_languages(api: web.Client, game: Str, shape: Shape) -> Int {
   status
 }
 
+// A new game of this shape is too large in 13 languages, but is released in this many.
+fn check_fits_in(api: web.Client, shape: Shape, language_count: Int) {
+  game = api.post_json<Game>("/games", `{"title":"Wordy"}`).id
+  check(release_in_13_languages(api, game, shape) == 413, "13 languages to be refused")
+  for i in language_count - 1..12 {
+    path: Url = "/games/{game}/draft/translations/lang{i}?based_on={i + 1}"
+    _ = api.request(path, web.Request { method: "DELETE" })
+  }
+
+  revision = get(api, "/games/{game}/draft").at("revision").int()
+  check(release(api, game, revision) == 201, "a release in {language_count} languages")
+}
+
 fn release(api: web.Client, game: Str, revision: Int) -> Int {
   body = json.object().put("revision", revision).put("label", "1.0").finish()
   request = web.Request { method: "POST", body: :bytes("application/json", body) }
@@ -178,8 +197,12 @@ fn main() {
   check(release_in_13_languages(api, game, Shape {}) == 413, "the largest to be refused")
 
   // Short names for actions leave the most room for words, so no game of this size stores more.
+  wordy = Shape { platform_count: 4, prompt_count: 500, text_size: 200, action_size: 1 }
+  check_fits_in(api, wordy, 11)
+  check_fits_in(api, Shape { action_size: 1 }, 2)
+
   world = api.post_json<Game>("/games", `{"title":"Worldwide"}`).id
-  shape = Shape { platform_count: 4, prompt_count: 500, text_size: 200, action_size: 1 }
+  shape = Shape { ..wordy, verb_size: 24, join_size: 3 }
   check(release_in_13_languages(api, world, shape) == 201, "a release in 13 languages")
   translated: Url = "/games/{world}/editions/pad3?language=lang9"
   words = get(api, translated).at("prompts").json()
