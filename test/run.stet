@@ -152,16 +152,16 @@ fn release_in_13_languages(api: web.Client, game: Str, shape: Shape) -> Int {
   status
 }
 
-// A new game of this shape is too large in 13 languages, but is released in this many.
-fn check_fits_in(api: web.Client, shape: Shape, language_count: Int) {
-  game = api.post_json<Game>("/games", `{"title":"Wordy"}`).id
-  check(release_in_13_languages(api, game, shape) == 413, "13 languages to be refused")
+// Cuts a draft in 13 languages down to this many, and releases it.
+fn check_fits_in(api: web.Client, game: Str, language_count: Int) {
+  draft = get(api, "/games/{game}/draft")
   for i in language_count - 1..12 {
-    path: Url = "/games/{game}/draft/translations/lang{i}?based_on={i + 1}"
+    version = draft.at("versions").at("translations").at("lang{i}").int()
+    path: Url = "/games/{game}/draft/translations/lang{i}?based_on={version}"
     _ = api.request(path, web.Request { method: "DELETE" })
   }
 
-  revision = get(api, "/games/{game}/draft").at("revision").int()
+  revision = draft.at("revision").int() + 13 - language_count
   check(release(api, game, revision) == 201, "a release in {language_count} languages")
 }
 
@@ -198,8 +198,9 @@ fn main() {
 
   // Short names for actions leave the most room for words, so no game of this size stores more.
   wordy = Shape { platform_count: 4, prompt_count: 500, text_size: 200, action_size: 1 }
-  check_fits_in(api, wordy, 11)
-  check_fits_in(api, Shape { action_size: 1 }, 2)
+  wordy_game = api.post_json<Game>("/games", `{"title":"Wordy"}`).id
+  check(release_in_13_languages(api, wordy_game, wordy) == 413, "the wordiest to be refused")
+  check_fits_in(api, wordy_game, 11)
 
   world = api.post_json<Game>("/games", `{"title":"Worldwide"}`).id
   shape = Shape { ..wordy, verb_size: 24, join_size: 3 }
@@ -222,5 +223,6 @@ fn main() {
   check(get(admin, translated).at("prompts").json() == words, "the same translated words")
   newest = get(api, "/games/{game}/releases")
   check(newest.at("releases").item(0).at("platforms").items().count() == 7, "all but pad0")
+  check_fits_in(admin, game, 2)
   check(exec.stop(server, :term, 10s) is :exited(0), "a clean stop")
 }
