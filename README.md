@@ -63,9 +63,19 @@ api GET "$GAME/editions/ps5?language=pl"
 
 **The service doesn't check that a prompt's own controls can be performed at once,** since a text doesn't say whether it means "while" or "then".
 
-**Prompts** name actions in braces. Each becomes a whole phrase, verb included, such as "Hold R2". A script's `wording` sets the verbs, as in `{"tap": "Naciśnij", "hold": "Przytrzymaj"}`. A prompt with a list of `platforms` is only for those.
+**Prompts** name actions in braces. Each becomes a whole phrase, verb included, such as "Hold R2". A prompt with a list of `platforms` is only for those.
 
-A prompt that names a button outside braces is reported once, as `named_by_hand`, in the report and in every preview. That takes one of the script's two verbs, in any case, then white space, then a button of any of the draft's layouts, in its exact case. No letter or digit may come just before the verb or just after the button. **Nothing else is noticed,** so "Tap Cross", "Press cross" and "Press the Cross button" are all released unchecked.
+**A `wording`,** in the script or a translation, says how a control reads. A combination gives each modifier as a hold, in the binding's order, and then its own button.
+- `tap` and `hold` are the verbs, each one line of up to 48 bytes. Each may have `{button}` once, anywhere, or be just that, and may have no other brace. The button's name goes in its place, with no space added. A verb without it is followed by a space and the name.
+- `join` goes between the parts, exactly as written. It's one line of 1 to 24 bytes with no braces, and may begin or end with a space. If it's left out, as in older drafts, it's " + ". A translation never takes the script's.
+
+| `tap` | `hold` | `join` | LB and a tap of A |
+|-|-|-|-|
+| `"Press"` | `"Hold"` | | Hold LB + Press A |
+| `"{button} drücken"` | `"{button} gedrückt halten"` | `" und "` | LB gedrückt halten und A drücken |
+| `"{button}を押す"` | `"{button}を長押し"` | `"しながら"` | LBを長押ししながらAを押す |
+
+A prompt that names a button outside braces is reported once, as `named_by_hand`, in the report and in every preview. That takes the whole of one of the script's two verbs, in any case, with a button of any of the draft's layouts, in its exact case, where that verb puts it: "Press Cross", or "Cross drücken". There may be any white space around the button, and has to be some where the wording gives some. No letter or digit may come just before or after the phrase, except a Chinese, Japanese, Korean or Thai one if the verb has `{button}`. **Nothing else is noticed,** so "Tap Cross", "Press cross" and "Press the Cross button" are all released unchecked. So is a button's name alone, even if a verb is just `{button}`.
 
 **Holds.** A situation's `held_by` names the action that's held to stay in it. On each platform, the held control is the one that a prompt in that situation would show for that action. For each of the platform's prompts in that situation, or nested in it:
 - With no such control, the problem is `unbound_hold`, once for each `platform` and `situation`.
@@ -75,7 +85,7 @@ A prompt that names a button outside braces is reported once, as `named_by_hand`
 
 **Each edit** replaces one part: the situations, one layout, the script or one translation. It makes a new revision. A part's *version* is the revision at which it last changed, or 0 if it never has. `GET /draft` gives these, removed parts included, as in `"versions": {"situations": 1, "layouts": {"ps5": 2}, "script": 3, "translations": {"pl": 4}}`. `based_on` has to equal the part's version, and any other revision gets 409 `edited_since`. The `revision` in an edit's reply is that part's new version.
 
-**Problems** don't stop a draft from being saved, only from being released. Each has a `kind`: `clash`, `look_alike`, `unknown_button`, `binding_in_unknown_situation`, `unbound_action`, `unbound_hold`, `breaks_hold`, `named_by_hand`, `prompt_in_unknown_situation` or `prompt_for_unknown_platform`. A `look_alike` names two taps or holds that would read the same in a prompt, as when one of two buttons or verbs is the other with an invisible character or a different space.
+**Problems** don't stop a draft from being saved, only from being released. Each has a `kind`: `clash`, `look_alike`, `unknown_button`, `binding_in_unknown_situation`, `unbound_action`, `unbound_hold`, `breaks_hold`, `named_by_hand`, `prompt_in_unknown_situation` or `prompt_for_unknown_platform`. A `look_alike` names two taps or holds that would read the same in a prompt, as when one of two buttons or verbs is the other with an invisible character or a different space. The layout's bound combinations are compared too, since a `join` of "-" could make LB with A read as a button named "LB-A".
 
 ## Languages
 
@@ -89,7 +99,7 @@ A script's `language` is spelled as a platform is, such as `pt-br`. It's `und` i
 3. `different_actions`, if either text names an action that the other doesn't. Order and repeats are free.
 4. `named_by_hand`, by the translation's verbs, and every layout's buttons under both their own and their translated names.
 
-It's also checked for a `look_alike` on each platform, by its own verbs and names, and is a `duplicate_language` if it's in the script's. The draft's other problems are reported once, with no `language`.
+It's also checked for a `look_alike` on each platform, by its own wording and names, and is a `duplicate_language` if it's in the script's. The draft's other problems are reported once, with no `language`.
 
 **Editions and previews** take `?language=`, which defaults to the script's, and show the `language` that they're in. A badly spelled one gets 400. Prompts are in the script's order, and each one's `controls` follow its own text. The release is chosen whatever the language, and **if it lacks that language, the edition is in its script's.** A preview in a language that the draft lacks gets 404. It leaves out prompts with problems 1 to 3, and other languages' problems.
 
@@ -131,14 +141,14 @@ A new key may list 1 to 8 distinct `platforms`, which needn't exist yet, and the
 
 ## Limits
 
-A game may have 8 platforms, 12 translations, 200 situations nested 6 deep, and 1,000 prompts of up to 1,000 bytes and 8 actions. A layout may have 64 buttons and 500 bindings. A translation has the script's limits, and may name 64 buttons on each of 8 platforms. In one language, the largest game takes a second or two to release. Every release stays in memory, and one of that size adds about 30 MB.
+A game may have 8 platforms, 12 translations, 200 situations nested 6 deep, and 1,000 prompts of up to 1,000 bytes and 8 actions. A layout may have 64 buttons and 500 bindings. A translation has the script's limits, and may name 64 buttons on each of 8 platforms. In one language, the largest game takes about two seconds to release. Every release stays in memory, and one of that size adds 30 to 40 MB.
 
-**A release can store 64 MiB.** A larger one gets 413, and none of it goes live. What counts is mostly each prompt's filled-in text, on each platform and in each language, and 50 MB of that always fits. So:
+**A release can store 64 MiB.** A larger one gets 413, and none of it goes live. What counts is mostly each prompt's filled-in text, on each platform and in each language, and 50 MB of that always fits. One control can take 267 bytes in the script's language, and 339 in a translation. So:
 - Any game fits in one language.
-- Four platforms with 500 prompts of 200 bytes fit in 13 languages, even with the longest verbs, names and controls, and release in about a second.
-- Eight platforms with 1,000 prompts fit in 13 languages if a filled-in prompt averages 480 bytes or less. With the longest prompts, they fit in only two or three.
+- Four platforms with 500 prompts of 200 bytes fit in 13 languages if verbs have up to 24 bytes and joins 3, even with the longest names and controls, and release in about a second. With longer wordings, they fit if a filled-in prompt averages 1,900 bytes or less. With the longest of everything, they fit in only 11.
+- Eight platforms with 1,000 prompts fit in 13 languages if a filled-in prompt averages 480 bytes or less. With the longest prompts and wordings, they fit in only two.
 
-**Any draft within the limits can be checked,** the largest usually in two seconds. A contrived one, in which every word of all 13,000 texts is a verb, took 12 seconds. A busy server may stop a request after 10, with a 500, and that releases nothing either.
+**Any draft within the limits can be checked,** the largest usually in two seconds. A contrived one, in which a verb begins at every byte of all 13,000 texts, took 12 seconds. A busy server may stop a request after 10, with a 500, and that releases nothing either.
 
 ## How sure it is
 
@@ -151,11 +161,13 @@ The proofs assume that the game reads situations and controls as described above
 - Whenever a prompt's situation is active, each of its controls is on that controller, performs the action that the writer named, and performs no other. Of several controls, it's the innermost, and then the first listed.
 - Each action that holds a prompt's situation, or one around it, has a control. If that's a hold, then with its buttons and those of any one of the prompt's controls down, the held action goes on, and the prompt's action, if it's another, fires.
 - A prompt's text is the writer's, with each of those controls, in the script's wording, where its action's braces were.
-- It has each of the draft's translations, and no other. Each has all of its prompts, by a text whose `source` is the script's as released. That text is filled in with the same controls, in the translation's verbs and that platform's names.
+- It has each of the draft's translations, and no other. Each has all of its prompts, by a text whose `source` is the script's as released. That text is filled in with the same controls, in the translation's wording and that platform's names.
 - In whatever language it's fetched, it has the same prompts in the same order, each naming the same actions with the same controls. So what's said above of a prompt's controls holds in every language.
 - Each of its bindings and prompts is in a declared situation.
 - It's saved under the draft's current revision, and has that draft's situations, its layout for the platform and all of its prompts for the platform. It's saved in the same change as its release, and as an edition for each other layout.
 - No route changes or removes it, or its release.
+
+**Of wordings:** a control reads as each modifier's hold and then its own tap or hold, with the `join` between them, and each verb shows its button's whole name. With no `{button}` and a `join` of " + ", that's the text which wordings gave before they had either. Whatever the wording, a prompt has the same controls, and an edition has its layout's bindings.
 
 **Of fetching:** the live edition is the platform's newest, and is found whenever there is one that the caller may see. A key that lists platforms is given no other platform's edition, and no other's name in a release's `platforms`. The reply that's made for a live or a pinned edition has the stored one's layout and all of its prompts, in the language that's asked for or, if it lacks that, in the script's. Its JSON reads back the same.
 
@@ -169,7 +181,7 @@ The proofs assume that the game reads situations and controls as described above
 
 ### Where the proofs stop
 - **Each of a prompt's controls is taken by itself, and with one hold at a time.** A prompt may ask for two that can't be performed at once. The holds of two nested situations are only compared if a prompt names one of them, and a control may need two opposite directions of a D-pad. A hold that no `held_by` declares isn't checked.
-- **People's own words are taken on trust.** Nothing checks a button that a writer names in any way but the one that `named_by_hand` describes, that a button's name is the one on the controller, that the wording's verbs mean a tap and a hold, or that a translation means what its `source` does. A translation may even swap two buttons' names. A Cyrillic А and a Latin A count as two buttons.
+- **People's own words are taken on trust.** Nothing checks a button that a writer names in any way but the one that `named_by_hand` describes, that a button's name is the one on the controller, that the wording's verbs mean a tap and a hold and its `join` means "while", or that a translation means what its `source` does. A translation may even swap two buttons' names. A Cyrillic А and a Latin A count as two buttons. A control may read the same as a combination that the layout doesn't bind.
 - **A client has to send the version of the copy that it edited.** One that fetches a part's latest version, and sends that with an older copy, still overwrites a colleague's edit.
 - **They're about the data, and not the handlers around it.** These are only tested: that a route saves what was sent, that it accepts a valid edit or release, that it releases the revision which the producer named, and that it sends the reply for its caller, and for the game, platform and language in its request.
 
@@ -178,7 +190,7 @@ The store also tests its rules on roles, revisions, keys' platforms and whole, u
 
 ### Only tested
 - Finding look-alikes and buttons named by hand, what each reported problem says, the preview of a draft that has problems, and previews in a translation.
-- The limits on sizes and names, which releases are too large, the `versions` that a draft shows, the `languages` that a release shows, and that an edit of one part never holds up another's.
+- The limits on sizes and names, which wordings can be saved, the `join` that's used when there's none, which releases are too large, the `versions` that a draft shows, the `languages` that a release shows, and that an edit of one part never holds up another's.
 - That edits and releases which race, crash or meet a failing disk lose nothing and never go live by halves.
 - That no key, token or password is logged, unless it's sent in place of a path's game, member or platform.
 - That a key's platforms are saved under the id that it signs in with, that it gets the same 404 for a hidden platform as for a missing one, and that its pages have each of its releases.
