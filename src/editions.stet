@@ -250,6 +250,7 @@ pub proof fn every_language_is_safe(stored: Edition, wanted: Name?, shown: Editi
 
   claim shown.is_safe()
 
+  // A translated prompt only picks from the controls of its original, which are safe.
   prove every i, prompt in shown.prompts { has_no_other_control(prompt, stored.prompts[i]) }
 }
 
