@@ -152,26 +152,31 @@ A game may have 8 platforms, 12 translations, 200 situations nested 6 deep, and 
 
 ## How sure it is
 
-The proofs assume that the game reads situations and controls as described above, and that Stet's store works as its authors say.
+The proofs assume that the game reads situations and controls as described above, and that Stet's store works as its authors say. An edition that an older version of the service released was only checked by that version's rules.
 
 ### Proved
 
 **Of every edition that any route saves:**
 - Whatever situations are active, performing a binding's control triggers no other action. Whatever else is held down, one tap or hold never fires two actions.
 - Whenever a prompt's situation is active, each of its controls is on that controller, performs the action that the writer named, and performs no other. Of several controls, it's the innermost, and then the first listed.
-- Each action that holds a prompt's situation, or one around it, has a control. If that's a hold, then with its buttons and those of any one of the prompt's controls down, the held action goes on, and the prompt's action, if it's another, fires.
+- Each action that holds a prompt's situation, or one around it, has a control. If that's a hold, each of the prompt's other actions works during it, and doesn't end it. For a prompt that names the held action itself, this is only partly proved (see below).
 - A prompt's text is the writer's, with each of those controls, in the script's wording, where its action's braces were.
-- It has each of the draft's translations, and no other. Each has all of its prompts, by a text whose `source` is the script's as released. That text is filled in with the same controls, in the translation's wording and that platform's names.
+- It has each of the draft's translations, and no other. In each, every prompt's `source` is the script's text as released. The translated text is filled in with the same controls, in the translation's wording and its names for that platform's buttons.
 - In whatever language it's fetched, it has the same prompts in the same order, each naming the same actions with the same controls. So what's said above of a prompt's controls holds in every language.
 - Each of its bindings and prompts is in a declared situation.
-- It's saved under the draft's current revision, and has that draft's situations, its layout for the platform and all of its prompts for the platform. It's saved in the same change as its release, and as an edition for each other layout.
+- It's saved under the draft's current revision, and has that draft's situations, its layout for the platform and all of its prompts for the platform. A release and the editions of all its platforms are saved together, or not at all.
 - No route changes or removes it, or its release.
 
-**Of wordings:** a control reads as each modifier's hold and then its own tap or hold, with the `join` between them, and each verb shows its button's whole name. With no `{button}` and a `join` of " + ", that's the text which wordings gave before they had either. Whatever the wording, a prompt has the same controls, and an edition has its layout's bindings.
+**Of wordings:** a control reads as each modifier's hold and then its own tap or hold, with the `join` between them, and each verb shows its button's whole name. With no `{button}` and a `join` of " + ", each part is the verb, a space and the name, as it always was. Whatever the wording, a prompt has the same controls, and an edition has its layout's bindings.
 
-**Of fetching:** the live edition is the platform's newest, and is found whenever there is one that the caller may see. A key that lists platforms is given no other platform's edition, and no other's name in a release's `platforms`. The reply that's made for a live or a pinned edition has the stored one's layout and all of its prompts, in the language that's asked for or, if it lacks that, in the script's. Its JSON reads back the same.
+**Of fetching:** the live edition is the platform's newest, and is found whenever there is one that the caller may see. A key that lists platforms is given no other platform's edition, and no other's name in a release's `platforms`. A reply, live or pinned, has the stored edition's layout and all of its prompts, and nothing is lost in writing it as JSON. It's in the language that's asked for or, if the edition lacks that, in the script's.
 
-**Of checking a draft:** the report of problems is empty just when the draft is sound. Editions are built just then too, unless its translations are found to be too large. That means that no input can trigger two actions, that each prompt's actions are bound, that its situation's holds are bound and it breaks none, that each translation is in another language than the script's and has a current text with the same actions for each prompt, that no look-alikes or buttons named by hand were found in any language, and that the situations, buttons and platforms which it names exist.
+**Of checking a draft:** the report of problems is empty just when all of these hold. Editions are built just then too, unless the translations are found to be too large.
+- No input can trigger two actions.
+- The situations, buttons and platforms that the bindings and the script name all exist.
+- Each prompt's actions have controls. So do the actions that hold its situation, and it ends none of those holds, as far as that's proved above.
+- Each translation is in another language than the script's, and has a current text with the same actions for each prompt.
+- No look-alikes or buttons named by hand were found, in any language. Finding them is only tested.
 
 **Of every change, by any route:**
 - A part of a draft changes only along with a new revision, so a revision stands for one draft.
@@ -181,6 +186,8 @@ The proofs assume that the game reads situations and controls as described above
 
 ### Where the proofs stop
 - **Each of a prompt's controls is taken by itself, and with one hold at a time.** A prompt may ask for two that can't be performed at once. The holds of two nested situations are only compared if a prompt names one of them, and a control may need two opposite directions of a D-pad. A hold that no `held_by` declares isn't checked.
+- **A prompt that names the held action can still end the hold.** It's proved that the action goes on with the buttons of both controls down, but a tap also lets go of its button. So a tap of one of the hold's modifiers is released, which is a bug (REVIEWS.md).
+- **Only one control of a held action is covered:** the one that a prompt in the held situation would show. A player who got there by another may be told to let go of it. Nothing checks that there's a way in at all.
 - **People's own words are taken on trust.** Nothing checks a button that a writer names in any way but the one that `named_by_hand` describes, that a button's name is the one on the controller, that the wording's verbs mean a tap and a hold and its `join` means "while", or that a translation means what its `source` does. A translation may even swap two buttons' names. A Cyrillic А and a Latin A count as two buttons. A control may read the same as a combination that the layout doesn't bind.
 - **A client has to send the version of the copy that it edited.** One that fetches a part's latest version, and sends that with an older copy, still overwrites a colleague's edit.
 - **They're about the data, and not the handlers around it.** These are only tested: that a route saves what was sent, that it accepts a valid edit or release, that it releases the revision which the producer named, and that it sends the reply for its caller, and for the game, platform and language in its request.
