@@ -44,3 +44,63 @@ README.md or NOTES.md allows each of these, but each could hurt a user. The like
 - **Access:** 17 requests, each by every role, a stranger, three kinds of key and nobody. Repeats with an `Idempotency-Key`, misspelled and doubled fields, a key whose maker has left, and a key's pages through 1,500 releases that it can't see.
 - **Races and restarts:** 32 edits at once, and 8 releases at once, each had one winner. Six kills during or just after a large release left all eight platforms on one revision. A second server on the same data refuses to start. Data from the first version (7259f8f) opens, and its edition keeps its words.
 - **Size:** the largest game in one language, and 49 MB of text in 13, each release in under a second. Edits, reports and releases of the largest drafts took under two seconds while 24 clients fetched editions. The slowest contrived draft took 8 seconds to check.
+
+## 2027-01-08, of 21101f1
+
+This review looked where the one above didn't, at the same code. It found three more bugs. Most studios would meet the first, and the other two need unusual layouts. Everything below was seen on the built server.
+
+### Bug 1: someone who signs up with an email address can never be added to a team
+
+    POST /join              {"name": "anna@studio.example", "password": "a long password"}
+    POST /games/:game/team  {"name": "anna@studio.example", "role": "writer"}    (as a producer or the admin)
+
+- **Right answer:** 200, and Anna is a writer. NOTES.md says that anyone may make an account, which a producer then adds to a team, and no document rules out such a name. If it isn't meant to work, `POST /join` should refuse it and say why.
+- **What it did:** joining and logging in get 200, but adding her gets 400, "name: isn't anyone's account". Joining again gets 409, "that's already taken". Sending her id as the name doesn't help, and nor does a restart. The only hint is `"unconfirmed": true` in her own reply, and no route confirms an account.
+- It's the same for "anna@studio", "anna@" and "anna @ qa". "@anna" works.
+
+### Bug 2: following a released prompt ends its hold, and triggers another action
+
+Save this draft, as revisions 1 to 3:
+
+    PUT /draft/situations   {"based_on": 0, "situations": [
+      {"name": "driving"}, {"name": "driving/aiming", "held_by": "aim"}, {"name": "driving/aiming/scoped"}]}
+
+    PUT /draft/layouts/ps5  {"based_on": 0, "buttons": ["L1", "L2", "R1"], "bindings": [
+      {"situation": "driving", "action": "aim", "control": {"button": "L2", "press": "hold"}},
+      {"situation": "driving", "action": "bail_out", "control": {"button": "L2", "press": "hold", "modifiers": ["L1"]}},
+      {"situation": "driving/aiming/scoped", "action": "aim", "control": {"button": "R1", "press": "hold", "modifiers": ["L1"]}}]}
+
+    PUT /draft/script       {"based_on": 0, "prompts": [
+      {"id": "a", "situation": "driving", "text": "{aim} to aim."},
+      {"id": "b", "situation": "driving/aiming/scoped", "text": "{aim} to keep aiming."}]}
+
+- **Right answer:** `breaks_hold` for `ps5`, prompt `b` and action `aim`, and 409 for the release. A player who sees `b` is holding L2. By README.md's rule for reading a controller, putting L1 down stops `aim` before R1 can carry it on, and fires `bail_out`. With all three buttons down, `bail_out` still fires, and letting go of L2 first ends the situation. That breaks rule 7 of NOTES.md, and README.md says that a prompt's control "performs no other" action.
+- **What it did:** the report and the preview have no problems, and the release gets 201. The edition reads "Hold L2 to aim." and "Hold L1 + Hold R1 to keep aiming."
+- The same control is rightly refused for another action, or as a tap. Unlike the bug in the review above, this one has no tap, so README.md's "Where the proofs stop" doesn't describe it.
+
+### Bug 3: a prompt that ends no hold is refused as `breaks_hold`
+
+Save bug 2's draft, with these bindings:
+
+      {"situation": "driving", "action": "aim", "control": {"button": "L2", "press": "hold", "modifiers": ["L1"]}},
+      {"situation": "driving/aiming/scoped", "action": "aim", "control": {"button": "L2", "press": "hold"}}
+
+- **Right answer:** no problems, and a release in which `b` reads "Hold L2 to keep aiming." The player is already holding L2. If they keep L1 down, the first binding goes on, and if they let go of it, the second takes over. NOTES.md says that such a prompt is `breaks_hold` "just when the held action would stop".
+- **What it did:** it reports `breaks_hold` for `b`, and the release gets 409 `has_problems`. With the two controls swapped, it's released.
+
+### More gaps for the owner to decide
+
+1. **The Switch's + button can't have its name.** "+", "+ Button" and "+Control Pad Up" get 400 in a layout, and a translation's names can't have a + either, though a wording can now have another `join`. Full-width "＋" works.
+2. **A small slip in a script or a translation goes live with no problem reported.** A Polish script that's saved again with only its `prompts` is released as `und`, and reads "Hold L1 + Press Cross, aby strzelić." A misspelled button or platform in `button_names` ("cross", "ps_5") leaves "Cross" untranslated.
+3. **An empty edition can replace a working one.** With no prompts, a layout with no buttons or bindings is released, and builds get it at once. There's no rollback.
+4. **A platform that's released by mistake can't be withdrawn.** After it's removed and the game is released again, a key with no `platforms` still fetches it.
+5. **Releases fill memory, and none can be deleted.** With `STET_MEMORY=512M`, a game of four platforms, 500 prompts and 13 languages got 507 for its 45th release, even after a restart. Fetching, revoking a key and removing a member still worked. README.md mentions neither the 507 nor that setting.
+6. **The team's list can understate what the admin may do.** Giving the admin the role `support` gets 200 and is listed so, and removing them gets 204, but they still read the draft.
+7. **A build that sends its console's locale as it is, such as `pt-BR` or `en_US`, gets 400,** and so no bindings either. One that sends `?lang=pl` gets the script's language, with no error.
+
+### What else was tried, and held
+- **Clashes and holds:** a separate model, which tries every set of active situations, was compared with the whole report on 16,803 random drafts, and with the texts of the 2,616 that were released. Six reports differed, all as in bug 3, and one release had bug 2. The model doesn't let go of a tapped modifier, so it can't see the earlier review's bug.
+- **Upgrades:** data from each of 7259f8f, 89029f2 and e31b86e, left by a kill, keeps its editions, sessions, revoked keys, removed parts' versions and repeated writes, and its keys' platforms and translations where it had them. Old verbs with braces behave as NOTES.md says.
+- **Accounts and keys:** about 25 odd names, a name that imitates a key's id, the 101st key, and the password that's asked for after ten minutes. `DELETE /me` asks for it too, which README.md doesn't say.
+- **Input:** README.md's example, saving each part of `GET /draft` back, a language named `null`, doubled names in `button_names`, bad UTF-8, and odd revisions and cursors.
+- **Size and load:** a draft of 150 MB is shown in under a second. Eight platforms with 1,000 prompts of 480 bytes fit in 13 languages, with the longest ids and actions. A release that meets a limit on file size gets 507, and leaves every platform on the one before. Twenty releases each went live at once while 800 connections fetched 186,000 editions, with no errors.
