@@ -1,0 +1,42 @@
+import json
+import server/scenarios { anonymous, as_user, kill, Reply, start }
+import ./studio { give_role, new_team, with_server }
+
+fn enter(path: Str, name: Str) -> Reply {
+  anonymous()
+    .post(path, json.object().put("name", name).put("password", "a long password").finish())
+}
+
+test "an email address is refused at once, and both refusals say why" with scenarios {
+  with_server(() => {
+    team = new_team("kurier")
+    for name in ["anna@studio.example", "anna@", "anna @ qa", "anna@{"x".repeat(64)}.example"] {
+      joined = enter("/join", name)
+      expect joined.status() == 400 and joined.text_at("error") == "bad_name"
+      expect joined.text_at("message").contains("email")
+      expect enter("/login", name).status() == 401
+
+      added = give_role(team.producer, team.path, name, "writer")
+      expect added.status() == 400 and added.text_at("message").contains("email")
+    }
+
+    for name in ["anna", "@anna", "@anna@studio.example"] {
+      expect give_role(team.producer, team.path, name, "writer").text_at("message")
+        == "name: isn't anyone's account"
+      expect enter("/join", name).status() == 200
+      expect give_role(team.producer, team.path, name, "writer").status() == 200
+    }
+  })
+}
+
+test "the admin's name may be an email address" with scenarios {
+  boss = "boss@studio.example"
+  with_server(() => {
+    kill()
+    start(["ADMIN_NAME={boss}", "ADMIN_PASSWORD=a long password"])
+    admin = as_user("boss").with_login(enter("/login", boss))
+    game = admin.post("/games", `{"title":"Nocny Kurier"}`).text_at("id")
+    expect give_role(admin, "/games/{game}", boss, "writer").status() == 200
+    expect enter("/join", boss).text_at("error") == "bad_name"
+  })
+}
