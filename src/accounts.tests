@@ -40,3 +40,32 @@ test "the admin's name may be an email address" with scenarios {
     expect enter("/join", boss).text_at("error") == "bad_name"
   })
 }
+
+const pieces: List<Text> = [
+  "Anna",
+  "@",
+  "studio.example",
+  "＠",
+  " ",
+  "/",
+  "İ",
+  "z\u{307}",
+  "\u{200b}",
+]
+
+test "whoever can join can be added to a team" with scenarios {
+  first = each(pieces)
+  endings = pieces + pieces.flat_map(second => pieces.map(third => second + third))
+  with_server(() => {
+    team = new_team("kurier")
+    for name in [first] + endings.map(ending => first + ending) {
+      joined = enter("/join", name)
+      if joined.status() == 200 {
+        expect (name, give_role(team.producer, team.path, name, "writer").status()) == (name, 200)
+        expect as_user("writer").with_login(joined).get("{team.path}/draft").status() == 200
+      } else {
+        expect joined.status() == 400 and joined.text_at("error") == "bad_name"
+      }
+    }
+  })
+}
