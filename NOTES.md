@@ -16,6 +16,7 @@
 10. In every language of a release, no two of a controller's taps or holds read the same, counting the combinations that its layout binds.
 11. Wording changes only a prompt's `text`, and never its `controls` or an edition's bindings.
 12. A wording with no `{button}` and no `join` gives each verb, a space and the button's name, with " + " between the parts.
+13. Every account that joining makes can be added to a team.
 
 ## Other rules
 - Any two situations can be active together, unless a group keeps them apart. So a nested situation can't override its parent's binding, which is a clash.
@@ -46,6 +47,7 @@
 - A button's name is shown to players as it's written, in up to 24 bytes with no +. Two of a controller's buttons can't differ only in case.
 - A script that's saved without `wording` goes back to "Press", "Hold" and " + ", and one without `language` to `und`.
 - Anyone may make an account, which sees nothing until a producer adds it to a team. To an outsider, a game's routes answer as if it didn't exist, which is 404 for a valid request.
+- Someone who joined with an email address, before that was refused, still logs in, but can't be added to a team. They have to join again under another name.
 - A name goes to whoever takes it first, or once it's freed. No route changes a password or removes someone else's account.
 - A build's key belongs to the game, and works until it's revoked, even after its maker has left. A game has at most 100.
 - The log shows who tried each write, with the game, member and platform in its path, and the id of each key that's revoked.

@@ -115,6 +115,8 @@ Send a session's token or a build's key as a bearer token. A producer may do all
 | `POST /games` | admin | `title` |
 | `GET /games` | signed in | The games that you have a role in |
 
+An account's name can't be an email address, which is any name that has an @ and doesn't begin with one. Joining with one gets 400 `bad_name`, and adding one to a team gets 400. Only `ADMIN_NAME` may be an address.
+
 The rest are under `/games/:game`.
 
 | Route | Who | Body or result |

@@ -1,8 +1,10 @@
 // Signing up, logging in and leaving. An account by itself gives access to no game.
+import error
 import server/account
 import server/http { Anyone, NoLimit, Request, Response, SignedIn }
 import server/members
 import server/verbs { Verbs }
+import ./names { is_email_address }
 import ./state { database, State }
 
 pub fn add_routes(edit router: http.Router<Text>) {
@@ -20,6 +22,10 @@ pub fn add_routes(edit router: http.Router<Text>) {
 
 // server/members limits the rate of these two itself.
 fn join(_: Anyone<NoLimit>, request: Request) -> Response {
+  if is_email_address(account.text_in(request, "name")) {
+    fail error.bad_request("use a name that isn't an email address", code: "bad_name")
+  }
+
   members.sign_up_by_name(request, database)
 }
 

@@ -5,7 +5,7 @@ import server/http { Created, Reply, Request, Response, SignedIn, Staff }
 import server/private_rows { Private }
 import server/verbs { Verbs }
 import ./access
-import ./names { Title }
+import ./names { is_email_address, Title }
 import ./state { database, Game, Role }
 
 pub fn add_routes(edit router: http.Router<Text>) {
@@ -66,7 +66,13 @@ data NewSeat is Json { name: Text, role: Role }
 fn add_to_team(caller: SignedIn<Text>, request: Request, game: Str, new: NewSeat) -> Response {
   database.write(request, caller, (state, tx) => {
     _ = access.writer_for(state, tx, game, :manage_team)
-    member = error.check_field("name", tx.members.by_name(new.name), "isn't anyone's account")
+    found = tx.members.by_name(new.name)
+    member = if is_email_address(new.name) {
+      error.check_field("name", found, "use a name that isn't an email address")
+    } else {
+      error.check_field("name", found, "isn't anyone's account")
+    }
+
     if state.seats.has((game, member.id)) { tx.withhold_stored_responses(member.id) }
     state.seats.put((game, member.id), new.role)
     http.json_of(200, Seat { id: member.id, name: member.name, role: new.role })

@@ -14,6 +14,10 @@ pub fn is_name(text: Str) -> Bool {
 
 expect is_name("switch-2") and not is_name(each("", "Fire", "a b", "a/b"))
 
+// Whether server/members takes an account's name for an address. Anyone can type one, so it only
+// finds such an account by name once that's confirmed, and here only the admin's ever is.
+pub fn is_email_address(name: Str) -> Bool { name.has('@') and not name.starts_with("@") }
+
 pub fn are_distinct(names: [Text]) -> Bool { Set.of(names).size == names.size }
 
 // Whether this is text to show on one line, with no space at either end.
