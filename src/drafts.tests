@@ -1,4 +1,4 @@
-import ./samples { bind, drive_by_draft, ready_draft }
+import ./samples { bind, drive_by_draft, ready_draft, scoped }
 import ./templates { Template }
 
 fn with_xbox_binding(binding: Binding) -> List<Problem> {
@@ -50,8 +50,6 @@ test "a prompt's situation and platforms have to exist" {
   expect with_prompt(Prompt { id: "p", situation: "phone", text: `{map}`, platforms: ["ps6"] })
     == [:prompt_for_unknown_platform(BadTarget { prompt: "p", platform: "ps6" })]
 }
-
-const scoped = "driving/aiming/scoped"
 
 // The problems of a PS5 prompt that's nested in the situation which a hold of L2 keeps active.
 fn while_scoped(text: Template, added: [Binding]) -> List<Problem> {

@@ -112,6 +112,28 @@ fn with_five_buttons(name: Name, buttons: List<Button>) -> Platform {
   Platform { name, layout: Layout { buttons, bindings } }
 }
 
+pub const aiming: SituationName = "driving/aiming"
+pub const scoped: SituationName = "driving/aiming/scoped"
+
+// A game on the PS5 alone, whose prompt `b` has this text and appears while `aim` is held.
+pub fn scoped_draft(text: Template, bindings: List<Binding>) -> Draft {
+  layout = Layout { buttons: ["Cross", "Circle", "L1", "L2", "R1", "R2"], bindings }
+  prompts: List<Prompt> = [
+    Prompt { id: "a", situation: "driving", text: `{aim} to aim.` },
+    Prompt { id: "b", situation: scoped, text },
+  ]
+
+  Draft {
+    situations: [
+      Situation { name: "driving" },
+      Situation { name: aiming, held_by: "aim" },
+      Situation { name: scoped },
+    ],
+    platforms: [Platform { name: "ps5", layout }],
+    script: Script { prompts },
+  }
+}
+
 // Every moment of play in `city`, written out by hand.
 pub fn moments() -> List<List<Text>> {
   without_phone: List<List<Text>> = [

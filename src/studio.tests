@@ -94,14 +94,15 @@ pub fn Team.remove_translation(self, based_on: Int, language: Str) -> Reply {
   @writer.delete("{@path}/draft/translations/{language}?based_on={based_on}")
 }
 
-// Saves a sample draft, which takes a new game to revision 4, and one more for each translation.
+// Saves a sample draft, a revision for each part. Two platforms and no translation take a new game
+// to revision 4.
 pub fn Team.save_sample(self, draft: Draft = ready_draft()) {
   expect @save_situations(0, draft.situations).status() == 200
   for platform in draft.platforms {
     expect @save_layout(0, platform.name, platform.layout).status() == 200
   }
 
-  expect @save_script(0, draft.script).int_at("revision") == 4
+  expect @save_script(0, draft.script).int_at("revision") == draft.platforms.size + 2
   for language in draft.translations {
     expect @save_translation(0, language.name, language.translation).status() == 200
   }
