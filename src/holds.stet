@@ -3,7 +3,7 @@ part proofs/holds
 
 import ./controls { Button, Control }
 import ./layouts { Binding, Input, is_read_as }
-import ./prompts { binding_for, Instruction, is_best, is_bound, Mention, Prompt }
+import ./prompts { binding_for, binds, Instruction, is_best, is_bound, Mention, Prompt }
 import ./situations {
   are_compatible, are_kept_apart, choices_for, is_active, is_possible, is_within, lies_in,
   Situation, Situations,
@@ -168,19 +168,23 @@ pub spec fn lacks_hold(bindings: [Binding], situation: Str, outer: Situation) ->
     and not is_bound(bindings, outer.name, action)
 }
 
-// Holding this control is what keeps the player in this situation, or in one around it.
+// A player in this situation may be holding this control, to stay in it or in one around it. It
+// needn't be the control that a prompt would show.
 pub spec fn is_held_in(
   all: [Situation],
   bindings: [Binding],
   situation: Str,
   held: Mention,
 ) -> Bool {
-  held.control.press is :hold and any outer in all {
-    lies_in(situation.bytes, outer.name.bytes)
-      and outer.held_by is some(action)
-      and action == held.action
-      and is_best(bindings, outer.name, action, held.control)
-  }
+  held.control.press is :hold
+    and any outer in all {
+      lies_in(situation.bytes, outer.name.bytes)
+        and outer.held_by is some(action)
+        and action == held.action
+    }
+    and any binding in bindings {
+      binds(binding, situation, held.action) and binding.control == held.control
+    }
 }
 
 pub spec fn breaks_no_hold(all: [Situation], bindings: [Binding], prompt: Prompt) -> Bool {

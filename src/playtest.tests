@@ -337,6 +337,15 @@ fn HeldGame.held_around(self, inner: Place) -> List<(Place, Verb)> {
     .filter_map(outer => (outer, try @held_by[Int(outer)]))
 }
 
+// Each hold that a player may be keeping down in order to stay in this place.
+fn HeldGame.holds(self, place: Place) -> List<Binding> {
+  @bindings.filter(bound => {
+    bound.control.press is :hold
+      and "{place.path}/".starts_with("{bound.situation}/")
+      and @held_around(place).any(((_, verb)) => verb.name == bound.action)
+  })
+}
+
 // The first of the action's bindings in this place, or else in the one around it, and so on.
 fn HeldGame.shown(self, place: Place, verb: Verb) -> Control? {
   own = @bindings.first_where(bound => bound.situation == place.path and bound.action == verb.name)
@@ -354,14 +363,12 @@ fn HeldGame.always_fires(self, place: Place, control: Control, down: [Button]) -
 // Whether a player who is holding what keeps them in this place can do as a prompt says, and stay.
 fn HeldGame.can_stay_and_do(self, place: Place, verb: Verb) -> Bool {
   wanted = @shown(place, verb) else return true
-  @held_around(place).all(((outer, held_verb)) => {
-    held = @shown(outer, held_verb) else return true
-    if held.press is :tap { return true }
-
+  @holds(place).all(hold => {
+    held = hold.control
     down = held.modifiers + wanted.modifiers + [held.button, wanted.button]
     keeps_holding = wanted.button != held.button and @always_fires(place, held, down)
     does_it = @always_fires(place, wanted, down)
-    if verb != held_verb { return keeps_holding and does_it }
+    if verb.name != hold.action { return keeps_holding and does_it }
     keeps_holding or (does_it and wanted.press is :hold)
   })
 }
@@ -392,14 +399,15 @@ fn on_ps5(kind: Str) -> json.Writer { json.object().put("kind", kind).put("platf
 // and not on a button that the player lets go of in order to tap it.
 fn HeldGame.expect_to_stay(self, place: Place, text: Str) {
   for (outer, verb) in @held_around(place) {
-    held = @shown(outer, verb) else panic("a player can't get into {outer.path}")
-    if held.press is :tap { continue }
+    if @shown(outer, verb) is none { panic("a player can't get into {outer.path}") }
+  }
 
+  for Binding { action, control: held, .. } in @holds(place) {
     for input in @world.read(text, :ps5) {
       down = held.modifiers + input.modifiers + [held.button, input.button]
       kept_down = down.filter(button => button != input.button or input.press is :hold)
       for active in @world.moments().filter(active => active.has(place.path)) {
-        expect kept_down.any(button => fired(@bindings, active, button, :hold, down).has(verb.name))
+        expect kept_down.any(button => fired(@bindings, active, button, :hold, down).has(action))
       }
     }
   }
