@@ -10,7 +10,7 @@
 4. What goes live is the draft that the producer looked at, and a release never changes afterward.
 5. Nobody's edit is silently overwritten by a colleague's. Each part of a draft has its own version, which an edit has to name.
 6. Only designers change layouts, only writers change prompts and translations, and only producers release, though a producer may do all three. Nobody outside a game's team sees anything of it.
-7. A released prompt's control can be performed without ending a hold that keeps its situation active.
+7. A released prompt's control can be performed without ending a hold that keeps its situation active, whichever of the held action's holds the player is keeping down.
 8. A key that lists platforms never gets another platform's name or edition.
 9. Every language of a release has the same prompts on a platform, naming the same actions with the same controls, each translated from the script's text as released.
 10. In every language of a release, no two of a controller's taps or holds read the same, counting the combinations that its layout binds.

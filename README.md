@@ -77,10 +77,10 @@ api GET "$GAME/editions/ps5?language=pl"
 
 A prompt that names a button outside braces is reported once, as `named_by_hand`, in the report and in every preview. That takes the whole of one of the script's two verbs, in any case, with a button of any of the draft's layouts, in its exact case, where that verb puts it: "Press Cross", or "Cross drücken". There may be any white space around the button, and has to be some where the wording gives some. No letter or digit may come just before or after the phrase, except a Chinese, Japanese, Korean or Thai one if the verb has `{button}`. **Nothing else is noticed,** so "Tap Cross", "Press cross" and "Press the Cross button" are all released unchecked. So is a button's name alone, even if a verb is just `{button}`.
 
-**Holds.** A situation's `held_by` names the action that's held to stay in it. On each platform, the held control is the one that a prompt in that situation would show for that action. For each of the platform's prompts in that situation, or nested in it:
-- With no such control, the problem is `unbound_hold`, once for each `platform` and `situation`.
-- If it's a tap, nothing is held or checked.
-- Otherwise each of the prompt's other actions has to work during the hold. It doesn't if both controls have the same `button`. Nor does it if, with all the buttons of both down, either fails to fire at some moment when the prompt's situation is active. The problem is `breaks_hold`, with the `platform`, the `prompt` and its first such `action`.
+**Holds.** A situation's `held_by` names the action that's held to stay in it. For each of a platform's prompts in that situation, or nested in it:
+- If the action has no control in the held situation, not even a tap, the problem is `unbound_hold`, once for each `platform` and `situation`.
+- The player may be keeping down any hold that's bound to the action in the prompt's situation or one around it, whichever control a prompt would show. If there are only taps, nothing is held or checked.
+- Each of the prompt's other actions has to work during each of those holds. It doesn't if both controls have the same `button`. Nor does it if, with all the buttons of both down, either fails to fire at some moment when the prompt's situation is active. The problem is `breaks_hold`, with the `platform`, the `prompt` and its first such `action`.
 - The prompt may name the held action itself. That's only `breaks_hold` if a nested situation gives the action another control, which ends the hold and doesn't carry it on, such as a tap of the held button.
 
 **Each edit** replaces one part: the situations, one layout, the script or one translation. It makes a new revision. A part's *version* is the revision at which it last changed, or 0 if it never has. `GET /draft` gives these, removed parts included, as in `"versions": {"situations": 1, "layouts": {"ps5": 2}, "script": 3, "translations": {"pl": 4}}`. `based_on` has to equal the part's version, and any other revision gets 409 `edited_since`. The `revision` in an edit's reply is that part's new version.
@@ -189,7 +189,7 @@ The proofs assume that the game reads situations and controls as described above
 ### Where the proofs stop
 - **Each of a prompt's controls is taken by itself, and with one hold at a time.** A prompt may ask for two that can't be performed at once. The holds of two nested situations are only compared if a prompt names one of them, and a control may need two opposite directions of a D-pad. A hold that no `held_by` declares isn't checked.
 - **A prompt that names the held action can still end the hold.** It's proved that the action goes on with the buttons of both controls down, but a tap also lets go of its button. So a tap of one of the hold's modifiers is released, which is a bug (REVIEWS.md).
-- **Only one control of a held action is covered:** the one that a prompt in the held situation would show. A player who got there by another may be told to let go of it. Nothing checks that there's a way in at all.
+- **Nothing checks that there's a way into a held situation.** Its action may be bound only inside it.
 - **People's own words are taken on trust.** Nothing checks a button that a writer names in any way but the one that `named_by_hand` describes, that a button's name is the one on the controller, that the wording's verbs mean a tap and a hold and its `join` means "while", or that a translation means what its `source` does. A translation may even swap two buttons' names. A Cyrillic А and a Latin A count as two buttons. A control may read the same as a combination that the layout doesn't bind.
 - **A client has to send the version of the copy that it edited.** One that fetches a part's latest version, and sends that with an older copy, still overwrites a colleague's edit.
 - **They're about the data, and not the handlers around it.** These are only tested: that a route saves what was sent, that it accepts a valid edit or release, that it releases the revision which the producer named, and that it sends the reply for its caller, and for the game, platform and language in its request.

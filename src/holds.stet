@@ -88,20 +88,20 @@ fn mention_of(bindings: [Binding], situation: Str, action: Str) -> Mention? {
   Mention { action, control: (try binding_for(bindings, situation, action)).control }
 }
 
-// What a player has to keep holding to stay in this situation.
+// Each hold that a player may be keeping down to stay in this situation.
 fn holds_in(all: [Situation], bindings: [Binding], situation: Str) -> List<Mention> {
   claim every held: Mention {
     result.has(held) == is_held_in(all, bindings, situation, held)
   }
 
-  var holds = List<Mention>()
-  for outer in all {
-    if not is_within(situation, outer.name) { continue }
-    held = mention_of(bindings, outer.name, outer.held_by else continue) else continue
-    if held.control.press is :hold { holds.push(held) }
-  }
-
-  holds
+  around = all.filter(outer => is_within(situation, outer.name))
+  bindings
+    .filter(binding => {
+      binding.control.press is :hold
+        and around.any(outer => outer.held_by == binding.action)
+        and is_within(situation, binding.situation)
+    })
+    .map(binding => Mention { action: binding.action, control: binding.control })
 }
 
 // Each button and modifier that a binding combines, at some moment when a situation is active.
