@@ -6,6 +6,7 @@ import ./templates { Template }
 
 table Named | text: Template {
   fire      | `{fire} to shoot.`
+  aim       | `{aim} to keep aiming.`
 }
 
 fn expect_refused(action: Named, bindings: List<Binding>) {
@@ -33,6 +34,7 @@ fn expect_released(action: Named, bindings: List<Binding>, words: Str) {
 }
 
 const aim_on_l2 = bind("driving", "aim", "L2", :hold)
+const aim_on_l1_and_l2 = bind("driving", "aim", "L2", :hold, ["L1"])
 
 test "a second control for the held action doesn't hide the first" with scenarios {
   aims: List<Binding> = [aim_on_l2, bind(aiming, "aim", "Circle", each(:hold, :tap))]
@@ -50,4 +52,53 @@ test "a hold that's bound further in than the held situation counts too" with sc
     bind(aiming, "fire", "R1"),
     bind(scoped, "aim", "R1", :hold),
   ])
+}
+
+test "a prompt can't ask for a tap of a modifier that has to stay down" with scenarios {
+  modifiers: List<Button> = each([], ["L2"])
+  expect_refused(:aim, [aim_on_l1_and_l2, bind(scoped, "aim", "L1", :tap, modifiers)])
+}
+
+test "the held action may have another button, unless that would trigger another action"
+    with scenarios {
+  (outer, inner, words, rival) = each(
+    (
+      aim_on_l2,
+      bind(scoped, "aim", "R1", :hold, ["L1"]),
+      "Hold L1 + Hold R1 to keep aiming.",
+      bind("driving", "bail_out", "L2", :hold, ["L1"]),
+    ),
+    (
+      aim_on_l1_and_l2,
+      bind(scoped, "aim", "R1"),
+      "Press R1 to keep aiming.",
+      bind("driving", "horn", "R1", :tap, ["L1"]),
+    ),
+  )
+
+  if each(true, false) {
+    expect_refused(:aim, [outer, inner, rival])
+  } else {
+    expect_released(:aim, [outer, inner], words)
+  }
+}
+
+test "a hold of the held button may leave out a modifier" with scenarios {
+  inner = bind(scoped, "aim", "L2", :hold)
+  expect_released(:aim, [aim_on_l1_and_l2, inner], "Hold L2 to keep aiming.")
+}
+
+test "it may add one modifier" with scenarios {
+  inner = bind(scoped, "aim", "L2", :hold, ["L1"])
+  expect_released(:aim, [aim_on_l2, inner], "Hold L1 + Hold L2 to keep aiming.")
+}
+
+test "it can't add two, or swap one for another" with scenarios {
+  bindings: List<Binding> = each(
+    [aim_on_l2, bind(scoped, "aim", "L2", :hold, ["L1", "R1"])],
+    [aim_on_l1_and_l2, bind(scoped, "aim", "L2", :hold, ["R1"])],
+    [aim_on_l1_and_l2, bind(scoped, "aim", "L2", :hold, ["R1", "R2"])],
+  )
+
+  expect_refused(:aim, bindings)
 }
