@@ -4,7 +4,7 @@ part proofs/editions, proofs/languages
 import server/store
 import ./controls { Button, ButtonNames, sets_off }
 import ./drafts { covers, Draft, is_playable, Language, Platform }
-import ./holds { can_be_held_through, input_during, is_held_in }
+import ./holds { can_be_held_through, input_of, is_held_in, is_on_the_way, needs }
 import ./layouts { Binding, fires, Input, is_read_as, is_unambiguous, Layout }
 import ./prompts { binds, in_words, Instruction, Mention, Script, undetermined, Wording }
 import ./situations { declares, is_active, is_possible, Situation }
@@ -334,30 +334,43 @@ pub proof fn following_a_prompt_works(
   }
 }
 
-// Nor does following it end its situation. With the buttons of a hold and of the prompt's control
-// all down, the held action is still being held, and not on a button that's let go for a tap.
+// Nor does following it end its situation, whichever hold the player is keeping down. They never
+// have to let go of that, and the held action goes on as each of the prompt's buttons goes down.
 pub proof fn following_a_prompt_ends_no_hold(
   edition: Edition,
   prompt: Instruction,
   mention: Mention,
   held: Mention,
   now: List<Text>,
+  down: List<Text>,
 ) {
   require edition.is_safe(), edition.prompts.has(prompt), prompt.controls.has(mention)
   require is_possible(edition.situations, now), is_active(now, prompt.situation)
   require is_held_in(edition.situations, edition.bindings, prompt.situation, held)
+  require is_on_the_way(down, held.control, mention.control)
 
-  spec hold = input_during(held.control, mention.control)
-  spec asked = input_during(mention.control, held.control)
-  claim (asked.button != hold.button and edition.performs(now, hold, held.action))
-    or (asked.press is :hold and edition.performs(now, asked, held.action))
+  claim if mention.control.press is :tap { not needs(held.control, mention.control.button) }
+  claim edition.performs_only(now, input_of(held.control, down), held.action)
 
-  // And the hold doesn't keep the prompt's action from being performed.
-  claim if mention.action != held.action { edition.performs(now, asked, mention.action) }
+  // The hold doesn't keep the prompt's action from being performed, or turn it into another.
+  claim if every modifier in mention.control.modifiers { down.has(modifier) } {
+    edition.performs_only(now, input_of(mention.control, down), mention.action)
+  }
 
-  holds.suits_this_hold(edition.situations, edition.bindings, prompt, mention, held, now)
-  a_bound_control_performs(edition, prompt.situation, held, now, hold)
-  a_bound_control_performs(edition, prompt.situation, mention, now, asked)
+  // The other buttons that are down are modifiers, which trigger no third action either.
+  claim every binding in edition.bindings {
+    is_down = held.control.modifiers.has(binding.control.button)
+      or mention.control.modifiers.has(binding.control.button)
+    if is_down and is_active(now, binding.situation) {
+      binding.action == held.action or binding.action == mention.action
+    }
+  }
+
+  holds.suits_this_hold(edition.situations, edition.bindings, prompt, mention, held, now, down)
+  a_bound_control_performs(edition, prompt.situation, held, now, input_of(held.control, down))
+  a_bound_control_performs(edition, prompt.situation, held, now, input_of(mention.control, down))
+  a_bound_control_performs(edition, prompt.situation, mention, now, input_of(held.control, down))
+  a_bound_control_performs(edition, prompt.situation, mention, now, input_of(mention.control, down))
 }
 
 proof fn a_bound_control_performs(
@@ -367,18 +380,26 @@ proof fn a_bound_control_performs(
   now: List<Text>,
   input: Input,
 ) {
-  require is_active(now, situation)
+  require is_unambiguous(edition.situations, edition.bindings)
+  require is_possible(edition.situations, now), is_active(now, situation)
   require any binding in edition.bindings {
     binds(binding, situation, mention.action) and binding.control == mention.control
   }
 
   claim if is_read_as(edition.bindings, now, input, mention.control) {
-    edition.performs(now, input, mention.action)
+    edition.performs_only(now, input, mention.action)
+  }
+
+  claim every binding in edition.bindings {
+    if is_active(now, binding.situation) and sets_off(mention.control, binding.control) {
+      binding.action == mention.action
+    }
   }
 }
 
-spec fn Edition.performs(self, now: [Text], input: Input, action: Text) -> Bool {
-  any binding in @bindings {
-    binding.action == action and fires(@bindings, now, input, binding)
-  }
+spec fn Edition.performs_only(self, now: [Text], input: Input, action: Text) -> Bool {
+  any binding in @bindings { fires(@bindings, now, input, binding) }
+    and every binding in @bindings {
+      if fires(@bindings, now, input, binding) { binding.action == action }
+    }
 }

@@ -247,10 +247,22 @@ spec fn always_fires(
 }
 
 // Performing one control while all the buttons of another are down.
-pub spec fn input_during(control: Control, other: Control) -> Input {
-  Input {
-    button: control.button,
-    press: control.press,
-    others_down: control.modifiers + other.modifiers + [other.button],
-  }
+spec fn input_during(control: Control, other: Control) -> Input {
+  input_of(control, control.modifiers + other.modifiers + [other.button])
+}
+
+pub spec fn input_of(control: Control, down: List<Text>) -> Input {
+  Input { button: control.button, press: control.press, others_down: down }
+}
+
+pub spec fn needs(control: Control, button: Text) -> Bool {
+  control.button == button or control.modifiers.has(button)
+}
+
+// What's down at some point while a player keeps up a hold and performs a control: all of the
+// hold's buttons, and any of the control's.
+pub spec fn is_on_the_way(down: [Text], held: Control, shown: Control) -> Bool {
+  down.has(held.button)
+    and every modifier in held.modifiers { down.has(modifier) }
+    and every button in down { needs(held, button) or needs(shown, button) }
 }

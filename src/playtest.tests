@@ -395,22 +395,51 @@ fn HeldGame.problems(self, script: [DrawnPrompt]) -> Set<Text> {
 
 fn on_ps5(kind: Str) -> json.Writer { json.object().put("kind", kind).put("platform", "ps5") }
 
-// Goes by a released prompt's words while each hold is kept down. The held action has to go on,
-// and not on a button that the player lets go of in order to tap it.
-fn HeldGame.expect_to_stay(self, place: Place, text: Str) {
+// Goes by a released prompt's words while each hold is kept down.
+fn HeldGame.expect_to_stay(self, place: Place, verbs: [Verb], text: Str) {
   for (outer, verb) in @held_around(place) {
     if @shown(outer, verb) is none { panic("a player can't get into {outer.path}") }
   }
 
-  for Binding { action, control: held, .. } in @holds(place) {
-    for input in @world.read(text, :ps5) {
-      down = held.modifiers + input.modifiers + [held.button, input.button]
-      kept_down = down.filter(button => button != input.button or input.press is :hold)
-      for active in @world.moments().filter(active => active.has(place.path)) {
-        expect kept_down.any(button => fired(@bindings, active, button, :hold, down).has(action))
-      }
+  on_screen = @world.moments().filter(active => active.has(place.path))
+  for at, input in @world.read(text, :ps5) {
+    for hold in @holds(place) {
+      for active in on_screen { @perform_during(hold, input, verbs[at], active) }
     }
   }
+}
+
+// Puts the control's buttons down one at a time, with its modifiers in either order. The held
+// action has to go on throughout, and nothing else may happen but the named one.
+fn HeldGame.perform_during(self, hold: Binding, input: Control, named: Verb, active: [Text]) {
+  kept_down = hold.control.modifiers + [hold.control.button]
+  expect input.press is :hold or not kept_down.has(input.button)
+
+  for modifiers in [input.modifiers, input.modifiers.reversed()] {
+    var down = copy kept_down
+    for next in modifiers + [input.button] {
+      down.push_unique(next)
+      actions = down.flat_map(button => {
+        press = if button == input.button { input.press } else { Press.hold }
+        fired(@bindings, active, button, press, down).keys()
+      })
+
+      expect fired(@bindings, active, hold.control.button, :hold, down).has(hold.action)
+      expect actions.all(action => action == hold.action or action == named.name)
+      expect next != input.button or actions.has(named.name)
+    }
+  }
+}
+
+// A prompt is released just when the model finds no problem, and then a player can follow it.
+fn HeldGame.try_out(self, prompt: DrawnPrompt) {
+  editions = editions_of(@draft([prompt]))
+  if editions is some([ps5]) {
+    @expect_to_stay(prompt.place, prompt.verbs, ps5.prompts[0].text)
+  }
+
+  is_bound = prompt.verbs.all(verb => @shown(prompt.place, verb) is not none)
+  expect (editions is not none) == (is_bound and @problems([prompt]).is_empty())
 }
 
 test "following a released prompt never ends a hold, and each one that would is reported" (
@@ -431,17 +460,44 @@ test "following a released prompt never ends a hold, and each one that would is 
     script += Verb.all.map(verb => DrawnPrompt { place, verbs: [verb], pads: [none, none] })
   }
 
-  for prompt in script {
-    editions = editions_of(game.draft([prompt]))
-    if editions is some([ps5]) { game.expect_to_stay(prompt.place, ps5.prompts[0].text) }
-
-    is_bound = prompt.verbs.all(verb => game.shown(prompt.place, verb) is not none)
-    expect (editions is not none) == (is_bound and game.problems([prompt]).is_empty())
-  }
+  for prompt in script { game.try_out(prompt) }
 
   reported = game.draft(script).problems().filter(problem => problem is not :unbound_action(_))
   expect reported.map(problem => json.encode(problem)).sorted()
     == game.problems(script).keys().sorted()
+}
+
+// Each binding of the action to a tap or a hold, with up to two modifiers.
+fn every_binding(place: Place, verb: Verb) -> List<Binding> {
+  var sets: List<List<Button>> = [[]]
+  for key in Key.all {
+    sets += sets.filter(set => set.size < 2).map(set => set + [key.shown])
+  }
+
+  Key.all.flat_map(key => sets.filter(set => not set.has(key.shown)).flat_map(modifiers => {
+    Press.all.map(press => bind(place.path, verb.name, key.shown, press, modifiers))
+  }))
+}
+
+// A drawn game seldom has three bindings that all meet.
+test "so it is for any hold, any control in a prompt, and any third binding" {
+  world = World { groups: [none; 5], forgotten: none, missing: none, language: :english }
+  modifiers: List<Button> = each([], ["Left"], ["Left", "Left Stick"])
+  held = bind("car", "jump", "✕", :hold, modifiers)
+  (named, other) = (each(Verb.jump, Verb.fire), each(Verb.jump, Verb.honk))
+  for shown in every_binding(:zoom, named) {
+    for third in every_binding(:aim, other) {
+      game = HeldGame {
+        world,
+        held_by: [none, :jump, none, none, none],
+        bindings: [held, shown, third],
+      }
+
+      if layouts.find_clashes([], game.bindings).is_empty() {
+        game.try_out(DrawnPrompt { place: :zoom, verbs: [named], pads: [none, none] })
+      }
+    }
+  }
 }
 
 // Ways of typing a name that leave it the same to a player.

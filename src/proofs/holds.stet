@@ -71,14 +71,19 @@ pub proof fn suits_this_hold(
   shown: Mention,
   held: Mention,
   now: List<Text>,
+  down: List<Text>,
 ) {
   require can_be_held_through(all, bindings, prompt), prompt.controls.has(shown)
   require is_held_in(all, bindings, prompt.situation, held)
   require is_possible(all, now), is_active(now, prompt.situation)
+  require is_on_the_way(down, held.control, shown.control)
 
-  spec works = is_read_as(bindings, now, input_during(shown.control, held.control), shown.control)
-  spec goes_on = is_read_as(bindings, now, input_during(held.control, shown.control), held.control)
-  claim if shown.action != held.action { works }
-  claim (shown.control.button != held.control.button and goes_on)
-    or (shown.action == held.action and shown.control.press is :hold and works)
+  spec (hold, asked) = (input_of(held.control, down), input_of(shown.control, down))
+  claim if shown.control.press is :tap { not needs(held.control, shown.control.button) }
+  claim is_read_as(bindings, now, hold, held.control)
+    or (shown.action == held.action and is_read_as(bindings, now, hold, shown.control))
+  claim if every modifier in shown.control.modifiers { down.has(modifier) } {
+    is_read_as(bindings, now, asked, shown.control)
+      or (shown.action == held.action and is_read_as(bindings, now, asked, held.control))
+  }
 }
