@@ -10,7 +10,7 @@
 4. What goes live is the draft that the producer looked at, and a release never changes afterward.
 5. Nobody's edit is silently overwritten by a colleague's. Each part of a draft has its own version, which an edit has to name.
 6. Only designers change layouts, only writers change prompts and translations, and only producers release, though a producer may do all three. Nobody outside a game's team sees anything of it.
-7. A released prompt's control can be performed without ending a hold that keeps its situation active, whichever of the held action's holds the player is keeping down.
+7. Whichever hold a player is keeping down to stay in a situation, performing one of a newly released prompt's controls there never stops the held action, and triggers no action but that one and the one that's named.
 8. A key that lists platforms never gets another platform's name or edition.
 9. Every language of a release has the same prompts on a platform, naming the same actions with the same controls, each translated from the script's text as released.
 10. In every language of a release, no two of a controller's taps or holds read the same, counting the combinations that its layout binds.
@@ -22,7 +22,7 @@
 - Any two situations can be active together, unless a group keeps them apart. So a nested situation can't override its parent's binding, which is a clash.
 - A tap and a hold of one button are different inputs, and so are a button alone and with a modifier. A modifier can have no action of its own, and only stops the buttons that an active binding combines it with.
 - A prompt's own controls needn't work at once.
-- A prompt may not end a hold by naming the held action. If a nested situation binds that action again, say to a tap of the held button, it's `breaks_hold` just when the held action would stop.
+- Another action's tap of a hold's modifier is a `clash`, and isn't `breaks_hold` for that alone.
 - Two nested holds are only compared if a prompt names one of them. So if the hold for `driving/aiming` stops the hold for `driving`, no player can stay in it, and its other prompts are still released.
 - A prompt that has a verb and a button outside braces, in the order that its wording gives them, isn't released. Letters, digits, case and white space go by Unicode. Accents, and spaces inside a verb or a button, only match as they were typed.
 - A verb that was saved with braces before they had a meaning still opens, and can be released. Its first `{button}` is filled in, and any other braces are shown as written. Saving it again gets 400.

@@ -80,8 +80,8 @@ A prompt that names a button outside braces is reported once, as `named_by_hand`
 **Holds.** A situation's `held_by` names the action that's held to stay in it. For each of a platform's prompts in that situation, or nested in it:
 - If the action has no control in the held situation, not even a tap, the problem is `unbound_hold`, once for each `platform` and `situation`.
 - The player may be keeping down any hold that's bound to the action in the prompt's situation or one around it, whichever control a prompt would show. If there are only taps, nothing is held or checked.
-- Each of the prompt's other actions has to work during each of those holds. It doesn't if both controls have the same `button`. Nor does it if, with all the buttons of both down, either fails to fire at some moment when the prompt's situation is active. The problem is `breaks_hold`, with the `platform`, the `prompt` and its first such `action`.
-- The prompt may name the held action itself. That's only `breaks_hold` if a nested situation gives the action another control, which ends the hold and doesn't carry it on, such as a tap of the held button.
+- Each of the prompt's actions has to work during each of those holds. It doesn't if both controls have the same `button`. Nor does it if, with all the buttons of both down, either fails to fire at some moment when the prompt's situation is active. The problem is `breaks_hold`, with the `platform`, the `prompt` and its first such `action`.
+- The held action itself is judged the same way, with two differences. A tap of one of the hold's modifiers is `breaks_hold`. A hold of the hold's own button is fine if it has no modifier that the hold lacks, or has all of the hold's and exactly one more.
 
 **Each edit** replaces one part: the situations, one layout, the script or one translation. It makes a new revision. A part's *version* is the revision at which it last changed, or 0 if it never has. `GET /draft` gives these, removed parts included, as in `"versions": {"situations": 1, "layouts": {"ps5": 2}, "script": 3, "translations": {"pl": 4}}`. `based_on` has to equal the part's version, and any other revision gets 409 `edited_since`. The `revision` in an edit's reply is that part's new version.
 
@@ -161,7 +161,7 @@ The proofs assume that the game reads situations and controls as described above
 **Of every edition that any route saves:**
 - Whatever situations are active, performing a binding's control triggers no other action. Whatever else is held down, one tap or hold never fires two actions.
 - Whenever a prompt's situation is active, each of its controls is on that controller, performs the action that the writer named, and performs no other. Of several controls, it's the innermost, and then the first listed.
-- Each action that holds a prompt's situation, or one around it, has a control. If that's a hold, each of the prompt's other actions works during it, and doesn't end it. For a prompt that names the held action itself, this is only partly proved (see below).
+- Each action that holds a prompt's situation, or one around it, has a control. Whichever of its holds the player is keeping down, each of the prompt's controls performs its action without their letting go. The held action goes on as each button goes down, and no third action is triggered.
 - A prompt's text is the writer's, with each of those controls, in the script's wording, where its action's braces were.
 - It has each of the draft's translations, and no other. In each, every prompt's `source` is the script's text as released. The translated text is filled in with the same controls, in the translation's wording and its names for that platform's buttons.
 - In whatever language it's fetched, it has the same prompts in the same order, each naming the same actions with the same controls. So what's said above of a prompt's controls holds in every language.
@@ -176,7 +176,7 @@ The proofs assume that the game reads situations and controls as described above
 **Of checking a draft:** the report of problems is empty just when all of these hold. Editions are built just then too, unless the translations are found to be too large.
 - No input can trigger two actions.
 - The situations, buttons and platforms that the bindings and the script name all exist.
-- Each prompt's actions have controls. So do the actions that hold its situation, and it ends none of those holds, as far as that's proved above.
+- Each prompt's actions have controls. So do the actions that hold its situation, and it breaks none of their holds, by the rules under **Holds**.
 - Each translation is in another language than the script's, and has a current text with the same actions for each prompt.
 - No look-alikes or buttons named by hand were found, in any language. Finding them is only tested.
 
@@ -188,7 +188,7 @@ The proofs assume that the game reads situations and controls as described above
 
 ### Where the proofs stop
 - **Each of a prompt's controls is taken by itself, and with one hold at a time.** A prompt may ask for two that can't be performed at once. The holds of two nested situations are only compared if a prompt names one of them, and a control may need two opposite directions of a D-pad. A hold that no `held_by` declares isn't checked.
-- **A prompt that names the held action can still end the hold.** It's proved that the action goes on with the buttons of both controls down, but a tap also lets go of its button. So a tap of one of the hold's modifiers is released, which is a bug (REVIEWS.md).
+- **The player is taken to keep all of a hold's buttons down.** One who reads "Hold L2" while holding L1, R1 and L2, and lets go of the modifiers one at a time, may stop the action in between.
 - **Nothing checks that there's a way into a held situation.** Its action may be bound only inside it.
 - **People's own words are taken on trust.** Nothing checks a button that a writer names in any way but the one that `named_by_hand` describes, that a button's name is the one on the controller, that the wording's verbs mean a tap and a hold and its `join` means "while", or that a translation means what its `source` does. A translation may even swap two buttons' names. A Cyrillic А and a Latin A count as two buttons. A control may read the same as a combination that the layout doesn't bind.
 - **A client has to send the version of the copy that it edited.** One that fetches a part's latest version, and sends that with an older copy, still overwrites a colleague's edit.

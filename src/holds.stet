@@ -140,13 +140,25 @@ fn combinations_in(all: Situations, bindings: [Binding], situation: Str) -> Comb
 
 // Whether a player can follow a prompt's control without ending a hold.
 fn Combinations.allow(self, shown: Mention, held: Mention) -> Bool {
-  works = not @stop(shown.control, held.control)
-  keeps_hold =
-    shown.control.button != held.control.button and not @stop(held.control, shown.control)
-  if shown.action != held.action { return works and keeps_hold }
+  (control, hold) = (shown.control, held.control)
+  if control.button == hold.button {
+    return shown.action == held.action and carries_on(control, hold)
+  }
 
-  // A nested situation may give the held action another control. A hold of that carries it on.
-  keeps_hold or (works and shown.control.press is :hold)
+  // For any other action, a tap of one of the hold's modifiers is already a clash.
+  if shown.action == held.action and control.press is :tap and hold.modifiers.has(control.button) {
+    return false
+  }
+
+  not @stop(control, hold) and not @stop(hold, control)
+}
+
+// Whether a player who is keeping a hold down is already holding this control of the same button,
+// or gets there with one more modifier. Between two more, neither control would fire.
+fn carries_on(control: Control, hold: Control) -> Bool {
+  added = control.modifiers.count(modifier => not hold.modifiers.has(modifier))
+  has_the_rest = hold.modifiers.all(modifier => control.modifiers.has(modifier))
+  control.press is :hold and (added == 0 or (added == 1 and has_the_rest))
 }
 
 // Whether a control may fail to fire while all the buttons of another are down.
@@ -218,15 +230,30 @@ spec fn suits_every_hold(
   opaque
 
   every held: Mention {
-    works = always_fires(all, bindings, situation, shown.control, held.control)
-    hold_goes_on = shown.control.button != held.control.button
+    both_fire = shown.control.button != held.control.button
+      and always_fires(all, bindings, situation, shown.control, held.control)
       and always_fires(all, bindings, situation, held.control, shown.control)
-    takes_over = works and shown.control.press is :hold
+    lets_go = shown.control.press is :tap and needs(held.control, shown.control.button)
 
     if is_held_in(all, bindings, situation, held) {
-      if shown.action == held.action { hold_goes_on or takes_over } else { hold_goes_on and works }
+      if shown.action == held.action {
+        not lets_go and (both_fire or is_within_a_step(shown.control, held.control))
+      } else {
+        both_fire
+      }
     }
   }
+}
+
+// It has the hold's button, and either no modifier that the hold lacks, or the hold's and one more.
+spec fn is_within_a_step(shown: Control, held: Control) -> Bool {
+  adds_none = every modifier in shown.modifiers { held.modifiers.has(modifier) }
+  adds_one = every modifier in held.modifiers { shown.modifiers.has(modifier) }
+    and any extra in shown.modifiers {
+      every modifier in shown.modifiers { modifier == extra or held.modifiers.has(modifier) }
+    }
+
+  shown.button == held.button and (adds_none or adds_one)
 }
 
 // With all the buttons of both down, the first control fires whenever the situation is active.

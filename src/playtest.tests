@@ -366,10 +366,17 @@ fn HeldGame.can_stay_and_do(self, place: Place, verb: Verb) -> Bool {
   @holds(place).all(hold => {
     held = hold.control
     down = held.modifiers + wanted.modifiers + [held.button, wanted.button]
-    keeps_holding = wanted.button != held.button and @always_fires(place, held, down)
-    does_it = @always_fires(place, wanted, down)
-    if verb.name != hold.action { return keeps_holding and does_it }
-    keeps_holding or (does_it and wanted.press is :hold)
+    if verb.name == hold.action {
+      if wanted.press is :tap and held.modifiers.has(wanted.button) { return false }
+
+      (ours, its) = (Set.of(wanted.modifiers), Set.of(held.modifiers))
+      is_near = its.has_all(ours) or (ours.has_all(its) and ours.size == its.size + 1)
+      if wanted.press is :hold and wanted.button == held.button and is_near { return true }
+    }
+
+    wanted.button != held.button
+      and @always_fires(place, held, down)
+      and @always_fires(place, wanted, down)
   })
 }
 

@@ -79,11 +79,38 @@ pub proof fn suits_this_hold(
   require is_on_the_way(down, held.control, shown.control)
 
   spec (hold, asked) = (input_of(held.control, down), input_of(shown.control, down))
-  claim if shown.control.press is :tap { not needs(held.control, shown.control.button) }
+  claim if shown.control.press is :tap {
+    shown.control.button != held.control.button
+      and (shown.action != held.action or not needs(held.control, shown.control.button))
+  }
+
   claim is_read_as(bindings, now, hold, held.control)
     or (shown.action == held.action and is_read_as(bindings, now, hold, shown.control))
   claim if every modifier in shown.control.modifiers { down.has(modifier) } {
     is_read_as(bindings, now, asked, shown.control)
       or (shown.action == held.action and is_read_as(bindings, now, asked, held.control))
+  }
+
+  prove suits_every_hold(all, bindings, prompt.situation, shown)
+  fires_with_less_down(all, bindings, prompt.situation, held.control, shown.control, now, down)
+  fires_with_less_down(all, bindings, prompt.situation, shown.control, held.control, now, down)
+}
+
+// A control that fires with all of another's buttons down also does with only some of them.
+proof fn fires_with_less_down(
+  all: [Situation],
+  bindings: [Binding],
+  situation: Text,
+  control: Control,
+  other: Control,
+  now: List<Text>,
+  down: List<Text>,
+) {
+  require is_possible(all, now), is_active(now, situation)
+  require every button in down { needs(control, button) or needs(other, button) }
+
+  spec is_ready = every modifier in control.modifiers { down.has(modifier) }
+  claim if is_ready and always_fires(all, bindings, situation, control, other) {
+    is_read_as(bindings, now, input_of(control, down), control)
   }
 }
