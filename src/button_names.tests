@@ -1,0 +1,77 @@
+import json
+import server/scenarios { kill, start }
+import ./drafts { Draft }
+import ./samples { aiming, bind, scoped_draft }
+import ./studio { ready_team, Team, with_server }
+
+// The player holds L2 to aim, and taps Cross to fire. Saving it takes a game to revision 3.
+fn shooting_draft() -> Draft {
+  scoped_draft(`{fire} to shoot.`, [
+    bind("driving", "aim", "L2", :hold),
+    bind(aiming, "fire", "Cross"),
+  ])
+}
+
+// Adds a button to that draft's layout, and moves `fire` to it. Returns the status.
+fn fire_with(team: Team, button: Str) -> Int {
+  layout = shooting_draft().platforms[0].layout
+  body = json.object()
+    .put("based_on", 2)
+    .put("buttons", layout.buttons.map(known => Text(known)) + [Text(button)])
+    .put("bindings", layout.bindings)
+    .finish()
+    .replace(`"button":"Cross"`, `"button":` + json.quote(button))
+  team.designer.put("{team.path}/draft/layouts/ps5", body).status()
+}
+
+// `names` is the JSON of the PS5's names. Returns the status.
+fn save_polish(team: Team, based_on: Int, names: Str) -> Int {
+  body = `{"wording":{"tap":"Naciśnij","hold":"Przytrzymaj"},"prompts":[`
+    + `{"id":"a","source":"{aim} to aim.","text":"{aim}, aby celować."},`
+    + `{"id":"b","source":"{fire} to shoot.","text":"{fire}, aby strzelić."}],`
+    + `"button_names":{"ps5":`
+    + names
+    + `},"based_on":`
+    + "{based_on}}"
+  team.writer.put("{team.path}/draft/translations/pl", body).status()
+}
+
+fn problems(team: Team, route: Str = "problems") -> Text {
+  team.writer.get("{team.path}/draft/{route}").json_at("problems")
+}
+
+test "the Switch's + button goes live under its own name, and a translated one" with scenarios {
+  with_server(() => {
+    team = ready_team("kurier", shooting_draft())
+    expect fire_with(team, "+") == 200
+    expect problems(team) == "[]" and team.release(4).status() == 201
+    expect save_polish(team, 0, `{"+":"przycisk +"}`) == 200
+    expect problems(team) == "[]" and team.release(5).status() == 201
+
+    kill()
+    start([])
+    edition = "{team.path}/editions/ps5"
+    expect team.support.get(edition).text_at("prompts.1.text") == "Press + to shoot."
+    expect team.support.get("{edition}?language=pl").text_at("prompts.1.text")
+      == "Naciśnij przycisk +, aby strzelić."
+  })
+}
+
+test "a name may begin with +, but can't pass for a combination" with scenarios {
+  (name, status) = each(("+Control Pad Up", 200), ("L1+Cross", 400), ("L1 + Cross", 400))
+  with_server(() => {
+    team = ready_team("kurier", shooting_draft())
+    expect fire_with(team, name) == status
+    expect save_polish(team, 0, json.object().put("Cross", name).finish()) == status
+  })
+}
+
+test "the + button can't be named by hand either" with scenarios {
+  with_server(() => {
+    var draft = shooting_draft()
+    draft.script.prompts[1].text = `Press + or {fire}.`
+    team = ready_team("kurier", draft)
+    expect fire_with(team, "+") == 200
+    expect problems(team) == `[{"kind":"named_by_hand","prompt":"b"}]`
+  })
+}
