@@ -34,3 +34,20 @@ test "a control that can't be performed or shown is refused" {
 
   expect json.try_decode<Control>(text) is none
 }
+
+test "wherever a button is named, + may be its first or last character, and no other" {
+  chars = List.filled_by(each(1..=4), _ => each('+', 'L', 'ż'))
+  is_allowed = chars.size <= 2 or not chars[1..chars.size - 1].has('+')
+  name = json.quote(Text.from_chars(chars))
+
+  for control in [
+    `{"button":NAME,"press":"tap"}`,
+    `{"button":"A","press":"tap","modifiers":[NAME]}`,
+  ] {
+    expect (json.try_decode<Control>(control.replace("NAME", name)) is not none) == is_allowed
+  }
+
+  for names in [`{NAME:"A"}`, `{"A":NAME}`] {
+    expect (json.try_decode<ButtonNames>(names.replace("NAME", name)) is not none) == is_allowed
+  }
+}
