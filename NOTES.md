@@ -44,7 +44,7 @@
 - A prompt has to name at least one action, and can have no other braces.
 - A situation's parent has to be listed too, and can't be in the same group as anything nested in it.
 - Actions, prompt ids, platforms, languages, groups and each step of a situation's name are 1 to 48 of a-z, 0-9, _ and -. A situation's whole name is at most 128 bytes.
-- A button's name is shown to players as it's written, in up to 24 bytes with no +. Two of a controller's buttons can't differ only in case.
+- A button's name is shown to players as it's written, in up to 24 bytes. In a layout or a translation, it may have + as its first or last character, or both, and one anywhere else gets 400. Two of a controller's buttons can't differ only in case.
 - A script that's saved without `wording` goes back to "Press", "Hold" and " + ", and one without `language` to `und`.
 - Anyone may make an account, which sees nothing until a producer adds it to a team. To an outsider, a game's routes answer as if it didn't exist, which is 404 for a valid request.
 - Someone who joined with an email address, before that was refused, still logs in, but can't be added to a team. They have to join again under another name.

@@ -5,15 +5,19 @@ import ./names { are_distinct, is_line }
 // A button goes by the words that a prompt shows for it, such as "R2" or "Cross". In a prompt, +
 // joins the buttons of a combination, unless the wording has its own join.
 pub type Button = Text
-  where is_line(it, 24) and not it.contains("+"), "must be one line of 1 to 24 bytes, with no +"
+  where is_line(it, 24) and not has_inner_plus(it),
+    "must be one line of 1 to 24 bytes, with no + except at either end"
 
 // No button goes by a longer name, in any language.
 pub const max_name_bytes = 48
 
 // What a translation calls a button.
 pub type ButtonName = Text
-  where is_line(it, max_name_bytes) and not it.contains("+"),
-    "must be one line of 1 to 48 bytes, with no +"
+  where is_line(it, max_name_bytes) and not has_inner_plus(it),
+    "must be one line of 1 to 48 bytes, with no + except at either end"
+
+// "L1+Cross" would pass a combination off as a button.
+fn has_inner_plus(name: Str) -> Bool { name.trim_prefix("+").trim_suffix("+").has('+') }
 
 pub type ButtonNames = Map<Button, ButtonName> where it.size <= 64, "must have at most 64 buttons"
 

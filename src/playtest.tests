@@ -599,6 +599,7 @@ table TypedButton     | typed: Str   | counts: Bool {
   xbox                | "A"          | true
   two_words           | "Left Stick" | true
   longer_than_another | "L1"         | true
+  plus                | "+"          | true
   half                | "Left"       | false
   other_case          | "a"          | false
 }
@@ -618,7 +619,10 @@ fn draft_saying(text: Template, wording: Wording) -> Draft {
     situations: [Situation { name: "car" }],
     platforms: [
       Platform { name: "ps5", layout: Layout { buttons: ["L", "L1", "✕"], bindings } },
-      Platform { name: "xbox", layout: Layout { buttons: ["L", "A", "Left Stick"], bindings } },
+      Platform {
+        name: "xbox",
+        layout: Layout { buttons: ["L", "A", "Left Stick", "+"], bindings },
+      },
     ],
     script: Script {
       wording,
