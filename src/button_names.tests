@@ -75,3 +75,37 @@ test "the + button can't be named by hand either" with scenarios {
     expect problems(team) == `[{"kind":"named_by_hand","prompt":"b"}]`
   })
 }
+
+test "a translation can't leave a button with nothing to read" with scenarios {
+  with_server(() => {
+    team = ready_team("kurier", shooting_draft())
+    expect save_polish(team, 0, `{"Cross":"\u3164","Gone":"\u200b"}`) == 200
+    blank = `[{"kind":"blank_button","platform":"ps5","button":"Cross","language":"pl"}]`
+    expect problems(team) == blank and problems(team, "previews/ps5?language=pl") == blank
+    expect problems(team, "previews/ps5") == "[]"
+    refused = team.release(4)
+    expect refused.status() == 409 and refused.text_at("error") == "has_problems"
+
+    expect save_polish(team, 4, `{"Cross":"Krzy\u200bżyk","Gone":"\u200b"}`) == 200
+    expect problems(team) == "[]" and team.release(5).status() == 201
+  })
+}
+
+test "nor can a layout, which is reported once, and in each language's preview" with scenarios {
+  with_server(() => {
+    var draft = shooting_draft()
+    draft.platforms[0].layout.buttons.push("\u{200b}")
+    team = ready_team("kurier", draft)
+    expect save_polish(team, 0, `{"Cross":"Krzy\u200bżyk"}`) == 200
+    blank = json.object()
+      .put("kind", "blank_button")
+      .put("platform", "ps5")
+      .put("button", "\u{200b}")
+      .finish()
+    for route in ["problems", "previews/ps5", "previews/ps5?language=pl"] {
+      expect problems(team, route) == "[{blank}]"
+    }
+
+    expect team.release(4).text_at("error") == "has_problems"
+  })
+}
