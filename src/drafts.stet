@@ -1,12 +1,12 @@
 // A game's work in progress, and the problems that keep it from being released.
 import json { Json }
 import ./by_hand { names_a_button }
-import ./controls { Control }
+import ./controls { Button, Control, name_of }
 import ./holds {
   Break, breaks_no_hold, can_be_held_through, find_breaks, is_unbound_hold, lacks_hold,
 }
 import ./layouts { Binding, find_clashes, is_unambiguous, Layout }
-import ./names { Name }
+import ./names { look_of, Name }
 import ./prompts { Instruction, Prompt, Script, Wording }
 import ./situations { declares, is_declared, Situations }
 import ./translations { Translation, Untranslated }
@@ -281,6 +281,16 @@ pub spec fn Draft.is_sound(self) -> Bool {
     and @find_named_by_hand().is_empty()
     and every platform in @platforms { @works_on(platform) }
     and every language in @translations { @works_in(language) }
+}
+
+// Whatever language a player reads, each of their buttons has a name that they can see.
+pub proof fn a_sound_draft_shows_every_button(draft: Draft, platform: Platform, button: Button) {
+  require draft.is_sound(), draft.platforms.has(platform), platform.layout.buttons.has(button)
+
+  claim not look_of(button).is_empty()
+  claim every language in draft.translations {
+    not look_of(name_of(button, language.translation.names_on(platform.name))).is_empty()
+  }
 }
 
 pub spec fn Draft.works_in(self, language: Language) -> Bool {

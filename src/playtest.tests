@@ -9,7 +9,7 @@ import ./editions { Edition, editions_of }
 import ./layouts { Binding, Buttons, Layout }
 import ./names { Name }
 import ./prompts { Prompt, Script, Wording }
-import ./samples { bind, fired, play, said, Verb }
+import ./samples { bilingual_draft, bind, fired, play, said, Verb }
 import ./situations { Situation, SituationName }
 import ./templates { Template }
 import ./translations { TranslatedPrompt, Translation }
@@ -564,6 +564,41 @@ test "a draft is released just when a player can tell every tap and hold apart" 
   typed_verbs = verbs.map(((verb, disguise)) => disguise.applied_to(verb.seen))
   typed_buttons = buttons.map(((button, disguise)) => Button(disguise.applied_to(button.seen)))
   expect accepts(typed_verbs, typed_buttons) == (Set.of(seen).size == 4)
+}
+
+table Spelling   | typed: Button               | is_blank: Bool {
+  word           | "Trójkąt"                   | false
+  sign           | "+"                         | false
+  broken_word    | "Trój\u{200b}kąt"           | false
+  wrapped_sign   | "\u{feff}✖\u{fe0f}"         | false
+  filler         | "\u{3164}"                  | true
+  soft_hyphen    | "\u{ad}"                    | true
+  tag            | "\u{e0041}"                 | true
+  wrapped_spaces | "\u{200b} \u{3000}\u{2060}" | true
+}
+
+test "a draft is released just when every button can be seen, in every language" {
+  (own, translated) = (each(Spelling.all), each([none] + Spelling.all.map(name => some(name))))
+  var draft = bilingual_draft()
+  (layout_at, named_on) = (each(0, 1), Name(each("ps5", "xbox")))
+  draft.platforms[layout_at].layout.buttons.push(own.typed)
+  if translated is some(name) {
+    draft.translations[0].translation.button_names.get_or_insert(named_on, Map())[own.typed] =
+      name.typed
+  }
+
+  platform = draft.platforms[layout_at].name
+  blank = `{"kind":"blank_button","platform":"` + platform + `","button":` + json.quote(own.typed)
+  var expected = List<Text>()
+  if own.is_blank { expected.push(blank + `}`) }
+  if named_on == platform and translated?.is_blank == true {
+    expected.push(blank + `,"language":"pl"}`)
+  }
+
+  expect is_released(draft) == expected.is_empty()
+  expect draft.problems().map(problem => json.encode(problem)) == expected
+  expect draft.preview_in(draft.platforms[layout_at], "pl")?.problems == draft.problems()
+  expect draft.preview_in(draft.platforms[1 - layout_at], "pl")?.problems == []
 }
 
 // The five parts of a phrase that a writer might type. It names a button just if each part counts.
