@@ -17,6 +17,7 @@
 11. Wording changes only a prompt's `text`, and never its `controls` or an edition's bindings.
 12. A wording with no `{button}` and no `join` gives each verb, a space and the button's name, with " + " between the parts.
 13. Every account that joining makes can be added to a team.
+14. In no language of a new release is a button's name just white space and invisible characters.
 
 ## Other rules
 - Any two situations can be active together, unless a group keeps them apart. So a nested situation can't override its parent's binding, which is a clash.

@@ -85,7 +85,9 @@ A prompt that names a button outside braces is reported once, as `named_by_hand`
 
 **Each edit** replaces one part: the situations, one layout, the script or one translation. It makes a new revision. A part's *version* is the revision at which it last changed, or 0 if it never has. `GET /draft` gives these, removed parts included, as in `"versions": {"situations": 1, "layouts": {"ps5": 2}, "script": 3, "translations": {"pl": 4}}`. `based_on` has to equal the part's version, and any other revision gets 409 `edited_since`. The `revision` in an edit's reply is that part's new version.
 
-**Problems** don't stop a draft from being saved, only from being released. Each has a `kind`: `clash`, `look_alike`, `unknown_button`, `binding_in_unknown_situation`, `unbound_action`, `unbound_hold`, `breaks_hold`, `named_by_hand`, `prompt_in_unknown_situation` or `prompt_for_unknown_platform`. A `look_alike` names two taps or holds that would read the same in a prompt, as when one of two buttons or verbs is the other with an invisible character or a different space. The layout's bound combinations are compared too, since a `join` of "-" could make LB with A read as a button named "LB-A".
+**Problems** don't stop a draft from being saved, only from being released. Each has a `kind`: `clash`, `look_alike`, `blank_button`, `unknown_button`, `binding_in_unknown_situation`, `unbound_action`, `unbound_hold`, `breaks_hold`, `named_by_hand`, `prompt_in_unknown_situation` or `prompt_for_unknown_platform`. A `look_alike` names two taps or holds that would read the same in a prompt, as when one of two buttons or verbs is the other with an invisible character or a different space. The layout's bound combinations are compared too, since a `join` of "-" could make LB with A read as a button named "LB-A".
+
+A `blank_button` is one whose name has nothing but white space and the invisible characters that `look_alike` ignores. Each of a layout's is reported once, bound or not, with its `platform` and `button`, and is in that platform's preview in every language.
 
 ## Languages
 
@@ -99,7 +101,7 @@ A script's `language` is spelled as a platform is, such as `pt-br`. It's `und` i
 3. `different_actions`, if either text names an action that the other doesn't. Order and repeats are free.
 4. `named_by_hand`, by the translation's verbs, and every layout's buttons under both their own and their translated names.
 
-It's also checked for a `look_alike` on each platform, by its own wording and names, and is a `duplicate_language` if it's in the script's. The draft's other problems are reported once, with no `language`.
+It's also checked for a `look_alike` on each platform, by its own wording and names, and is a `duplicate_language` if it's in the script's. Each blank name that it gives to one of a layout's buttons is a `blank_button`, under the layout's name. The draft's other problems are reported once, with no `language`.
 
 **Editions and previews** take `?language=`, which defaults to the script's, and show the `language` that they're in. A badly spelled one gets 400. Prompts are in the script's order, and each one's `controls` follow its own text. The release is chosen whatever the language, and **if it lacks that language, the edition is in its script's.** A preview in a language that the draft lacks gets 404. It leaves out prompts with problems 1 to 3, and other languages' problems.
 
@@ -178,6 +180,7 @@ The proofs assume that the game reads situations and controls as described above
 - The situations, buttons and platforms that the bindings and the script name all exist.
 - Each prompt's actions have controls. So do the actions that hold its situation, and it breaks none of their holds, by the rules under **Holds**.
 - Each translation is in another language than the script's, and has a current text with the same actions for each prompt.
+- No button of a layout has a blank name, in any language. Which names count as blank is only tested.
 - No look-alikes or buttons named by hand were found, in any language. Finding them is only tested.
 
 **Of every change, by any route:**
@@ -191,6 +194,7 @@ The proofs assume that the game reads situations and controls as described above
 - **The player is taken to keep all of a hold's buttons down.** One who reads "Hold L2" while holding L1, R1 and L2, and lets go of the modifiers one at a time, may stop the action in between.
 - **Nothing checks that there's a way into a held situation.** Its action may be bound only inside it.
 - **People's own words are taken on trust.** Nothing checks a button that a writer names in any way but the one that `named_by_hand` describes, that a button's name is the one on the controller, that the wording's verbs mean a tap and a hold and its `join` means "while", or that a translation means what its `source` does. A translation may even swap two buttons' names. A Cyrillic А and a Latin A count as two buttons. A control may read the same as a combination that the layout doesn't bind.
+- **A name can still show as nothing.** `blank_button` only knows Unicode's white space and default-ignorable characters. A blank Braille cell (U+2800), a lone accent or a character that the game's font lacks is released. Verbs and prompts' own words aren't checked for being blank.
 - **A client has to send the version of the copy that it edited.** One that fetches a part's latest version, and sends that with an older copy, still overwrites a colleague's edit.
 - **They're about the data, and not the handlers around it.** These are only tested: that a route saves what was sent, that it accepts a valid edit or release, that it releases the revision which the producer named, and that it sends the reply for its caller, and for the game, platform and language in its request.
 

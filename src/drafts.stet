@@ -30,6 +30,7 @@ pub fn Draft.languages(self) -> List<Name> {
 pub type Problem =
   | clash(Clashing)
   | look_alike(LookingAlike)
+  | blank_button(BadButton)
   | unknown_button(BadBinding)
   | binding_in_unknown_situation(BadBinding)
   | unbound_action(BadMention)
@@ -48,6 +49,7 @@ pub Problem is Json { tag = :member("kind") }
 // Only a translation's problems have a `language`.
 pub data Clashing { platform: Text, first: Binding, second: Binding }
 pub data LookingAlike { language: Text? = none, platform: Text, first: Control, second: Control }
+pub data BadButton { platform: Text, button: Text, language: Text? = none }
 pub data BadBinding { platform: Text, binding: Binding }
 pub data BadMention { platform: Text, prompt: Text, action: Text }
 pub data BadHold { platform: Text, situation: Text }
@@ -71,6 +73,7 @@ pub fn Draft.preview(self, platform: Platform) -> Preview {
   }
 
   var prompts = List<Instruction>(), problems = layout_problems(@situations, platform)
+  problems += blank_buttons(platform)
   if @script.wording.find_look_alikes(platform.layout, Map()) is some((first, second)) {
     problems.push(:look_alike(LookingAlike { platform: platform.name, first, second }))
   }
@@ -111,7 +114,7 @@ pub fn Draft.preview_in(self, platform: Platform, name: Name) -> Preview? {
   var preview = @preview(platform)
   preview.problems = @script_problems() + preview.problems
   language = found else return preview
-  preview.problems += @translation_problems(language) + language.look_alikes_on(platform)
+  preview.problems += @translation_problems(language) + language.problems_on(platform)
   if name == @script.language { return preview }
 
   names = language.translation.names_on(platform.name)
@@ -184,6 +187,14 @@ fn layout_problems(all: Situations, platform: Platform) -> List<Problem> {
   problems
 }
 
+fn blank_buttons(platform: Platform) -> List<Problem> {
+  claim result.is_empty() == are_visible(platform.layout.buttons)
+
+  platform.layout.buttons
+    .filter(button => look_of(button).is_empty())
+    .map(button => Problem.blank_button(BadButton { platform: platform.name, button }))
+}
+
 // The problems that belong to no one platform.
 pub fn Draft.script_problems(self) -> List<Problem> {
   claim result.is_empty() == (@places_every_prompt() and @find_named_by_hand().is_empty())
@@ -253,6 +264,24 @@ fn Language.problem_with(self, prompt: Prompt, buttons: Set<Text>) -> Problem? {
   if names_a_button(text, @translation.wording, buttons) { :named_by_hand(bad) } else { none }
 }
 
+fn Language.problems_on(self, platform: Platform) -> List<Problem> {
+  @blank_buttons_on(platform) + @look_alikes_on(platform)
+}
+
+// A blank name that the translation doesn't replace is the layout's problem alone.
+fn Language.blank_buttons_on(self, platform: Platform) -> List<Problem> {
+  claim result.is_empty() == @hides_no_button(platform)
+
+  names = @translation.names_on(platform.name)
+  platform.layout.buttons
+    .filter(button => names.get(button) is some(name) and look_of(name).is_empty())
+    .map(button => Problem.blank_button(BadButton {
+      platform: platform.name,
+      button,
+      language: @name,
+    }))
+}
+
 fn Language.look_alikes_on(self, platform: Platform) -> List<Problem> {
   names = @translation.names_on(platform.name)
   (first, second) = @translation.wording.find_look_alikes(platform.layout, names) else return []
@@ -263,8 +292,7 @@ fn Language.look_alikes_on(self, platform: Platform) -> List<Problem> {
 pub fn Draft.problems_in(self, language: Language) -> List<Problem> {
   claim result.is_empty() == @works_in(language)
 
-  @translation_problems(language)
-    + @platforms.flat_map(platform => language.look_alikes_on(platform))
+  @translation_problems(language) + @platforms.flat_map(platform => language.problems_on(platform))
 }
 
 pub fn Draft.problems(self) -> List<Problem> {
@@ -291,13 +319,31 @@ pub proof fn a_sound_draft_shows_every_button(draft: Draft, platform: Platform, 
   claim every language in draft.translations {
     not look_of(name_of(button, language.translation.names_on(platform.name))).is_empty()
   }
+
+  prove every language in draft.translations { language.hides_no_button(platform) }
 }
 
 pub spec fn Draft.works_in(self, language: Language) -> Bool {
   opaque
 
-  @is_translated_into(language)
-    and every platform in @platforms { language.look_alikes_on(platform).is_empty() }
+  @is_translated_into(language) and every platform in @platforms {
+    language.hides_no_button(platform) and language.look_alikes_on(platform).is_empty()
+  }
+}
+
+spec fn are_visible(buttons: [Button]) -> Bool {
+  opaque
+
+  every button in buttons { not look_of(button).is_empty() }
+}
+
+spec fn Language.hides_no_button(self, platform: Platform) -> Bool {
+  opaque
+
+  names = @translation.names_on(platform.name)
+  every button in platform.layout.buttons {
+    if names.has(button) { not look_of(names[button]).is_empty() }
+  }
 }
 
 spec fn Draft.is_translated_into(self, language: Language) -> Bool {
@@ -325,6 +371,7 @@ pub spec fn Draft.places_every_prompt(self) -> Bool {
 
 pub spec fn Draft.works_on(self, platform: Platform) -> Bool {
   is_playable(@situations, platform.layout)
+    and are_visible(platform.layout.buttons)
     and @script.wording.find_look_alikes(platform.layout, Map()) is none
     and keep_every_hold(@situations, platform.layout.bindings, @script.prompts_on(platform.name))
     and every prompt in @script.prompts_on(platform.name) {

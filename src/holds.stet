@@ -283,7 +283,7 @@ pub spec fn input_of(control: Control, down: List<Text>) -> Input {
 }
 
 pub spec fn needs(control: Control, button: Text) -> Bool {
-  control.button == button or control.modifiers.has(button)
+  control.button == button or any modifier in control.modifiers { modifier == button }
 }
 
 // What's down at some point while a player keeps up a hold and performs a control: all of the
