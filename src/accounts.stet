@@ -22,11 +22,12 @@ pub fn add_routes(edit router: http.Router<Text>) {
 
 // server/members limits the rate of these two itself.
 fn join(_: Anyone<NoLimit>, request: Request) -> Response {
-  if is_email_address(account.text_in(request, "name")) {
+  login = members.login_in(request, "name")
+  if is_email_address(login.name) {
     fail error.bad_request("use a name that isn't an email address", code: "bad_name")
   }
 
-  members.sign_up_by_name(request, database)
+  members.sign_up_and_log_in(request, login, database, (_, new) => new.to_member().to_response())
 }
 
 fn log_in(_: Anyone<NoLimit>, request: Request) -> Response {

@@ -29,6 +29,13 @@ test "an email address is refused at once, and both refusals say why" with scena
   })
 }
 
+test "joining without a name is a bad_name too" with scenarios {
+  body = each(`{}`, `[]`, `{"name":1,"password":"a long password"}`)
+  with_server(() => {
+    expect anonymous().post("/join", body).text_at("error") == "bad_name"
+  })
+}
+
 test "the admin's name may be an email address" with scenarios {
   boss = "boss@studio.example"
   with_server(() => {
