@@ -50,8 +50,10 @@ fn breaks_in(
       == suits_every_hold(all, bindings, situation, shown)
   }
 
-  var breaks = List<Break>()
+  // There may be hundreds of holds, so an action that suits them all isn't tried again.
+  var breaks = List<Break>(), harmless = Set<Text>()
   for at, prompt in prompts {
+    invariant are_harmless(all, bindings, situation, harmless)
     invariant breaks.is_empty() == every i in 0..at {
       if prompts[i].situation == situation { breaks_no_hold(all, bindings, prompts[i]) }
     }
@@ -60,19 +62,19 @@ fn breaks_in(
 
     actions = actions_in(prompt.text)
     for done, action in actions {
-      invariant every shown: Mention {
-        if actions[..done].has(shown.action)
-            and is_best(bindings, situation, shown.action, shown.control) {
-          suits_every_hold(all, bindings, situation, shown)
-        }
-      }
+      invariant are_harmless(all, bindings, situation, harmless)
+      invariant every i in 0..done { harmless.has(actions[i]) }
+
+      if harmless.has(action) { continue }
 
       // An action that has no control is a problem of another kind.
-      shown = mention_of(bindings, situation, action) else continue
-      if not holds.all(held => combined.allow(shown, held)) {
+      if mention_of(bindings, situation, action) is some(shown)
+          and not holds.all(held => combined.allow(shown, held)) {
         breaks.push(Break { prompt: prompt.id, action })
         break
       }
+
+      harmless.add(action)
     }
   }
 
@@ -206,6 +208,19 @@ pub spec fn breaks_no_hold(all: [Situation], bindings: [Binding], prompt: Prompt
     is_shown = named_in(prompt.text).has(shown.action)
       and is_best(bindings, prompt.situation, shown.action, shown.control)
     if is_shown { suits_every_hold(all, bindings, prompt.situation, shown) }
+  }
+}
+
+spec fn are_harmless(
+  all: [Situation],
+  bindings: [Binding],
+  situation: Str,
+  actions: Set<Text>,
+) -> Bool {
+  every shown: Mention {
+    if actions.has(shown.action) and is_best(bindings, situation, shown.action, shown.control) {
+      suits_every_hold(all, bindings, situation, shown)
+    }
   }
 }
 

@@ -30,6 +30,7 @@ data Shape {
   action_size: Size = 48,
   verb_size: Size = 48,
   join_size: Size = 24,
+  has_most_holds: Bool = false,
 }
 
 fn Shape.action(self, number: Int) -> Text { long(number % @action_count, @action_size) }
@@ -53,10 +54,20 @@ fn situations(shape: Shape) -> List<Situation> {
   })
 }
 
-// Every binding has the same control, and only the innermost group keeps them apart.
+// One of 500 different holds of one action, which are all active everywhere. Prompts show the
+// first, whose buttons get in no other's way, so they have to be checked against them all.
+fn hold(number: Int, shape: Shape) -> Binding {
+  (button, modifier) = if number == 0 { (0, 62) } else { (1 + number % 25, 30 + number / 25) }
+  modifiers: List<Text> = [long(modifier, 24), long(63, 24)]
+  control = Control { button: long(button, 24), press: "hold", modifiers }
+  Binding { situation: nest(5), action: shape.action(0), control }
+}
+
+// Usually every binding has the same control, and only the innermost group keeps them apart.
 fn layout(based_on: Int, shape: Shape) -> Text {
   control = Control { button: long(63, 24), press: "hold", modifiers: [long(62, 24), long(61, 24)] }
   bindings = List.filled_by(500, i => {
+    if shape.has_most_holds { return hold(i, shape) }
     Binding { situation: leaf(i), action: shape.action(i), control }
   })
 
@@ -195,6 +206,12 @@ fn main() {
   check(problem_count == 8 * (305 + 500 + 305), "a problem for each later binding and prompt")
 
   check(release_in_13_languages(api, game, Shape {}) == 413, "the largest to be refused")
+
+  held = api.post_json<Game>("/games", `{"title":"Held"}`).id
+  held_revision = save_draft(api, held, Shape { has_most_holds: true, text_size: 400 })
+  began = Clock.monotonic()
+  check(release(api, held, held_revision) == 201, "a release with the most holds")
+  Console.print("released with the most holds in {Clock.monotonic() - began}")
 
   // Short names for actions leave the most room for words, so no game of this size stores more.
   wordy = Shape { platform_count: 4, prompt_count: 500, text_size: 200, action_size: 1 }
