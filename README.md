@@ -63,6 +63,8 @@ api GET "$GAME/editions/ps5?language=pl"
 
 **The service doesn't check that a prompt's own controls can be performed at once,** since a text doesn't say whether it means "while" or "then".
 
+A button's name, in a layout or a translation, may have + only as its first or last character. So "+" and "+Control Pad Up" can be saved, and "L1+Cross" gets 400.
+
 **Prompts** name actions in braces. Each becomes a whole phrase, verb included, such as "Hold R2". A prompt with a list of `platforms` is only for those.
 
 **A `wording`,** in the script or a translation, says how a control reads. A combination gives each modifier as a hold, in the binding's order, and then its own button.
@@ -152,7 +154,9 @@ A game may have 8 platforms, 12 translations, 200 situations nested 6 deep, and 
 - Four platforms with 500 prompts of 200 bytes fit in 13 languages if verbs have up to 24 bytes and joins 3, even with the longest names and controls, and release in about a second. With longer wordings, they fit if a filled-in prompt averages 1,900 bytes or less. With the longest of everything, they fit in only 11.
 - Eight platforms with 1,000 prompts fit in 13 languages if a filled-in prompt averages 480 bytes or less. With the longest prompts and wordings, they fit in only two.
 
-**Any draft within the limits can be checked,** the largest usually in two seconds. A contrived one, in which a verb begins at every byte of all 13,000 texts, took 12 seconds. A busy server may stop a request after 10, with a 500, and that releases nothing either.
+**A release gets 507 once memory is full,** since none is ever deleted. That's at three quarters of the server's limit, which is `STET_MEMORY`, or else the container's or the machine's memory. Nothing is saved, and builds go on fetching the earlier editions. Restart the server with more, as in `STET_MEMORY=8G`, on a larger machine if need be, and send the release again. Close to the limit, a large release may get 500 `unsure` instead, so check `GET /releases` for it first. A full disk gives 507 too, until `DATA`'s disk has more room.
+
+**Any draft within the limits can be checked,** the largest usually in two seconds, or four if a held action has hundreds of holds. A contrived one, in which a verb begins at every byte of all 13,000 texts, took 12 seconds. A busy server may stop a request after 10, with a 500, and that releases nothing either.
 
 ## How sure it is
 
@@ -192,7 +196,7 @@ The proofs assume that the game reads situations and controls as described above
 ### Where the proofs stop
 - **Each of a prompt's controls is taken by itself, and with one hold at a time.** A prompt may ask for two that can't be performed at once. The holds of two nested situations are only compared if a prompt names one of them, and a control may need two opposite directions of a D-pad. A hold that no `held_by` declares isn't checked.
 - **The player is taken to keep all of a hold's buttons down.** One who reads "Hold L2" while holding L1, R1 and L2, and lets go of the modifiers one at a time, may stop the action in between.
-- **Nothing checks that there's a way into a held situation.** Its action may be bound only inside it.
+- **Only the holds that are bound in a prompt's situation, or one around it, are covered.** A player who holds the action by a control from any other situation, such as a sibling that's active at the same time, may be told to let go of it. Nothing checks that there's a way in at all, so the action may be bound only inside the situation that it holds. And a prompt is refused for any of those holds, even one that no player would be using.
 - **People's own words are taken on trust.** Nothing checks a button that a writer names in any way but the one that `named_by_hand` describes, that a button's name is the one on the controller, that the wording's verbs mean a tap and a hold and its `join` means "while", or that a translation means what its `source` does. A translation may even swap two buttons' names. A Cyrillic А and a Latin A count as two buttons. A control may read the same as a combination that the layout doesn't bind.
 - **A name can still show as nothing.** `blank_button` only knows Unicode's white space and default-ignorable characters. A blank Braille cell (U+2800), a lone accent or a character that the game's font lacks is released. Verbs and prompts' own words aren't checked for being blank.
 - **A client has to send the version of the copy that it edited.** One that fetches a part's latest version, and sends that with an older copy, still overwrites a colleague's edit.
@@ -202,11 +206,11 @@ The proofs assume that the game reads situations and controls as described above
 The store also tests its rules on roles, revisions, keys' platforms and whole, unchanging releases as the server runs, and refuses a change that breaks one. What's inside a new edition is proved, and isn't tested again there.
 
 ### Only tested
-- Finding look-alikes and buttons named by hand, what each reported problem says, the preview of a draft that has problems, and previews in a translation.
+- Finding look-alikes and buttons named by hand, which names are blank, what each reported problem says, the preview of a draft that has problems, and previews in a translation.
 - The limits on sizes and names, which wordings can be saved, the `join` that's used when there's none, which releases are too large, the `versions` that a draft shows, the `languages` that a release shows, and that an edit of one part never holds up another's.
 - That edits and releases which race, crash or meet a failing disk lose nothing and never go live by halves.
 - That no key, token or password is logged, unless it's sent in place of a path's game, member or platform.
 - That a key's platforms are saved under the id that it signs in with, that it gets the same 404 for a hidden platform as for a missing one, and that its pages have each of its releases.
-- Signing in and keys, that each route keeps games and roles apart when it reads, and that no reply gives away an edited script or a release to someone who may not see it.
+- Signing in and keys, that whoever joins can be added to a team, that each route keeps games and roles apart when it reads, and that no reply gives away an edited script or a release to someone who may not see it.
 
 Two models back up the proofs. src/playtest.tests plays generated games by their prompts' words alone, and src/timeline.tests compares the real server with a record of every revision.
