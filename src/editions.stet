@@ -368,8 +368,6 @@ pub proof fn following_a_prompt_ends_no_hold(
 
   holds.suits_this_hold(edition.situations, edition.bindings, prompt, mention, held, now, down)
   a_bound_control_performs(edition, prompt.situation, held, now, input_of(held.control, down))
-  a_bound_control_performs(edition, prompt.situation, held, now, input_of(mention.control, down))
-  a_bound_control_performs(edition, prompt.situation, mention, now, input_of(held.control, down))
   a_bound_control_performs(edition, prompt.situation, mention, now, input_of(mention.control, down))
 }
 
