@@ -81,6 +81,8 @@ pub fn Draft.preview(self, platform: Platform) -> Preview {
   wanted = @script.prompts.filter(prompt => prompt.is_for(platform.name))
   prove wanted == @script.prompts_on(platform.name)
   for at, prompt in wanted {
+    // The prover can find this by itself, but only by its longer search.
+    invariant if @works_on(platform) { problems.is_empty() }
     invariant if problems.is_empty() {
       prompts.size == at and every i in 0..at { prompts[i].renders(wanted[i], @script.wording) }
     }
