@@ -1,8 +1,5 @@
 # Notes
 
-## Open questions
-- Should a button's name that's only white space, such as " ", be saved and reported as `blank_button`? It gets 400, as does any name that's empty, has white space at either end, or has a direction mark. So a blank name is only saved if it begins and ends with an invisible character.
-
 ## What must always hold
 1. In a released layout, no input triggers two actions in situations that can be active together.
 2. In every language, every released prompt names a control that performs its action, on that controller, in the situation where the prompt appears.
@@ -45,6 +42,7 @@
 - A prompt has to name at least one action, and can have no other braces.
 - A situation's parent has to be listed too, and can't be in the same group as anything nested in it.
 - Actions, prompt ids, platforms, languages, groups and each step of a situation's name are 1 to 48 of a-z, 0-9, _ and -. A situation's whole name is at most 128 bytes.
+- A button's name that's empty or only white space, has white space at either end, or has a direction mark gets 400.
 - A button's name is shown to players as it's written, in up to 24 bytes. Two of a controller's buttons can't differ only in case.
 - A script that's saved without `wording` goes back to "Press", "Hold" and " + ", and one without `language` to `und`.
 - Anyone may make an account, which sees nothing until a producer adds it to a team. To an outsider, a game's routes answer as if it didn't exist, which is 404 for a valid request.
