@@ -36,17 +36,13 @@ fn save_polish(team: Team, based_on: Int, names: Str) -> Int {
   team.writer.put("{team.path}/draft/translations/pl", body).status()
 }
 
-fn problems(team: Team, route: Str = "problems") -> Text {
-  team.writer.get("{team.path}/draft/{route}").json_at("problems")
-}
-
 test "the Switch's + button goes live under its own name, and a translated one" with scenarios {
   with_server(() => {
     team = ready_team("kurier", shooting_draft())
     expect fire_with(team, "+") == 200
-    expect problems(team) == "[]" and team.release(4).status() == 201
+    expect team.problems() == "[]" and team.release(4).status() == 201
     expect save_polish(team, 0, `{"+":"przycisk +"}`) == 200
-    expect problems(team) == "[]" and team.release(5).status() == 201
+    expect team.problems() == "[]" and team.release(5).status() == 201
 
     kill()
     start([])
@@ -72,7 +68,7 @@ test "the + button can't be named by hand either" with scenarios {
     draft.script.prompts[1].text = `Press + or {fire}.`
     team = ready_team("kurier", draft)
     expect fire_with(team, "+") == 200
-    expect problems(team) == `[{"kind":"named_by_hand","prompt":"b"}]`
+    expect team.problems() == `[{"kind":"named_by_hand","prompt":"b"}]`
   })
 }
 
@@ -81,13 +77,14 @@ test "a translation can't leave a button with nothing to read" with scenarios {
     team = ready_team("kurier", shooting_draft())
     expect save_polish(team, 0, `{"Cross":"\u3164","Gone":"\u200b"}`) == 200
     blank = `[{"kind":"blank_button","platform":"ps5","button":"Cross","language":"pl"}]`
-    expect problems(team) == blank and problems(team, "previews/ps5?language=pl") == blank
-    expect problems(team, "previews/ps5") == "[]"
+    expect team.problems() == blank
+    expect team.preview("ps5?language=pl").json_at("problems") == blank
+    expect team.preview("ps5").json_at("problems") == "[]"
     refused = team.release(4)
     expect refused.status() == 409 and refused.text_at("error") == "has_problems"
 
     expect save_polish(team, 4, `{"Cross":"Krzy\u200bżyk","Gone":"\u200b"}`) == 200
-    expect problems(team) == "[]" and team.release(5).status() == 201
+    expect team.problems() == "[]" and team.release(5).status() == 201
   })
 }
 
@@ -102,8 +99,9 @@ test "nor can a layout, which is reported once, and in each language's preview" 
       .put("platform", "ps5")
       .put("button", "\u{200b}")
       .finish()
-    for route in ["problems", "previews/ps5", "previews/ps5?language=pl"] {
-      expect problems(team, route) == "[{blank}]"
+    expect team.problems() == "[{blank}]"
+    for query in ["ps5", "ps5?language=pl"] {
+      expect team.preview(query).json_at("problems") == "[{blank}]"
     }
 
     expect team.release(4).text_at("error") == "has_problems"

@@ -1,36 +1,20 @@
 import json
 import server/scenarios
+import ./drafts { Draft }
 import ./samples { aiming, bind, scoped, scoped_draft }
-import ./studio { ready_team, with_server }
-import ./templates { Template }
+import ./studio { expect_problems, expect_released }
 
-table Named | text: Template {
-  fire      | `{fire} to shoot.`
-  aim       | `{aim} to keep aiming.`
-}
+fn told_to_shoot(bindings: List<Binding>) -> Draft { scoped_draft(`{fire} to shoot.`, bindings) }
 
-fn expect_refused(action: Named, bindings: List<Binding>) {
-  problem = json.object()
+fn told_to_aim(bindings: List<Binding>) -> Draft { scoped_draft(`{aim} to keep aiming.`, bindings) }
+
+fn breaks_hold(action: Str, prompt: Str = "b") -> Text {
+  json.object()
     .put("kind", "breaks_hold")
     .put("platform", "ps5")
-    .put("prompt", "b")
-    .put("action", action.name)
+    .put("prompt", prompt)
+    .put("action", action)
     .finish()
-  with_server(() => {
-    team = ready_team("kurier", scoped_draft(action.text, bindings))
-    expect team.writer.get("{team.path}/draft/problems").json_at("problems") == "[{problem}]"
-    reply = team.release(3)
-    expect reply.status() == 409 and reply.text_at("error") == "has_problems"
-  })
-}
-
-fn expect_released(action: Named, bindings: List<Binding>, words: Str) {
-  with_server(() => {
-    team = ready_team("kurier", scoped_draft(action.text, bindings))
-    expect team.writer.get("{team.path}/draft/problems").json_at("problems") == "[]"
-    expect team.release(3).status() == 201
-    expect team.support.get("{team.path}/editions/ps5").text_at("prompts.1.text") == words
-  })
 }
 
 const aim_on_l2 = bind("driving", "aim", "L2", :hold)
@@ -39,24 +23,28 @@ const aim_on_l1_and_l2 = bind("driving", "aim", "L2", :hold, ["L1"])
 test "a second control for the held action doesn't hide the first" with scenarios {
   aims: List<Binding> = [aim_on_l2, bind(aiming, "aim", "Circle", each(:hold, :tap))]
   if each(true, false) {
-    expect_refused(:fire, aims + [bind(aiming, "fire", "L2")])
+    expect_problems(told_to_shoot(aims + [bind(aiming, "fire", "L2")]), [breaks_hold("fire")])
   } else {
-    expect_released(:fire, aims + [bind(aiming, "fire", "R2")], "Press R2 to shoot.")
+    expect_released(told_to_shoot(aims + [bind(aiming, "fire", "R2")]), "Press R2 to shoot.")
   }
 }
 
 test "a hold that's bound further in than the held situation counts too" with scenarios {
-  expect_refused(:fire, [
+  draft = told_to_shoot([
     aim_on_l2,
     bind(aiming, "aim", "Circle", each(:hold, :tap)),
     bind(aiming, "fire", "R1"),
     bind(scoped, "aim", "R1", :hold),
   ])
+
+  expect_problems(draft, [breaks_hold("fire")])
 }
 
 test "a prompt can't ask for a tap of a modifier that has to stay down" with scenarios {
   modifiers: List<Button> = each([], ["L2"])
-  expect_refused(:aim, [aim_on_l1_and_l2, bind(scoped, "aim", "L1", :tap, modifiers)])
+  expect_problems(told_to_aim([aim_on_l1_and_l2, bind(scoped, "aim", "L1", :tap, modifiers)]), [
+    breaks_hold("aim"),
+  ])
 }
 
 test "the held action may have another button, unless that would trigger another action"
@@ -77,20 +65,20 @@ test "the held action may have another button, unless that would trigger another
   )
 
   if each(true, false) {
-    expect_refused(:aim, [outer, inner, rival])
+    expect_problems(told_to_aim([outer, inner, rival]), [breaks_hold("aim")])
   } else {
-    expect_released(:aim, [outer, inner], words)
+    expect_released(told_to_aim([outer, inner]), words)
   }
 }
 
 test "a hold of the held button may leave out a modifier" with scenarios {
   inner = bind(scoped, "aim", "L2", :hold)
-  expect_released(:aim, [aim_on_l1_and_l2, inner], "Hold L2 to keep aiming.")
+  expect_released(told_to_aim([aim_on_l1_and_l2, inner]), "Hold L2 to keep aiming.")
 }
 
 test "it may add one modifier" with scenarios {
   inner = bind(scoped, "aim", "L2", :hold, ["L1"])
-  expect_released(:aim, [aim_on_l2, inner], "Hold L1 + Hold L2 to keep aiming.")
+  expect_released(told_to_aim([aim_on_l2, inner]), "Hold L1 + Hold L2 to keep aiming.")
 }
 
 test "it can't add two, or swap one for another" with scenarios {
@@ -100,5 +88,5 @@ test "it can't add two, or swap one for another" with scenarios {
     [aim_on_l1_and_l2, bind(scoped, "aim", "L2", :hold, ["R1", "R2"])],
   )
 
-  expect_refused(:aim, bindings)
+  expect_problems(told_to_aim(bindings), [breaks_hold("aim")])
 }

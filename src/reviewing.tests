@@ -3,18 +3,16 @@ import ./drafts { Draft }
 import ./layouts { Binding, Layout }
 import ./prompts { Prompt }
 import ./samples { bind, drive_by_draft }
-import ./studio { ready_team, with_server }
+import ./studio { expect_problems, ready_team, with_server }
 import ./templates { Template }
 
 test "a writer sees their prompts with each platform's controls" with scenarios {
   with_server(() => {
     team = ready_team("kurier")
-    previews = "{team.path}/draft/previews"
     expect team.writer.get("{team.path}/draft/problems").body == `{"revision":4,"problems":[]}`
-    expect team.writer.get("{previews}/ps5").text_at("prompts.0.text") == "Press R2 to shoot"
-    expect team.writer.get("{previews}/xbox").text_at("prompts.0.text")
-      == "Hold LB + Hold A to shoot"
-    expect team.writer.get("{previews}/switch").status() == 404
+    expect team.preview("ps5").text_at("prompts.0.text") == "Press R2 to shoot"
+    expect team.preview("xbox").text_at("prompts.0.text") == "Hold LB + Hold A to shoot"
+    expect team.preview("switch").status() == 404
   })
 }
 
@@ -27,28 +25,6 @@ test "removing a binding reports the prompt that needed it" with scenarios {
     expect team.designer.get("{team.path}/draft/problems").json_at("problems") == problems
     preview = team.designer.get("{team.path}/draft/previews/xbox")
     expect preview.json_at("problems") == problems and preview.int_at("prompts.size") == 0
-  })
-}
-
-// Saves the draft, and expects these problems in its report and in the PS5's preview. That still
-// shows every prompt, but the draft is only released if there are none.
-fn expect_problems(draft: Draft, problems: [Text]) {
-  with_server(() => {
-    team = ready_team("kurier", draft)
-    listed = "[{problems.join(",")}]"
-    expect team.writer.get("{team.path}/draft/problems").json_at("problems") == listed
-
-    preview = team.writer.get("{team.path}/draft/previews/ps5")
-    expect preview.json_at("problems") == listed
-    expect preview.int_at("prompts.size")
-      == draft.script.prompts.count(prompt => prompt.is_for("ps5"))
-
-    reply = team.release(4)
-    if problems.is_empty() {
-      expect reply.status() == 201
-    } else {
-      expect reply.status() == 409 and reply.text_at("error") == "has_problems"
-    }
   })
 }
 
@@ -121,8 +97,7 @@ test "a prompt isn't released if it names any platform's button by hand" with sc
 test "that's in the preview even of a platform that the prompt isn't for" with scenarios {
   with_server(() => {
     team = ready_team("kurier", with_horn(`{aim} to aim. Press Cross to honk.`))
-    expect team.writer.get("{team.path}/draft/previews/xbox").json_at("problems")
-      == "[{horn_is_named_by_hand}]"
+    expect team.preview("xbox").json_at("problems") == "[{horn_is_named_by_hand}]"
   })
 }
 

@@ -114,6 +114,12 @@ pub fn ready_team(title: Str, draft: Draft = ready_draft()) -> Team {
   team
 }
 
+// The JSON of the problems in the draft's report.
+pub fn Team.problems(self) -> Text { @writer.get("{@path}/draft/problems").json_at("problems") }
+
+// `query` is a platform, and perhaps a language, as in "ps5?language=pl".
+pub fn Team.preview(self, query: Str) -> Reply { @writer.get("{@path}/draft/previews/{query}") }
+
 pub fn Team.release(self, revision: Int) -> Reply {
   body = json.object().put("revision", revision).put("label", "Patch {revision}")
   @producer.post("{@path}/releases", body.finish())
@@ -125,4 +131,40 @@ data NewKey is json.Json { label: Text, platforms: List<Text>? }
 pub fn Team.new_build(self, name: Str, platforms: List<Text>? = none) -> (TestClient, Text) {
   reply = @producer.post("{@path}/keys", json.encode(NewKey { label: name, platforms }))
   (as_user(name).with_login(reply, token_at: "key"), reply.text_at("id"))
+}
+
+// Saves the draft on a new server, and expects just these problems, each given as its JSON. The
+// draft has to be released if there are none, and refused otherwise.
+pub fn expect_problems(draft: Draft, problems: [Text]) {
+  with_server(() => review_and_release(ready_team("kurier", draft), draft, problems))
+}
+
+// Expects the draft to have no problems, and the PS5's last prompt to go live with this text.
+pub fn expect_released(draft: Draft, text: Str) {
+  with_server(() => {
+    team = ready_team("kurier", draft)
+    review_and_release(team, draft, [])
+    edition = team.support.get("{team.path}/editions/ps5")
+    expect edition.text_at("prompts.{draft.script.prompts.size - 1}.text") == text
+  })
+}
+
+// The problems have to be in the PS5's preview too, which is in the draft's last language.
+fn review_and_release(team: Team, draft: Draft, problems: [Text]) {
+  listed = "[{problems.join(",")}]"
+  query = draft.translations.last().map(language => "?language={language.name}") else ""
+  expect team.problems() == listed
+  expect team.preview("ps5{query}").json_at("problems") == listed
+
+  // These problems don't keep any of the script's own prompts from being filled in.
+  preview = team.preview("ps5")
+  expect preview.int_at("prompts.size")
+    == draft.script.prompts.count(prompt => prompt.is_for("ps5"))
+
+  reply = team.release(draft.platforms.size + draft.translations.size + 2)
+  if problems.is_empty() {
+    expect reply.status() == 201
+  } else {
+    expect reply.status() == 409 and reply.text_at("error") == "has_problems"
+  }
 }

@@ -4,29 +4,7 @@ import server/scenarios { kill, Reply, start, TestClient }
 import ./controls { Control }
 import ./drafts { Draft }
 import ./samples { bilingual_draft, bind, polish }
-import ./studio { ready_team, Team, with_server }
-
-fn preview(team: Team, query: Str) -> Reply {
-  team.writer.get("{team.path}/draft/previews/{query}")
-}
-
-// Saves the draft, and expects just these problems, in its report and in the PS5's Polish preview.
-// It's only released if there are none.
-fn expect_problems(draft: Draft, problems: [Text]) {
-  with_server(() => {
-    team = ready_team("kurier", draft)
-    listed = "[{problems.join(",")}]"
-    expect team.writer.get("{team.path}/draft/problems").json_at("problems") == listed
-    expect preview(team, "ps5?language=pl").json_at("problems") == listed
-
-    reply = team.release(5)
-    if problems.is_empty() {
-      expect reply.status() == 201
-    } else {
-      expect reply.status() == 409 and reply.text_at("error") == "has_problems"
-    }
-  })
-}
+import ./studio { expect_problems, ready_team, Team, with_server }
 
 fn in_polish(kind: Str, prompt: Str = "drive_by") -> Text {
   json.object().put("kind", kind).put("language", "pl").put("prompt", prompt).finish()
@@ -119,7 +97,7 @@ test "a problem with a binding isn't repeated for each language" with scenarios 
   if each(true, false) { return expect_problems(draft, [problem]) }
 
   with_server(() => {
-    expect preview(ready_team("kurier", draft), "ps5?language=en").json_at("problems")
+    expect ready_team("kurier", draft).preview("ps5?language=en").json_at("problems")
       == "[{problem}]"
   })
 }
@@ -164,7 +142,7 @@ test "a preview is in any language that the draft has" with scenarios {
   with_server(() => {
     team = ready_team("kurier", bilingual_draft())
     expect_both_languages(team.writer, "{team.path}/draft/previews")
-    expect preview(team, "ps5?language=de").status() == 404
+    expect team.preview("ps5?language=de").status() == 404
   })
 }
 
@@ -172,9 +150,9 @@ test "a preview leaves out untranslated prompts, and other languages' problems" 
   with_server(() => {
     draft = each(with_script_rewritten(), with_polish(`{fire}`))
     team = ready_team("kurier", draft)
-    expect preview(team, "ps5?language=pl").json_at("prompts") == "[]"
+    expect team.preview("ps5?language=pl").json_at("prompts") == "[]"
 
-    english = preview(team, "ps5?language=en")
+    english = team.preview("ps5?language=en")
     expect english.int_at("prompts.size") == draft.script.prompts.size
     expect english.json_at("problems") == "[]"
   })
@@ -185,7 +163,7 @@ test "it keeps a prompt that names a button, and has only its own platform's loo
   with_server(() => {
     draft = with_polish(`{fire}! {accelerate}! {fire}! Naciśnij B!`)
     team = ready_team("kurier", with_names(draft, `{"ps5":{"Cross":"R2"},"xbox":{"LB":"Lewy"}}`))
-    xbox = preview(team, "xbox?language=pl")
+    xbox = team.preview("xbox?language=pl")
     expect xbox.json_at("problems") == "[{in_polish("named_by_hand")}]"
     expect xbox.int_at("prompts.0.controls.size") == 3
     expect xbox.text_at("prompts.0.text").ends_with("Przytrzymaj Lewy + Naciśnij A! Naciśnij B!")
@@ -196,7 +174,7 @@ test "a preview in the script's language has the script's own text" with scenari
   with_server(() => {
     var draft = bilingual_draft()
     draft.script.language = "pl"
-    expect words_of(preview(ready_team("kurier", draft), "ps5?language=pl"))
+    expect words_of(ready_team("kurier", draft).preview("ps5?language=pl"))
       == ("pl", english_on_ps5)
   })
 }

@@ -27,14 +27,6 @@ fn reword_polish(team: Team, wording: Str) -> Reply {
   team.writer.put("{team.path}/draft/translations/pl", with_wording(wording, rest))
 }
 
-fn previewed(team: Team, query: Str) -> Text {
-  team.writer.get("{team.path}/draft/previews/{query}").text_at("prompts.0.text")
-}
-
-fn problems(team: Team) -> Text {
-  team.writer.get("{team.path}/draft/problems").json_at("problems")
-}
-
 test "each language joins a combination in its own way" with scenarios {
   with_server(() => {
     team = ready_team("kurier", bilingual_draft())
@@ -47,10 +39,10 @@ test "each language joins a combination in its own way" with scenarios {
       expect reword_polish(team, `{"tap":"Naciśnij","hold":"Przytrzymaj"}`).status() == 200
     }
 
-    expect problems(team) == "[]"
-    expect previewed(team, "ps5")
+    expect team.problems() == "[]"
+    expect team.preview("ps5").text_at("prompts.0.text")
       == "Keep R2 down to keep up. Keep L1 down, Keep Circle down, Tap Cross to shoot."
-    expect previewed(team, "ps5?language=pl")
+    expect team.preview("ps5?language=pl").text_at("prompts.0.text")
       == "Przytrzymaj L1 + Przytrzymaj Kółko + Naciśnij Krzyżyk, aby strzelić. "
         + "Przytrzymaj R2, aby nadążyć."
 
@@ -122,7 +114,7 @@ test "German puts the button first, in previews and in editions" with scenarios 
     wording = `{"tap":"{button} drücken","hold":"{button} gedrückt halten","join":" und "}`
     text: Template = `Zum Schießen {fire}. Zum Beschleunigen {accelerate}.`
     add_language(team, "de", wording, text, `{"ps5":{"Cross":"Kreuz"}}`)
-    expect problems(team) == "[]" and team.release(6).status() == 201
+    expect team.problems() == "[]" and team.release(6).status() == 201
 
     for route in ["{team.path}/draft/previews", "{team.path}/editions"] {
       ps5 = team.writer.get("{route}/ps5?language=de")
@@ -142,7 +134,7 @@ test "Japanese gets no spaces" with scenarios {
     team = ready_team("kurier", bilingual_draft())
     wording = `{"tap":"{button}を押す","hold":"{button}を長押し","join":"しながら"}`
     add_language(team, "ja", wording, `射撃：{fire}。加速：{accelerate}。`)
-    expect previewed(team, "xbox?language=ja")
+    expect team.preview("xbox?language=ja").text_at("prompts.0.text")
       == "射撃：LBを長押ししながらAを押す。加速：RTを長押し。"
   })
 }
@@ -152,7 +144,7 @@ test "a verb may be just its button, or have no slot" with scenarios {
     team = ready_team("kurier", bilingual_draft())
     wording = `{"tap":"{button}","hold":"Нажмите и удерживайте"}`
     add_language(team, "ru", wording, `Огонь: {fire}. Газ: {accelerate}.`)
-    expect previewed(team, "xbox?language=ru")
+    expect team.preview("xbox?language=ru").text_at("prompts.0.text")
       == "Огонь: Нажмите и удерживайте LB + A. Газ: Нажмите и удерживайте RT."
   })
 }
@@ -187,7 +179,7 @@ test "a control that's typed out in the new order isn't released" with scenarios
     wording = wording_of(`{button} drücken`, `{button} gedrückt halten`)
     text = `{fire}, {accelerate} oder ` + each("Kreuz drücken.", "LB gedrückt halten.")
     add_language(team, "de", wording, text, `{"ps5":{"Cross":"Kreuz"}}`)
-    expect problems(team) == `[{"kind":"named_by_hand","language":"de","prompt":"drive_by"}]`
+    expect team.problems() == `[{"kind":"named_by_hand","language":"de","prompt":"drive_by"}]`
     expect team.release(6).text_at("error") == "has_problems"
   })
 }
@@ -206,7 +198,7 @@ test "a join can't make a combination read as another control" with scenarios {
       expect team.release(6).status() == 201
     } else {
       language = if is_polish { `"language":"pl",` } else { "" }
-      expect problems(team)
+      expect team.problems()
         == `[{"kind":"look_alike",`
           + language
           + `"platform":"xbox",`
