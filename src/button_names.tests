@@ -1,18 +1,9 @@
 import json
 import server/scenarios { kill, start }
-import ./drafts { Draft }
-import ./samples { aiming, bind, scoped_draft }
+import ./samples { shooting_draft, shooting_in_polish }
 import ./studio { ready_team, Team, with_server }
 
-// The player holds L2 to aim, and taps Cross to fire. Saving it takes a game to revision 3.
-fn shooting_draft() -> Draft {
-  scoped_draft(`{fire} to shoot.`, [
-    bind("driving", "aim", "L2", :hold),
-    bind(aiming, "fire", "Cross"),
-  ])
-}
-
-// Adds a button to that draft's layout, and moves `fire` to it. Returns the status.
+// Adds a button to the sample's layout, and makes `fire` a plain tap of it. Returns the status.
 fn fire_with(team: Team, button: Str) -> Int {
   layout = shooting_draft().platforms[0].layout
   body = json.object()
@@ -21,19 +12,14 @@ fn fire_with(team: Team, button: Str) -> Int {
     .put("bindings", layout.bindings)
     .finish()
     .replace(`"button":"Cross"`, `"button":` + json.quote(button))
+    .replace(`"modifiers":["L1"]`, `"modifiers":[]`)
   team.designer.put("{team.path}/draft/layouts/ps5", body).status()
 }
 
 // `names` is the JSON of the PS5's names. Returns the status.
-fn save_polish(team: Team, based_on: Int, names: Str) -> Int {
-  body = `{"wording":{"tap":"Naciśnij","hold":"Przytrzymaj"},"prompts":[`
-    + `{"id":"a","source":"{aim} to aim.","text":"{aim}, aby celować."},`
-    + `{"id":"b","source":"{fire} to shoot.","text":"{fire}, aby strzelić."}],`
-    + `"button_names":{"ps5":`
-    + names
-    + `},"based_on":`
-    + "{based_on}}"
-  team.writer.put("{team.path}/draft/translations/pl", body).status()
+fn name_in_polish(team: Team, based_on: Int, names: Str) -> Int {
+  by_platform = json.object().raw("ps5", names).finish()
+  team.save_translation(based_on, "pl", shooting_in_polish(), button_names: by_platform).status()
 }
 
 test "the Switch's + button goes live under its own name, and a translated one" with scenarios {
@@ -41,7 +27,7 @@ test "the Switch's + button goes live under its own name, and a translated one" 
     team = ready_team("kurier", shooting_draft())
     expect fire_with(team, "+") == 200
     expect team.problems() == "[]" and team.release(4).status() == 201
-    expect save_polish(team, 0, `{"+":"przycisk +"}`) == 200
+    expect name_in_polish(team, 0, `{"+":"przycisk +"}`) == 200
     expect team.problems() == "[]" and team.release(5).status() == 201
 
     kill()
@@ -58,7 +44,7 @@ test "a name may begin with +, but can't pass for a combination" with scenarios 
   with_server(() => {
     team = ready_team("kurier", shooting_draft())
     expect fire_with(team, name) == status
-    expect save_polish(team, 0, json.object().put("Cross", name).finish()) == status
+    expect name_in_polish(team, 0, json.object().put("Cross", name).finish()) == status
   })
 }
 
@@ -75,7 +61,7 @@ test "the + button can't be named by hand either" with scenarios {
 test "a translation can't leave a button with nothing to read" with scenarios {
   with_server(() => {
     team = ready_team("kurier", shooting_draft())
-    expect save_polish(team, 0, `{"Cross":"\u3164","Gone":"\u200b"}`) == 200
+    expect name_in_polish(team, 0, `{"Cross":"\u3164","Gone":"\u200b"}`) == 200
     blank = `[{"kind":"blank_button","platform":"ps5","button":"Cross","language":"pl"}]`
     expect team.problems() == blank
     expect team.preview("ps5?language=pl").json_at("problems") == blank
@@ -83,7 +69,7 @@ test "a translation can't leave a button with nothing to read" with scenarios {
     refused = team.release(4)
     expect refused.status() == 409 and refused.text_at("error") == "has_problems"
 
-    expect save_polish(team, 4, `{"Cross":"Krzy\u200bżyk","Gone":"\u200b"}`) == 200
+    expect name_in_polish(team, 4, `{"Cross":"Krzy\u200bżyk","Gone":"\u200b"}`) == 200
     expect team.problems() == "[]" and team.release(5).status() == 201
   })
 }
@@ -93,7 +79,7 @@ test "nor can a layout, which is reported once, and in each language's preview" 
     var draft = shooting_draft()
     draft.platforms[0].layout.buttons.push("\u{200b}")
     team = ready_team("kurier", draft)
-    expect save_polish(team, 0, `{"Cross":"Krzy\u200bżyk"}`) == 200
+    expect name_in_polish(team, 0, `{"Cross":"Krzy\u200bżyk"}`) == 200
     blank = json.object()
       .put("kind", "blank_button")
       .put("platform", "ps5")

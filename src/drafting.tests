@@ -198,13 +198,9 @@ fn object_of(count: Size, value: Str) -> Text {
   "\{" + List.filled_by(count, i => "\"n{i}\":{value}").join(",") + "}"
 }
 
-fn status_of_translation(team: Team, prompts: [Text], button_names: Str = `{}`) -> Int {
-  body = `{"based_on":0,"wording":{"tap":"a","hold":"b"},"prompts":[`
-    + prompts.join(",")
-    + `],"button_names":`
-    + button_names
-    + `}`
-  team.writer.put("{team.path}/draft/translations/pl", body).status()
+fn status_of_translation(team: Team, prompts: [Text], names: Str = `{}`) -> Int {
+  listed = "[{prompts.join(",")}]"
+  team.save_translation(0, "pl", polish(), prompts: listed, button_names: names).status()
 }
 
 fn translated(id: Str, source: Str = `{fire}`, text: Str = `{fire}`) -> Text {

@@ -7,7 +7,7 @@ import ./names { Name }
 import ./prompts { Prompt, Script }
 import ./situations { Situation, SituationName }
 import ./templates { Template }
-import ./translations { Translation }
+import ./translations { TranslatedPrompt, Translation }
 
 pub const city: List<Situation> = [
   Situation { name: "on_foot", group: "mode" },
@@ -61,19 +61,24 @@ pub fn drive_by_draft() -> Draft {
       Situation { name: "driving", group: "mode" },
       Situation { name: "driving/aiming", held_by: "aim" },
     ],
-    platforms: [drive_by_platform("ps5", "Cross"), drive_by_platform("xbox", "A")],
+    platforms: [
+      drive_by_platform("ps5", ["Cross", "L1", "L2", "R2"]),
+      drive_by_platform("xbox", ["A", "L1", "L2", "R2"]),
+    ],
     script: Script { prompts: [Prompt { id: "drive_by", situation: "driving/aiming", text }] },
   }
 }
 
-fn drive_by_platform(name: Name, fire: Button) -> Platform {
+// The first button fires. The last three are its modifier, and the buttons to aim and accelerate.
+fn drive_by_platform(name: Name, buttons: List<Button>) -> Platform {
+  [modifier, aim, accelerate] = buttons.last_items(3) else panic("there are at least four")
   bindings: List<Binding> = [
-    bind("driving", "accelerate", "R2", :hold),
-    bind("driving", "aim", "L2", :hold),
-    bind("driving/aiming", "fire", fire, :tap, ["L1"]),
+    bind("driving", "accelerate", accelerate, :hold),
+    bind("driving", "aim", aim, :hold),
+    bind("driving/aiming", "fire", buttons[0], :tap, [modifier]),
   ]
 
-  Platform { name, layout: Layout { buttons: [fire, "L1", "L2", "R2"], bindings } }
+  Platform { name, layout: Layout { buttons, bindings } }
 }
 
 pub const polish_json = `{"wording":{"tap":"Naciśnij","hold":"Przytrzymaj"},`
@@ -93,45 +98,59 @@ pub fn bilingual_draft() -> Draft {
       Situation { name: "driving/aiming", held_by: "aim" },
     ],
     platforms: [
-      with_five_buttons("ps5", ["Cross", "Circle", "L1", "L2", "R2"]),
-      with_five_buttons("xbox", ["A", "B", "LB", "LT", "RT"]),
+      drive_by_platform("ps5", ["Cross", "Circle", "L1", "L2", "R2"]),
+      drive_by_platform("xbox", ["A", "B", "LB", "LT", "RT"]),
     ],
     script: Script { ..drive_by_draft().script, language: "en" },
     translations: [Language { name: "pl", translation: polish() }],
   }
 }
 
-fn with_five_buttons(name: Name, buttons: List<Button>) -> Platform {
-  [fire, _, modifier, aim, accelerate] = buttons else panic("there are five")
-  bindings: List<Binding> = [
-    bind("driving", "accelerate", accelerate, :hold),
-    bind("driving", "aim", aim, :hold),
-    bind("driving/aiming", "fire", fire, :tap, [modifier]),
-  ]
-
-  Platform { name, layout: Layout { buttons, bindings } }
-}
-
 pub const aiming: SituationName = "driving/aiming"
 pub const scoped: SituationName = "driving/aiming/scoped"
 
-// A game on the PS5 alone, whose prompt `b` has this text and appears while `aim` is held.
-pub fn scoped_draft(text: Template, bindings: List<Binding>) -> Draft {
-  layout = Layout { buttons: ["Cross", "Circle", "L1", "L2", "R1", "R2"], bindings }
+// A game on the PS5 alone, in which the player holds L2 to aim, and then L1 with a tap of Cross
+// fires. It has no problems, and saving it takes a game to revision 3.
+pub fn shooting_draft() -> Draft {
+  layout = Layout {
+    buttons: ["Cross", "L1", "L2", "R2"],
+    bindings: [bind("driving", "aim", "L2", :hold), bind(aiming, "fire", "Cross", :tap, ["L1"])],
+  }
+
   prompts: List<Prompt> = [
     Prompt { id: "a", situation: "driving", text: `{aim} to aim.` },
-    Prompt { id: "b", situation: scoped, text },
+    Prompt { id: "b", situation: aiming, text: `{fire} to shoot.` },
   ]
 
   Draft {
-    situations: [
-      Situation { name: "driving" },
-      Situation { name: aiming, held_by: "aim" },
-      Situation { name: scoped },
-    ],
+    situations: [Situation { name: "driving" }, Situation { name: aiming, held_by: "aim" }],
     platforms: [Platform { name: "ps5", layout }],
     script: Script { prompts },
   }
+}
+
+pub fn shooting_in_polish() -> Translation {
+  Translation {
+    wording: polish().wording,
+    prompts: [
+      TranslatedPrompt { id: "a", source: `{aim} to aim.`, text: `{aim}, aby celować.` },
+      TranslatedPrompt { id: "b", source: `{fire} to shoot.`, text: `{fire}, aby strzelić.` },
+    ],
+  }
+}
+
+// The shooting game with these bindings and more buttons. Its prompt `b` has this text, and is in a
+// situation that's nested in the held one.
+pub fn scoped_draft(text: Template, bindings: List<Binding>) -> Draft {
+  var draft = shooting_draft()
+  draft.situations = draft.situations + [Situation { name: scoped }]
+  draft.platforms[0].layout = Layout {
+    buttons: ["Cross", "Circle", "L1", "L2", "R1", "R2"],
+    bindings,
+  }
+
+  draft.script.prompts[1] = Prompt { id: "b", situation: scoped, text }
+  draft
 }
 
 // Every moment of play in `city`, written out by hand.

@@ -67,26 +67,31 @@ pub fn Team.save_layout(self, based_on: Int, platform: Str, layout: Layout) -> R
   @designer.put("{@path}/draft/layouts/{platform}", body.finish())
 }
 
-pub fn Team.save_script(self, based_on: Int, script: Script) -> Reply {
+// `wording` is JSON to send in place of the script's own, so it can lack a field or be invalid.
+pub fn Team.save_script(self, based_on: Int, script: Script, wording: Text? = none) -> Reply {
   body = json.object()
     .put("based_on", based_on)
     .put("language", script.language)
-    .put("wording", script.wording)
+    .raw("wording", wording else json.encode(script.wording))
     .put("prompts", script.prompts)
   @writer.put("{@path}/draft/script", body.finish())
 }
 
+// Each of the last three is JSON to send in place of that field of the translation.
 pub fn Team.save_translation(
   self,
   based_on: Int,
   language: Str,
   translation: Translation,
+  wording: Text? = none,
+  prompts: Text? = none,
+  button_names: Text? = none,
 ) -> Reply {
   body = json.object()
     .put("based_on", based_on)
-    .put("wording", translation.wording)
-    .put("prompts", translation.prompts)
-    .put("button_names", translation.button_names)
+    .raw("wording", wording else json.encode(translation.wording))
+    .raw("prompts", prompts else json.encode(translation.prompts))
+    .raw("button_names", button_names else json.encode(translation.button_names))
   @writer.put("{@path}/draft/translations/{language}", body.finish())
 }
 

@@ -4,27 +4,13 @@ import server/scenarios { kill, Reply, start }
 import ./samples { bilingual_draft, bind, polish }
 import ./studio { ready_team, Team, with_server }
 import ./templates { Template }
-import ./translations { TranslatedPrompt }
-
-// These take a wording as JSON, so that it can lack a field or be invalid.
-fn with_wording(wording: Str, take rest: json.Writer) -> Text {
-  `{"wording":` + wording + "," + rest.finish().trim_prefix(`{`)
-}
 
 fn reword_script(team: Team, wording: Str) -> Reply {
-  rest = json.object()
-    .put("based_on", 4)
-    .put("language", "en")
-    .put("prompts", bilingual_draft().script.prompts)
-  team.writer.put("{team.path}/draft/script", with_wording(wording, rest))
+  team.save_script(4, bilingual_draft().script, wording)
 }
 
 fn reword_polish(team: Team, wording: Str) -> Reply {
-  rest = json.object()
-    .put("based_on", 5)
-    .put("prompts", polish().prompts)
-    .put("button_names", polish().button_names)
-  team.writer.put("{team.path}/draft/translations/pl", with_wording(wording, rest))
+  team.save_translation(5, "pl", polish(), wording)
 }
 
 test "each language joins a combination in its own way" with scenarios {
@@ -99,13 +85,11 @@ test "a verb has at most 48 bytes, and no braces but one slot for its button" wi
   })
 }
 
-fn add_language(team: Team, language: Str, wording: Str, text: Template, button_names: Str = `{}`) {
-  rest = json.object()
-    .put("based_on", 0)
-    .put("prompts", polish().prompts.map(prompt => TranslatedPrompt { ..prompt, text }))
-    .put("button_names", json.decode<translations.NamesByPlatform>(button_names))
-  path = "{team.path}/draft/translations/{language}"
-  expect team.writer.put(path, with_wording(wording, rest)).status() == 200
+fn add_language(team: Team, language: Str, wording: Str, text: Template, names: Str = `{}`) {
+  var translation = polish()
+  translation.prompts[0].text = text
+  reply = team.save_translation(0, language, translation, wording, button_names: names)
+  expect reply.status() == 200
 }
 
 test "German puts the button first, in previews and in editions" with scenarios {
