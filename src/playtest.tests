@@ -2,16 +2,14 @@
 // model knows only README.md: it lists every moment of play, and reads each prompt as a player
 // does.
 import json
-import unicode
 import ./controls { Button, Control, Press }
 import ./drafts { Draft, Platform }
 import ./editions { Edition, editions_of }
-import ./layouts { Binding, Buttons, Layout }
+import ./layouts { Binding, Layout }
 import ./names { Name }
 import ./prompts { Prompt, Script, Wording }
-import ./samples { bilingual_draft, bind, fired, play, said, Verb }
+import ./samples { bind, fired, is_released, play, said, Verb }
 import ./situations { Situation, SituationName }
-import ./templates { Template }
 import ./translations { TranslatedPrompt, Translation }
 
 // Each parent comes before what's nested in it. "car_boat" only begins like "car".
@@ -195,11 +193,6 @@ fn World.follow_every_prompt(self, edition: Edition, pad: Pad, script: [DrawnPro
       }
     }
   }
-}
-
-fn is_released(draft: Draft) -> Bool {
-  expect draft.problems().is_empty() == (editions_of(draft) is not none)
-  editions_of(draft) is not none
 }
 
 // Few generated drafts are sound as a whole. So this adds one piece at a time, expects the service
@@ -503,192 +496,6 @@ test "so it is for any hold, any control in a prompt, and any third binding" {
       if layouts.find_clashes([], game.bindings).is_empty() {
         game.try_out(DrawnPrompt { place: :zoom, verbs: [named], pads: [none, none] })
       }
-    }
-  }
-}
-
-// Ways of typing a name that leave it the same to a player.
-type Disguise =
-  | plain
-  | capitals
-  | loose_accents
-  | no_break_space
-  | double_space
-  | soft_hyphen
-  | as_emoji
-  | byte_order_mark
-  | zero_width_space
-
-fn Disguise.applied_to(self, name: Str) -> Text {
-  match self {
-    :plain => name
-    :capitals => unicode.upper(name)
-    :loose_accents => unicode.nfd(name)
-    :no_break_space => name.replace(" ", "\u{a0}")
-    :double_space => name.replace(" ", "  ")
-    :soft_hyphen => unicode.nfd(name).replace("z", "z\u{ad}")
-    :as_emoji => "{name}\u{fe0f}"
-    :byte_order_mark => "\u{feff}{name}"
-    :zero_width_space => "{name} \u{200b}"
-  }
-}
-
-// "Press" with "Left Stick" reads the same as "Press Left" with "Stick".
-table VerbName | seen: Str {
-  press        | "Press"
-  press_left   | "Press Left"
-  hold         | "Przytrzymaj"
-}
-
-table ButtonName | seen: Str {
-  stick          | "Stick"
-  left_stick     | "Left Stick"
-  cross          | "Krzyżyk"
-  cross_sign     | "✖"
-}
-
-// Whether a layout and a script with these names can both be saved, and then released.
-fn accepts(verbs: [Text], buttons: List<Button>) -> Bool {
-  typed = json.object().put("tap", verbs[0]).put("hold", verbs[1]).finish()
-  wording = json.try_decode<Wording>(typed) else return false
-  layout = Layout { buttons: Buttons.of(buttons) else return false, bindings: [] }
-  platforms: List<Platform> = [Platform { name: "ps5", layout }]
-  is_released(Draft { situations: [], platforms, script: Script { wording } })
-}
-
-test "a draft is released just when a player can tell every tap and hold apart" (
-  verbs: [(VerbName, Disguise); 2],
-  buttons: [(ButtonName, Disguise); 2],
-) {
-  seen = verbs.flat_map(((verb, _)) => buttons.map(((button, _)) => "{verb.seen} {button.seen}"))
-  typed_verbs = verbs.map(((verb, disguise)) => disguise.applied_to(verb.seen))
-  typed_buttons = buttons.map(((button, disguise)) => Button(disguise.applied_to(button.seen)))
-  expect accepts(typed_verbs, typed_buttons) == (Set.of(seen).size == 4)
-}
-
-table Spelling   | typed: Button               | is_blank: Bool {
-  word           | "Trójkąt"                   | false
-  sign           | "+"                         | false
-  broken_word    | "Trój\u{200b}kąt"           | false
-  wrapped_sign   | "\u{feff}✖\u{fe0f}"         | false
-  filler         | "\u{3164}"                  | true
-  soft_hyphen    | "\u{ad}"                    | true
-  tag            | "\u{e0041}"                 | true
-  wrapped_spaces | "\u{200b} \u{3000}\u{2060}" | true
-}
-
-test "a draft is released just when every button can be seen, in every language" {
-  (own, translated) = (each(Spelling.all), each([none] + Spelling.all.map(name => some(name))))
-  var draft = bilingual_draft()
-  (layout_at, named_on) = (each(0, 1), Name(each("ps5", "xbox")))
-  draft.platforms[layout_at].layout.buttons.push(own.typed)
-  if translated is some(name) {
-    draft.translations[0].translation.button_names.get_or_insert(named_on, Map())[own.typed] =
-      name.typed
-  }
-
-  platform = draft.platforms[layout_at].name
-  blank = `{"kind":"blank_button","platform":"` + platform + `","button":` + json.quote(own.typed)
-  var expected = List<Text>()
-  if own.is_blank { expected.push(blank + `}`) }
-  if named_on == platform and translated?.is_blank == true {
-    expected.push(blank + `,"language":"pl"}`)
-  }
-
-  expect is_released(draft) == expected.is_empty()
-  expect draft.problems().map(problem => json.encode(problem)) == expected
-  expect draft.preview_in(draft.platforms[layout_at], "pl")?.problems == draft.problems()
-  expect draft.preview_in(draft.platforms[1 - layout_at], "pl")?.problems == []
-}
-
-// The five parts of a phrase that a writer might type. It names a button just if each part counts.
-table Lead  | typed: Str  | counts: Bool {
-  nothing   | ""          | true
-  action    | `{press}`   | true
-  quote     | "Teraz „"   | true
-  same_verb | "Naciśnij " | true
-  letter    | "ż"         | false
-  digit     | "2"         | false
-}
-
-table TypedVerb   | typed: Str      | counts: Bool {
-  tap             | "Naciśnij"      | true
-  capitals        | "NACIŚNIJ"      | true
-  hold            | "schließ fest"  | true
-  longer_capitals | "SCHLIESS FEST" | true
-  half            | "Schließ"       | false
-  longer_word     | "Naciśnijcie"   | false
-  english         | "Press"         | false
-}
-
-table Gap | typed: Str  | counts: Bool {
-  space   | " "         | true
-  several | "\u{a0}\n " | true
-  nothing | ""          | false
-  comma   | ", "        | false
-  action  | ` {press} ` | false
-}
-
-table TypedButton     | typed: Str   | counts: Bool {
-  ps5                 | "✕"          | true
-  xbox                | "A"          | true
-  two_words           | "Left Stick" | true
-  longer_than_another | "L1"         | true
-  plus                | "+"          | true
-  half                | "Left"       | false
-  other_case          | "a"          | false
-}
-
-table Tail | typed: Str | counts: Bool {
-  nothing  | ""         | true
-  action   | `{press}`  | true
-  words    | "”, aby"   | true
-  letter   | "ż"        | false
-  digit    | "2"        | false
-}
-
-// A game in which every action is bound, so that only a prompt's own words can be at fault.
-fn draft_saying(text: Template, wording: Wording) -> Draft {
-  bindings: List<Binding> = [bind("car", "press", "L")]
-  Draft {
-    situations: [Situation { name: "car" }],
-    platforms: [
-      Platform { name: "ps5", layout: Layout { buttons: ["L", "L1", "✕"], bindings } },
-      Platform {
-        name: "xbox",
-        layout: Layout { buttons: ["L", "A", "Left Stick", "+"], bindings },
-      },
-    ],
-    script: Script {
-      wording,
-      prompts: [Prompt { id: "p", situation: "car", text, platforms: ["ps5"] }],
-    },
-  }
-}
-
-test "a prompt is released just when the writer's own words name no button" {
-  (lead, verb, gap) = (each(Lead.all), each(TypedVerb.all), each(Gap.all))
-  wording = Wording { tap: "Naciśnij", hold: "Schließ fest" }
-  for button in TypedButton.all {
-    for tail in Tail.all {
-      phrase = "{lead.typed}{verb.typed}{gap.typed}{button.typed}{tail.typed}"
-      is_named = lead.counts and verb.counts and gap.counts and button.counts and tail.counts
-      for text in [phrase + `{press}`, `{press}` + phrase] {
-        expect (text, is_released(draft_saying(text, wording))) == (text, not is_named)
-      }
-    }
-  }
-}
-
-test "so it is if the wording puts the button first, or inside the verb" {
-  (lead, verb, gap) = (each(Lead.all), each(TypedVerb.all), each(Gap.all))
-  opening = each("", "Już ")
-  wording = Wording { tap: opening + `{button} Naciśnij`, hold: opening + `{button} Schließ fest` }
-  for button in TypedButton.all {
-    for tail in Tail.all {
-      text = "{lead.typed}{opening}{button.typed}{gap.typed}{verb.typed}{tail.typed}" + `{press}`
-      is_named = lead.counts and verb.counts and gap.counts and button.counts and tail.counts
-      expect (text, is_released(draft_saying(text, wording))) == (text, not is_named)
     }
   }
 }

@@ -1,10 +1,8 @@
 import server/scenarios
 import ./drafts { Draft }
 import ./layouts { Binding, Layout }
-import ./prompts { Prompt }
 import ./samples { bind, drive_by_draft }
 import ./studio { expect_problems, ready_team, with_server }
-import ./templates { Template }
 
 test "a writer sees their prompts with each platform's controls" with scenarios {
   with_server(() => {
@@ -78,30 +76,4 @@ test "a held action needs a control on each platform that has a prompt there" wi
     draft.script.prompts[0].platforms = ["xbox"]
     expect_problems(draft, [])
   }
-}
-
-fn with_horn(text: Template) -> Draft {
-  var draft = drive_by_draft()
-  draft.script.prompts.push(Prompt { id: "horn", situation: "driving", text, platforms: ["ps5"] })
-  draft
-}
-
-const horn_is_named_by_hand = `{"kind":"named_by_hand","prompt":"horn"}`
-
-test "a prompt isn't released if it names any platform's button by hand" with scenarios {
-  text: Template =
-    each(`{aim} to aim. Press Cross to honk.`, `{aim}, then press A.`, `Hold L1, {aim}, Hold R2`)
-  expect_problems(with_horn(text), [horn_is_named_by_hand])
-}
-
-test "that's in the preview even of a platform that the prompt isn't for" with scenarios {
-  with_server(() => {
-    team = ready_team("kurier", with_horn(`{aim} to aim. Press Cross to honk.`))
-    expect team.preview("xbox").json_at("problems") == "[{horn_is_named_by_hand}]"
-  })
-}
-
-test "a verb may come before other words" with scenarios {
-  text: Template = each(`Hold a moment, then {aim}.`, `{aim}. Press Crossbow parts together.`)
-  expect_problems(with_horn(text), [])
 }

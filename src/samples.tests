@@ -1,7 +1,8 @@
-// A small game, for the tests of several modules.
+// Small games, and slow models of README.md's rules, for the tests of several modules.
 import json
 import ./controls { Button, Control, Press }
 import ./drafts { Draft, Language, Platform }
+import ./editions { editions_of }
 import ./layouts { Binding, Layout }
 import ./names { Name }
 import ./prompts { Prompt, Script }
@@ -219,4 +220,10 @@ pub fn play(bindings: [Binding], active: [Text], input: Control) -> Set<Text> {
 // README.md's rule for a verb and its button.
 pub fn said(verb: Str, name: Str) -> Text {
   if verb.contains(`{button}`) { verb.replace(`{button}`, name) } else { "{verb} {name}" }
+}
+
+// Whether the draft can be released. Its report has to agree.
+pub fn is_released(draft: Draft) -> Bool {
+  expect draft.problems().is_empty() == (editions_of(draft) is not none)
+  editions_of(draft) is not none
 }
