@@ -48,7 +48,7 @@ test "a name may begin with +, but can't pass for a combination" with scenarios 
   })
 }
 
-test "the + button can't be named by hand either" with scenarios {
+test "the + button can't be named by hand" with scenarios {
   with_server(() => {
     var draft = shooting_draft()
     draft.script.prompts[1].text = `Press + or {fire}.`
@@ -74,7 +74,7 @@ test "a translation can't leave a button with nothing to read" with scenarios {
   })
 }
 
-test "nor can a layout, which is reported once, and in each language's preview" with scenarios {
+test "a layout's blank button is reported once, and is in each language's preview" with scenarios {
   with_server(() => {
     var draft = shooting_draft()
     draft.platforms[0].layout.buttons.push("\u{200b}")

@@ -28,7 +28,7 @@ test "a phrase is found inside a sentence that has no spaces" {
   expect not is_found(`{button}を押す`, each("PDAを押す", "ドアを押す", "Aを探す"))
 }
 
-test "only a verb with a slot is looked for there" {
+test "only a verb with a slot is looked for inside a sentence that has no spaces" {
   expect is_found("按", "按 A。") and not is_found("按", "请按 A键")
 }
 
@@ -121,7 +121,7 @@ test "a prompt is released just when the writer's own words name no button" {
   }
 }
 
-test "so it is if the wording puts the button first, or inside the verb" {
+test "with the button before or inside its verb, a prompt is released just when it names none" {
   (lead, verb, gap) = (each(Lead.all), each(TypedVerb.all), each(Gap.all))
   opening = each("", "Już ")
   wording = Wording { tap: opening + `{button} Naciśnij`, hold: opening + `{button} Schließ fest` }
@@ -148,14 +148,14 @@ test "a prompt isn't released if it names any platform's button by hand" with sc
   expect_problems(with_horn(text), [horn_is_named_by_hand])
 }
 
-test "that's in the preview even of a platform that the prompt isn't for" with scenarios {
+test "named_by_hand is in the preview even of a platform that the prompt isn't for" with scenarios {
   with_server(() => {
     team = ready_team("kurier", with_horn(`{aim} to aim. Press Cross to honk.`))
     expect team.preview("xbox").json_at("problems") == "[{horn_is_named_by_hand}]"
   })
 }
 
-test "a verb may come before other words" with scenarios {
+test "a verb may come before words that aren't a button's name" with scenarios {
   text: Template = each(`Hold a moment, then {aim}.`, `{aim}. Press Crossbow parts together.`)
   expect_problems(with_horn(text), [])
 }

@@ -2,7 +2,7 @@ import ./controls { Press }
 import ./layouts { Bindings, Layout }
 import ./prompts { Prompt, Script }
 import ./samples {
-  bind, city, drive_by_draft, fired, moments, Place, play, ready_draft, SmallBinding, Verb,
+  Action, bind, city, drive_by_draft, fired, moments, Place, play, ready_draft, SmallBinding,
 }
 
 test "a draft with no problems has an edition for each platform" {
@@ -16,7 +16,7 @@ test "a problem on one platform holds back them all" {
   expect editions_of(draft) is none
 }
 
-test "so does a prompt for a platform that doesn't exist" {
+test "a prompt for a platform that doesn't exist holds back every edition" {
   var draft = ready_draft()
   draft.script.prompts[1].platforms = ["ps6"]
   expect editions_of(draft) is none
@@ -52,10 +52,10 @@ test "a prompt is released even if its controls only work one after the other" {
 // Reads an instruction's words as a player would.
 fn input_for(text: Str) -> controls.Control {
   var steps = text.split_text(" + ").map(step => step.cut(' '))
-  (verb, button) = steps.pop() else panic("there's a step")
+  (action, button) = steps.pop() else panic("there's a step")
   controls.Control {
     button: button else panic("a step has a button"),
-    press: if verb == "Hold" { :hold } else { :tap },
+    press: if action == "Hold" { :hold } else { :tap },
     modifiers: steps.map(((_, modifier)) => copy (modifier else panic("a step has a button"))),
   }
 }
@@ -63,10 +63,10 @@ fn input_for(text: Str) -> controls.Control {
 test "a draft is released just when it plays well, and then its words do what they promise" (
   drawn: List<SmallBinding>,
   place: Place,
-  verb: Verb,
+  action: Action,
 ) {
   bindings = Bindings.of(drawn.map(small => small.binding())) else return
-  prompt = Prompt { id: "p", situation: city[place].name, text: "\{{verb.name}}" }
+  prompt = Prompt { id: "p", situation: city[place].name, text: "\{{action.name}}" }
   draft = Draft {
     situations: city,
     platforms: [Platform { name: "pad", layout: Layout { buttons: ["a", "b", "c"], bindings } }],
@@ -75,7 +75,7 @@ test "a draft is released just when it plays well, and then its words do what th
 
   on_screen = moments().filter(active => active.has(prompt.situation))
   can_obey = on_screen.all(active => {
-    bindings.any(binding => active.has(binding.situation) and binding.action == verb.name)
+    bindings.any(binding => active.has(binding.situation) and binding.action == action.name)
   })
 
   editions = editions_of(draft)
@@ -84,6 +84,6 @@ test "a draft is released just when it plays well, and then its words do what th
 
   input = input_for(edition.prompts[0].text)
   for active in on_screen {
-    expect play(edition.bindings, active, input).keys() == [verb.name]
+    expect play(edition.bindings, active, input).keys() == [action.name]
   }
 }

@@ -29,7 +29,7 @@ test "a second control for the held action doesn't hide the first" with scenario
   }
 }
 
-test "a hold that's bound further in than the held situation counts too" with scenarios {
+test "a prompt can't end a hold that's bound further in than the held situation" with scenarios {
   draft = told_to_shoot([
     aim_on_l2,
     bind(aiming, "aim", "Circle", each(:hold, :tap)),
@@ -76,12 +76,12 @@ test "a hold of the held button may leave out a modifier" with scenarios {
   expect_released(told_to_aim([aim_on_l1_and_l2, inner]), "Hold L2 to keep aiming.")
 }
 
-test "it may add one modifier" with scenarios {
+test "a hold of the held button may add one modifier" with scenarios {
   inner = bind(scoped, "aim", "L2", :hold, ["L1"])
   expect_released(told_to_aim([aim_on_l2, inner]), "Hold L1 + Hold L2 to keep aiming.")
 }
 
-test "it can't add two, or swap one for another" with scenarios {
+test "a hold of the held button can't add two modifiers, or swap one for another" with scenarios {
   bindings: List<Binding> = each(
     [aim_on_l2, bind(scoped, "aim", "L2", :hold, ["L1", "R1"])],
     [aim_on_l1_and_l2, bind(scoped, "aim", "L2", :hold, ["R1"])],

@@ -7,8 +7,8 @@ import ./drafts { Draft, Platform }
 import ./editions { Edition, editions_of }
 import ./layouts { Binding, Layout }
 import ./names { Name }
-import ./prompts { Prompt, Script, Wording }
-import ./samples { bind, fired, is_released, play, said, Verb }
+import ./prompts { Join, Prompt, Script, Verb, Wording }
+import ./samples { Action, bind, fired, is_released, play, said }
 import ./situations { Situation, SituationName }
 import ./translations { TranslatedPrompt, Translation }
 
@@ -29,7 +29,7 @@ table Key | shown: Button {
 }
 
 // In Polish, the words for a hold begin with the word for a tap.
-table Language | tap: prompts.Verb  | hold: prompts.Verb         | join: prompts.Join {
+table Language | tap: Verb          | hold: Verb                 | join: Join {
   english      | "Press"            | "Hold"                     | " + "
   polish       | "Naciśnij"         | "Naciśnij i trzymaj"       | " + "
   german       | `{button} drücken` | `{button} gedrückt halten` | " und "
@@ -41,10 +41,18 @@ fn Language.wording(self) -> Wording { Wording { tap: @tap, hold: @hold, join: @
 
 type Group = mode | hands
 type Pad = ps5 | xbox
-type Verbs = List<Verb> where 1 <= it.size <= 8
+type Actions = List<Action> where 1 <= it.size <= 8
 
-data DrawnBinding { pad: Pad, place: Place, verb: Verb, key: Key, press: Press, held: [Key?; 2] }
-data DrawnPrompt { place: Place, verbs: Verbs, pads: [Pad?; 2] }
+data DrawnBinding {
+  pad: Pad,
+  place: Place,
+  action: Action,
+  key: Key,
+  press: Press,
+  held: [Key?; 2],
+}
+
+data DrawnPrompt { place: Place, actions: Actions, pads: [Pad?; 2] }
 type DrawnBindings = List<DrawnBinding> where it.size <= 40
 type DrawnPrompts = List<DrawnPrompt> where it.size <= 6
 
@@ -97,7 +105,7 @@ fn DrawnBinding.binding(self) -> Binding {
     if held is some(key) and key != @key { modifiers.push_unique(key.shown) }
   }
 
-  bind(@place.path, @verb.name, @key.shown, @press, modifiers)
+  bind(@place.path, @action.name, @key.shown, @press, modifiers)
 }
 
 fn bindings_on(drawn: [DrawnBinding], pad: Pad) -> List<Binding> {
@@ -109,7 +117,7 @@ fn DrawnPrompt.is_on(self, pad: Pad) -> Bool {
 }
 
 fn DrawnPrompt.prompt(self, number: Int) -> Prompt {
-  text = "Więc: " + @verbs.map(verb => "\{{verb.name}}").join("; ") + "!"
+  text = "Więc: " + @actions.map(action => "\{{action.name}}").join("; ") + "!"
   var platforms = List<Name>()
   for listed in @pads {
     if listed is some(pad) { platforms.push(pad.name) }
@@ -150,9 +158,9 @@ fn World.plays_well(self, drawn: [DrawnBinding]) -> Bool {
 fn World.can_obey(self, prompt: DrawnPrompt, bindings: [DrawnBinding]) -> Bool {
   on_screen = @moments().filter(active => active.has(prompt.place.path))
   not on_screen.is_empty() and Pad.all.filter(pad => prompt.is_on(pad)).all(pad => {
-    on_screen.all(active => prompt.verbs.all(verb => {
+    on_screen.all(active => prompt.actions.all(action => {
       bindings.any(
-        bound => bound.pad == pad and bound.verb == verb and active.has(bound.place.path)
+        bound => bound.pad == pad and bound.action == action and active.has(bound.place.path)
       )
     }))
   })
@@ -186,10 +194,10 @@ fn World.follow_every_prompt(self, edition: Edition, pad: Pad, script: [DrawnPro
   expect edition.platform == pad.name and edition.prompts.size == wanted.size
   for at, prompt in wanted {
     inputs = @read(edition.prompts[at].text, pad)
-    expect inputs.size == prompt.verbs.size
+    expect inputs.size == prompt.actions.size
     for active in @moments().filter(active => active.has(prompt.place.path)) {
-      for i, verb in prompt.verbs {
-        expect play(edition.bindings, active, inputs[i]).keys() == [verb.name]
+      for i, action in prompt.actions {
+        expect play(edition.bindings, active, inputs[i]).keys() == [action.name]
       }
     }
   }
@@ -213,14 +221,19 @@ test "a draft is released just when it plays well, and then a player can go by i
     expect is_released(world.draft(bindings, script + [drawn])) == world.can_obey(drawn, bindings)
 
     // This keeps the actions that the prompt could name.
-    verbs =
-      drawn.verbs.filter(verb => world.can_obey(DrawnPrompt { ..drawn, verbs: [verb] }, bindings))
-    if not verbs.is_empty() { script.push(DrawnPrompt { ..drawn, verbs }) }
+    actions = drawn.actions.filter(
+      action => world.can_obey(DrawnPrompt { ..drawn, actions: [action] }, bindings)
+    )
+    if not actions.is_empty() { script.push(DrawnPrompt { ..drawn, actions }) }
   }
 
   // Drawn prompts seldom reach the longest controls, so each binding gets a prompt of its own too.
   for bound in bindings {
-    script.push(DrawnPrompt { place: bound.place, verbs: [bound.verb], pads: [bound.pad, none] })
+    script.push(DrawnPrompt {
+      place: bound.place,
+      actions: [bound.action],
+      pads: [bound.pad, none],
+    })
   }
 
   editions = editions_of(world.draft(bindings, script)) else panic("a sound draft was refused")
@@ -234,7 +247,7 @@ fn Key.translated(self) -> Button { Key.all[(Int(self) + 1) % Key.all.size].show
 fn translation_of(script: [DrawnPrompt], language: Language) -> Translation {
   entries = List.filled_by(script.size, at => {
     (source, turned) =
-      (script[at].prompt(at), DrawnPrompt { ..script[at], verbs: script[at].verbs.reversed() })
+      (script[at].prompt(at), DrawnPrompt { ..script[at], actions: script[at].actions.reversed() })
     TranslatedPrompt { id: source.id, source: source.text, text: turned.prompt(at).text }
   })
 
@@ -259,7 +272,7 @@ fn as_understood(seen: Control, pad: Pad) -> Control {
   }
 }
 
-test "a player can go by a translation's words, too" (
+test "a player can go by a translated prompt's words" (
   language: Language,
   groups: [Group?; 5],
   drawn: [DrawnBinding; 12],
@@ -273,14 +286,15 @@ test "a player can go by a translation's words, too" (
 
   for_bindings = bindings.map(bound => DrawnPrompt {
     place: bound.place,
-    verbs: Verb.all,
+    actions: Action.all,
     pads: [bound.pad, none],
   })
 
   for prompt in drawn_prompts + for_bindings {
-    verbs =
-      prompt.verbs.filter(verb => world.can_obey(DrawnPrompt { ..prompt, verbs: [verb] }, bindings))
-    if not verbs.is_empty() { script.push(DrawnPrompt { ..prompt, verbs }) }
+    actions = prompt.actions.filter(
+      action => world.can_obey(DrawnPrompt { ..prompt, actions: [action] }, bindings)
+    )
+    if not actions.is_empty() { script.push(DrawnPrompt { ..prompt, actions }) }
   }
 
   var draft = world.draft(bindings, script)
@@ -302,14 +316,14 @@ test "a player can go by a translation's words, too" (
       expect inputs == shown.controls.map(mention => mention.control)
       for active in world.moments().filter(active => active.has(wanted[at].place.path)) {
         expect inputs.map(input => play(edition.bindings, active, input).keys().join(" and "))
-          == wanted[at].verbs.reversed().map(verb => Text(verb.name))
+          == wanted[at].actions.reversed().map(action => Text(action.name))
       }
     }
   }
 }
 
 // A game on the PS5 alone, in which a place may be held by an action.
-data HeldGame { world: World, held_by: [Verb?; 5], bindings: List<Binding> }
+data HeldGame { world: World, held_by: [Action?; 5], bindings: List<Binding> }
 
 fn HeldGame.draft(self, script: [DrawnPrompt]) -> Draft {
   var draft = @world.draft([], script)
@@ -317,14 +331,14 @@ fn HeldGame.draft(self, script: [DrawnPrompt]) -> Draft {
   draft.platforms[0].layout.bindings = @bindings
   draft.situations = draft.situations.map(situation => {
     at = Place.all.find_where(place => place.path == situation.name) else panic("it's a place")
-    Situation { ..situation, held_by: @held_by[at].map(verb => Name(verb.name)) }
+    Situation { ..situation, held_by: @held_by[at].map(action => Name(action.name)) }
   })
 
   draft
 }
 
 // Of this place and those around it, the ones that are held by an action.
-fn HeldGame.held_around(self, inner: Place) -> List<(Place, Verb)> {
+fn HeldGame.held_around(self, inner: Place) -> List<(Place, Action)> {
   Place.all
     .filter(outer => "{inner.path}/".starts_with("{outer.path}/"))
     .filter_map(outer => (outer, try @held_by[Int(outer)]))
@@ -335,14 +349,16 @@ fn HeldGame.holds(self, place: Place) -> List<Binding> {
   @bindings.filter(bound => {
     bound.control.press is :hold
       and "{place.path}/".starts_with("{bound.situation}/")
-      and @held_around(place).any(((_, verb)) => verb.name == bound.action)
+      and @held_around(place).any(((_, action)) => action.name == bound.action)
   })
 }
 
 // The first of the action's bindings in this place, or else in the one around it, and so on.
-fn HeldGame.shown(self, place: Place, verb: Verb) -> Control? {
-  own = @bindings.first_where(bound => bound.situation == place.path and bound.action == verb.name)
-  own?.control else @shown(try Place.all.first_where(outer => outer.path == place.parent), verb)
+fn HeldGame.shown(self, place: Place, action: Action) -> Control? {
+  own = @bindings.first_where(
+    bound => bound.situation == place.path and bound.action == action.name
+  )
+  own?.control else @shown(try Place.all.first_where(outer => outer.path == place.parent), action)
 }
 
 // Whether a control does anything with these buttons down, at every moment in this place.
@@ -354,12 +370,12 @@ fn HeldGame.always_fires(self, place: Place, control: Control, down: [Button]) -
 }
 
 // Whether a player who is holding what keeps them in this place can do as a prompt says, and stay.
-fn HeldGame.can_stay_and_do(self, place: Place, verb: Verb) -> Bool {
-  wanted = @shown(place, verb) else return true
+fn HeldGame.can_stay_and_do(self, place: Place, action: Action) -> Bool {
+  wanted = @shown(place, action) else return true
   @holds(place).all(hold => {
     held = hold.control
     down = held.modifiers + wanted.modifiers + [held.button, wanted.button]
-    if verb.name == hold.action {
+    if action.name == hold.action {
       if wanted.press is :tap and held.modifiers.has(wanted.button) { return false }
 
       (ours, its) = (Set.of(wanted.modifiers), Set.of(held.modifiers))
@@ -377,15 +393,16 @@ fn HeldGame.can_stay_and_do(self, place: Place, verb: Verb) -> Bool {
 fn HeldGame.problems(self, script: [DrawnPrompt]) -> Set<Text> {
   var problems = Set<Text>()
   for number, prompt in script {
-    for (outer, verb) in @held_around(prompt.place) {
-      if @shown(outer, verb) is none {
+    for (outer, action) in @held_around(prompt.place) {
+      if @shown(outer, action) is none {
         problems.add(on_ps5("unbound_hold").put("situation", outer.path).finish())
       }
     }
 
-    if prompt.verbs.first_where(verb => not @can_stay_and_do(prompt.place, verb)) is some(verb) {
+    if prompt.actions.first_where(action => not @can_stay_and_do(prompt.place, action))
+        is some(action) {
       problems.add(
-        on_ps5("breaks_hold").put("prompt", "p{number}").put("action", verb.name).finish()
+        on_ps5("breaks_hold").put("prompt", "p{number}").put("action", action.name).finish()
       )
     }
   }
@@ -396,22 +413,22 @@ fn HeldGame.problems(self, script: [DrawnPrompt]) -> Set<Text> {
 fn on_ps5(kind: Str) -> json.Writer { json.object().put("kind", kind).put("platform", "ps5") }
 
 // Goes by a released prompt's words while each hold is kept down.
-fn HeldGame.expect_to_stay(self, place: Place, verbs: [Verb], text: Str) {
-  for (outer, verb) in @held_around(place) {
-    if @shown(outer, verb) is none { panic("a player can't get into {outer.path}") }
+fn HeldGame.expect_to_stay(self, place: Place, actions: [Action], text: Str) {
+  for (outer, action) in @held_around(place) {
+    if @shown(outer, action) is none { panic("a player can't get into {outer.path}") }
   }
 
   on_screen = @world.moments().filter(active => active.has(place.path))
   for at, input in @world.read(text, :ps5) {
     for hold in @holds(place) {
-      for active in on_screen { @perform_during(hold, input, verbs[at], active) }
+      for active in on_screen { @perform_during(hold, input, actions[at], active) }
     }
   }
 }
 
 // Puts the control's buttons down one at a time, with its modifiers in either order. The held
 // action has to go on throughout, and nothing else may happen but the named one.
-fn HeldGame.perform_during(self, hold: Binding, input: Control, named: Verb, active: [Text]) {
+fn HeldGame.perform_during(self, hold: Binding, input: Control, named: Action, active: [Text]) {
   kept_down = hold.control.modifiers + [hold.control.button]
   expect input.press is :hold or not kept_down.has(input.button)
 
@@ -435,18 +452,18 @@ fn HeldGame.perform_during(self, hold: Binding, input: Control, named: Verb, act
 fn HeldGame.try_out(self, prompt: DrawnPrompt) {
   editions = editions_of(@draft([prompt]))
   if editions is some([ps5]) {
-    @expect_to_stay(prompt.place, prompt.verbs, ps5.prompts[0].text)
+    @expect_to_stay(prompt.place, prompt.actions, ps5.prompts[0].text)
   }
 
-  is_bound = prompt.verbs.all(verb => @shown(prompt.place, verb) is not none)
+  is_bound = prompt.actions.all(action => @shown(prompt.place, action) is not none)
   expect (editions is not none) == (is_bound and @problems([prompt]).is_empty())
 }
 
 test "following a released prompt never ends a hold, and each one that would is reported" (
   groups: [Group?; 5],
-  held_by: [Verb?; 5],
+  held_by: [Action?; 5],
   drawn: [DrawnBinding; 20],
-  verbs: Verbs,
+  actions: Actions,
 ) {
   world = World { groups, forgotten: none, missing: none, language: :english }
   var game = HeldGame { world, held_by, bindings: [] }
@@ -455,9 +472,9 @@ test "following a released prompt never ends a hold, and each one that would is 
     if not is_released(game.draft([])) { _ = game.bindings.pop() }
   }
 
-  var script = Place.all.map(place => DrawnPrompt { place, verbs, pads: [none, none] })
+  var script = Place.all.map(place => DrawnPrompt { place, actions, pads: [none, none] })
   for place in Place.all {
-    script += Verb.all.map(verb => DrawnPrompt { place, verbs: [verb], pads: [none, none] })
+    script += Action.all.map(action => DrawnPrompt { place, actions: [action], pads: [none, none] })
   }
 
   for prompt in script { game.try_out(prompt) }
@@ -468,23 +485,23 @@ test "following a released prompt never ends a hold, and each one that would is 
 }
 
 // Each binding of the action to a tap or a hold, with up to two modifiers.
-fn every_binding(place: Place, verb: Verb) -> List<Binding> {
+fn every_binding(place: Place, action: Action) -> List<Binding> {
   var sets: List<List<Button>> = [[]]
   for key in Key.all {
     sets += sets.filter(set => set.size < 2).map(set => set + [key.shown])
   }
 
   Key.all.flat_map(key => sets.filter(set => not set.has(key.shown)).flat_map(modifiers => {
-    Press.all.map(press => bind(place.path, verb.name, key.shown, press, modifiers))
+    Press.all.map(press => bind(place.path, action.name, key.shown, press, modifiers))
   }))
 }
 
 // A drawn game seldom has three bindings that all meet.
-test "so it is for any hold, any control in a prompt, and any third binding" {
+test "a prompt is released just when it ends no hold, in every layout of three bindings" {
   world = World { groups: [none; 5], forgotten: none, missing: none, language: :english }
   modifiers: List<Button> = each([], ["Left"], ["Left", "Left Stick"])
   held = bind("car", "jump", "✕", :hold, modifiers)
-  (named, other) = (each(Verb.jump, Verb.fire), each(Verb.jump, Verb.honk))
+  (named, other) = (each(Action.jump, Action.fire), each(Action.jump, Action.honk))
   for shown in every_binding(:zoom, named) {
     for third in every_binding(:aim, other) {
       game = HeldGame {
@@ -494,7 +511,7 @@ test "so it is for any hold, any control in a prompt, and any third binding" {
       }
 
       if layouts.find_clashes([], game.bindings).is_empty() {
-        game.try_out(DrawnPrompt { place: :zoom, verbs: [named], pads: [none, none] })
+        game.try_out(DrawnPrompt { place: :zoom, actions: [named], pads: [none, none] })
       }
     }
   }

@@ -172,14 +172,14 @@ pub fn moments() -> List<List<Text>> {
 
 // Generated bindings come from few choices, so that they often meet.
 pub type Place = Int where 0 <= it < 6
-pub type Verb = jump | fire | honk
+pub type Action = jump | fire | honk
 pub type Key = a | b | c
-pub data SmallBinding { place: Place, verb: Verb, key: Key, press: Press, modifier: Key? }
+pub data SmallBinding { place: Place, action: Action, key: Key, press: Press, modifier: Key? }
 
 pub fn SmallBinding.binding(self) -> Binding {
   var modifiers = List<Button>()
   if @modifier is some(key) and key != @key { modifiers.push(key.name) }
-  bind(city[@place].name, @verb.name, @key.name, @press, modifiers)
+  bind(city[@place].name, @action.name, @key.name, @press, modifiers)
 }
 
 // The actions that a game runs for one tap or hold, by README.md's rule for reading a controller.

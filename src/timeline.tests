@@ -350,7 +350,8 @@ test "no edit is lost, and each edition is the whole draft of its revision" (
   follow(listed, steps)
 }
 
-test "that holds as platforms are dropped and come back, and through each refusal" with scenarios {
+test "editions match their drafts as platforms are dropped and come back, and through refusals"
+    with scenarios {
   follow(
     [each(Pad.all)],
     [
@@ -381,7 +382,7 @@ test "that holds as platforms are dropped and come back, and through each refusa
   )
 }
 
-test "and as languages are added, go stale and are dropped" with scenarios {
+test "editions match their drafts as languages are added, go stale and are dropped" with scenarios {
   follow(
     [each(Pad.all)],
     [

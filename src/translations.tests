@@ -47,7 +47,7 @@ test "a translation can't drop or add an action, which is reported before a butt
   expect_problems(with_polish(text), [in_polish("different_actions")])
 }
 
-test "it may repeat actions, in any order" with scenarios {
+test "a translation may repeat actions, in any order" with scenarios {
   expect_problems(with_polish(`{fire}! {accelerate}! {fire}!`), [])
 }
 
@@ -158,7 +158,7 @@ test "a preview leaves out untranslated prompts, and other languages' problems" 
   })
 }
 
-test "it keeps a prompt that names a button, and has only its own platform's look-alike"
+test "a preview keeps a prompt that names a button, and has only its own platform's look-alike"
     with scenarios {
   with_server(() => {
     draft = with_polish(`{fire}! {accelerate}! {fire}! Naciśnij B!`)

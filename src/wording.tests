@@ -113,7 +113,7 @@ test "German puts the button first, in previews and in editions" with scenarios 
   })
 }
 
-test "Japanese gets no spaces" with scenarios {
+test "a Japanese wording is filled in with no spaces" with scenarios {
   with_server(() => {
     team = ready_team("kurier", bilingual_draft())
     wording = `{"tap":"{button}を押す","hold":"{button}を長押し","join":"しながら"}`
@@ -157,7 +157,8 @@ test "a new wording changes no control, and no earlier release" with scenarios {
   })
 }
 
-test "a control that's typed out in the new order isn't released" with scenarios {
+test "a control that's typed out with its button first, as its wording has it, isn't released"
+    with scenarios {
   with_server(() => {
     team = ready_team("kurier", bilingual_draft())
     wording = wording_of(`{button} drücken`, `{button} gedrückt halten`)
