@@ -1,5 +1,4 @@
-import ./samples { bind, drive_by_draft, ready_draft, scoped }
-import ./templates { Template }
+import ./samples { bind, ready_draft }
 
 fn with_xbox_binding(binding: Binding) -> List<Problem> {
   var draft = ready_draft()
@@ -49,27 +48,4 @@ test "a prompt's situation and platforms have to exist" {
 
   expect with_prompt(Prompt { id: "p", situation: "phone", text: `{map}`, platforms: ["ps6"] })
     == [:prompt_for_unknown_platform(BadTarget { prompt: "p", platform: "ps6" })]
-}
-
-// The problems of a PS5 prompt that's nested in the situation which a hold of L2 keeps active.
-fn while_scoped(text: Template, added: [Binding]) -> List<Problem> {
-  var draft = drive_by_draft()
-  draft.situations = draft.situations + [situations.Situation { name: scoped }]
-  draft.platforms[0].layout.bindings.extend(added)
-  draft.script.prompts = [Prompt { id: "p", situation: scoped, text, platforms: ["ps5"] }]
-  draft.problems()
-}
-
-fn on_ps5(action: Str) -> BadMention { BadMention { platform: "ps5", prompt: "p", action } }
-
-test "a nested prompt's first action that breaks a hold is reported, even after an unbound one" {
-  added = [bind(scoped, "zoom", "L2"), bind(scoped, "mark", "L2", :tap, ["L1"])]
-  expect while_scoped(`{aim} {wave} {accelerate} {mark} {zoom}`, added)
-    == [:unbound_action(on_ps5("wave")), :breaks_hold(on_ps5("mark"))]
-}
-
-test "a prompt may give the held action another control, unless that would end the hold" {
-  harmless = each(bind(scoped, "aim", "L2", :hold, ["L1"]), bind(scoped, "aim", "R2"))
-  expect while_scoped(`{aim}`, [harmless]) == []
-  expect while_scoped(`{aim}`, [bind(scoped, "aim", "L2")]) == [:breaks_hold(on_ps5("aim"))]
 }

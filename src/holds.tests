@@ -1,12 +1,11 @@
+// Examples of the rule that a prompt mustn't end the hold that keeps its situation active.
+// holds_playtest.tests tries the same rule on generated games.
 import json
 import server/scenarios
-import ./drafts { Draft }
-import ./samples { aiming, bind, scoped, scoped_draft }
+import ./drafts { BadMention, Draft, Problem }
+import ./samples { aiming, bind, drive_by_draft, scoped, scoped_draft }
 import ./studio { expect_problems, expect_released }
-
-fn told_to_shoot(bindings: List<Binding>) -> Draft { scoped_draft(`{fire} to shoot.`, bindings) }
-
-fn told_to_aim(bindings: List<Binding>) -> Draft { scoped_draft(`{aim} to keep aiming.`, bindings) }
+import ./templates { Template }
 
 fn breaks_hold(action: Str, prompt: Str = "b") -> Text {
   json.object()
@@ -16,6 +15,82 @@ fn breaks_hold(action: Str, prompt: Str = "b") -> Text {
     .put("action", action)
     .finish()
 }
+
+// README.md's example, in which these replace the PS5's bindings of the same actions.
+fn with_ps5(changed: [Binding]) -> Draft {
+  var draft = drive_by_draft()
+  edit bindings = draft.platforms[0].layout.bindings
+  bindings.retain(kept => changed.all(binding => binding.action != kept.action))
+  bindings.extend(changed)
+  draft
+}
+
+fn zoom_in(situation: Str) -> Binding { bind(situation, "zoom", "L2", :hold, ["L1"]) }
+
+test "a prompt isn't released if its control ends the hold, or doesn't work during it"
+    with scenarios {
+  changed: List<Binding> = each(
+    [zoom_in("driving/aiming")],
+    [bind("driving/aiming", "fire", "L2")],
+    [
+      bind("driving", "aim", "L2", :hold, ["L1"]),
+      bind("driving/aiming", "fire", "Cross"),
+      bind("driving/aiming", "reload", "Cross", :tap, ["L1"]),
+    ],
+  )
+
+  expect_problems(with_ps5(changed), [breaks_hold("fire", "drive_by")])
+}
+
+test "a modifier does no harm if nothing active combines it, or if aiming is a tap" with scenarios {
+  changed: List<Binding> = each(
+    [zoom_in("on_foot")],
+    [bind("driving", "aim", "L2", :hold, ["L1"]), bind("driving/aiming", "fire", "Cross")],
+    [zoom_in("driving/aiming"), bind("driving", "aim", "L2")],
+  )
+
+  expect_problems(with_ps5(changed), [])
+}
+
+test "a held action needs a control on each platform that has a prompt there" with scenarios {
+  var draft = with_ps5([zoom_in("driving/aiming")])
+  draft.platforms[0].layout.bindings.retain(binding => binding.action != "aim")
+  if each(true, false) {
+    expect_problems(draft, [
+      `{"kind":"unbound_hold","platform":"ps5","situation":"driving/aiming"}`,
+    ])
+  } else {
+    draft.script.prompts[0].platforms = ["xbox"]
+    expect_problems(draft, [])
+  }
+}
+
+// The problems of a PS5 prompt that's nested in the situation which a hold of L2 keeps active.
+fn while_scoped(text: Template, added: [Binding]) -> List<Problem> {
+  var draft = drive_by_draft()
+  draft.situations = draft.situations + [Situation { name: scoped }]
+  draft.platforms[0].layout.bindings.extend(added)
+  draft.script.prompts = [Prompt { id: "p", situation: scoped, text, platforms: ["ps5"] }]
+  draft.problems()
+}
+
+fn on_ps5(action: Str) -> BadMention { BadMention { platform: "ps5", prompt: "p", action } }
+
+test "a nested prompt's first action that breaks a hold is reported, even after an unbound one" {
+  added = [bind(scoped, "zoom", "L2"), bind(scoped, "mark", "L2", :tap, ["L1"])]
+  expect while_scoped(`{aim} {wave} {accelerate} {mark} {zoom}`, added)
+    == [:unbound_action(on_ps5("wave")), :breaks_hold(on_ps5("mark"))]
+}
+
+test "a prompt may give the held action another control, unless that would end the hold" {
+  harmless = each(bind(scoped, "aim", "L2", :hold, ["L1"]), bind(scoped, "aim", "R2"))
+  expect while_scoped(`{aim}`, [harmless]) == []
+  expect while_scoped(`{aim}`, [bind(scoped, "aim", "L2")]) == [:breaks_hold(on_ps5("aim"))]
+}
+
+fn told_to_shoot(bindings: List<Binding>) -> Draft { scoped_draft(`{fire} to shoot.`, bindings) }
+
+fn told_to_aim(bindings: List<Binding>) -> Draft { scoped_draft(`{aim} to keep aiming.`, bindings) }
 
 const aim_on_l2 = bind("driving", "aim", "L2", :hold)
 const aim_on_l1_and_l2 = bind("driving", "aim", "L2", :hold, ["L1"])
