@@ -1,6 +1,6 @@
 import json
-import server/scenarios { anonymous, as_user, kill, Reply, start }
-import ./studio { give_role, new_team, with_server }
+import server/scenarios { anonymous, as_user, kill, Reply, start, wait }
+import ./studio { give_role, new_team, sign_up, with_server }
 
 fn enter(path: Str, name: Str) -> Reply {
   anonymous()
@@ -74,5 +74,23 @@ test "whoever can join can be added to a team" with scenarios {
         expect joined.status() == 400 and joined.text_at("error") == "bad_name"
       }
     }
+  })
+}
+
+test "logging out ends only that session, and the health check needs none" with scenarios {
+  with_server(() => {
+    (first, second) = (studio.log_in("admin"), studio.log_in("admin"))
+    expect second.post("/logout", "").status() == 204
+    expect second.get("/games").status() == 401 and first.get("/games").status() == 200
+    expect anonymous().get("/healthz").status() == 200
+  })
+}
+
+test "deleting an account needs its password ten minutes after logging in" with scenarios {
+  with_server(() => {
+    ola = sign_up("ola")
+    wait(11m)
+    expect ola.delete("/me").status() == 403
+    expect ola.call("DELETE", "/me", `{"password":"ola password"}`).status() == 204
   })
 }

@@ -1,6 +1,6 @@
 import tasks
-import server/scenarios { checkpoint, kill, start, wait }
-import ./samples { drive_by_draft }
+import server/scenarios { as_user, checkpoint, kill, start, wait }
+import ./samples { bilingual_shooting_draft, drive_by_draft }
 import ./studio { ready_team, with_server }
 
 test "a build's key fetches its own game's editions and nothing else, until it's revoked"
@@ -74,6 +74,24 @@ test "a key may list 1 to 8 distinct platforms, which the list of keys shows" wi
     shown = team.producer.get(keys)
     expect made.json_at("platforms") == eight and shown.json_at("keys.0.platforms") == eight
     expect shown.int_at("keys.size") == 2 and not shown.json_at("keys.1").contains("platforms")
+  })
+}
+
+test "a key whose platforms are null lists none, and gets a language only by its exact name"
+    with scenarios {
+  with_server(() => {
+    team = ready_team("kurier", bilingual_shooting_draft())
+    expect team.release(4).status() == 201
+    made = team.producer.post("{team.path}/keys", `{"label":"qa","platforms":null}`)
+    expect made.status() == 201 and not made.contains("platforms")
+
+    build = as_user("qa").with_login(made, token_at: "key")
+    expect build.get("{team.path}/editions/ps5?language=pl").text_at("prompts.1.text")
+      == "Przytrzymaj L1 + Naciśnij Cross, aby strzelić."
+
+    untranslated = build.get("{team.path}/editions/ps5?language=pl-pl")
+    expect untranslated.text_at("language") == "und"
+    expect untranslated.text_at("prompts.1.text") == "Hold L1 + Press Cross to shoot."
   })
 }
 

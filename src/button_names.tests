@@ -1,7 +1,7 @@
 import json
 import server/scenarios { kill, start }
-import ./samples { shooting_draft, shooting_in_polish }
-import ./studio { ready_team, Team, with_server }
+import ./samples { bilingual_shooting_draft, shooting_draft, shooting_in_polish }
+import ./studio { expect_problems, ready_team, Team, with_server }
 
 // Adds a button to the sample's layout, and makes `fire` a plain tap of it. Returns the status.
 fn fire_with(team: Team, button: Str) -> Int {
@@ -74,17 +74,17 @@ test "a translation can't leave a button with nothing to read" with scenarios {
   })
 }
 
+fn blank_on_ps5(button: Str) -> Text {
+  json.object().put("kind", "blank_button").put("platform", "ps5").put("button", button).finish()
+}
+
 test "a layout's blank button is reported once, and is in each language's preview" with scenarios {
   with_server(() => {
     var draft = shooting_draft()
     draft.platforms[0].layout.buttons.push("\u{200b}")
     team = ready_team("kurier", draft)
     expect name_in_polish(team, 0, `{"Cross":"Krzy\u200bżyk"}`) == 200
-    blank = json.object()
-      .put("kind", "blank_button")
-      .put("platform", "ps5")
-      .put("button", "\u{200b}")
-      .finish()
+    blank = blank_on_ps5("\u{200b}")
     expect team.problems() == "[{blank}]"
     for query in ["ps5", "ps5?language=pl"] {
       expect team.preview(query).json_at("problems") == "[{blank}]"
@@ -92,4 +92,25 @@ test "a layout's blank button is reported once, and is in each language's previe
 
     expect team.release(4).text_at("error") == "has_problems"
   })
+}
+
+test "a button's name of only white space isn't saved" with scenarios {
+  with_server(() => {
+    team = ready_team("kurier", bilingual_shooting_draft())
+    layout = json.object()
+      .put("based_on", 2)
+      .raw("buttons", `["Cross","L1","L2","R2"," "]`)
+      .put("bindings", shooting_draft().platforms[0].layout.bindings)
+    expect team.designer.put("{team.path}/draft/layouts/ps5", layout.finish()).status() == 400
+    expect name_in_polish(team, 4, `{"Cross":" "}`) == 400
+    expect team.writer.get("{team.path}/draft").int_at("revision") == 4
+  })
+}
+
+test "a layout's blank button is reported even if a translation names it" with scenarios {
+  blank = "\u{3164}"
+  var draft = bilingual_shooting_draft()
+  draft.platforms[0].layout.buttons.push(blank)
+  draft.translations[0].translation.button_names.get_or_insert("ps5", Map())[blank] = "Opcje"
+  expect_problems(draft, [blank_on_ps5(blank)])
 }

@@ -3,7 +3,7 @@
 import json
 import server/scenarios
 import ./drafts { BadMention, Draft, Problem }
-import ./samples { aiming, bind, drive_by_draft, scoped, scoped_draft }
+import ./samples { aiming, bilingual_shooting_draft, bind, drive_by_draft, scoped, scoped_draft }
 import ./studio { expect_problems, expect_released }
 import ./templates { Template }
 
@@ -164,4 +164,26 @@ test "a hold of the held button can't add two modifiers, or swap one for another
   )
 
   expect_problems(told_to_aim(bindings), [breaks_hold("aim")])
+}
+
+test "a binding in an undeclared situation breaks a hold, until a group keeps it apart"
+    with scenarios {
+  eject = bind("flying", "eject", "L2", :hold, ["L1"])
+  var draft = bilingual_shooting_draft()
+  draft.platforms[0].layout.bindings.push(eject)
+  if each(true, false) {
+    undeclared = json.object()
+      .put("kind", "binding_in_unknown_situation")
+      .put("platform", "ps5")
+      .put("binding", eject)
+    expect_problems(draft, [undeclared.finish(), breaks_hold("fire")])
+  } else {
+    draft.situations = [
+      Situation { name: "driving", group: "mode" },
+      Situation { name: aiming, held_by: "aim" },
+      Situation { name: "flying", group: "mode" },
+    ]
+
+    expect_problems(draft, [])
+  }
 }

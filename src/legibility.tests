@@ -1,12 +1,14 @@
 // Buttons that a player couldn't see, and controls that they couldn't tell apart.
 import json
 import unicode
+import server/scenarios
 import ./controls { Button }
 import ./drafts { Draft, Platform }
 import ./layouts { Buttons, Layout }
 import ./names { Name }
 import ./prompts { Script, Wording }
-import ./samples { bilingual_draft, is_released }
+import ./samples { bilingual_draft, bilingual_shooting_draft, is_released }
+import ./studio { ready_team, with_server }
 
 // Ways of typing a name that leave it the same to a player.
 type Disguise =
@@ -65,6 +67,25 @@ test "a draft is released just when a player can tell every tap and hold apart" 
   typed_verbs = verbs.map(((verb, disguise)) => disguise.applied_to(verb.seen))
   typed_buttons = buttons.map(((button, disguise)) => Button(disguise.applied_to(button.seen)))
   expect accepts(typed_verbs, typed_buttons) == (Set.of(seen).size == 4)
+}
+
+test "verbs that only read the same once they're filled in are saved, as a look-alike"
+    with scenarios {
+  draft = bilingual_shooting_draft()
+  with_server(() => {
+    team = ready_team("kurier", draft)
+    expect team.save_script(3, draft.script, `{"tap":"Use","hold":"Use {button}"}`).status() == 200
+    look_alike = `[{"kind":"look_alike","platform":"ps5",`
+      + `"first":{"button":"Cross","press":"tap","modifiers":[]},`
+      + `"second":{"button":"Cross","press":"hold","modifiers":[]}}]`
+    expect team.problems() == look_alike
+    expect team.preview("ps5?language=pl").json_at("problems") == look_alike
+
+    unworded = json.object().put("based_on", 5).put("prompts", draft.script.prompts)
+    expect team.writer.put("{team.path}/draft/script", unworded.finish()).status() == 200
+    expect team.problems() == "[]"
+    expect team.preview("ps5").text_at("prompts.1.text") == "Hold L1 + Press Cross to shoot."
+  })
 }
 
 table Spelling   | typed: Button               | is_blank: Bool {

@@ -140,6 +140,14 @@ pub fn shooting_in_polish() -> Translation {
   }
 }
 
+// The shooting game with its translation, which takes a game to revision 4.
+pub fn bilingual_shooting_draft() -> Draft {
+  Draft {
+    ..shooting_draft(),
+    translations: [Language { name: "pl", translation: shooting_in_polish() }],
+  }
+}
+
 // The shooting game with these bindings and more buttons. Its prompt `b` has this text, and is in a
 // situation that's nested in the held one.
 pub fn scoped_draft(text: Template, bindings: List<Binding>) -> Draft {
