@@ -35,7 +35,7 @@ pub fn viewer_for(state: State, caller: SignedIn<Text>, game: Str, task: Task) -
 }
 
 // Admits whoever a change is for, which a handler can't set.
-pub fn writer_for(state: State, tx: Tx, game: Str, task: Task) -> Viewer {
+pub fn viewer_for_change(state: State, tx: Tx, game: Str, task: Task) -> Viewer {
   claim if succeeds { result.reader.owner == game and may(result.role, task) }
   claim if succeeds { state.role(game, tx.user_id, tx.role) == result.role }
 
@@ -61,9 +61,11 @@ pub fn fetcher_for(state: State, accounts: Members, caller: SignedIn<Text>, game
   if key_game != game { fail error.not_found() }
 
   key_id = caller.id.strip_prefix("key:") else panic("a key's caller is named after its id")
-  support = Viewer { reader: private_rows.read_as(key_game), role: :support, listed: none }
-  listed = support.key_platforms(state, key_id)
-  Viewer { reader: private_rows.read_as(key_game), role: :support, listed }
+  reader = private_rows.read_as(key_game)
+  listed = platforms_of_key(state, reader, key_id)
+
+  // A build may fetch just what support staff may, so it's given their role.
+  Viewer { reader, role: :support, listed }
 }
 
 // An outsider gets 404, as if the game didn't exist.
@@ -97,7 +99,7 @@ pub fn Viewer.sees(self, platform: Str) -> Bool {
 }
 
 pub fn Viewer.game(self, state: State) -> Game {
-  @open(state.games.get(@game_id()) else panic("games are never removed"))
+  open(state.games.get(@game_id()) else panic("games are never removed"), @reader)
 }
 
 pub fn Viewer.draft(self, state: State) -> Draft {
@@ -107,9 +109,9 @@ pub fn Viewer.draft(self, state: State) -> Draft {
   if not may(@role, :see_draft) { panic("the route admits its caller for a task on the draft") }
   game = @game_id()
   Draft {
-    situations: state.situations.get(game).map(stored => @open(stored)) else [],
+    situations: state.situations.get(game).map(stored => open(stored, @reader)) else [],
     platforms: @platforms(state),
-    script: state.scripts.get(game).map(stored => @open(stored)) else Script {},
+    script: state.scripts.get(game).map(stored => open(stored, @reader)) else Script {},
     translations: @translations(state),
   }
 }
@@ -124,7 +126,7 @@ fn Viewer.platforms(self, state: State) -> List<Platform> {
     }
   }
 
-  rows.map((((_, name), stored)) => Platform { name, layout: @open(stored) })
+  rows.map((((_, name), stored)) => Platform { name, layout: open(stored, @reader) })
 }
 
 fn Viewer.translations(self, state: State) -> List<Language> {
@@ -137,12 +139,16 @@ fn Viewer.translations(self, state: State) -> List<Language> {
     }
   }
 
-  rows.map((((_, name), stored)) => Language { name, translation: @open(stored) })
+  rows.map((((_, name), stored)) => Language { name, translation: open(stored, @reader) })
 }
 
 // The platforms that one of the game's keys lists, or none if it reads them all.
 pub fn Viewer.key_platforms(self, state: State, key_id: Str) -> KeyPlatforms? {
-  state.key_platforms.get((@game_id(), key_id)).map(stored => @open(stored))
+  platforms_of_key(state, @reader, key_id)
+}
+
+fn platforms_of_key(state: State, reader: Reader, key_id: Str) -> KeyPlatforms? {
+  state.key_platforms.get((reader.owner, key_id)).map(stored => open(stored, reader))
 }
 
 pub type PageSize = Int where 1 <= it <= 200
@@ -162,7 +168,11 @@ pub fn Viewer.releases(
   }
 
   rows = state.releases.all().under(@game_id()).reversed()
-  rows.page(cursor, limit, ((_, revision), stored) => (revision, try @visible_part(@open(stored))))
+  rows.page(
+    cursor,
+    limit,
+    ((_, revision), stored) => (revision, try @visible_part(open(stored, @reader))),
+  )
 }
 
 fn Viewer.visible_part(self, release: Release) -> Release? {
@@ -177,9 +187,9 @@ pub fn Viewer.edition(self, state: State, platform: Str, revision: Int) -> Editi
   }
 
   if not @sees(platform) { fail error.not_found() }
-  @open(error.found(state.editions.get((@game_id(), platform, revision))))
+  open(error.found(state.editions.get((@game_id(), platform, revision))), @reader)
 }
 
-fn Viewer.open<T: Copy + Owned>(self, stored: Private<T>) -> T {
-  stored.read(@reader) else panic("a row is owned by the game in its key")
+fn open<T: Copy + Owned>(stored: Private<T>, reader: Reader) -> T {
+  stored.read(reader) else panic("a row is owned by the game in its key")
 }

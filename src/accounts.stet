@@ -4,7 +4,7 @@ import server/account
 import server/http { Anyone, NoLimit, Request, Response, SignedIn }
 import server/members
 import server/verbs { Verbs }
-import ./names { is_email_address }
+import ./names { email_refusal, is_email_address }
 import ./state { database, State }
 
 pub fn add_routes(edit router: http.Router<Text>) {
@@ -23,9 +23,7 @@ pub fn add_routes(edit router: http.Router<Text>) {
 // server/members limits the rate of these two itself.
 fn join(_: Anyone<NoLimit>, request: Request) -> Response {
   login = members.login_in(request, "name")
-  if is_email_address(login.name) {
-    fail error.bad_request("use a name that isn't an email address", code: "bad_name")
-  }
+  if is_email_address(login.name) { fail error.bad_request("{email_refusal}", code: "bad_name") }
 
   members.sign_up_and_log_in(request, login, database, (_, new) => new.to_member().to_response())
 }

@@ -39,7 +39,7 @@ fn create(caller: SignedIn<Text>, request: Request, game: Str, new: NewKey) -> R
     database,
     password_grace: 600s,
     (state, tx, key) => {
-      _ = access.writer_for(state, tx, game, :manage_team)
+      _ = access.viewer_for_change(state, tx, game, :manage_team)
       if new.platforms is some(platforms) {
         state.key_platforms.insert((game, key.id), Private(game, platforms))
       }
@@ -67,7 +67,7 @@ fn list(caller: SignedIn<Text>, game: Str) -> KeyList {
 
 fn revoke(caller: SignedIn<Text>, request: Request, game: Str, id: Str) -> Response {
   database.write(request, caller, (state, tx) => {
-    _ = access.writer_for(state, tx, game, :manage_team)
+    _ = access.viewer_for_change(state, tx, game, :manage_team)
     api_keys.revoke(edit tx, :team(game), id)
     tx.log_after_commit("revoked key {id}")  // A restored backup would bring it back.
     http.empty(204)

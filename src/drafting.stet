@@ -71,7 +71,7 @@ fn save_situations(
   claim before State.revise(_, _, _, based_on) { based_on == new.based_on }
 
   database.write(request, caller, (state, tx) => {
-    _ = access.writer_for(state, tx, game, :design)
+    _ = access.viewer_for_change(state, tx, game, :design)
     revision = state.revise(game, :situations, new.based_on)
     state.situations.put(game, Private(game, new.situations))
     http.json_of(200, Saved { revision })
@@ -90,7 +90,7 @@ fn save_layout(
   claim before State.revise(_, _, _, based_on) { based_on == new.based_on }
 
   database.write(request, caller, (state, tx) => {
-    _ = access.writer_for(state, tx, game, :design)
+    _ = access.viewer_for_change(state, tx, game, :design)
     revision = state.revise(game, :layout(platform), new.based_on)
     state.layouts.put((game, platform), Private(game, Layout {
       buttons: new.buttons,
@@ -117,7 +117,7 @@ fn remove_layout(
   claim before State.revise(_, _, _, based_on) { based_on == removal.based_on }
 
   database.write(request, caller, (state, tx) => {
-    _ = access.writer_for(state, tx, game, :design)
+    _ = access.viewer_for_change(state, tx, game, :design)
     if not state.layouts.has((game, platform)) { fail error.not_found() }
     revision = state.revise(game, :layout(platform), removal.based_on)
     state.layouts.remove((game, platform))
@@ -136,7 +136,7 @@ fn save_script(caller: SignedIn<Text>, request: Request, game: Str, new: NewScri
   claim before State.revise(_, _, _, based_on) { based_on == new.based_on }
 
   database.write(request, caller, (state, tx) => {
-    _ = access.writer_for(state, tx, game, :write_prompts)
+    _ = access.viewer_for_change(state, tx, game, :write_prompts)
     revision = state.revise(game, :script, new.based_on)
     script = Script { language: new.language, wording: new.wording, prompts: new.prompts }
     state.scripts.put(game, Private(game, script))
@@ -161,7 +161,7 @@ fn save_translation(
   claim before State.revise(_, _, _, based_on) { based_on == new.based_on }
 
   database.write(request, caller, (state, tx) => {
-    _ = access.writer_for(state, tx, game, :write_prompts)
+    _ = access.viewer_for_change(state, tx, game, :write_prompts)
     revision = state.revise(game, :translation(language), new.based_on)
     state.translations.put((game, language), Private(game, Translation {
       wording: new.wording,
@@ -187,7 +187,7 @@ fn remove_translation(
   claim before State.revise(_, _, _, based_on) { based_on == removal.based_on }
 
   database.write(request, caller, (state, tx) => {
-    _ = access.writer_for(state, tx, game, :write_prompts)
+    _ = access.viewer_for_change(state, tx, game, :write_prompts)
     if not state.translations.has((game, language)) { fail error.not_found() }
     revision = state.revise(game, :translation(language), removal.based_on)
     state.translations.remove((game, language))

@@ -5,7 +5,7 @@ import server/http { Created, Reply, Request, Response, SignedIn, Staff }
 import server/private_rows { Private }
 import server/verbs { Verbs }
 import ./access
-import ./names { is_email_address, Title }
+import ./names { email_refusal, is_email_address, Title }
 import ./state { database, Game, Role }
 
 pub fn add_routes(edit router: http.Router<Text>) {
@@ -65,13 +65,11 @@ data NewSeat is Json { name: Text, role: Role }
 // Adds someone to the team, or changes their role.
 fn add_to_team(caller: SignedIn<Text>, request: Request, game: Str, new: NewSeat) -> Response {
   database.write(request, caller, (state, tx) => {
-    _ = access.writer_for(state, tx, game, :manage_team)
-    found = tx.members.by_name(new.name)
-    member = if is_email_address(new.name) {
-      error.check_field("name", found, "use a name that isn't an email address")
-    } else {
-      error.check_field("name", found, "isn't anyone's account")
-    }
+    _ = access.viewer_for_change(state, tx, game, :manage_team)
+
+    // An address is looked up too, since the admin's name may be one.
+    reason = if is_email_address(new.name) { email_refusal } else { "isn't anyone's account" }
+    member = error.check_field("name", tx.members.by_name(new.name), reason)
 
     if state.seats.has((game, member.id)) { tx.withhold_stored_responses(member.id) }
     state.seats.put((game, member.id), new.role)
@@ -81,7 +79,7 @@ fn add_to_team(caller: SignedIn<Text>, request: Request, game: Str, new: NewSeat
 
 fn remove_from_team(caller: SignedIn<Text>, request: Request, game: Str, member: Str) -> Response {
   database.write(request, caller, (state, tx) => {
-    _ = access.writer_for(state, tx, game, :manage_team)
+    _ = access.viewer_for_change(state, tx, game, :manage_team)
     if not state.seats.has((game, member)) { fail error.not_found() }
     state.seats.remove((game, member))
     tx.withhold_stored_responses(member)

@@ -22,7 +22,7 @@ import ./state { admin_role, database }
 // A game's rows can only be read for someone whom src/access.stet has admitted to that game.
 claim never uses private_rows.read_as except [
   access.viewer_for,
-  access.writer_for,
+  access.viewer_for_change,
   access.fetcher_for,
 ]
 

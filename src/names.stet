@@ -18,6 +18,8 @@ expect is_name("switch-2") and not is_name(each("", "Fire", "a b", "a/b"))
 // finds such an account by name once that's confirmed, and here only the admin's ever is.
 pub fn is_email_address(name: Str) -> Bool { name.has('@') and not name.starts_with("@") }
 
+pub const email_refusal: Literal = "use a name that isn't an email address"
+
 pub fn are_distinct(names: [Text]) -> Bool { Set.of(names).size == names.size }
 
 // Whether this is text to show on one line, with no space at either end.

@@ -53,7 +53,7 @@ fn release(caller: SignedIn<Text>, request: Request, game: Str, new: NewRelease)
   })
 
   database.write(request, caller, (state, tx) => {
-    viewer = access.writer_for(state, tx, game, :release)
+    viewer = access.viewer_for_change(state, tx, game, :release)
     revision = new.revision
     if state.releases.has((game, revision)) {
       fail error.conflict("that revision is already released", code: "already_released")
