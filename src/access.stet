@@ -7,7 +7,7 @@ import server/members { Members }
 import server/private_rows { Private, Reader }
 import server/saved_state { Tx }
 import server/store
-import ./drafts { Draft, Language, Platform }
+import ./drafts { Draft, TargetLanguage, Platform }
 import ./editions { Edition }
 import ./prompts { Script }
 import ./state { admin_role, Game, KeyPlatforms, Release, Role, State }
@@ -129,7 +129,7 @@ fn Viewer.platforms(self, state: State) -> List<Platform> {
   rows.map((((_, name), stored)) => Platform { name, layout: open(stored, @reader) })
 }
 
-fn Viewer.translations(self, state: State) -> List<Language> {
+fn Viewer.translations(self, state: State) -> List<TargetLanguage> {
   claim state.has_translations(@reader.owner, result)
 
   rows = state.translations.all().under(@game_id()).to_list()
@@ -139,7 +139,7 @@ fn Viewer.translations(self, state: State) -> List<Language> {
     }
   }
 
-  rows.map((((_, name), stored)) => Language { name, translation: open(stored, @reader) })
+  rows.map((((_, name), stored)) => TargetLanguage { name, translation: open(stored, @reader) })
 }
 
 // The platforms that one of the game's keys lists, or none if it reads them all.

@@ -46,7 +46,7 @@ pub spec fn State.has_draft(self, game: Text, draft: Draft) -> Bool {
 }
 
 // These are the game's stored translations, with none left out or added.
-pub spec fn State.has_translations(self, game: Text, languages: [Language]) -> Bool {
+pub spec fn State.has_translations(self, game: Text, languages: [TargetLanguage]) -> Bool {
   opaque
 
   every language in languages {
@@ -128,7 +128,7 @@ spec fn is_translated(
   game: Text,
   script: Script?,
   edition: Edition,
-  translated: Translated,
+  translated: ReleasedTranslation,
 ) -> Bool {
   translation = translation_of(stored, game, translated.language) else return false
   translated.language != edition.language and match script {

@@ -12,14 +12,17 @@ import ./situations { declares, is_declared, Situations }
 import ./translations { Translation, Untranslated }
 
 pub data Platform { name: Name, layout: Layout }
-pub data Language { name: Name, translation: Translation }
+
+// A language that the script is translated into. A Translation is stored under that name, and
+// doesn't have it.
+pub data TargetLanguage { name: Name, translation: Translation }
 
 // Different people edit these parts at different times, so they needn't agree until a release.
 pub data Draft {
   situations: Situations,
   platforms: List<Platform>,
   script: Script,
-  translations: List<Language> = [],
+  translations: List<TargetLanguage> = [],
 }
 
 // The script's language, and then each translation's.
@@ -65,7 +68,7 @@ pub fn Draft.preview(self, platform: Platform) -> Preview {
   claim every prompt in result.prompts { prompt.is_backed_by(platform.layout.bindings) }
   claim every prompt in result.prompts { prompt.has_best_of(platform.layout.bindings) }
   claim result.problems.is_empty() == @works_on(platform)
-  claim if result.problems.is_empty() { covers(result.prompts, @script, platform.name) }
+  claim if result.problems.is_empty() { @script.is_rendered_by(result.prompts, platform.name) }
   claim if result.problems.is_empty() {
     every prompt in result.prompts {
       can_be_held_through(@situations, platform.layout.bindings, prompt)
@@ -230,7 +233,7 @@ fn Draft.find_named_by_hand(self) -> List<Problem> {
 }
 
 // A translation's problems that belong to no one platform.
-fn Draft.translation_problems(self, language: Language) -> List<Problem> {
+fn Draft.translation_problems(self, language: TargetLanguage) -> List<Problem> {
   claim result.is_empty() == @is_translated_into(language)
 
   buttons = @button_names_in(language)
@@ -243,7 +246,7 @@ fn Draft.translation_problems(self, language: Language) -> List<Problem> {
 }
 
 // Every layout's buttons, under both their own names and their translated ones.
-fn Draft.button_names_in(self, language: Language) -> Set<Text> {
+fn Draft.button_names_in(self, language: TargetLanguage) -> Set<Text> {
   Set.of(@platforms.flat_map(platform => {
     names = language.translation.names_on(platform.name)
     platform.layout.buttons.map(button => Text(button))
@@ -251,7 +254,7 @@ fn Draft.button_names_in(self, language: Language) -> Set<Text> {
   }))
 }
 
-fn Language.problem_with(self, prompt: Prompt, buttons: Set<Text>) -> Problem? {
+fn TargetLanguage.problem_with(self, prompt: Prompt, buttons: Set<Text>) -> Problem? {
   claim (result is none) == @has_words_for(prompt, buttons)
 
   bad = BadText { language: @name, prompt: prompt.id }
@@ -266,12 +269,12 @@ fn Language.problem_with(self, prompt: Prompt, buttons: Set<Text>) -> Problem? {
   if names_a_button(text, @translation.wording, buttons) { :named_by_hand(bad) } else { none }
 }
 
-fn Language.problems_on(self, platform: Platform) -> List<Problem> {
+fn TargetLanguage.problems_on(self, platform: Platform) -> List<Problem> {
   @blank_buttons_on(platform) + @look_alikes_on(platform)
 }
 
 // A blank name that the translation doesn't replace is the layout's problem alone.
-fn Language.blank_buttons_on(self, platform: Platform) -> List<Problem> {
+fn TargetLanguage.blank_buttons_on(self, platform: Platform) -> List<Problem> {
   claim result.is_empty() == @hides_no_button(platform)
 
   names = @translation.names_on(platform.name)
@@ -284,14 +287,14 @@ fn Language.blank_buttons_on(self, platform: Platform) -> List<Problem> {
     }))
 }
 
-fn Language.look_alikes_on(self, platform: Platform) -> List<Problem> {
+fn TargetLanguage.look_alikes_on(self, platform: Platform) -> List<Problem> {
   names = @translation.names_on(platform.name)
   (first, second) = @translation.wording.find_look_alikes(platform.layout, names) else return []
   [:look_alike(LookingAlike { language: @name, platform: platform.name, first, second })]
 }
 
 // All of one translation's problems.
-pub fn Draft.problems_in(self, language: Language) -> List<Problem> {
+pub fn Draft.problems_in(self, language: TargetLanguage) -> List<Problem> {
   claim result.is_empty() == @works_in(language)
 
   @translation_problems(language) + @platforms.flat_map(platform => language.problems_on(platform))
@@ -325,7 +328,7 @@ pub proof fn a_sound_draft_shows_every_button(draft: Draft, platform: Platform, 
   prove every language in draft.translations { language.hides_no_button(platform) }
 }
 
-pub spec fn Draft.works_in(self, language: Language) -> Bool {
+pub spec fn Draft.works_in(self, language: TargetLanguage) -> Bool {
   opaque
 
   @is_translated_into(language) and every platform in @platforms {
@@ -339,7 +342,7 @@ spec fn are_visible(buttons: [Button]) -> Bool {
   every button in buttons { not look_of(button).is_empty() }
 }
 
-spec fn Language.hides_no_button(self, platform: Platform) -> Bool {
+spec fn TargetLanguage.hides_no_button(self, platform: Platform) -> Bool {
   opaque
 
   names = @translation.names_on(platform.name)
@@ -348,13 +351,13 @@ spec fn Language.hides_no_button(self, platform: Platform) -> Bool {
   }
 }
 
-spec fn Draft.is_translated_into(self, language: Language) -> Bool {
+spec fn Draft.is_translated_into(self, language: TargetLanguage) -> Bool {
   language.name != @script.language and every prompt in @script.prompts {
     language.has_words_for(prompt, @button_names_in(language))
   }
 }
 
-spec fn Language.has_words_for(self, prompt: Prompt, buttons: Set<Text>) -> Bool {
+spec fn TargetLanguage.has_words_for(self, prompt: Prompt, buttons: Set<Text>) -> Bool {
   opaque
 
   any entry in @translation.prompts {
@@ -418,11 +421,4 @@ spec fn is_usable(all: Situations, layout: Layout, binding: Binding) -> Bool {
   declares(all, binding.situation)
     and layout.buttons.has(binding.control.button)
     and every modifier in binding.control.modifiers { layout.buttons.has(modifier) }
-}
-
-// These are the script's prompts for this platform, in order, with none left out or added.
-pub spec fn covers(instructions: [Instruction], script: Script, platform: Str) -> Bool {
-  wanted = script.prompts_on(platform)
-  instructions.size == wanted.size
-    and every i in 0..wanted.size { instructions[i].renders(wanted[i], script.wording) }
 }

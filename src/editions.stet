@@ -3,7 +3,7 @@ part proofs/editions, proofs/languages
 
 import server/store
 import ./controls { Button, ButtonNames, sets_off }
-import ./drafts { covers, Draft, is_playable, Language, Platform }
+import ./drafts { Draft, is_playable, TargetLanguage, Platform }
 import ./holds { can_be_held_through, input_of, is_held_in, is_on_the_way, needs }
 import ./layouts { Binding, fires, Input, is_read_as, is_unambiguous, Layout }
 import ./prompts { binds, in_words, Instruction, Mention, Script, undetermined, Wording }
@@ -22,13 +22,14 @@ pub type Edition {
   pub readonly prompts: List<Instruction>,
   pub readonly language: Name = undetermined,
   // These are frozen so that a fetch doesn't copy every language.
-  pub readonly translations: List<Frozen<Translated>> = [],
+  pub readonly translations: List<Frozen<ReleasedTranslation>> = [],
 }
 
 pub Edition is store.Row
 
-// Another language's words for each of an edition's prompts, in order.
-pub data Translated { language: Name, prompts: List<Rewording> }
+// What a release keeps of a Translation on one platform: each of the edition's prompts, in order,
+// with its controls filled in.
+pub data ReleasedTranslation { language: Name, prompts: List<Rewording> }
 
 // The edition in just this language, or in just the script's if it lacks that.
 pub fn Edition.in_language(take self, wanted: Name?) -> Edition {
@@ -131,11 +132,11 @@ fn edition_of(draft: Draft, platform: Platform) -> Edition? {
 
 // `originals` are all of the script's prompts for the platform, filled in.
 fn translated_into(
-  language: Language,
+  language: TargetLanguage,
   script: Script,
   platform: Platform,
   originals: [Instruction],
-) -> Translated {
+) -> ReleasedTranslation {
   claim result.language == language.name
   claim result.is_from(language.translation, script, platform.name, originals)
 
@@ -151,7 +152,7 @@ fn translated_into(
     prompts.push(rewording)
   }
 
-  Translated { language: language.name, prompts }
+  ReleasedTranslation { language: language.name, prompts }
 }
 
 pub spec fn are_editions_of(editions: [Edition], draft: Draft) -> Bool {
@@ -176,7 +177,7 @@ pub spec fn Edition.is_for(self, draft: Draft, platform: Platform) -> Bool {
 }
 
 // It rewords each of the script's prompts for the platform, by a translation of its current text.
-pub spec fn Translated.is_from(
+pub spec fn ReleasedTranslation.is_from(
   self,
   translation: Translation,
   script: Script,
@@ -204,7 +205,7 @@ pub spec fn Edition.has_script(self, script: Script) -> Bool {
   opaque
 
   @language == script.language
-    and covers(@prompts, script, @platform)
+    and script.is_rendered_by(@prompts, @platform)
     and every prompt in @prompts { prompt.has_best_of(@bindings) }
 }
 

@@ -1,7 +1,7 @@
 // Plays generated games the slow way, by their prompts' words, and compares that with what the
 // service would release. The model knows only README.md. holds_playtest.tests adds held situations.
 import ./controls { Button, Control }
-import ./drafts
+import ./drafts { TargetLanguage }
 import ./drawn_games {
   bindings_on, DrawnBinding, DrawnBindings, DrawnPrompt, DrawnPrompts, Group, Key, Language, Pad,
   World,
@@ -146,7 +146,7 @@ test "a player can go by a translated prompt's words" (
   }
 
   var draft = world.draft(bindings, script)
-  draft.translations.push(drafts.Language {
+  draft.translations.push(TargetLanguage {
     name: "pl",
     translation: translation_of(script, language),
   })

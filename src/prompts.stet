@@ -155,6 +155,13 @@ pub spec fn Script.prompts_on(self, platform: Str) -> List<Prompt> {
   @prompts.filter(prompt => prompt.appears_on(platform))
 }
 
+// These are the script's prompts for this platform, in order, with none left out or added.
+pub spec fn Script.is_rendered_by(self, instructions: [Instruction], platform: Str) -> Bool {
+  wanted = @prompts_on(platform)
+  instructions.size == wanted.size
+    and every i in 0..wanted.size { instructions[i].renders(wanted[i], @wording) }
+}
+
 pub spec fn binds(binding: Binding, situation: Str, action: [u8]) -> Bool {
   binding.action == action and lies_in(situation.bytes, binding.situation.bytes)
 }

@@ -1,7 +1,7 @@
 // Small games, and slow models of README.md's rules, for the tests of several modules.
 import json
 import ./controls { Button, Control, Press }
-import ./drafts { Draft, Language, Platform }
+import ./drafts { Draft, TargetLanguage, Platform }
 import ./editions { editions_of }
 import ./layouts { Binding, Layout }
 import ./names { Name }
@@ -103,7 +103,7 @@ pub fn bilingual_draft() -> Draft {
       drive_by_platform("xbox", ["A", "B", "LB", "LT", "RT"]),
     ],
     script: Script { ..drive_by_draft().script, language: "en" },
-    translations: [Language { name: "pl", translation: polish() }],
+    translations: [TargetLanguage { name: "pl", translation: polish() }],
   }
 }
 
@@ -144,7 +144,7 @@ pub fn shooting_in_polish() -> Translation {
 pub fn bilingual_shooting_draft() -> Draft {
   Draft {
     ..shooting_draft(),
-    translations: [Language { name: "pl", translation: shooting_in_polish() }],
+    translations: [TargetLanguage { name: "pl", translation: shooting_in_polish() }],
   }
 }
 

@@ -6,8 +6,8 @@ import json { Json }
 import server/private_rows { Private }
 import server/saved_state { Tx }
 import server/store
-import ./drafts { Draft, Language, Platform }
-import ./editions { are_editions_of, Edition, Translated }
+import ./drafts { Draft, TargetLanguage, Platform }
+import ./editions { are_editions_of, Edition, ReleasedTranslation }
 import ./layouts { Layout }
 import ./names { are_distinct, Name, Title }
 import ./prompts { Script, undetermined }

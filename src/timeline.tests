@@ -2,7 +2,7 @@
 // serves with a model that keeps every revision of the draft.
 import json
 import server/scenarios { Reply, TestClient, power_loss, start }
-import ./drafts { Draft, Language, Platform }
+import ./drafts { Draft, TargetLanguage, Platform }
 import ./editions { editions_of }
 import ./layouts { Layout }
 import ./names { Name }
@@ -128,7 +128,7 @@ fn Edit.applied_to(self, take draft: Draft) -> Draft {
       draft.platforms.push(Platform { name: pad.platform, layout: layout_with(key) })
     :remove(_) | :untranslate(_) => {}
     :script(key) => draft.script = script_with(key)
-    :translate(tongue, key) => draft.translations.push(Language {
+    :translate(tongue, key) => draft.translations.push(TargetLanguage {
       name: tongue.code,
       translation: translation_with(tongue, key),
     })

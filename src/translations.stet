@@ -15,7 +15,8 @@ pub type TranslatedPrompts = List<TranslatedPrompt>
 pub type NamesByPlatform = Map<Name, ButtonNames>
   where it.size <= 8, "must have at most 8 platforms"
 
-// It may have entries for prompts, platforms and buttons that the draft lacks.
+// What a writer saves for one language, with actions still in braces. It may have entries for
+// prompts, platforms and buttons that the draft lacks.
 pub data Translation is Json {
   wording: Wording,
   prompts: TranslatedPrompts,
@@ -37,7 +38,7 @@ pub fn Translation.names_on(self, platform: Str) -> ButtonNames {
 pub type Untranslated = missing | stale | different_actions
 
 pub fn Translation.text_for(self, prompt: Prompt) -> Template {
-  claim succeeds == @covers(prompt)
+  claim succeeds == @has_text_for(prompt)
   claim if succeeds {
     any entry in @prompts { entry.translates(prompt) and entry.text == result }
   }
@@ -66,7 +67,7 @@ pub fn Translation.reword(
   original: Instruction,
   names: ButtonNames,
 ) -> Rewording {
-  claim succeeds == @covers(prompt)
+  claim succeeds == @has_text_for(prompt)
   claim if succeeds {
     any entry in @prompts {
       entry.translates(prompt) and result.renders(original, entry.text, @wording, names)
@@ -99,7 +100,7 @@ pub fn Rewording.applied_to(self, original: Instruction) -> Instruction {
 
 // What follows is the claims' own account of a translation.
 
-pub spec fn Translation.covers(self, prompt: Prompt) -> Bool {
+pub spec fn Translation.has_text_for(self, prompt: Prompt) -> Bool {
   any entry in @prompts { entry.translates(prompt) }
 }
 

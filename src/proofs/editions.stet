@@ -35,7 +35,7 @@ proof fn equal_drafts_share_an_edition(edition: Edition, a: Draft, b: Draft, pla
 }
 
 proof fn equal_translations_read_alike(
-  translated: Translated,
+  translated: ReleasedTranslation,
   a: Translation,
   b: Translation,
   script: Script,

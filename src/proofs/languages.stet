@@ -5,7 +5,7 @@ proof fn a_translation_drops_no_control(
   edition: Edition,
   script: Script,
   translation: Translation,
-  translated: Translated,
+  translated: ReleasedTranslation,
   at: Size,
   shown: Instruction,
 ) {
