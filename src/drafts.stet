@@ -1,12 +1,15 @@
 // A game's work in progress, and the problems that keep it from being released.
-import json { Json }
 import ./by_hand { names_a_button }
-import ./controls { Button, Control, name_of }
+import ./controls { Button, name_of }
 import ./holds {
   Break, breaks_no_hold, can_be_held_through, find_breaks, is_unbound_hold, lacks_hold,
 }
 import ./layouts { Binding, find_clashes, is_unambiguous, Layout }
+import ./legibility { is_legible, legibility_problems, Vocabulary }
 import ./names { look_of, Name }
+import ./problems {
+  BadBinding, BadHold, BadLanguage, BadMention, BadPlace, BadTarget, BadText, Clashing, Problem,
+}
 import ./prompts { Instruction, Prompt, Script, Wording }
 import ./situations { declares, is_declared, Situations }
 import ./translations { Translation, Untranslated }
@@ -30,37 +33,6 @@ pub fn Draft.languages(self) -> List<Name> {
   [@script.language] + @translations.map(language => language.name)
 }
 
-pub type Problem =
-  | clash(Clashing)
-  | look_alike(LookingAlike)
-  | blank_button(BadButton)
-  | unknown_button(BadBinding)
-  | binding_in_unknown_situation(BadBinding)
-  | unbound_action(BadMention)
-  | unbound_hold(BadHold)
-  | breaks_hold(BadMention)
-  | named_by_hand(BadText)
-  | prompt_in_unknown_situation(BadPlace)
-  | prompt_for_unknown_platform(BadTarget)
-  | missing_translation(BadText)
-  | stale_translation(BadText)
-  | different_actions(BadText)
-  | duplicate_language(BadLanguage)
-
-pub Problem is Json { tag = :member("kind") }
-
-// Only a translation's problems have a `language`.
-pub data Clashing { platform: Text, first: Binding, second: Binding }
-pub data LookingAlike { language: Text? = none, platform: Text, first: Control, second: Control }
-pub data BadButton { platform: Text, button: Text, language: Text? = none }
-pub data BadBinding { platform: Text, binding: Binding }
-pub data BadMention { platform: Text, prompt: Text, action: Text }
-pub data BadHold { platform: Text, situation: Text }
-pub data BadText { language: Text? = none, prompt: Text }
-pub data BadPlace { prompt: Text, situation: Text }
-pub data BadTarget { prompt: Text, platform: Text }
-pub data BadLanguage { language: Text }
-
 // One platform's prompts, as far as they can be filled in, and that platform's problems.
 pub data Preview { prompts: List<Instruction>, problems: List<Problem> }
 
@@ -76,10 +48,7 @@ pub fn Draft.preview(self, platform: Platform) -> Preview {
   }
 
   var prompts = List<Instruction>(), problems = layout_problems(@situations, platform)
-  problems += blank_buttons(platform)
-  if @script.wording.find_look_alikes(platform.layout, Map()) is some((first, second)) {
-    problems.push(:look_alike(LookingAlike { platform: platform.name, first, second }))
-  }
+  problems += legibility_problems(platform, Vocabulary { wording: @script.wording })
 
   wanted = @script.prompts.filter(prompt => prompt.is_for(platform.name))
   prove wanted == @script.prompts_on(platform.name)
@@ -119,7 +88,8 @@ pub fn Draft.preview_in(self, platform: Platform, name: Name) -> Preview? {
   var preview = @preview(platform)
   preview.problems = @script_problems() + preview.problems
   language = found else return preview
-  preview.problems += @translation_problems(language) + language.problems_on(platform)
+  preview.problems += @translation_problems(language)
+    + legibility_problems(platform, language.vocabulary_on(platform))
   if name == @script.language { return preview }
 
   names = language.translation.names_on(platform.name)
@@ -192,14 +162,6 @@ fn layout_problems(all: Situations, platform: Platform) -> List<Problem> {
   problems
 }
 
-fn blank_buttons(platform: Platform) -> List<Problem> {
-  claim result.is_empty() == are_visible(platform.layout.buttons)
-
-  platform.layout.buttons
-    .filter(button => look_of(button).is_empty())
-    .map(button => Problem.blank_button(BadButton { platform: platform.name, button }))
-}
-
 // The problems that belong to no one platform.
 pub fn Draft.script_problems(self) -> List<Problem> {
   claim result.is_empty() == (@places_every_prompt() and @find_named_by_hand().is_empty())
@@ -269,35 +231,21 @@ fn TargetLanguage.problem_with(self, prompt: Prompt, buttons: Set<Text>) -> Prob
   if names_a_button(text, @translation.wording, buttons) { :named_by_hand(bad) } else { none }
 }
 
-fn TargetLanguage.problems_on(self, platform: Platform) -> List<Problem> {
-  @blank_buttons_on(platform) + @look_alikes_on(platform)
-}
-
-// A blank name that the translation doesn't replace is the layout's problem alone.
-fn TargetLanguage.blank_buttons_on(self, platform: Platform) -> List<Problem> {
-  claim result.is_empty() == @hides_no_button(platform)
-
-  names = @translation.names_on(platform.name)
-  platform.layout.buttons
-    .filter(button => names.get(button) is some(name) and look_of(name).is_empty())
-    .map(button => Problem.blank_button(BadButton {
-      platform: platform.name,
-      button,
-      language: @name,
-    }))
-}
-
-fn TargetLanguage.look_alikes_on(self, platform: Platform) -> List<Problem> {
-  names = @translation.names_on(platform.name)
-  (first, second) = @translation.wording.find_look_alikes(platform.layout, names) else return []
-  [:look_alike(LookingAlike { language: @name, platform: platform.name, first, second })]
+fn TargetLanguage.vocabulary_on(self, platform: Platform) -> Vocabulary {
+  Vocabulary {
+    wording: @translation.wording,
+    language: @name,
+    names: @translation.names_on(platform.name),
+  }
 }
 
 // All of one translation's problems.
 pub fn Draft.problems_in(self, language: TargetLanguage) -> List<Problem> {
   claim result.is_empty() == @works_in(language)
 
-  @translation_problems(language) + @platforms.flat_map(platform => language.problems_on(platform))
+  @translation_problems(language) + @platforms.flat_map(
+    platform => legibility_problems(platform, language.vocabulary_on(platform))
+  )
 }
 
 pub fn Draft.problems(self) -> List<Problem> {
@@ -325,30 +273,23 @@ pub proof fn a_sound_draft_shows_every_button(draft: Draft, platform: Platform, 
     not look_of(name_of(button, language.translation.names_on(platform.name))).is_empty()
   }
 
-  prove every language in draft.translations { language.hides_no_button(platform) }
+  prove every language in draft.translations { is_legible_in(language, platform) }
 }
 
 pub spec fn Draft.works_in(self, language: TargetLanguage) -> Bool {
   opaque
 
-  @is_translated_into(language) and every platform in @platforms {
-    language.hides_no_button(platform) and language.look_alikes_on(platform).is_empty()
-  }
+  @is_translated_into(language)
+    and every platform in @platforms { is_legible_in(language, platform) }
 }
 
-spec fn are_visible(buttons: [Button]) -> Bool {
-  opaque
-
-  every button in buttons { not look_of(button).is_empty() }
-}
-
-spec fn TargetLanguage.hides_no_button(self, platform: Platform) -> Bool {
-  opaque
-
-  names = @translation.names_on(platform.name)
-  every button in platform.layout.buttons {
-    if names.has(button) { not look_of(names[button]).is_empty() }
-  }
+// This doesn't call `vocabulary_on`, so that it would notice a mistake there.
+spec fn is_legible_in(language: TargetLanguage, platform: Platform) -> Bool {
+  is_legible(platform.layout, Vocabulary {
+    wording: language.translation.wording,
+    language: language.name,
+    names: language.translation.names_on(platform.name),
+  })
 }
 
 spec fn Draft.is_translated_into(self, language: TargetLanguage) -> Bool {
@@ -376,8 +317,7 @@ pub spec fn Draft.places_every_prompt(self) -> Bool {
 
 pub spec fn Draft.works_on(self, platform: Platform) -> Bool {
   is_playable(@situations, platform.layout)
-    and are_visible(platform.layout.buttons)
-    and @script.wording.find_look_alikes(platform.layout, Map()) is none
+    and is_legible(platform.layout, Vocabulary { wording: @script.wording })
     and keep_every_hold(@situations, platform.layout.bindings, @script.prompts_on(platform.name))
     and every prompt in @script.prompts_on(platform.name) {
       prompt.can_be_followed(platform.layout.bindings)

@@ -2,7 +2,8 @@
 // holds_playtest.tests tries the same rule on generated games.
 import json
 import server/scenarios
-import ./drafts { BadMention, Draft, Problem }
+import ./drafts { Draft }
+import ./problems { BadMention, Problem }
 import ./samples { aiming, bilingual_shooting_draft, bind, drive_by_draft, scoped, scoped_draft }
 import ./studio { expect_problems, expect_released }
 import ./templates { Template }

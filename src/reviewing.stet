@@ -4,8 +4,8 @@ import json { Json }
 import server/http { Request, SignedIn }
 import server/verbs { Verbs }
 import ./access
-import ./drafts { Problem }
 import ./names { Name }
+import ./problems { Problem }
 import ./prompts { Instruction }
 import ./state { database }
 
