@@ -33,10 +33,10 @@ pub fn Draft.languages(self) -> List<Name> {
   [@script.language] + @translations.map(language => language.name)
 }
 
-// One platform's prompts, as far as they can be filled in, and that platform's problems.
-pub data Preview { prompts: List<Instruction>, problems: List<Problem> }
+// Finding a platform's problems takes filling in its prompts, so a check keeps those that it could.
+pub data PlatformCheck { prompts: List<Instruction>, problems: List<Problem> }
 
-pub fn Draft.preview(self, platform: Platform) -> Preview {
+pub fn Draft.check_platform(self, platform: Platform) -> PlatformCheck {
   claim every prompt in result.prompts { prompt.is_backed_by(platform.layout.bindings) }
   claim every prompt in result.prompts { prompt.has_best_of(platform.layout.bindings) }
   claim result.problems.is_empty() == @works_on(platform)
@@ -47,19 +47,41 @@ pub fn Draft.preview(self, platform: Platform) -> Preview {
     }
   }
 
-  var prompts = List<Instruction>(), problems = layout_problems(@situations, platform)
-  problems += legibility_problems(platform, Vocabulary { wording: @script.wording })
+  wanted = @script.prompts_for(platform.name)
+  (prompts, unbound_actions) = fill_in(wanted, platform, @script.wording)
+  proof if unbound_actions.is_empty() {
+    instructions_keep_holds(@situations, platform.layout.bindings, @script.wording, wanted, prompts)
+  }
 
-  wanted = @script.prompts.filter(prompt => prompt.is_for(platform.name))
-  prove wanted == @script.prompts_on(platform.name)
-  for at, prompt in wanted {
-    // The prover can find this by itself, but only by its longer search.
-    invariant if @works_on(platform) { problems.is_empty() }
+  problems = layout_problems(@situations, platform)
+    + legibility_problems(platform, Vocabulary { wording: @script.wording })
+    + unbound_actions
+    + hold_problems(@situations, platform, wanted)
+  PlatformCheck { prompts, problems }
+}
+
+// The prompts that can be filled in, and a problem for each of the others.
+fn fill_in(
+  prompts: [Prompt],
+  platform: Platform,
+  wording: Wording,
+) -> (List<Instruction>, List<Problem>) {
+  spec bindings = platform.layout.bindings
+  claim every shown in result.0 { shown.is_backed_by(bindings) and shown.has_best_of(bindings) }
+  claim result.1.is_empty() == every prompt in prompts { prompt.can_be_followed(bindings) }
+  claim if result.1.is_empty() {
+    result.0.size == prompts.size
+      and every i in 0..prompts.size { result.0[i].renders(prompts[i], wording) }
+  }
+
+  var filled = List<Instruction>(), problems = List<Problem>()
+  for at, prompt in prompts {
+    invariant problems.is_empty() == every i in 0..at { prompts[i].can_be_followed(bindings) }
     invariant if problems.is_empty() {
-      prompts.size == at and every i in 0..at { prompts[i].renders(wanted[i], @script.wording) }
+      filled.size == at and every i in 0..at { filled[i].renders(prompts[i], wording) }
     }
 
-    instruction = prompt.instruction(platform.layout.bindings, @script.wording) catch unbound {
+    instruction = prompt.instruction(platform.layout.bindings, wording) catch unbound {
       problems.push(:unbound_action(BadMention {
         platform: platform.name,
         prompt: prompt.id,
@@ -69,15 +91,13 @@ pub fn Draft.preview(self, platform: Platform) -> Preview {
       continue
     }
 
-    prompts.push(instruction)
+    filled.push(instruction)
   }
 
-  proof if problems.is_empty() {
-    instructions_keep_holds(@situations, platform.layout.bindings, @script.wording, wanted, prompts)
-  }
-
-  Preview { prompts, problems: problems + hold_problems(@situations, platform, wanted) }
+  (filled, problems)
 }
+
+pub data Preview { prompts: List<Instruction>, problems: List<Problem> }
 
 // What a writer sees of one platform in one language, with the problems that hold on every platform
 // too. It's none if the draft lacks that language.
@@ -85,8 +105,8 @@ pub fn Draft.preview_in(self, platform: Platform, name: Name) -> Preview? {
   found = @translations.first_where(language => language.name == name)
   if found is none and name != @script.language { return none }
 
-  var preview = @preview(platform)
-  preview.problems = @script_problems() + preview.problems
+  PlatformCheck { prompts: filled_in, problems } = @check_platform(platform)
+  var preview = Preview { prompts: filled_in, problems: @script_problems() + problems }
   language = found else return preview
   preview.problems += @translation_problems(language)
     + legibility_problems(platform, language.vocabulary_on(platform))
@@ -252,7 +272,7 @@ pub fn Draft.problems(self) -> List<Problem> {
   claim result.is_empty() == @is_sound()
 
   @script_problems()
-    + @platforms.flat_map(platform => @preview(platform).problems)
+    + @platforms.flat_map(platform => @check_platform(platform).problems)
     + @translations.flat_map(language => @problems_in(language))
 }
 

@@ -15,8 +15,9 @@ fn with_prompt(prompt: Prompt) -> List<Problem> {
 test "each platform gets its own controls, and only its own prompts" {
   draft = ready_draft()
   expect draft.problems().is_empty()
-  texts =
-    draft.platforms.map(platform => draft.preview(platform).prompts.map(prompt => prompt.text))
+  texts = draft.platforms.map(
+    platform => draft.check_platform(platform).prompts.map(prompt => prompt.text)
+  )
   expect texts[0] == ["Press R2 to shoot", "Press Touchpad for the map"]
   expect texts[1] == ["Hold LB + Hold A to shoot"]
 }

@@ -113,18 +113,18 @@ fn edition_of(draft: Draft, platform: Platform) -> Edition? {
   claim (result is not none) == draft.works_on(platform)
   claim if result is some(edition) { edition.is_for(draft, platform) }
 
-  preview = draft.preview(platform)
-  if not preview.problems.is_empty() { return none }
+  checked = draft.check_platform(platform)
+  if not checked.problems.is_empty() { return none }
 
   translations = draft.translations.map(
-    language => Frozen.of(translated_into(language, draft.script, platform, preview.prompts))
+    language => Frozen.of(translated_into(language, draft.script, platform, checked.prompts))
   )
   Edition {
     platform: platform.name,
     situations: draft.situations,
     buttons: platform.layout.buttons,
     bindings: platform.layout.bindings,
-    prompts: preview.prompts,
+    prompts: checked.prompts,
     language: draft.script.language,
     translations,
   }
@@ -142,9 +142,7 @@ fn translated_into(
 
   names = language.translation.names_on(platform.name)
   var prompts = List<Rewording>()
-  wanted = script.prompts.filter(prompt => prompt.is_for(platform.name))
-  prove wanted == script.prompts_on(platform.name)
-  for at, prompt in wanted {
+  for at, prompt in script.prompts_for(platform.name) {
     rewording = language.translation.reword(prompt, originals[at], names) catch _ {
       panic("a translation with no problems has every prompt")
     }

@@ -103,6 +103,13 @@ pub data Script is Json {
   prompts: Prompts = [],
 }
 
+pub fn Script.prompts_for(self, platform: Str) -> List<Prompt> {
+  claim result == @prompts_on(platform)
+
+  @prompts.filter(prompt => prompt.is_for(platform))
+}
+
+// An action that a prompt names, and the control that it shows for it.
 pub data Mention is Json { action: Text, control: Control }
 
 // A prompt as a player sees it. `controls` has those in its text, in order, for a game that draws

@@ -198,7 +198,7 @@ fn Model.release(edit self, team: Team, age: Age) {
 // The whole body of the reply for one of a draft's editions, or none if it lacks that platform.
 fn edition_json(draft: Draft, pad: Pad, revision: Int, wanted: Tongue?) -> Text? {
   platform = try draft.platforms.first_where(known => known.name == pad.platform)
-  var language = draft.script.language, prompts = draft.preview(platform).prompts
+  var language = draft.script.language, prompts = draft.check_platform(platform).prompts
   if wanted is some(tongue) and translation_of(draft, tongue) is some(translation) {
     language = tongue.code
     prompts = prompts.map(original => translated(original, translation, pad))
