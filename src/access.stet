@@ -7,7 +7,7 @@ import server/members { Members }
 import server/private_rows { Private, Reader }
 import server/saved_state { Tx }
 import server/store
-import ./drafts { Draft, TargetLanguage, Platform }
+import ./drafts { Draft, Platform, TargetLanguage }
 import ./editions { Edition }
 import ./prompts { Script }
 import ./state { admin_role, Game, KeyPlatforms, Release, Role, State }

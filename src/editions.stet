@@ -2,8 +2,12 @@
 part proofs/editions, proofs/languages
 
 import server/store
+import ./checks {
+  check_platform, is_sound, places_every_prompt, script_problems, translation_problems, works_in,
+  works_on,
+}
 import ./controls { Button, ButtonNames, sets_off }
-import ./drafts { Draft, is_playable, TargetLanguage, Platform }
+import ./drafts { Draft, Platform, TargetLanguage }
 import ./holds { can_be_held_through, input_of, is_held_in, is_on_the_way, needs }
 import ./layouts { Binding, fires, Input, is_read_as, is_unambiguous, Layout }
 import ./prompts { binds, in_words, Instruction, Mention, Script, undetermined, Wording }
@@ -48,7 +52,7 @@ pub type Candidate {
   pub readonly is_too_large: Bool = false,
   built: List<Edition>?,
 }
-  claim (@built is not none) == (@draft.is_sound() and not @is_too_large)
+  claim (@built is not none) == (is_sound(@draft) and not @is_too_large)
   claim if @draft.translations.is_empty() { not @is_too_large }
   claim if @built is some(editions) { are_editions_of(editions, @draft) }
 
@@ -63,7 +67,7 @@ pub fn Candidate.new(take draft: Draft) -> Candidate {
 }
 
 pub fn Candidate.editions(self) -> read List<Edition>? {
-  claim (result is not none) == (@draft.is_sound() and not @is_too_large)
+  claim (result is not none) == (is_sound(@draft) and not @is_too_large)
   claim if result is some(editions) { are_editions_of(editions, @draft) }
 
   @built
@@ -87,11 +91,13 @@ pub data TooLarge {}
 // An edition for each of the draft's platforms, or none if the draft has any problem.
 pub fn editions_of(draft: Draft) -> List<Edition>? {
   claim if draft.translations.is_empty() { succeeds }
-  claim if succeeds { (result is not none) == draft.is_sound() }
+  claim if succeeds { (result is not none) == is_sound(draft) }
   claim if succeeds and result is some(editions) { are_editions_of(editions, draft) }
 
-  if not draft.script_problems().is_empty() { return none }
-  if not draft.translations.all(language => draft.problems_in(language).is_empty()) { return none }
+  if not script_problems(draft).is_empty() { return none }
+  if not draft.translations.all(language => translation_problems(draft, language).is_empty()) {
+    return none
+  }
 
   var editions = List<Edition>(), translated_bytes = 0
   for platform in draft.platforms {
@@ -108,12 +114,12 @@ pub fn editions_of(draft: Draft) -> List<Edition>? {
 }
 
 fn edition_of(draft: Draft, platform: Platform) -> Edition? {
-  proved require draft.places_every_prompt()
-  proved require every language in draft.translations { draft.works_in(language) }
-  claim (result is not none) == draft.works_on(platform)
+  proved require places_every_prompt(draft)
+  proved require every language in draft.translations { works_in(draft, language) }
+  claim (result is not none) == works_on(draft, platform)
   claim if result is some(edition) { edition.is_for(draft, platform) }
 
-  checked = draft.check_platform(platform)
+  checked = check_platform(draft, platform)
   if not checked.problems.is_empty() { return none }
 
   translations = draft.translations.map(

@@ -2,6 +2,7 @@
 // holds_playtest.tests tries the same rule on generated games.
 import json
 import server/scenarios
+import ./checks { all_problems }
 import ./drafts { Draft }
 import ./problems { BadMention, Problem }
 import ./samples { aiming, bilingual_shooting_draft, bind, drive_by_draft, scoped, scoped_draft }
@@ -72,7 +73,7 @@ fn while_scoped(text: Template, added: [Binding]) -> List<Problem> {
   draft.situations = draft.situations + [Situation { name: scoped }]
   draft.platforms[0].layout.bindings.extend(added)
   draft.script.prompts = [Prompt { id: "p", situation: scoped, text, platforms: ["ps5"] }]
-  draft.problems()
+  all_problems(draft)
 }
 
 fn on_ps5(action: Str) -> BadMention { BadMention { platform: "ps5", prompt: "p", action } }

@@ -1,6 +1,7 @@
 // Plays generated games in which situations are held, and compares that with what the service would
 // release. The model knows only README.md. holds.tests has examples that were written by hand.
 import json
+import ./checks { all_problems }
 import ./controls { Button, Control, Press }
 import ./drafts { Draft }
 import ./drawn_games { Actions, DrawnBinding, DrawnPrompt, Group, Key, Place, World }
@@ -167,7 +168,7 @@ test "following a released prompt never ends a hold, and each one that would is 
 
   for prompt in script { game.try_out(prompt) }
 
-  reported = game.draft(script).problems().filter(problem => problem is not :unbound_action(_))
+  reported = all_problems(game.draft(script)).filter(problem => problem is not :unbound_action(_))
   expect reported.map(problem => json.encode(problem)).sorted()
     == game.problems(script).keys().sorted()
 }

@@ -2,10 +2,12 @@
 import json
 import unicode
 import server/scenarios
+import ./checks { all_problems }
 import ./controls { Button }
 import ./drafts { Draft, Platform }
 import ./layouts { Buttons, Layout }
 import ./names { Name }
+import ./previews { preview_of }
 import ./prompts { Script, Wording }
 import ./samples { bilingual_draft, bilingual_shooting_draft, is_released }
 import ./studio { ready_team, with_server }
@@ -118,7 +120,7 @@ test "a draft is released just when every button can be seen, in every language"
   }
 
   expect is_released(draft) == expected.is_empty()
-  expect draft.problems().map(problem => json.encode(problem)) == expected
-  expect draft.preview_in(draft.platforms[layout_at], "pl")?.problems == draft.problems()
-  expect draft.preview_in(draft.platforms[1 - layout_at], "pl")?.problems == []
+  expect all_problems(draft).map(problem => json.encode(problem)) == expected
+  expect preview_of(draft, draft.platforms[layout_at], "pl")?.problems == all_problems(draft)
+  expect preview_of(draft, draft.platforms[1 - layout_at], "pl")?.problems == []
 }

@@ -8,6 +8,7 @@ import ./drawn_games {
 }
 import ./editions { Edition, editions_of }
 import ./names { Name }
+import ./previews { preview_of }
 import ./samples { Action, is_released, play }
 import ./translations { TranslatedPrompt, Translation }
 
@@ -154,7 +155,7 @@ test "a player can go by a translated prompt's words" (
   editions = editions_of(draft) else panic("a sound draft was refused")
   for pad in Pad.all {
     edition = editions[Int(pad)].in_language("pl")
-    expect draft.preview_in(draft.platforms[Int(pad)], "pl")?.prompts == edition.prompts
+    expect preview_of(draft, draft.platforms[Int(pad)], "pl")?.prompts == edition.prompts
 
     wanted = script.filter(prompt => prompt.is_on(pad))
     expect edition.prompts.size == wanted.size

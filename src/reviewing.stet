@@ -4,7 +4,9 @@ import json { Json }
 import server/http { Request, SignedIn }
 import server/verbs { Verbs }
 import ./access
+import ./checks { all_problems }
 import ./names { Name }
+import ./previews { preview_of }
 import ./problems { Problem }
 import ./prompts { Instruction }
 import ./state { database }
@@ -19,7 +21,7 @@ data Report is Json { revision: Int, problems: List<Problem> }
 fn list_problems(caller: SignedIn<Text>, request: Request, game: Str) -> Report {
   database.read(request, state => {
     draft = access.viewer_for(state, caller, game, :see_draft).draft(state)
-    Report { revision: state.revision(game), problems: draft.problems() }
+    Report { revision: state.revision(game), problems: all_problems(draft) }
   })
 }
 
@@ -45,7 +47,7 @@ fn show_preview(
     draft = access.viewer_for(state, caller, game, :see_draft).draft(state)
     shown = error.found(draft.platforms.first_where(known => known.name == platform))
     language = wanted.language else draft.script.language
-    preview = error.found(draft.preview_in(shown, language))
+    preview = error.found(preview_of(draft, shown, language))
     PreviewResponse {
       revision: state.revision(game),
       language,

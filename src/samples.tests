@@ -1,7 +1,8 @@
 // Small games, and slow models of README.md's rules, for the tests of several modules.
 import json
+import ./checks { all_problems }
 import ./controls { Button, Control, Press }
-import ./drafts { Draft, TargetLanguage, Platform }
+import ./drafts { Draft, Platform, TargetLanguage }
 import ./editions { editions_of }
 import ./layouts { Binding, Layout }
 import ./names { Name }
@@ -232,6 +233,6 @@ pub fn said(verb: Str, name: Str) -> Text {
 
 // Whether the draft can be released. Its report has to agree.
 pub fn is_released(draft: Draft) -> Bool {
-  expect draft.problems().is_empty() == (editions_of(draft) is not none)
+  expect all_problems(draft).is_empty() == (editions_of(draft) is not none)
   editions_of(draft) is not none
 }

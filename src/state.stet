@@ -6,7 +6,7 @@ import json { Json }
 import server/private_rows { Private }
 import server/saved_state { Tx }
 import server/store
-import ./drafts { Draft, TargetLanguage, Platform }
+import ./drafts { Draft, Platform, TargetLanguage }
 import ./editions { are_editions_of, Edition, ReleasedTranslation }
 import ./layouts { Layout }
 import ./names { are_distinct, Name, Title }

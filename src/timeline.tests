@@ -2,7 +2,8 @@
 // serves with a model that keeps every revision of the draft.
 import json
 import server/scenarios { Reply, TestClient, power_loss, start }
-import ./drafts { Draft, TargetLanguage, Platform }
+import ./checks { check_platform }
+import ./drafts { Draft, Platform, TargetLanguage }
 import ./editions { editions_of }
 import ./layouts { Layout }
 import ./names { Name }
@@ -198,7 +199,7 @@ fn Model.release(edit self, team: Team, age: Age) {
 // The whole body of the reply for one of a draft's editions, or none if it lacks that platform.
 fn edition_json(draft: Draft, pad: Pad, revision: Int, wanted: Tongue?) -> Text? {
   platform = try draft.platforms.first_where(known => known.name == pad.platform)
-  var language = draft.script.language, prompts = draft.check_platform(platform).prompts
+  var language = draft.script.language, prompts = check_platform(draft, platform).prompts
   if wanted is some(tongue) and translation_of(draft, tongue) is some(translation) {
     language = tongue.code
     prompts = prompts.map(original => translated(original, translation, pad))

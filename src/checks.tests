@@ -3,20 +3,20 @@ import ./samples { bind, ready_draft }
 fn with_xbox_binding(binding: Binding) -> List<Problem> {
   var draft = ready_draft()
   draft.platforms[1].layout.bindings.push(binding)
-  draft.problems()
+  all_problems(draft)
 }
 
 fn with_prompt(prompt: Prompt) -> List<Problem> {
   var draft = ready_draft()
   draft.script.prompts.push(prompt)
-  draft.problems()
+  all_problems(draft)
 }
 
 test "each platform gets its own controls, and only its own prompts" {
   draft = ready_draft()
-  expect draft.problems().is_empty()
+  expect all_problems(draft).is_empty()
   texts = draft.platforms.map(
-    platform => draft.check_platform(platform).prompts.map(prompt => prompt.text)
+    platform => check_platform(draft, platform).prompts.map(prompt => prompt.text)
   )
   expect texts[0] == ["Press R2 to shoot", "Press Touchpad for the map"]
   expect texts[1] == ["Hold LB + Hold A to shoot"]
