@@ -2,24 +2,25 @@ import ./controls { Press }
 import ./layouts { Bindings, Layout }
 import ./prompts { Prompt, Script }
 import ./samples {
-  Action, bind, city, drive_by_draft, fired, moments, Place, play, ready_draft, SmallBinding,
+  Action, bind, city, drive_by_draft, editions_of, fired, moments, Place, play, ready_draft,
+  SmallBinding,
 }
 
 test "a draft with no problems has an edition for each platform" {
-  expect editions_of(ready_draft()) is some([ps5, xbox])
+  expect build_editions(ready_draft()) is :ready([ps5, xbox])
     and (ps5.platform, ps5.prompts.size, xbox.platform, xbox.prompts.size) == ("ps5", 2, "xbox", 1)
 }
 
 test "a problem on one platform holds back them all" {
   var draft = ready_draft()
   draft.platforms[1].layout.bindings.push(bind("phone", "answer", "LB"))
-  expect editions_of(draft) is none
+  expect build_editions(draft) is :has_problems
 }
 
 test "a prompt for a platform that doesn't exist holds back every edition" {
   var draft = ready_draft()
   draft.script.prompts[1].platforms = ["ps6"]
-  expect editions_of(draft) is none
+  expect build_editions(draft) is :has_problems
 }
 
 // Releases README.md's example with these bindings added, and returns what fires for a player who
@@ -27,7 +28,7 @@ test "a prompt for a platform that doesn't exist holds back every edition" {
 fn drive_by(added: [Binding]) -> List<Text> {
   var draft = drive_by_draft()
   draft.platforms[0].layout.bindings.extend(added)
-  some([ps5, _]) = editions_of(draft) else panic("the draft has no problems")
+  :ready([ps5, _]) = build_editions(draft) else panic("the draft has no problems")
 
   inputs: List<(Button, Press)> = [("L2", :hold), ("R2", :hold), ("Cross", :tap)]
   inputs.flat_map(((button, press)) => {

@@ -5,10 +5,9 @@ import ./checks { all_problems }
 import ./controls { Button, Control, Press }
 import ./drafts { Draft }
 import ./drawn_games { Actions, DrawnBinding, DrawnPrompt, Group, Key, Place, World }
-import ./editions { editions_of }
 import ./layouts { Binding }
 import ./names { Name }
-import ./samples { Action, bind, fired, is_released }
+import ./samples { Action, bind, editions_of, fired, is_released }
 import ./situations { Situation }
 
 // A game on the PS5 alone, in which a place may be held by an action.

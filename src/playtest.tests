@@ -6,10 +6,10 @@ import ./drawn_games {
   bindings_on, DrawnBinding, DrawnBindings, DrawnPrompt, DrawnPrompts, Group, Key, Language, Pad,
   World,
 }
-import ./editions { Edition, editions_of }
+import ./editions { Edition }
 import ./names { Name }
 import ./previews { preview_of }
-import ./samples { Action, is_released, play }
+import ./samples { Action, editions_of, is_released, play }
 import ./translations { TranslatedPrompt, Translation }
 
 // Whether each binding can be reached and performed, and then always does just one thing.

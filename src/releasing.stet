@@ -64,12 +64,12 @@ fn release(caller: SignedIn<Text>, request: Request, game: Str, new: NewRelease)
       fail error.conflict("that isn't the draft's current revision", code: "not_current")
     }
 
-    if candidate.is_too_large {
-      fail error.new(413, "a release can store at most 64 MiB", code: "too_large")
+    editions = match candidate.outcome {
+      :ready(built) => built[..]
+      :has_problems => fail error.conflict("the draft has problems", code: "has_problems")
+      :too_large => fail error.new(413, "a release can store at most 64 MiB", code: "too_large")
     }
 
-    editions =
-      candidate.editions() else fail error.conflict("the draft has problems", code: "has_problems")
     if editions.is_empty() {
       fail error.conflict("the draft has no layout", code: "no_layouts")
     }

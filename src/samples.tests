@@ -3,7 +3,7 @@ import json
 import ./checks { all_problems }
 import ./controls { Button, Control, Press }
 import ./drafts { Draft, Platform, TargetLanguage }
-import ./editions { editions_of }
+import ./editions { build_editions, Edition }
 import ./layouts { Binding, Layout }
 import ./names { Name }
 import ./prompts { Prompt, Script }
@@ -231,8 +231,18 @@ pub fn said(verb: Str, name: Str) -> Text {
   if verb.contains(`{button}`) { verb.replace(`{button}`, name) } else { "{verb} {name}" }
 }
 
+// The editions of a small draft, or none if it has problems.
+pub fn editions_of(draft: Draft) -> List<Edition>? {
+  match build_editions(draft) {
+    :ready(editions) => editions
+    :has_problems => none
+    :too_large => panic("no draft in these tests is too large")
+  }
+}
+
 // Whether the draft can be released. Its report has to agree.
 pub fn is_released(draft: Draft) -> Bool {
-  expect all_problems(draft).is_empty() == (editions_of(draft) is not none)
-  editions_of(draft) is not none
+  is_built = editions_of(draft) is not none
+  expect all_problems(draft).is_empty() == is_built
+  is_built
 }

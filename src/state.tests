@@ -108,7 +108,7 @@ fn publish(edit state: State, revision: Int, platforms: [Text]) {
 }
 
 fn add_edition(edit state: State, platform: Str, revision: Int) {
-  built = editions.editions_of(ready_draft()) else panic("the sample has no problems")
+  :ready(built) = editions.build_editions(ready_draft()) else panic("the sample has no problems")
   state.editions.put(("g", platform, revision), Private("g", built[0]))
 }
 

@@ -4,7 +4,7 @@ import json
 import server/scenarios { Reply, TestClient, power_loss, start }
 import ./checks { check_platform }
 import ./drafts { Draft, Platform, TargetLanguage }
-import ./editions { editions_of }
+import ./editions { build_editions }
 import ./layouts { Layout }
 import ./names { Name }
 import ./prompts { Instruction, Prompt, Script, Wording }
@@ -186,7 +186,7 @@ fn Model.release(edit self, team: Team, age: Age) {
     expect reply.text_at("error") == "already_released"
   } else if age > 0 {
     expect reply.text_at("error") == "not_current"
-  } else if editions_of(@draft) is none {
+  } else if build_editions(@draft) is :has_problems {
     expect reply.text_at("error") == "has_problems"
   } else if @draft.platforms.is_empty() {
     expect reply.text_at("error") == "no_layouts"

@@ -1,72 +1,62 @@
 // Building the editions that a release of a draft would have.
 part of editions
 
-// A draft and its editions. Those are built ahead of the change that saves them, which compares
-// this draft with the one that's stored by then.
-pub type Candidate {
-  pub readonly draft: Draft,
-  pub readonly is_too_large: Bool = false,
-  built: List<Edition>?,
+// What comes of building a draft. If it's ready, there's an edition for each of its platforms.
+pub type Outcome = ready(List<Edition>) | has_problems | too_large
+
+spec fn Outcome.is_right_for(self, draft: Draft) -> Bool {
+  match self {
+    :ready(editions) => is_sound(draft) and are_editions_of(editions, draft)
+    :has_problems => not is_sound(draft)
+    :too_large => not draft.translations.is_empty()
+  }
 }
-  claim (@built is not none) == (is_sound(@draft) and not @is_too_large)
-  claim if @draft.translations.is_empty() { not @is_too_large }
-  claim if @built is some(editions) { are_editions_of(editions, @draft) }
+
+// A draft and its outcome. That's built ahead of the change that saves it, which compares this
+// draft with the one that's stored by then.
+pub type Candidate { pub readonly draft: Draft, pub readonly outcome: Outcome }
+  claim @outcome.is_right_for(@draft)
 
 pub fn Candidate.new(take draft: Draft) -> Candidate {
   claim result.draft == draft
 
-  built = editions_of(draft) catch TooLarge(_) {
-    return Candidate { draft, is_too_large: true, built: none }
-  }
-
-  Candidate { draft, built }
-}
-
-pub fn Candidate.editions(self) -> read List<Edition>? {
-  claim (result is not none) == (is_sound(@draft) and not @is_too_large)
-  claim if result is some(editions) { are_editions_of(editions, @draft) }
-
-  @built
+  outcome = build_editions(draft)
+  Candidate { draft, outcome }
 }
 
 pub fn Candidate.is_of(self, draft: Draft) -> Bool {
-  claim if result and @editions() is some(editions) { are_editions_of(editions, draft) }
+  claim if result and @outcome is :ready(editions) { are_editions_of(editions, draft) }
 
   if @draft != draft { return false }
-  proof if @built is some(editions) { equal_drafts_share_editions(editions, @draft, draft) }
+  proof if @outcome is :ready(editions) { equal_drafts_share_editions(editions, @draft, draft) }
   true
 }
 
 // The store's `max_change_bytes`, which is the most that it saves in one change.
 const max_release_bytes = 64 << 20
 
-// The translated texts alone are more than the store would save. Building the rest of them could
-// take more memory than a request has.
-pub data TooLarge {}
+pub fn build_editions(draft: Draft) -> Outcome {
+  claim result.is_right_for(draft)
 
-// An edition for each of the draft's platforms, or none if the draft has any problem.
-pub fn editions_of(draft: Draft) -> List<Edition>? {
-  claim if draft.translations.is_empty() { succeeds }
-  claim if succeeds { (result is not none) == is_sound(draft) }
-  claim if succeeds and result is some(editions) { are_editions_of(editions, draft) }
-
-  if not script_problems(draft).is_empty() { return none }
+  if not script_problems(draft).is_empty() { return :has_problems }
   if not draft.translations.all(language => translation_problems(draft, language).is_empty()) {
-    return none
+    return :has_problems
   }
 
   var editions = List<Edition>(), translated_bytes = 0
   for platform in draft.platforms {
-    edition = try edition_of(draft, platform)
+    edition = edition_of(draft, platform) else return :has_problems
     for translated in edition.translations {
+      // The store would refuse this much anyway, and building the rest could take more memory than
+      // a request has.
       translated_bytes += translated.prompts.sum(prompt => prompt.text.size)
-      if translated_bytes > max_release_bytes { fail TooLarge {} }
+      if translated_bytes > max_release_bytes { return :too_large }
     }
 
     editions.push(edition)
   }
 
-  editions
+  :ready(editions)
 }
 
 fn edition_of(draft: Draft, platform: Platform) -> Edition? {
