@@ -6,9 +6,9 @@ import ./checks {
   check_platform, is_sound, places_every_prompt, script_problems, translation_problems, works_in,
   works_on,
 }
-import ./controls { Button, ButtonNames, sets_off }
+import ./controls { Button, ButtonNames, Control, sets_off }
 import ./drafts { Draft, Platform, TargetLanguage }
-import ./holds { can_be_held_through, input_of, is_held_in, is_on_the_way, needs }
+import ./holds { can_be_held_through, Hold, input_of, is_held_in, is_on_the_way, needs }
 import ./layouts { Binding, fires, Input, is_read_as, is_unambiguous, Layout }
 import ./prompts { binds, in_words, Instruction, Mention, Script, undetermined, Wording }
 import ./situations { declares, is_active, is_possible, Situation }
@@ -111,7 +111,7 @@ pub spec fn Edition.is_safe(self) -> Bool {
     and every prompt in @prompts { can_be_held_through(@situations, @bindings, prompt) }
 }
 
-spec fn Edition.has_buttons_of(self, control: controls.Control) -> Bool {
+spec fn Edition.has_buttons_of(self, control: Control) -> Bool {
   @buttons.has(control.button) and every modifier in control.modifiers { @buttons.has(modifier) }
 }
 

@@ -4,8 +4,8 @@ import unicode
 import ./controls { Button, collide, Control, Press, sets_off }
 import ./names { are_distinct, Name }
 import ./situations {
-  are_compatible, are_kept_apart, no_overlap_is_missed, choices_for, is_active, is_possible,
-  declares, Situation, SituationName, Situations,
+  are_compatible, are_kept_apart, choices_decide, choices_for, declares, is_active, is_possible,
+  no_overlap_is_invented, Situation, SituationName, Situations,
 }
 
 // A binding holds in its situation, and so in every situation that's nested in it.
@@ -39,28 +39,28 @@ pub data Clash is Json { first: Binding, second: Binding }
 
 // Pairs each binding with the first earlier one that it clashes with. Listing every pair could make
 // a report hundreds of times as long as the layout.
-pub fn find_clashes(all: [Situation], bindings: [Binding]) -> List<Clash> {
-  claim if result.is_empty() { is_unambiguous(all, bindings) }
+pub fn find_clashes(situations: [Situation], bindings: [Binding]) -> List<Clash> {
+  claim if result.is_empty() { is_unambiguous(situations, bindings) }
   claim every clash in result {
     bindings.has(clash.first)
       and bindings.has(clash.second)
-      and are_rivals(all, clash.first, clash.second)
+      and are_rivals(situations, clash.first, clash.second)
   }
 
-  choices = bindings.map(binding => choices_for(all, binding.situation))
+  choices = bindings.map(binding => choices_for(situations, binding.situation))
   var clashes = List<Clash>()
   for at, second in bindings {
     invariant if clashes.is_empty() {
       every j in 0..at {
-        every i in 0..j { not are_rivals(all, bindings[i], bindings[j]) }
+        every i in 0..j { not are_rivals(situations, bindings[i], bindings[j]) }
       }
     }
 
     for earlier, first in bindings[..at] {
-      invariant every i in 0..earlier { not are_rivals(all, bindings[i], second) }
+      invariant every i in 0..earlier { not are_rivals(situations, bindings[i], second) }
 
       if first.action == second.action or not collide(first.control, second.control) { continue }
-      proof situations.choices_decide(all, first.situation, second.situation)
+      proof choices_decide(situations, first.situation, second.situation)
       if are_compatible(choices[earlier], choices[at]) {
         clashes.push(Clash { first, second })
         break
@@ -72,19 +72,19 @@ pub fn find_clashes(all: [Situation], bindings: [Binding]) -> List<Clash> {
 }
 
 // Two bindings of different actions, whose controls collide, and which no group keeps apart.
-pub spec fn are_rivals(all: [Situation], a: Binding, b: Binding) -> Bool {
+pub spec fn are_rivals(situations: [Situation], a: Binding, b: Binding) -> Bool {
   a.action != b.action
     and (sets_off(a.control, b.control) or sets_off(b.control, a.control))
-    and not are_kept_apart(all, a.situation, b.situation)
+    and not are_kept_apart(situations, a.situation, b.situation)
 }
 
 // At no moment of play can performing one binding's control trigger another's action.
-pub spec fn is_unambiguous(all: [Situation], bindings: [Binding]) -> Bool {
+pub spec fn is_unambiguous(situations: [Situation], bindings: [Binding]) -> Bool {
   every now: List<Text> {
     every a in bindings {
       every b in bindings {
         are_live = is_active(now, a.situation) and is_active(now, b.situation)
-        if is_possible(all, now) and are_live and sets_off(a.control, b.control) {
+        if is_possible(situations, now) and are_live and sets_off(a.control, b.control) {
           a.action == b.action
         }
       }
@@ -93,13 +93,13 @@ pub spec fn is_unambiguous(all: [Situation], bindings: [Binding]) -> Bool {
 }
 
 // A clash that's reported can really happen, so no playable layout is refused for one.
-pub proof fn rivals_can_meet(all: Situations, bindings: [Binding], a: Binding, b: Binding) {
-  require bindings.has(a), bindings.has(b), are_rivals(all, a, b)
-  require declares(all, a.situation), declares(all, b.situation)
+pub proof fn rivals_can_meet(situations: Situations, bindings: [Binding], a: Binding, b: Binding) {
+  require bindings.has(a), bindings.has(b), are_rivals(situations, a, b)
+  require declares(situations, a.situation), declares(situations, b.situation)
 
-  claim not is_unambiguous(all, bindings)
+  claim not is_unambiguous(situations, bindings)
 
-  situations.no_overlap_is_invented(all, a.situation, b.situation)
+  no_overlap_is_invented(situations, a.situation, b.situation)
 }
 
 // A tap or a hold of one button, and all the other buttons that are down just then.
@@ -125,14 +125,17 @@ pub spec fn is_read_as(bindings: [Binding], now: [Text], input: Input, control: 
 
 // Whatever else the player is holding down, one tap or hold never fires two actions.
 pub proof fn one_input_one_action(
-  all: [Situation],
+  situations: [Situation],
   bindings: [Binding],
   now: List<Text>,
   input: Input,
   a: Binding,
   b: Binding,
 ) {
-  require is_unambiguous(all, bindings), is_possible(all, now), bindings.has(a), bindings.has(b)
+  require is_unambiguous(situations, bindings),
+    is_possible(situations, now),
+    bindings.has(a),
+    bindings.has(b)
   require fires(bindings, now, input, a), fires(bindings, now, input, b)
 
   claim a.action == b.action

@@ -30,15 +30,16 @@ pub fn check_platform(draft: Draft, platform: Platform) -> PlatformCheck {
   PlatformCheck { prompts, problems }
 }
 
-fn layout_problems(all: Situations, platform: Platform) -> List<Problem> {
-  claim result.is_empty() == is_playable(all, platform.layout)
+fn layout_problems(situations: Situations, platform: Platform) -> List<Problem> {
+  claim result.is_empty() == is_playable(situations, platform.layout)
 
   var problems = List<Problem>()
   for at, binding in platform.layout.bindings {
-    invariant problems.is_empty()
-      == every i in 0..at { is_usable(all, platform.layout, platform.layout.bindings[i]) }
+    invariant problems.is_empty() == every i in 0..at {
+      is_usable(situations, platform.layout, platform.layout.bindings[i])
+    }
 
-    if not is_declared(all, binding.situation) {
+    if not is_declared(situations, binding.situation) {
       problems.push(:binding_in_unknown_situation(BadBinding { platform: platform.name, binding }))
     }
 
@@ -48,9 +49,9 @@ fn layout_problems(all: Situations, platform: Platform) -> List<Problem> {
   }
 
   spec are_usable = problems.is_empty()
-  clashes = find_clashes(all, platform.layout.bindings)
+  clashes = find_clashes(situations, platform.layout.bindings)
   proof if are_usable and clashes.first() is some(clash) {
-    layouts.rivals_can_meet(all, platform.layout.bindings, clash.first, clash.second)
+    layouts.rivals_can_meet(situations, platform.layout.bindings, clash.first, clash.second)
   }
 
   for clash in clashes {
@@ -101,14 +102,14 @@ fn fill_in(
   (filled, problems)
 }
 
-fn hold_problems(all: Situations, platform: Platform, prompts: [Prompt]) -> List<Problem> {
-  claim result.is_empty() == keep_every_hold(all, platform.layout.bindings, prompts)
+fn hold_problems(situations: Situations, platform: Platform, prompts: [Prompt]) -> List<Problem> {
+  claim result.is_empty() == keep_every_hold(situations, platform.layout.bindings, prompts)
 
   var problems = List<Problem>()
-  for at, situation in all {
+  for at, situation in situations {
     invariant problems.is_empty() == every i in 0..at {
       every prompt in prompts {
-        not lacks_hold(platform.layout.bindings, prompt.situation, all[i])
+        not lacks_hold(platform.layout.bindings, prompt.situation, situations[i])
       }
     }
 
@@ -117,7 +118,7 @@ fn hold_problems(all: Situations, platform: Platform, prompts: [Prompt]) -> List
     }
   }
 
-  for Break { prompt, action } in find_breaks(all, platform.layout.bindings, prompts) {
+  for Break { prompt, action } in find_breaks(situations, platform.layout.bindings, prompts) {
     problems.push(:breaks_hold(BadMention { platform: platform.name, prompt, action }))
   }
 

@@ -31,25 +31,25 @@ pub spec fn works_on(draft: Draft, platform: Platform) -> Bool {
     }
 }
 
-pub spec fn is_playable(all: Situations, layout: Layout) -> Bool {
-  is_unambiguous(all, layout.bindings)
-    and every binding in layout.bindings { is_usable(all, layout, binding) }
+pub spec fn is_playable(situations: Situations, layout: Layout) -> Bool {
+  is_unambiguous(situations, layout.bindings)
+    and every binding in layout.bindings { is_usable(situations, layout, binding) }
 }
 
 // The binding's situation exists, and the controller has every button that it needs.
-spec fn is_usable(all: Situations, layout: Layout, binding: Binding) -> Bool {
-  declares(all, binding.situation)
+spec fn is_usable(situations: Situations, layout: Layout, binding: Binding) -> Bool {
+  declares(situations, binding.situation)
     and layout.buttons.has(binding.control.button)
     and every modifier in binding.control.modifiers { layout.buttons.has(modifier) }
 }
 
 // Wherever one of these prompts appears, each held action has a control, which it doesn't break.
-spec fn keep_every_hold(all: Situations, bindings: [Binding], prompts: [Prompt]) -> Bool {
+spec fn keep_every_hold(situations: Situations, bindings: [Binding], prompts: [Prompt]) -> Bool {
   opaque
 
   every prompt in prompts {
-    breaks_no_hold(all, bindings, prompt)
-      and every outer in all { not lacks_hold(bindings, prompt.situation, outer) }
+    breaks_no_hold(situations, bindings, prompt)
+      and every outer in situations { not lacks_hold(bindings, prompt.situation, outer) }
   }
 }
 
@@ -96,7 +96,7 @@ pub proof fn a_sound_draft_shows_every_button(draft: Draft, platform: Platform, 
 }
 
 proof fn instructions_keep_holds(
-  all: Situations,
+  situations: Situations,
   bindings: [Binding],
   wording: Wording,
   prompts: [Prompt],
@@ -107,7 +107,7 @@ proof fn instructions_keep_holds(
     shown[i].renders(prompts[i], wording) and shown[i].has_best_of(bindings)
   }
 
-  claim if keep_every_hold(all, bindings, prompts) {
-    every prompt in shown { can_be_held_through(all, bindings, prompt) }
+  claim if keep_every_hold(situations, bindings, prompts) {
+    every prompt in shown { can_be_held_through(situations, bindings, prompt) }
   }
 }

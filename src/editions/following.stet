@@ -95,17 +95,17 @@ pub proof fn following_a_prompt_ends_no_hold(
   edition: Edition,
   prompt: Instruction,
   mention: Mention,
-  held: Mention,
+  hold: Hold,
   now: List<Text>,
   down: List<Text>,
 ) {
   require edition.is_safe(), edition.prompts.has(prompt), prompt.controls.has(mention)
   require is_possible(edition.situations, now), is_active(now, prompt.situation)
-  require is_held_in(edition.situations, edition.bindings, prompt.situation, held)
-  require is_on_the_way(down, held.control, mention.control)
+  require is_held_in(edition.situations, edition.bindings, prompt.situation, hold)
+  require is_on_the_way(down, hold.control, mention.control)
 
-  claim if mention.control.press is :tap { not needs(held.control, mention.control.button) }
-  claim edition.performs_only(now, input_of(held.control, down), held.action)
+  claim if mention.control.press is :tap { not needs(hold.control, mention.control.button) }
+  claim edition.performs_only(now, input_of(hold.control, down), hold.action)
 
   // The hold doesn't keep the prompt's action from being performed, or turn it into another.
   claim if every modifier in mention.control.modifiers { down.has(modifier) } {
@@ -114,38 +114,40 @@ pub proof fn following_a_prompt_ends_no_hold(
 
   // The other buttons that are down are modifiers, which trigger no third action either.
   claim every binding in edition.bindings {
-    is_down = held.control.modifiers.has(binding.control.button)
+    is_down = hold.control.modifiers.has(binding.control.button)
       or mention.control.modifiers.has(binding.control.button)
     if is_down and is_active(now, binding.situation) {
-      binding.action == held.action or binding.action == mention.action
+      binding.action == hold.action or binding.action == mention.action
     }
   }
 
-  holds.suits_this_hold(edition.situations, edition.bindings, prompt, mention, held, now, down)
-  a_bound_control_performs(edition, prompt.situation, held, now, input_of(held.control, down))
-  a_bound_control_performs(edition, prompt.situation, mention, now, input_of(mention.control, down))
+  holds.suits_this_hold(edition.situations, edition.bindings, prompt, mention, hold, now, down)
+  spec (kept, asked) = (input_of(hold.control, down), input_of(mention.control, down))
+  a_bound_control_performs(edition, prompt.situation, hold.action, hold.control, now, kept)
+  a_bound_control_performs(edition, prompt.situation, mention.action, mention.control, now, asked)
 }
 
 proof fn a_bound_control_performs(
   edition: Edition,
   situation: Text,
-  mention: Mention,
+  action: Text,
+  control: Control,
   now: List<Text>,
   input: Input,
 ) {
   require is_unambiguous(edition.situations, edition.bindings)
   require is_possible(edition.situations, now), is_active(now, situation)
   require any binding in edition.bindings {
-    binds(binding, situation, mention.action) and binding.control == mention.control
+    binds(binding, situation, action) and binding.control == control
   }
 
-  claim if is_read_as(edition.bindings, now, input, mention.control) {
-    edition.performs_only(now, input, mention.action)
+  claim if is_read_as(edition.bindings, now, input, control) {
+    edition.performs_only(now, input, action)
   }
 
   claim every binding in edition.bindings {
-    if is_active(now, binding.situation) and sets_off(mention.control, binding.control) {
-      binding.action == mention.action
+    if is_active(now, binding.situation) and sets_off(control, binding.control) {
+      binding.action == action
     }
   }
 }

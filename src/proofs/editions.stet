@@ -81,7 +81,7 @@ proof fn equal_names_read_alike(
 
   if rewording.renders(original, text, wording, a) {
     spec mentions = rewording.order.map(at => original.controls[at])
-    prove every control: controls.Control {
+    prove every control: Control {
       in_words(wording, control, a) == in_words(wording, control, b)
     }
 
