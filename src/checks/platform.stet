@@ -82,6 +82,8 @@ fn fill_in(
   var filled = List<Instruction>(), problems = List<Problem>()
   for at, prompt in prompts {
     invariant problems.is_empty() == every i in 0..at { prompts[i].can_be_followed(bindings) }
+
+    // Until a prompt is left out, the two lists line up.
     invariant if problems.is_empty() {
       filled.size == at and every i in 0..at { filled[i].renders(prompts[i], wording) }
     }
